@@ -1,0 +1,23 @@
+# Notes
+
+## Open questions
+- **Should drives stand idle for an overdue request?** The spec says that no tape is mounted solely
+  for newer requests, and we take it at its word. While the oldest request is overdue and has pieces
+  unread, only its tapes are mounted, even if they're all in drives already and another drive is
+  free. So one long download holds up every other mount once it has run past the limit.
+- **How slow may a caller be?** The spec only speaks of stalled callers. One that acknowledges every
+  piece just in time isn't stalled, and slows its drive, and those who share its reads, to
+  `--staging` pieces for each `--ack-timeout`.
+- **Where do the files' bytes come from?** The library is simulated, so they're made up from the
+  file's name and the piece's number.
+- **Who may download?** The spec names no accounts, so anyone who can connect may.
+
+## Rules that must always hold
+1. I get every piece of my file exactly once, with the right bytes, or I'm told that it's lost. It's
+   lost only if every copy of it is bad.
+2. A piece that several of us are waiting for is read once for all of us.
+3. A caller who stalls never holds a drive indefinitely.
+4. Once my request has passed the waiting limit, no tape is mounted solely for newer requests.
+5. A piece is held for me until I acknowledge it, leave or stall, and the staging area never holds
+   more than it has room for.
+6. A tape is in one drive at a time, and is swept in position order.
