@@ -1,0 +1,21 @@
+// Tries the built server over real sockets. It runs in an empty folder, with the program's path in
+// PROGRAM and a free port in PORT.
+import exec
+import io
+import net
+import settings
+
+fn main() {
+  program = Env.get("PROGRAM") else panic("PROGRAM isn't set")
+  port = settings.port("PORT") else panic("PORT isn't set")
+  io.save("catalog.json", `{"piece_size": 16, "files": []}`)
+  command = exec.any_program(program, ["--listen", "127.0.0.1:{port}", "--catalog", "catalog.json"])
+  :started(server) = exec.start(command, exec.Start { output: :pipe, error: :inherit })
+    else panic("the server didn't start")
+  if Exec.stream(server, :output)?.next() is none { panic("the server didn't start") }
+
+  caller = net.connect("127.0.0.1", port)
+  caller.add("LIST\n".bytes)
+  if (caller.next() else []).utf8_lossy() != "END\n" { panic("wrong listing") }
+  if exec.stop(server, :term, 10s) is not :exited(0) { panic("the server didn't stop cleanly") }
+}
