@@ -15,7 +15,7 @@ pub data Spot { tape: Tape, position: Size }
 pub data Piece { file: FileId, number: Size }
 
 // Consecutive pieces of one file that lie next to each other on one tape.
-pub data Run { file: FileId, first: Size, count: Size, tape: Tape, start: Size }
+pub data Run { file: FileId, first: Size, count: Size, tape: Tape, start: Size } where count >= 1
 
 pub data File { name: Text, size: Size, piece_count: Size, first_copy: List<Run> }
 
@@ -95,8 +95,12 @@ fn runs_of(extents: [Extent], file: FileId, name: Str, piece_count: Size) -> Lis
 
 // ## Looking things up
 
+pub fn Run.has(self, piece: Piece) -> Bool {
+  piece.file == @file and 0 <= piece.number - @first < @count
+}
+
 pub fn Run.piece_at(self, spot: Spot) -> Piece? {
-  if spot.tape != @tape or not (@start <= spot.position < @start + @count) { return none }
+  if spot.tape != @tape or not (0 <= spot.position - @start < @count) { return none }
   Piece { file: @file, number: @first + spot.position - @start }
 }
 
