@@ -1,0 +1,101 @@
+// Decides what the drives do next: which tape to mount, and which spot to read.
+import ./backlog { Need }
+import ./catalog { Spot, Tape }
+
+pub type DriveId = Size
+pub type Job = mount(Tape) | read(Spot)
+
+// While a drive has a job, `tape` and `head` say where it will be once that's done.
+pub data Drive { tape: Tape? = none, head: Size = 0, job: Job? = none }
+
+pub data Mount { drive: DriveId, tape: Tape }
+
+// ## Sweeping a tape
+
+spec fn is_needed(needs: [Need], tape: Tape?, position: Int) -> Bool {
+  any need in needs {
+    tape == need.run.tape and need.run.start <= position < need.run.start + need.run.count
+  }
+}
+
+// Returns the next spot in the drive's sweep, or none if nobody wants anything from its tape.
+pub fn next_read(needs: [Need], drive: Drive) -> Spot? {
+  // A drive reads only what's wanted, and has something to read while anything on its tape is.
+  claim if result is some(spot) {
+    drive.tape == spot.tape and is_needed(needs, spot.tape, spot.position)
+  }
+
+  claim if result is none {
+    every position: Int { not is_needed(needs, drive.tape, position) }
+  }
+
+  // **Position order.** It passes no wanted piece. It winds back only when there's none ahead, and
+  // then to the first.
+  claim if result is some(spot) {
+    every position: Int {
+      if is_needed(needs, drive.tape, position) {
+        if position >= drive.head {
+          drive.head <= spot.position <= position
+        } else {
+          spot.position >= drive.head or spot.position <= position
+        }
+      }
+    }
+  }
+
+  tape = try drive.tape
+  position = first_needed(needs, tape, drive.head) else first_needed(needs, tape, 0)
+  Spot { tape, position: try position }
+}
+
+fn first_needed(needs: [Need], tape: Tape, from: Size) -> Size? {
+  ahead = needs.filter(need => lies_ahead(need, tape, from))
+  nearest = try ahead.min_by(need => need.run.start)
+  max(nearest.run.start, from)
+}
+
+fn lies_ahead(need: Need, tape: Tape, from: Size) -> Bool {
+  need.run.tape == tape and from < need.run.start + need.run.count
+}
+
+// ## Changing tapes
+
+// Returns a mount to begin now, or none if every tape should stay where it is.
+pub fn next_mount(needs: [Need], drives: [Drive]) -> Mount? {
+  // A mount is for a tape that's wanted and isn't in a drive, and it interrupts no job.
+  claim if result is some(mount) {
+    mount.drive < drives.size
+      and drives[mount.drive].job is none
+      and (every drive in drives { drive.tape != mount.tape })
+      and (any need in needs { need.run.tape == mount.tape })
+  }
+
+  drive = try spare_drive(needs, drives)
+  shelved = needs.filter(need => not drives.any(each => each.tape == need.run.tape))
+  Mount { drive, tape: try best_tape(shelved, needs) }
+}
+
+// Prefers an empty drive, since a tape that's left mounted may be wanted again.
+fn spare_drive(needs: [Need], drives: [Drive]) -> DriveId? {
+  drives.find_where(drive => drive.job is none and drive.tape is none)
+    else drives.find_where(drive => drive.job is none and not is_wanted(needs, drive.tape))
+}
+
+fn is_wanted(needs: [Need], tape: Tape?) -> Bool { needs.any(need => tape == need.run.tape) }
+
+// Of the candidates' tapes, returns the one that the most requests are waiting for. A tie goes to
+// the oldest request.
+fn best_tape(candidates: [Need], needs: [Need]) -> Tape? {
+  if candidates.is_empty() { return none }
+  demand = requests_by_tape(needs)
+  candidates.min_by(need => (-demand[need.run.tape], need.ticket.number))?.run.tape
+}
+
+fn requests_by_tape(needs: [Need]) -> Map<Tape, Int> {
+  var counted = Set<(Tape, Int)>(), demand = Map<Tape, Int>()
+  for need in needs {
+    if counted.add((need.run.tape, need.ticket.number)) { demand.increment(need.run.tape) }
+  }
+
+  demand
+}

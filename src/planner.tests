@@ -1,0 +1,39 @@
+import ./backlog { Ticket }
+import ./catalog { Run }
+
+// Request n is made n minutes after the start.
+fn need(request: Int, tape: Tape, start: Size = 0, count: Size = 1) -> Need {
+  made_at = MonotonicTime.distant_past() + 1m * request
+  Need {
+    ticket: Ticket { number: request, caller: request, made_at },
+    run: Run { file: 0, first: 0, count, tape, start },
+  }
+}
+
+test "a sweep goes forward from the head, and then starts again" {
+  needs = [need(1, 7, start: 50), need(2, 7, start: 10, count: 5), need(3, 8, start: 20)]
+  (head, position) = each((0, 10), (12, 12), (15, 50), (50, 50), (51, 10))
+  expect next_read(needs, Drive { tape: 7, head }) == Spot { tape: 7, position }
+  expect next_read(needs, Drive { tape: 9, head }) is none
+  expect next_read(needs, Drive {}) is none
+}
+
+test "the tape that most requests want is mounted first" {
+  needs = [need(1, 7, start: 0), need(1, 7, start: 5), need(1, 7, start: 9), need(2, 8), need(3, 8)]
+  expect next_mount(needs, [Drive {}]) == Mount { drive: 0, tape: 8 }
+  expect next_mount(needs, [Drive { tape: 8 }, Drive {}]) == Mount { drive: 1, tape: 7 }
+}
+
+test "a tie between tapes goes to the oldest request" {
+  expect next_mount([need(2, 7), need(1, 8)], [Drive {}]) == Mount { drive: 0, tape: 8 }
+}
+
+test "an empty drive is used before a tape is unloaded" {
+  expect next_mount([need(1, 7)], [Drive { tape: 8 }, Drive {}]) == Mount { drive: 1, tape: 7 }
+  expect next_mount([need(1, 7)], [Drive { tape: 8 }]) == Mount { drive: 0, tape: 7 }
+}
+
+test "a tape stays while it's wanted, or while its drive is busy" {
+  expect next_mount([need(1, 7), need(2, 8)], [Drive { tape: 8, head: 99 }]) is none
+  expect next_mount([need(1, 7)], [Drive { tape: 8, job: :mount(8) }]) is none
+}
