@@ -1,0 +1,41 @@
+const start = MonotonicTime.distant_past()
+
+fn ticket(number: Int) -> Ticket { Ticket { number, caller: number, made_at: start } }
+
+fn piece(number: Size) -> Piece { Piece { file: 0, number } }
+
+// Drive 0 has one slot, which holds piece 0 for requests 1 and 2.
+fn full_staging() -> Staging {
+  var staging = Staging(1)
+  staging.stage(0, piece(0), Frozen.of(List<u8>()), [ticket(1), ticket(2)])
+  staging
+}
+
+test "a slot is free once everyone has acknowledged its piece" {
+  var staging = full_staging()
+  staging.join(0, ticket(3))
+  for number in [2, 1, 3] {
+    expect not staging.has_room(0)
+    expect staging.acknowledge(ticket(number), piece(0))
+  }
+
+  expect staging.has_room(0)
+}
+
+test "a full drive leaves the others their room" { expect full_staging().has_room(1) }
+
+test "only a piece that's held can be acknowledged" {
+  var staging = full_staging()
+  expect not staging.acknowledge(ticket(3), piece(0))
+  expect not staging.acknowledge(ticket(1), piece(1))
+  expect staging.acknowledge(ticket(1), piece(0))
+  expect not staging.acknowledge(ticket(1), piece(0))
+}
+
+test "a request that ends leaves the piece for the others" {
+  var staging = full_staging()
+  staging.release_request(ticket(1))
+  expect not staging.has_room(0)
+  staging.release_request(ticket(2))
+  expect staging.has_room(0)
+}
