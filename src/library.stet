@@ -1,0 +1,205 @@
+// The state that the callers and the drives share. It keeps the requests, hands out the planner's
+// jobs, and queues what each caller is to be told. Nothing here waits.
+import shared_state { SharedState, Table, Tx, Visitor }
+import tasks
+import ./backlog { Backlog, CallerId, Ticket }
+import ./catalog { Catalog, FileId, Piece }
+import ./planner { Drive, DriveId, Job }
+import ./protocol { Notice, Refusal }
+import ./staging { Contents, Staging }
+
+pub const max_requests_per_caller = 16
+
+// Derive these by the caller's id and the drive's.
+pub const notice_queued = tasks.Notify.new()
+pub const job_assigned = tasks.Notify.new()
+
+pub shared port Shared = SharedState<Library>
+
+// What the operator chooses.
+pub data Policy { drive_count: Size, slots_per_drive: Size }
+
+// `unsettled` counts the pieces that the caller has yet to acknowledge, whether read or not.
+data Request { ticket: Ticket, file: FileId, unsettled: Size }
+data Caller { requests: List<Request> = [], outbox: List<Notice> = [] }
+
+// Every change copies the fields that aren't Frozen or in a Table.
+pub type Library {
+  catalog: Frozen<Catalog>,
+  backlog: Frozen<Backlog> = Frozen.of(Backlog()),
+  staging: Staging,
+  drives: List<Drive>,
+  callers: Table<CallerId, Caller> = Table(),
+  next_caller: CallerId = 1,
+  next_request: Int = 1,
+}
+
+pub fn Library.new(take catalog: Frozen<Catalog>, policy: Policy) -> Library {
+  Library {
+    catalog,
+    staging: Staging(policy.slots_per_drive),
+    drives: List.filled(policy.drive_count, Drive {}),
+  }
+}
+
+pub fn Library.visit_tables(edit self, edit visitor: Visitor) { @callers.visit(edit visitor) }
+
+// ## Callers
+
+pub fn Library.connect(edit self) -> CallerId {
+  @callers.put(@next_caller, Caller {})
+  @next_caller += 1
+  @next_caller - 1
+}
+
+// This is safe to repeat, as a cleanup has to be.
+pub fn Library.disconnect(edit self, edit tx: Tx, caller: CallerId) {
+  requests = copy (@callers.get(caller) else return).requests
+  for request in requests { @withdraw(request) }
+  @callers.remove(caller)
+  @dispatch(edit tx)
+}
+
+pub fn Library.has_requests(self, caller: CallerId) -> Bool {
+  not @callers.at(caller).requests.is_empty()
+}
+
+pub fn Library.has_notices(self, caller: CallerId) -> Bool {
+  not @callers.at(caller).outbox.is_empty()
+}
+
+// Stops after one piece, so that a connection has no more than that outside the staging area.
+pub fn Library.take_notices(edit self, caller: CallerId) -> List<Notice> {
+  edit outbox = @callers.at_to_edit(caller).outbox
+  last = outbox.find_where(notice => notice is :piece(..)) else outbox.size - 1
+  later = outbox.split_off(last + 1)
+  replace(edit outbox, later)
+}
+
+pub fn Library.tell(edit self, edit tx: Tx, caller: CallerId, take notice: Notice) {
+  @callers.at_to_edit(caller).outbox.push(notice)
+  tx.wake_all(notice_queued.derive(caller))
+}
+
+// ## Requests
+
+pub fn Library.get(edit self, edit tx: Tx, caller: CallerId, name: Str, now: MonotonicTime) {
+  id = @catalog.find(name) else fail Refusal.no_such_file
+  if @find_request(caller, id) is not none { fail Refusal.already_requested }
+  if @callers.at(caller).requests.size >= max_requests_per_caller { fail Refusal.too_many_requests }
+
+  file = @catalog.files[id]
+  ticket = Ticket { number: @next_request, caller, made_at: now }
+  @next_request += 1
+  @tell(edit tx, caller, :accepted(name, file.size, file.piece_count, @catalog.piece_size))
+  if file.piece_count == 0 { return @tell(edit tx, caller, :done(name)) }
+
+  @callers.at_to_edit(caller).requests
+    .push(Request { ticket, file: id, unsettled: file.piece_count })
+  @backlog.edit_value(backlog => backlog.add(ticket, file.first_copy))
+  @offer_staged_pieces(edit tx, id)
+  @dispatch(edit tx)
+}
+
+// A piece that's still staged doesn't have to be read again for a new request.
+fn Library.offer_staged_pieces(edit self, edit tx: Tx, file: FileId) {
+  for index in 0..@staging.slots.size {
+    piece = @staging.slots[index].piece
+    if piece.file != file { continue }
+    for ticket in @backlog.edit_value(backlog => backlog.take_piece(piece)) {
+      @staging.join(index, ticket)
+      @offer(edit tx, ticket, piece, @staging.slots[index].contents)
+    }
+  }
+}
+
+fn Library.offer(edit self, edit tx: Tx, ticket: Ticket, piece: Piece, contents: Contents) {
+  @tell(edit tx, ticket.caller, :piece(@name_of(piece.file), piece.number, contents))
+}
+
+pub fn Library.acknowledge(edit self, edit tx: Tx, caller: CallerId, name: Str, number: Size) {
+  request = @open_request(caller, name)
+  staged_before = @staging.slots.size
+  if not @staging.acknowledge(request.ticket, Piece { file: request.file, number }) {
+    fail Refusal.not_offered
+  }
+
+  @settle_piece(edit tx, request.ticket)
+  if @staging.slots.size < staged_before { @dispatch(edit tx) }
+}
+
+// Counts one of a request's pieces as dealt with, and ends the request at its last.
+fn Library.settle_piece(edit self, edit tx: Tx, ticket: Ticket) {
+  edit requests = @callers.at_to_edit(ticket.caller).requests
+  index = requests.find_where(request => request.ticket == ticket)
+    else panic("a request's pieces are withdrawn with it")
+  requests[index].unsettled -= 1
+  if requests[index].unsettled > 0 { return }
+
+  request = requests.remove(index)
+  @tell(edit tx, ticket.caller, :done(@name_of(request.file)))
+}
+
+pub fn Library.cancel(edit self, edit tx: Tx, caller: CallerId, name: Str) {
+  @withdraw(@open_request(caller, name))
+  @tell(edit tx, caller, :canceled(name))
+  @dispatch(edit tx)
+}
+
+// Ends a request early, and lets go of everything that's held for it.
+fn Library.withdraw(edit self, request: Request) {
+  @backlog.edit_value(backlog => backlog.remove_request(request.ticket))
+  @staging.release_request(request.ticket)
+
+  name = @name_of(request.file)
+  edit caller = @callers.at_to_edit(request.ticket.caller)
+  caller.requests.retain(each => each.ticket != request.ticket)
+  caller.outbox.retain(notice => not (notice is :piece(of, _, _) and of == name))
+}
+
+fn Library.open_request(self, caller: CallerId, name: Str) -> Request {
+  file = @catalog.find(name) else fail Refusal.no_such_file
+  @find_request(caller, file) else fail Refusal.not_requested
+}
+
+fn Library.find_request(self, caller: CallerId, file: FileId) -> Request? {
+  @callers.at(caller).requests.first_where(request => request.file == file)
+}
+
+fn Library.name_of(self, file: FileId) -> Text { @catalog.files[file].name }
+
+// ## Drives
+
+pub fn Library.job_of(self, drive: DriveId) -> Job? { @drives[drive].job }
+
+pub fn Library.finish_mount(edit self, edit tx: Tx, drive: DriveId) {
+  @drives[drive].job = none
+  @dispatch(edit tx)
+}
+
+// The piece goes to whoever wants it now, who may not be who wanted it when the read began.
+pub fn Library.finish_read(edit self, edit tx: Tx, drive: DriveId, contents: Contents) {
+  :read(spot) = @drives[drive].job.take() else panic("the drive was reading")
+  piece = @catalog.piece_at(spot) else panic("only pieces are read")
+  tickets = @backlog.edit_value(backlog => backlog.take_piece(piece))
+  if not tickets.is_empty() { @staging.stage(drive, piece, contents, tickets) }
+  for ticket in tickets { @offer(edit tx, ticket, piece, contents) }
+  @dispatch(edit tx)
+}
+
+// Gives a job to every drive that can take one. Call it after anything that the planner looks at
+// has changed, or a slot has been freed.
+fn Library.dispatch(edit self, edit tx: Tx) {
+  while planner.next_mount(@backlog.needs, @drives) is some(mount) {
+    @drives[mount.drive] = Drive { tape: mount.tape, head: 0, job: :mount(mount.tape) }
+    tx.wake_all(job_assigned.derive(mount.drive))
+  }
+
+  for id, edit drive in @drives {
+    if drive.job is not none or not @staging.has_room(id) { continue }
+    spot = planner.next_read(@backlog.needs, drive) else continue
+    drive.head = spot.position + 1
+    drive.job = :read(spot)
+    tx.wake_all(job_assigned.derive(id))
+  }
+}

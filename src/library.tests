@@ -1,0 +1,132 @@
+import ./catalog { Extent, ListedFile, Listing, Spot }
+
+// Runs a Library by hand, with drives that take no time.
+type Bench {
+  library: Library,
+  tx: Tx = Tx.for_test(),
+  now: MonotonicTime = MonotonicTime.distant_past(),
+}
+
+fn extent(tape: catalog.Tape, start: catalog.Position, pieces: catalog.Length) -> Extent {
+  Extent { tape, start, pieces }
+}
+
+// Callers 1, 2 and 3 are connected.
+fn Bench.new(drive_count: Size = 1, slots_per_drive: Size = 8) -> Bench {
+  files: List<ListedFile> = [
+    ListedFile { name: "ice", size: 3, first_copy: [extent(1, 10, 3)] },
+    ListedFile { name: "sky", size: 3, first_copy: [extent(2, 0, 2), extent(1, 0, 1)] },
+    ListedFile { name: "sea", size: 1, first_copy: [extent(3, 0, 1)] },
+    ListedFile { name: "nil", size: 0, first_copy: [] },
+  ]
+  policy = Policy { drive_count, slots_per_drive }
+  var library = Library(Frozen.of(Catalog(Listing { piece_size: 1, files })), policy)
+  for _ in 0..3 { _ = library.connect() }
+  Bench { library }
+}
+
+fn Bench.get(edit self, caller: CallerId, name: Str) { @library.get(edit @tx, caller, name, @now) }
+
+fn Bench.acknowledge(edit self, caller: CallerId, name: Str, number: Size) {
+  @library.acknowledge(edit @tx, caller, name, number)
+}
+
+// Finishes the drive's job, and returns "mount TAPE" or "TAPE:POSITION".
+fn Bench.step(edit self, drive: DriveId = 0) -> Text? {
+  match try @library.job_of(drive) {
+    :mount(tape) => {
+      @library.finish_mount(edit @tx, drive)
+      "mount {tape}"
+    }
+    :read(spot) => {
+      @library.finish_read(edit @tx, drive, Frozen.of(copy "x".bytes))
+      "{spot.tape}:{spot.position}"
+    }
+  }
+}
+
+// Runs the drive until it has no job, and returns what it did.
+fn Bench.run(edit self, drive: DriveId = 0) -> Text {
+  var steps = List<Text>()
+  while @step(drive) is some(step) { steps.push(step) }
+  steps.join(", ")
+}
+
+fn Bench.heard(edit self, caller: CallerId) -> Text {
+  var notices = List<Notice>()
+  while @library.has_notices(caller) { notices.append(@library.take_notices(caller)) }
+  notices.map(notice => notice.line()).join(", ")
+}
+
+test "pieces come in the tapes' order, and a request ends at its last acknowledgment" {
+  var bench = Bench()
+  bench.get(1, "ice")
+  bench.get(2, "sky")
+  expect bench.run() == "mount 1, 1:0, 1:10, 1:11, 1:12, mount 2, 2:0, 2:1"
+  expect bench.heard(2) == "ACCEPTED sky 3 3 1, PIECE sky 2 1, PIECE sky 0 1, PIECE sky 1 1"
+
+  for number in [1, 2, 0] {
+    expect bench.heard(2) == ""
+    bench.acknowledge(2, "sky", number)
+  }
+
+  expect bench.heard(2) == "DONE sky"
+}
+
+test "a piece is read once, for callers who come before, during and after its read" {
+  var bench = Bench()
+  bench.get(1, "sea")
+  expect bench.step() == "mount 3"
+  bench.get(2, "sea")
+  expect bench.step() == "3:0"
+  bench.get(3, "sea")
+  expect bench.run() == ""
+  expect bench.heard(each(1, 2, 3)) == "ACCEPTED sea 1 1 1, PIECE sea 0 1"
+}
+
+test "a drive waits for room, and a latecomer gets what it missed on the next sweep" {
+  var bench = Bench(slots_per_drive: 1)
+  bench.get(1, "ice")
+  expect bench.run() == "mount 1, 1:10"
+  bench.acknowledge(1, "ice", 0)
+  bench.get(2, "ice")
+  for (number, next) in [(1, "1:11"), (2, "1:12")] {
+    expect bench.run() == next
+    bench.acknowledge(1, "ice", number)
+    expect bench.run() == ""
+    bench.acknowledge(2, "ice", number)
+  }
+
+  expect bench.run() == "1:10"
+}
+
+test "a caller who cancels or leaves frees the drive" {
+  var bench = Bench(slots_per_drive: 1)
+  bench.get(1, "ice")
+  bench.get(2, "sea")
+  expect bench.run() == "mount 1, 1:10"
+  if each(true, false) {
+    bench.library.cancel(edit bench.tx, 1, "ice")
+    expect bench.heard(1) == "ACCEPTED ice 3 3 1, CANCELED ice"
+  } else {
+    bench.library.disconnect(edit bench.tx, 1)
+  }
+
+  expect bench.run() == "mount 3, 3:0"
+}
+
+test "an empty file is done at once" {
+  var bench = Bench()
+  bench.get(1, "nil")
+  expect bench.heard(1) == "ACCEPTED nil 0 0 1, DONE nil"
+  expect bench.run() == ""
+}
+
+test "commands that make no sense are refused" {
+  var bench = Bench()
+  bench.get(1, "ice")
+  expect bench.get(1, "fire") fails :no_such_file
+  expect bench.get(1, "ice") fails :already_requested
+  expect bench.acknowledge(1, "ice", 0) fails :not_offered
+  expect bench.acknowledge(2, "ice", 0) fails :not_requested
+}
