@@ -88,7 +88,8 @@ pub fn Library.get(edit self, edit tx: Tx, caller: CallerId, name: Str, now: Mon
   if @find_request(caller, id) is not none { fail Refusal.already_requested }
   if @callers.at(caller).requests.size >= max_requests_per_caller { fail Refusal.too_many_requests }
 
-  file = @catalog.files[id]
+  catalog = copy @catalog
+  file = catalog.files[id]
   ticket = Ticket { number: @next_request, caller, made_at: now }
   @next_request += 1
   @tell(edit tx, caller, :accepted(name, file.size, file.piece_count, @catalog.piece_size))

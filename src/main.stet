@@ -2,33 +2,55 @@
 import cli
 import net
 import settings
+import shared_state
 import tasks
 import server/config
 import server/listener
 import ./catalog { Catalog, Listing }
+import ./hardware { Speeds }
+import ./library { Library, Policy, Shared }
 import ./talk
+import ./workers
+
+type DriveCount = Int where 1 <= it <= 64
+type SlotCount = Int where 1 <= it <= 256
+type Delay = Duration where it >= 0s, "can't be negative"
 
 // Delivers files from a simulated tape library.
 data Options is cli.Cli {
-  listen: net.Address,  // where callers connect
-  catalog: cli.File,    // a JSON file that says what's on the tapes
+  listen: net.Address,      // where callers connect
+  catalog: cli.File,        // a JSON file that says what's on the tapes
+  drives: DriveCount = 2,   // how many tapes can be mounted at once
+  staging: SlotCount = 8,   // how many unacknowledged pieces are held for each drive
+  mount_time: Delay = 5s,   // how long it takes to change tapes
+  wind_time: Delay = 1ms,   // how long it takes to wind past one piece
+  read_time: Delay = 50ms,  // how long it takes to read one piece
 }
 
 // The exit code is 2 for a bad option or catalog, and 1 for any other failure.
 fn main() {
   options = cli.read<Options>("tapes")
-  catalog = Catalog(settings.json_file<Listing>(options.catalog.path())) catch e {
-    fail config.exit_error(2, "can't use the catalog: {e}")
-  }
+  catalog = Frozen.of(load_catalog(options.catalog.path()))
+  policy = Policy { drive_count: options.drives, slots_per_drive: options.staging }
+  speeds = Speeds { mount: options.mount_time, wind: options.wind_time, read: options.read_time }
 
   address = options.listen
-  has_listened = listener.serve(
-    address.host,
-    address.port,
-    talk.options,
-    port => Console.line("listening on {address.line_with_port(port)}"),
-    connection => talk.handle_connection(edit connection, catalog),
-    talk.send_goodbye,
-  )
-  if not has_listened { tasks.quit(1) }
+  with Shared = shared_state.new(Library(catalog, policy), Library.visit_tables) {
+    has_listened = listener.serve(
+      address.host,
+      address.port,
+      talk.options(catalog),
+      port => Console.line("listening on {address.line_with_port(port)}"),
+      connection => talk.handle_connection(edit connection, catalog),
+      talk.send_goodbye,
+      background: () => workers.run(catalog, policy, speeds),
+    )
+    if not has_listened { tasks.quit(1) }
+  }
+}
+
+fn load_catalog(path: Path) -> Catalog {
+  Catalog(settings.json_file<Listing>(path)) catch e {
+    fail config.exit_error(2, "can't use the catalog: {e}")
+  }
 }

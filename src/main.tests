@@ -1,5 +1,6 @@
 // These tests run the real main on a simulated network and clock.
-import server/scenarios { checkpoint, run_command, send_sigterm, wait, write_bytes }
+import tasks
+import server/scenarios { checkpoint, close, run_command, send_sigterm, wait, write_bytes }
 
 const catalog_json = """
   \{"piece_size": 16, "files": [
@@ -9,10 +10,11 @@ const catalog_json = """
   ]}
   """
 
-fn with_server(scenario: fn()) {
+// Unless `flags` say otherwise, a mount takes 5 s and a read 50 ms.
+fn with_server(flags: Str = "", scenario: fn()) {
   scenarios.run(
     main,
-    settings: ["--listen", "127.0.0.1:8090", "--catalog", "catalog.json"],
+    settings: "--listen 127.0.0.1:8090 --catalog catalog.json {flags}".words().list(),
     files: [("catalog.json", catalog_json)],
     scenario,
   )
@@ -23,6 +25,63 @@ fn send(connection: Str, text: Str) -> Text {
   write_bytes(connection, text, 1s).bytes().utf8_lossy()
 }
 
+// Waits, and returns what has arrived.
+fn receive_after(time: Duration, connection: Str) -> Text {
+  wait(time)
+  send(connection, "")
+}
+
+const ice_pieces = "PIECE ice 0 16\nice 0\nice 0\nice PIECE ice 1 4\nice "
+
+test "a file arrives once its tape is mounted, and is done once it's acknowledged" with scenarios {
+  with_server(() => {
+    expect send("a", "GET ice\n") == "ACCEPTED ice 20 2 16\n"
+    expect receive_after(3s, "a") == ""
+    expect receive_after(2s, "a") == ice_pieces
+    expect send("a", "ACK ice 1\n") == ""
+    expect send("a", "ACK ice 0\n") == "DONE ice\n"
+  })
+}
+
+test "a refusal leaves the connection open" with scenarios {
+  with_server(() => {
+    expect send("a", "GET fire\nCANCEL ice\n")
+      == "REFUSED fire no-such-file\nREFUSED ice not-requested\n"
+    _ = send("a", "GET ice\n")
+    expect send("a", "GET ice\nACK ice 0\nCANCEL ice\n")
+      == "REFUSED ice already-requested\nREFUSED ice not-offered\nCANCELED ice\n"
+  })
+}
+
+test "callers who ask at once all get the file" with scenarios {
+  with_server(() => {
+    heard = simulate(only: [], () => tasks.map_index(3, i => {
+      _ = send("caller-{i}", "GET ice\n")
+      receive_after(6s, "caller-{i}") + send("caller-{i}", "ACK ice 0\nACK ice 1\n")
+    }))
+
+    expect heard.all(text => text == ice_pieces + "DONE ice\n")
+  })
+}
+
+test "a caller who hangs up frees the drive" with scenarios {
+  with_server("--drives 1 --staging 2", () => {
+    _ = send("a", "GET ice\n")
+    wait(6s)
+    _ = send("b", "GET sky\n")
+    expect receive_after(1s, "b") == ""
+    close("a")
+    expect receive_after(1s, "b") == "PIECE sky 2 16\nsky 2\nsky 2\nsky "
+  })
+}
+
+test "a caller may be silent for as long as its tape takes" with scenarios {
+  with_server("--mount-time 10m", () => {
+    _ = send("a", "GET ice\n")
+    expect receive_after(601s, "a") == ice_pieces
+  })
+}
+
 test "LIST gives each file's size and pieces" with scenarios {
   with_server(() => {
     expect send("a", "LIST\n") == "FILE ice 20 2\nFILE sky 48 3\nEND\n"
@@ -31,7 +90,19 @@ test "LIST gives each file's size and pieces" with scenarios {
 
 test "a bad line closes the connection" with scenarios {
   with_server(() => {
-    reply = write_bytes("a", each("list", "", "x".repeat(600).bytes) + "\nLIST\n", 1s)
+    reply = write_bytes(
+      "a",
+      each(
+        "list",
+        "",
+        "GET",
+        "GET é",
+        "ACK ice -1",
+        "ACK ice 99999999999999999999",
+        "x".repeat(600).bytes,
+      ) + "\nLIST\n",
+      1s,
+    )
     expect reply.bytes() == "BYE bad-command\n"
     expect reply.is_closed()
   })
@@ -45,9 +116,9 @@ test "a caller with nothing to say is sent away after a minute" with scenarios {
   })
 }
 
-test "a shutdown doesn't wait for an idle caller" with scenarios {
+test "a shutdown doesn't wait for a caller or a drive" with scenarios {
   with_server(() => {
-    _ = send("a", "LIST\n")
+    _ = send("a", each("LIST\n", "GET ice\n"))
     since = checkpoint()
     send_sigterm()
     expect since.exit_codes() == [0]

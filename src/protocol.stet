@@ -1,5 +1,26 @@
 // The lines that callers and the server send each other. README.md describes them.
+import ./catalog
 import ./staging { Contents }
+
+pub type Command = list | about_file(name: Text, action: Action)
+pub type Action = get | acknowledge(number: Size) | cancel
+
+pub fn parse_command(line: [u8]) -> Command? {
+  match (try line.utf8()).words().list() {
+    ["LIST"] => :list
+    ["GET", name] => about_file(name, :get)
+    ["ACK", name, number] => about_file(name, :acknowledge(try parse_number(number)))
+    ["CANCEL", name] => about_file(name, :cancel)
+    else => none
+  }
+}
+
+// Replies repeat the name, so it has to be one that a file could have.
+fn about_file(name: Str, action: Action) -> Command? {
+  if catalog.is_name(name) { :about_file(name, action) } else { none }
+}
+
+fn parse_number(word: Str) -> Size? { Size.of(try word.parse_digits(10)) }
 
 pub table Refusal   | word: Str {
   no_such_file      | "no-such-file"
@@ -15,6 +36,7 @@ pub type Notice =
   | piece(name: Text, number: Size, contents: Contents)
   | done(name: Text)
   | canceled(name: Text)
+  | refused(name: Text, reason: Refusal)
 
 // A piece's contents are sent after its line.
 pub fn Notice.line(self) -> Text {
@@ -24,5 +46,6 @@ pub fn Notice.line(self) -> Text {
     :piece(name, number, contents) => "PIECE {name} {number} {contents.size}"
     :done(name) => "DONE {name}"
     :canceled(name) => "CANCELED {name}"
+    :refused(name, reason) => "REFUSED {name} {reason.word}"
   }
 }

@@ -1,24 +1,75 @@
 // Handles one caller's connection.
 import net
+import shared_state
 import server/listener
+import ./backlog { CallerId }
 import ./catalog { Catalog }
+import ./library { Shared, notice_queued }
+import ./protocol { Action }
 
 const max_line_size = 512
+const idle_timeout = 60s
 
-pub const options: listener.Options = listener.Options {
-  max_connections: 1_000,
-  files_per_connection: 0,
-  shutdown_timeout: 4s,
+pub fn options(catalog: Catalog) -> listener.Options {
+  listener.Options {
+    max_connections: 1_000,
+    files_per_connection: 0,
+    memory_per_connection: (128 << 10) + catalog.piece_size,
+    read_timeout: idle_timeout,
+    shutdown_timeout: 4s,
+  }
+}
+
+// However the connection ends, dropping this withdraws the caller's requests.
+unique type Session { caller: CallerId } cleanup disconnect(caller)
+
+fn disconnect(caller: CallerId) {
+  shared_state.change(Shared, (state, tx) => state.disconnect(edit tx, caller))
 }
 
 pub fn handle_connection(edit connection: listener.Connection, catalog: Catalog) {
+  session = Session { caller: shared_state.change(Shared, (state, _) => state.connect()) }
   loop {
-    connection.mark_idle()
-    line = connection.read_line(max_line_size)
+    send_notices(edit connection, session.caller)
+    line = read_line_or_notice(edit connection, session.caller) else continue
 
     // A bad line closes the connection, since the caller may be speaking some other protocol.
-    if line != "LIST" { return connection.send("BYE bad-command\n") }
-    send_listing(edit connection, catalog)
+    command = protocol.parse_command(line) else return connection.send("BYE bad-command\n")
+    match command {
+      :list => send_listing(edit connection, catalog)
+      :about_file(name, action) => act(session.caller, name, action)
+    }
+  }
+}
+
+fn send_notices(edit connection: listener.Connection, caller: CallerId) {
+  if not has_notices(caller) { return }
+  for notice in shared_state.change(Shared, (state, _) => state.take_notices(caller)) {
+    connection.send("{notice.line()}\n")
+    if notice is :piece(_, _, contents) { connection.send(contents) }
+  }
+}
+
+fn has_notices(caller: CallerId) -> Bool {
+  shared_state.read(Shared, state => state.has_notices(caller))
+}
+
+// Returns none if there's a notice to send first.
+fn read_line_or_notice(edit connection: listener.Connection, caller: CallerId) -> List<u8>? {
+  // A caller who's waiting for a tape has nothing to say.
+  is_waiting = shared_state.read(Shared, state => state.has_requests(caller))
+  connection.idle_timeout = if is_waiting { forever } else { idle_timeout }
+  connection.mark_idle()
+  connection.read_line_or(max_line_size, notice_queued.derive(caller), () => has_notices(caller))
+}
+
+fn act(caller: CallerId, name: Str, action: Action) {
+  shared_state.change(Shared, (state, tx) => match action {
+    :get => state.get(edit tx, caller, name, Clock.monotonic())
+    :acknowledge(number) => state.acknowledge(edit tx, caller, name, number)
+    :cancel => state.cancel(edit tx, caller, name)
+  }) catch reason {
+    shared_state.change(Shared, (state, tx) => state.tell(edit tx, caller, :refused(name, reason)))
   }
 }
 

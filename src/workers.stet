@@ -1,0 +1,34 @@
+// The tasks that run beside the connections.
+import shared_state
+import tasks
+import ./catalog { Catalog }
+import ./hardware { Speeds, TapeDrive }
+import ./library { Policy, Shared, job_assigned }
+import ./planner { DriveId }
+
+// Runs until it's canceled.
+pub fn run(catalog: Catalog, policy: Policy, speeds: Speeds) {
+  _ = tasks.map_index(
+    policy.drive_count,
+    id => run_drive(id, catalog, speeds) catch hardware.Stopped(_) {},
+  )
+}
+
+fn run_drive(id: DriveId, catalog: Catalog, speeds: Speeds) {
+  var drive = TapeDrive(speeds)
+  loop {
+    next = job_assigned.derive(id)
+      .wait_for_item(() => shared_state.read(Shared, state => state.job_of(id)))
+    :ok(job) = next else return
+    match job {
+      :mount(tape) => {
+        drive.mount(tape)
+        shared_state.change(Shared, (state, tx) => state.finish_mount(edit tx, id))
+      }
+      :read(spot) => {
+        contents = Frozen.of(drive.read(catalog, spot.position))
+        shared_state.change(Shared, (state, tx) => state.finish_read(edit tx, id, contents))
+      }
+    }
+  }
+}
