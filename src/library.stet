@@ -6,7 +6,7 @@ import ./backlog { Backlog, CallerId, Ticket }
 import ./catalog { Catalog, FileId, Piece }
 import ./planner { Drive, DriveId, Job }
 import ./protocol { Notice, Refusal }
-import ./staging { Contents, Staging }
+import ./staging { AckTimeout, Contents, Staging }
 
 pub const max_requests_per_caller = 16
 
@@ -17,7 +17,7 @@ pub const job_assigned = tasks.Notify.new()
 pub shared port Shared = SharedState<Library>
 
 // What the operator chooses.
-pub data Policy { drive_count: Size, slots_per_drive: Size }
+pub data Policy { drive_count: Size, slots_per_drive: Size, ack_timeout: AckTimeout }
 
 // `unsettled` counts the pieces that the caller has yet to acknowledge, whether read or not.
 data Request { ticket: Ticket, file: FileId, unsettled: Size }
@@ -37,7 +37,7 @@ pub type Library {
 pub fn Library.new(take catalog: Frozen<Catalog>, policy: Policy) -> Library {
   Library {
     catalog,
-    staging: Staging(policy.slots_per_drive),
+    staging: Staging(policy.slots_per_drive, policy.ack_timeout),
     drives: List.filled(policy.drive_count, Drive {}),
   }
 }
@@ -98,17 +98,17 @@ pub fn Library.get(edit self, edit tx: Tx, caller: CallerId, name: Str, now: Mon
   @callers.at_to_edit(caller).requests
     .push(Request { ticket, file: id, unsettled: file.piece_count })
   @backlog.edit_value(backlog => backlog.add(ticket, file.first_copy))
-  @offer_staged_pieces(edit tx, id)
+  @offer_staged_pieces(edit tx, id, now)
   @dispatch(edit tx)
 }
 
 // A piece that's still staged doesn't have to be read again for a new request.
-fn Library.offer_staged_pieces(edit self, edit tx: Tx, file: FileId) {
+fn Library.offer_staged_pieces(edit self, edit tx: Tx, file: FileId, now: MonotonicTime) {
   for index in 0..@staging.slots.size {
     piece = @staging.slots[index].piece
-    if piece.file != file { continue }
+    if piece.file != file or not @staging.can_join(index, now) { continue }
     for ticket in @backlog.edit_value(backlog => backlog.take_piece(piece)) {
-      @staging.join(index, ticket)
+      @staging.join(index, ticket, now)
       @offer(edit tx, ticket, piece, @staging.slots[index].contents)
     }
   }
@@ -147,6 +147,25 @@ pub fn Library.cancel(edit self, edit tx: Tx, caller: CallerId, name: Str) {
   @dispatch(edit tx)
 }
 
+// Ends all of a stalled caller's requests, or each in its turn would hold a drive for the timeout.
+pub fn Library.drop_stalled_callers(edit self, edit tx: Tx, now: MonotonicTime) {
+  // Afterward, every piece that has been staged for twice the timeout is gone.
+  claim every slot in @staging.slots { now - slot.read_at < @staging.ack_timeout * 2 }
+
+  while @staging.find_stalled(now) is some(ticket) {
+    for request in copy @callers.at(ticket.caller).requests {
+      @withdraw(request)
+      @tell(edit tx, ticket.caller, :stalled(@name_of(request.file)))
+    }
+  }
+
+  @dispatch(edit tx)
+}
+
+pub fn Library.time_to_next_stall(self, now: MonotonicTime) -> Duration {
+  @staging.time_to_next_stall(now)
+}
+
 // Ends a request early, and lets go of everything that's held for it.
 fn Library.withdraw(edit self, request: Request) {
   @backlog.edit_value(backlog => backlog.remove_request(request.ticket))
@@ -179,11 +198,17 @@ pub fn Library.finish_mount(edit self, edit tx: Tx, drive: DriveId) {
 }
 
 // The piece goes to whoever wants it now, who may not be who wanted it when the read began.
-pub fn Library.finish_read(edit self, edit tx: Tx, drive: DriveId, contents: Contents) {
+pub fn Library.finish_read(
+  edit self,
+  edit tx: Tx,
+  drive: DriveId,
+  contents: Contents,
+  now: MonotonicTime,
+) {
   :read(spot) = @drives[drive].job.take() else panic("the drive was reading")
   piece = @catalog.piece_at(spot) else panic("only pieces are read")
   tickets = @backlog.edit_value(backlog => backlog.take_piece(piece))
-  if not tickets.is_empty() { @staging.stage(drive, piece, contents, tickets) }
+  if not tickets.is_empty() { @staging.stage(drive, piece, contents, tickets, now) }
   for ticket in tickets { @offer(edit tx, ticket, piece, contents) }
   @dispatch(edit tx)
 }

@@ -19,7 +19,7 @@ fn Bench.new(drive_count: Size = 1, slots_per_drive: Size = 8) -> Bench {
     ListedFile { name: "sea", size: 1, first_copy: [extent(3, 0, 1)] },
     ListedFile { name: "nil", size: 0, first_copy: [] },
   ]
-  policy = Policy { drive_count, slots_per_drive }
+  policy = Policy { drive_count, slots_per_drive, ack_timeout: 30s }
   var library = Library(Frozen.of(Catalog(Listing { piece_size: 1, files })), policy)
   for _ in 0..3 { _ = library.connect() }
   Bench { library }
@@ -31,6 +31,11 @@ fn Bench.acknowledge(edit self, caller: CallerId, name: Str, number: Size) {
   @library.acknowledge(edit @tx, caller, name, number)
 }
 
+fn Bench.wait(edit self, time: Duration) {
+  @now += time
+  @library.drop_stalled_callers(edit @tx, @now)
+}
+
 // Finishes the drive's job, and returns "mount TAPE" or "TAPE:POSITION".
 fn Bench.step(edit self, drive: DriveId = 0) -> Text? {
   match try @library.job_of(drive) {
@@ -39,7 +44,7 @@ fn Bench.step(edit self, drive: DriveId = 0) -> Text? {
       "mount {tape}"
     }
     :read(spot) => {
-      @library.finish_read(edit @tx, drive, Frozen.of(copy "x".bytes))
+      @library.finish_read(edit @tx, drive, Frozen.of(copy "x".bytes), @now)
       "{spot.tape}:{spot.position}"
     }
   }
@@ -129,4 +134,31 @@ test "commands that make no sense are refused" {
   expect bench.get(1, "ice") fails :already_requested
   expect bench.acknowledge(1, "ice", 0) fails :not_offered
   expect bench.acknowledge(2, "ice", 0) fails :not_requested
+}
+
+test "a stalled caller loses all its requests, and those who share its reads carry on" {
+  var bench = Bench(slots_per_drive: 1)
+  bench.get(1, "ice")
+  bench.get(1, "sea")
+  bench.get(2, "ice")
+  expect bench.run() == "mount 1, 1:10"
+  bench.acknowledge(2, "ice", 0)
+  bench.wait(29s)
+  expect bench.run() == ""
+  bench.wait(1s)
+  expect bench.run() == "1:11"
+  expect bench.heard(1) == "ACCEPTED ice 3 3 1, ACCEPTED sea 1 1 1, STALLED ice, STALLED sea"
+}
+
+test "callers who stall one after another can't keep a slot" {
+  var bench = Bench(slots_per_drive: 1)
+  bench.get(1, "ice")
+  expect bench.run() == "mount 1, 1:10"
+  bench.wait(20s)
+  bench.get(2, "ice")
+  bench.wait(20s)
+  bench.get(3, "ice")
+  expect bench.heard(3) == "ACCEPTED ice 3 3 1"
+  bench.wait(10s)
+  expect bench.run() == "1:11"
 }

@@ -9,6 +9,7 @@ import server/listener
 import ./catalog { Catalog, Listing }
 import ./hardware { Speeds }
 import ./library { Library, Policy, Shared }
+import ./staging { AckTimeout }
 import ./talk
 import ./workers
 
@@ -18,20 +19,26 @@ type Delay = Duration where it >= 0s, "can't be negative"
 
 // Delivers files from a simulated tape library.
 data Options is cli.Cli {
-  listen: net.Address,      // where callers connect
-  catalog: cli.File,        // a JSON file that says what's on the tapes
-  drives: DriveCount = 2,   // how many tapes can be mounted at once
-  staging: SlotCount = 8,   // how many unacknowledged pieces are held for each drive
-  mount_time: Delay = 5s,   // how long it takes to change tapes
-  wind_time: Delay = 1ms,   // how long it takes to wind past one piece
-  read_time: Delay = 50ms,  // how long it takes to read one piece
+  listen: net.Address,            // where callers connect
+  catalog: cli.File,              // a JSON file that says what's on the tapes
+  drives: DriveCount = 2,         // how many tapes can be mounted at once
+  staging: SlotCount = 8,         // how many unacknowledged pieces are held for each drive
+  ack_timeout: AckTimeout = 30s,  // how long a caller has to acknowledge a piece
+  mount_time: Delay = 5s,         // how long it takes to change tapes
+  wind_time: Delay = 1ms,         // how long it takes to wind past one piece
+  read_time: Delay = 50ms,        // how long it takes to read one piece
 }
 
 // The exit code is 2 for a bad option or catalog, and 1 for any other failure.
 fn main() {
   options = cli.read<Options>("tapes")
   catalog = Frozen.of(load_catalog(options.catalog.path()))
-  policy = Policy { drive_count: options.drives, slots_per_drive: options.staging }
+  policy = Policy {
+    drive_count: options.drives,
+    slots_per_drive: options.staging,
+    ack_timeout: options.ack_timeout,
+  }
+
   speeds = Speeds { mount: options.mount_time, wind: options.wind_time, read: options.read_time }
 
   address = options.listen

@@ -75,6 +75,17 @@ test "a caller who hangs up frees the drive" with scenarios {
   })
 }
 
+test "a caller who doesn't acknowledge gives up the drive at the timeout" with scenarios {
+  with_server("--drives 1 --staging 2", () => {
+    _ = send("a", "GET ice\n")
+    wait(6s)
+    _ = send("b", "GET sky\n")
+    expect receive_after(27s, "b") == ""
+    expect receive_after(2s, "b") == "PIECE sky 2 16\nsky 2\nsky 2\nsky "
+    expect send("a", "ACK ice 0\n") == ice_pieces + "STALLED ice\nREFUSED ice not-requested\n"
+  })
+}
+
 test "a caller may be silent for as long as its tape takes" with scenarios {
   with_server("--mount-time 10m", () => {
     _ = send("a", "GET ice\n")

@@ -36,6 +36,7 @@ pub type Notice =
   | piece(name: Text, number: Size, contents: Contents)
   | done(name: Text)
   | canceled(name: Text)
+  | stalled(name: Text)
   | refused(name: Text, reason: Refusal)
 
 // A piece's contents are sent after its line.
@@ -46,6 +47,7 @@ pub fn Notice.line(self) -> Text {
     :piece(name, number, contents) => "PIECE {name} {number} {contents.size}"
     :done(name) => "DONE {name}"
     :canceled(name) => "CANCELED {name}"
+    :stalled(name) => "STALLED {name}"
     :refused(name, reason) => "REFUSED {name} {reason.word}"
   }
 }

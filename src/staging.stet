@@ -6,13 +6,24 @@ import ./catalog { Piece }
 import ./planner { DriveId }
 
 pub type Contents = Frozen<List<u8>>
+pub type AckTimeout = Duration where 1ms <= it <= 24h, "has to be from 1ms to 24h"
 
 // A request that has been offered a piece, and has yet to acknowledge it.
-pub data Hold { ticket: Ticket }
+pub data Hold { ticket: Ticket, offered_at: MonotonicTime }
 
-pub data Slot { piece: Piece, contents: Contents, drive: DriveId, holds: List<Hold> }
+pub data Slot {
+  piece: Piece,
+  contents: Contents,
+  drive: DriveId,
+  read_at: MonotonicTime,
+  holds: List<Hold>,
+}
 
-pub type Staging { pub readonly slots_per_drive: Size, pub readonly slots: List<Slot> = [] }
+pub type Staging {
+  pub readonly slots_per_drive: Size,
+  pub readonly ack_timeout: AckTimeout,
+  pub readonly slots: List<Slot> = [],
+}
   // **Room.** No drive has more pieces staged than it has slots for.
   claim every drive: DriveId {
     @slots.count(slot => slot.drive == drive) <= @slots_per_drive
@@ -21,7 +32,14 @@ pub type Staging { pub readonly slots_per_drive: Size, pub readonly slots: List<
   // A piece that nobody is to acknowledge takes no room.
   claim every slot in @slots { slot.holds.size > 0 }
 
-pub fn Staging.new(slots_per_drive: Size) -> Staging { Staging { slots_per_drive } }
+  // A piece is offered only for a while after its read.
+  claim every slot in @slots {
+    every hold in slot.holds { hold.offered_at - slot.read_at < @ack_timeout }
+  }
+
+pub fn Staging.new(slots_per_drive: Size, ack_timeout: AckTimeout) -> Staging {
+  Staging { slots_per_drive, ack_timeout }
+}
 
 spec fn is_held(slots: [Slot], ticket: Ticket, piece: Piece) -> Bool {
   any slot in slots { slot.piece == piece and slot.is_held_for(ticket) }
@@ -38,16 +56,26 @@ pub fn Staging.stage(
   piece: Piece,
   take contents: Contents,
   tickets: [Ticket],
+  now: MonotonicTime,
 ) {
   require @has_room(drive), tickets.size > 0
   claim every ticket in tickets { is_held(@slots, ticket, piece) }
 
-  @slots.push(Slot { piece, contents, drive, holds: tickets.map(ticket => Hold { ticket }) })
+  holds = tickets.map(ticket => Hold { ticket, offered_at: now })
+  @slots.push(Slot { piece, contents, drive, read_at: now, holds })
+}
+
+// Each request that joins a slot gets the whole timeout. So a slot has to stop taking them, or one
+// stalled caller after another could keep it full forever.
+pub fn Staging.can_join(self, index: Size, now: MonotonicTime) -> Bool {
+  now - @slots[index].read_at < @ack_timeout
 }
 
 // Holds the piece in a slot for one more request.
-pub fn Staging.join(edit self, index: Size, ticket: Ticket) {
-  @slots[index].holds.push(Hold { ticket })
+pub fn Staging.join(edit self, index: Size, ticket: Ticket, now: MonotonicTime) {
+  require @can_join(index, now)
+
+  @slots[index].holds.push(Hold { ticket, offered_at: now })
 }
 
 // Returns false if the piece wasn't being held for the request.
@@ -76,6 +104,43 @@ pub fn Staging.release_request(edit self, ticket: Ticket) {
 
   for edit slot in @slots { slot.release(ticket) }
   @slots.retain(slot => slot.holds.size > 0)
+}
+
+// Returns a request that has left a piece unacknowledged for the whole timeout.
+pub fn Staging.find_stalled(self, now: MonotonicTime) -> Ticket? {
+  // **Stalls.** A request has stalled exactly when it has used up the timeout on some piece.
+  claim if result is some(ticket) {
+    any slot in @slots {
+      any hold in slot.holds {
+        hold.ticket == ticket and now - hold.offered_at >= @ack_timeout
+      }
+    }
+  }
+
+  claim if result is none {
+    every slot in @slots {
+      every hold in slot.holds { now - hold.offered_at < @ack_timeout }
+    }
+  }
+
+  // However callers come and go, they can't keep a slot for twice the timeout without stalling.
+  claim if result is none {
+    every slot in @slots { now - slot.read_at < @ack_timeout * 2 }
+  }
+
+  for slot in @slots {
+    for hold in slot.holds {
+      if now - hold.offered_at >= @ack_timeout { return hold.ticket }
+    }
+  }
+
+  none
+}
+
+// Nobody can stall sooner than this, even over a piece that has yet to be offered.
+pub fn Staging.time_to_next_stall(self, now: MonotonicTime) -> Duration {
+  earliest = @slots.flat_map(slot => slot.holds.map(hold => hold.offered_at)).min() else now
+  earliest + @ack_timeout - now
 }
 
 fn Slot.is_held_for(self, ticket: Ticket) -> Bool { @holds.any(hold => hold.ticket == ticket) }

@@ -6,14 +6,14 @@ fn piece(number: Size) -> Piece { Piece { file: 0, number } }
 
 // Drive 0 has one slot, which holds piece 0 for requests 1 and 2.
 fn full_staging() -> Staging {
-  var staging = Staging(1)
-  staging.stage(0, piece(0), Frozen.of(List<u8>()), [ticket(1), ticket(2)])
+  var staging = Staging(1, 30s)
+  staging.stage(0, piece(0), Frozen.of(List<u8>()), [ticket(1), ticket(2)], start)
   staging
 }
 
 test "a slot is free once everyone has acknowledged its piece" {
   var staging = full_staging()
-  staging.join(0, ticket(3))
+  staging.join(0, ticket(3), start)
   for number in [2, 1, 3] {
     expect not staging.has_room(0)
     expect staging.acknowledge(ticket(number), piece(0))
@@ -38,4 +38,17 @@ test "a request that ends leaves the piece for the others" {
   expect not staging.has_room(0)
   staging.release_request(ticket(2))
   expect staging.has_room(0)
+}
+
+test "each request has the whole timeout, from when it was offered the piece" {
+  var staging = full_staging()
+  staging.join(0, ticket(3), start + 20s)
+  expect staging.acknowledge(ticket(1), piece(0))
+  expect staging.time_to_next_stall(start + 20s) == 10s
+  expect staging.find_stalled(start + 30s - 1us) is none
+  expect staging.find_stalled(start + 30s) == ticket(2)
+
+  staging.release_request(ticket(2))
+  expect staging.find_stalled(start + 50s - 1us) is none
+  expect staging.find_stalled(start + 50s) == ticket(3)
 }

@@ -8,10 +8,11 @@ import ./planner { DriveId }
 
 // Runs until it's canceled.
 pub fn run(catalog: Catalog, policy: Policy, speeds: Speeds) {
-  _ = tasks.map_index(
-    policy.drive_count,
-    id => run_drive(id, catalog, speeds) catch hardware.Stopped(_) {},
-  )
+  _ = tasks.all(() => run_drives(catalog, policy.drive_count, speeds), watch_for_stalls)
+}
+
+fn run_drives(catalog: Catalog, count: Size, speeds: Speeds) {
+  _ = tasks.map_index(count, id => run_drive(id, catalog, speeds) catch hardware.Stopped(_) {})
 }
 
 fn run_drive(id: DriveId, catalog: Catalog, speeds: Speeds) {
@@ -27,8 +28,22 @@ fn run_drive(id: DriveId, catalog: Catalog, speeds: Speeds) {
       }
       :read(spot) => {
         contents = Frozen.of(drive.read(catalog, spot.position))
-        shared_state.change(Shared, (state, tx) => state.finish_read(edit tx, id, contents))
+        shared_state.change(
+          Shared,
+          (state, tx) => state.finish_read(edit tx, id, contents, Clock.monotonic()),
+        )
       }
     }
+  }
+}
+
+fn watch_for_stalls() {
+  loop {
+    pause = shared_state.read(Shared, state => state.time_to_next_stall(Clock.monotonic()))
+    if tasks.sleep(pause) is not :woke { return }
+    shared_state.change(
+      Shared,
+      (state, tx) => state.drop_stalled_callers(edit tx, Clock.monotonic()),
+    )
   }
 }
