@@ -9,7 +9,7 @@ pub type Tape = Size
 pub type FileId = Size
 
 // A tape is a row of positions, each of which holds one piece.
-pub data Spot { tape: Tape, position: Size }
+pub data Spot is Json { tape: Tape, position: Size }
 
 // A file's pieces are numbered from 0.
 pub data Piece { file: FileId, number: Size }
@@ -17,7 +17,14 @@ pub data Piece { file: FileId, number: Size }
 // Consecutive pieces of one file that lie next to each other on one tape.
 pub data Run { file: FileId, first: Size, count: Size, tape: Tape, start: Size } where count >= 1
 
-pub data File { name: Text, size: Size, piece_count: Size, first_copy: List<Run> }
+// `second_copy` is empty if there's only one.
+pub data File {
+  name: Text,
+  size: Size,
+  piece_count: Size,
+  first_copy: List<Run>,
+  second_copy: List<Run>,
+}
 
 pub type Catalog {
   pub readonly piece_size: PieceSize,
@@ -25,6 +32,8 @@ pub type Catalog {
   ids: Map<Text, FileId>,
   // Every run, in order of tape and then position.
   layout: List<Run>,
+  // Only the simulated drives look at these. The server finds a bad spot by failing to read it.
+  bad_spots: Set<Spot>,
 }
 
 // ## What the operator writes
@@ -33,8 +42,19 @@ pub type PieceSize = Int where 1 <= it <= max_piece_size
 pub type Position = Int where 0 <= it < tape_length
 pub type Length = Int where 1 <= it <= tape_length
 
-pub data Listing is Json { piece_size: PieceSize, files: List<ListedFile> }
-pub data ListedFile is Json { name: Text, size: Size, first_copy: List<Extent> }
+pub data Listing is Json {
+  piece_size: PieceSize,
+  files: List<ListedFile>,
+  bad_spots: List<Spot> = [],
+}
+
+pub data ListedFile is Json {
+  name: Text,
+  size: Size,
+  first_copy: List<Extent>,
+  second_copy: List<Extent>? = none,
+}
+
 pub data Extent is Json { tape: Tape, start: Position, pieces: Length }
 
 pub type Mistake =
@@ -68,8 +88,14 @@ pub fn Catalog.new(listing: Listing) -> Catalog fails Mistake {
 
     piece_count = listed.size.ceil_div(listing.piece_size)
     first_copy = runs_of(listed.first_copy, id, listed.name, piece_count)
+    second_copy: List<Run> = match listed.second_copy {
+      some(extents) => runs_of(extents, id, listed.name, piece_count)
+      none => []
+    }
+
     layout.extend(first_copy)
-    files.push(File { name: listed.name, size: listed.size, piece_count, first_copy })
+    layout.extend(second_copy)
+    files.push(File { name: listed.name, size: listed.size, piece_count, first_copy, second_copy })
   }
 
   layout.sort_by(run => (run.tape, run.start))
@@ -78,7 +104,13 @@ pub fn Catalog.new(listing: Listing) -> Catalog fails Mistake {
     if layout[i - 1].piece_at(spot) is not none { fail Mistake.overlap(spot) }
   }
 
-  Catalog { piece_size: listing.piece_size, files, ids, layout }
+  Catalog {
+    piece_size: listing.piece_size,
+    files,
+    ids,
+    layout,
+    bad_spots: Set.of(listing.bad_spots),
+  }
 }
 
 // Numbers the pieces in one copy of a file.
@@ -109,4 +141,14 @@ pub fn Catalog.find(self, name: Str) -> FileId? { @ids.get(name) }
 pub fn Catalog.piece_at(self, spot: Spot) -> Piece? {
   after = @layout.partition_point(run => (run.tape, run.start) <= (spot.tape, spot.position))
   (try @layout.get(after - 1)).piece_at(spot)
+}
+
+pub fn Catalog.is_bad(self, spot: Spot) -> Bool { @bad_spots.has(spot) }
+
+// Returns where else to read a piece that couldn't be read at a spot. First copies are always tried
+// first, so there's nowhere left after the second.
+pub fn Catalog.fallback(self, piece: Piece, failed: Spot) -> Run? {
+  run = try @files[piece.file].second_copy.first_where(each => each.has(piece))
+  if run.piece_at(failed) == piece { return none }
+  Run { ..run, first: piece.number, count: 1, start: run.start + piece.number - run.first }
 }

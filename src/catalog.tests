@@ -33,3 +33,18 @@ test "two pieces can't lie in one spot" {
   expect catalog_of([long, listed("b", 10, [(1, each(4, 5, 6), 1)])]) fails :overlap(_)
   expect catalog_of([long, listed("b", 10, [(1, each(3, 7), 1)])]).files.size == 2
 }
+
+test "a piece's fallback is its place in the second copy, and that has none" {
+  second_copy = listed("", 0, [(2, 5, 1), (3, 7, 2)]).first_copy
+  catalog = catalog_of([ListedFile { ..listed("a", 30, [(1, 0, 3)]), second_copy }])
+  piece = Piece { file: 0, number: 2 }
+  expect catalog.fallback(piece, Spot { tape: 1, position: 2 })
+    == Run { file: 0, first: 2, count: 1, tape: 3, start: 8 }
+  expect catalog.fallback(piece, Spot { tape: 3, position: 8 }) is none
+}
+
+test "a second copy is checked as the first is" {
+  file = listed("a", 10, [(1, 0, 1)])
+  expect catalog_of([ListedFile { ..file, second_copy: file.first_copy }]) fails :overlap(_)
+  expect catalog_of([ListedFile { ..file, second_copy: [] }]) fails :wrong_length("a", 0, 1)
+}

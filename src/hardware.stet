@@ -27,10 +27,12 @@ pub fn TapeDrive.mount(edit self, tape: Tape) {
   @head = 0
 }
 
-pub fn TapeDrive.read(edit self, catalog: Catalog, position: Size) -> List<u8> {
+// Returns none at a bad spot.
+pub fn TapeDrive.read(edit self, catalog: Catalog, position: Size) -> List<u8>? {
   spot = Spot { tape: @tape else panic("no tape is mounted"), position }
   spend(@speeds.time_to_wind(@head, position) + @speeds.read)
   @head = position + 1
+  if catalog.is_bad(spot) { return none }
   contents_of(catalog, catalog.piece_at(spot) else panic("only pieces are read"))
 }
 

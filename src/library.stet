@@ -3,7 +3,7 @@
 import shared_state { SharedState, Table, Tx, Visitor }
 import tasks
 import ./backlog { Backlog, CallerId, Ticket }
-import ./catalog { Catalog, FileId, Piece }
+import ./catalog { Catalog, FileId, Piece, Spot }
 import ./planner { Drive, DriveId, Job }
 import ./protocol { Notice, Refusal }
 import ./staging { AckTimeout, Contents, Staging }
@@ -17,15 +17,22 @@ pub const job_assigned = tasks.Notify.new()
 pub shared port Shared = SharedState<Library>
 
 // What the operator chooses.
-pub data Policy { drive_count: Size, slots_per_drive: Size, ack_timeout: AckTimeout }
+pub data Policy {
+  drive_count: Size,
+  slots_per_drive: Size,
+  ack_timeout: AckTimeout,
+  wait_limit: Duration,
+}
 
-// `unsettled` counts the pieces that the caller has yet to acknowledge, whether read or not.
-data Request { ticket: Ticket, file: FileId, unsettled: Size }
+// `unsettled` counts the pieces that are neither acknowledged nor lost, whether read or not.
+data Request { ticket: Ticket, file: FileId, unsettled: Size, lost_count: Size = 0 }
+type Outcome = acknowledged | lost
 data Caller { requests: List<Request> = [], outbox: List<Notice> = [] }
 
 // Every change copies the fields that aren't Frozen or in a Table.
 pub type Library {
   catalog: Frozen<Catalog>,
+  wait_limit: Duration,
   backlog: Frozen<Backlog> = Frozen.of(Backlog()),
   staging: Staging,
   drives: List<Drive>,
@@ -37,6 +44,7 @@ pub type Library {
 pub fn Library.new(take catalog: Frozen<Catalog>, policy: Policy) -> Library {
   Library {
     catalog,
+    wait_limit: policy.wait_limit,
     staging: Staging(policy.slots_per_drive, policy.ack_timeout),
     drives: List.filled(policy.drive_count, Drive {}),
   }
@@ -53,11 +61,11 @@ pub fn Library.connect(edit self) -> CallerId {
 }
 
 // This is safe to repeat, as a cleanup has to be.
-pub fn Library.disconnect(edit self, edit tx: Tx, caller: CallerId) {
+pub fn Library.disconnect(edit self, edit tx: Tx, caller: CallerId, now: MonotonicTime) {
   requests = copy (@callers.get(caller) else return).requests
   for request in requests { @withdraw(request) }
   @callers.remove(caller)
-  @dispatch(edit tx)
+  @dispatch(edit tx, now)
 }
 
 pub fn Library.has_requests(self, caller: CallerId) -> Bool {
@@ -99,7 +107,7 @@ pub fn Library.get(edit self, edit tx: Tx, caller: CallerId, name: Str, now: Mon
     .push(Request { ticket, file: id, unsettled: file.piece_count })
   @backlog.edit_value(backlog => backlog.add(ticket, file.first_copy))
   @offer_staged_pieces(edit tx, id, now)
-  @dispatch(edit tx)
+  @dispatch(edit tx, now)
 }
 
 // A piece that's still staged doesn't have to be read again for a new request.
@@ -118,33 +126,48 @@ fn Library.offer(edit self, edit tx: Tx, ticket: Ticket, piece: Piece, contents:
   @tell(edit tx, ticket.caller, :piece(@name_of(piece.file), piece.number, contents))
 }
 
-pub fn Library.acknowledge(edit self, edit tx: Tx, caller: CallerId, name: Str, number: Size) {
+pub fn Library.acknowledge(
+  edit self,
+  edit tx: Tx,
+  caller: CallerId,
+  name: Str,
+  number: Size,
+  now: MonotonicTime,
+) {
   request = @open_request(caller, name)
   staged_before = @staging.slots.size
   if not @staging.acknowledge(request.ticket, Piece { file: request.file, number }) {
     fail Refusal.not_offered
   }
 
-  @settle_piece(edit tx, request.ticket)
-  if @staging.slots.size < staged_before { @dispatch(edit tx) }
+  @settle_piece(edit tx, request.ticket, :acknowledged)
+  if @staging.slots.size < staged_before { @dispatch(edit tx, now) }
 }
 
 // Counts one of a request's pieces as dealt with, and ends the request at its last.
-fn Library.settle_piece(edit self, edit tx: Tx, ticket: Ticket) {
+fn Library.settle_piece(edit self, edit tx: Tx, ticket: Ticket, outcome: Outcome) {
   edit requests = @callers.at_to_edit(ticket.caller).requests
   index = requests.find_where(request => request.ticket == ticket)
     else panic("a request's pieces are withdrawn with it")
   requests[index].unsettled -= 1
+  if outcome is :lost { requests[index].lost_count += 1 }
   if requests[index].unsettled > 0 { return }
 
   request = requests.remove(index)
-  @tell(edit tx, ticket.caller, :done(@name_of(request.file)))
+  name = @name_of(request.file)
+  ending: Notice = if request.lost_count == 0 {
+    :done(name)
+  } else {
+    :incomplete(name, request.lost_count)
+  }
+
+  @tell(edit tx, ticket.caller, ending)
 }
 
-pub fn Library.cancel(edit self, edit tx: Tx, caller: CallerId, name: Str) {
+pub fn Library.cancel(edit self, edit tx: Tx, caller: CallerId, name: Str, now: MonotonicTime) {
   @withdraw(@open_request(caller, name))
   @tell(edit tx, caller, :canceled(name))
-  @dispatch(edit tx)
+  @dispatch(edit tx, now)
 }
 
 // Ends all of a stalled caller's requests, or each in its turn would hold a drive for the timeout.
@@ -159,7 +182,7 @@ pub fn Library.drop_stalled_callers(edit self, edit tx: Tx, now: MonotonicTime) 
     }
   }
 
-  @dispatch(edit tx)
+  @dispatch(edit tx, now)
 }
 
 pub fn Library.time_to_next_stall(self, now: MonotonicTime) -> Duration {
@@ -192,31 +215,50 @@ fn Library.name_of(self, file: FileId) -> Text { @catalog.files[file].name }
 
 pub fn Library.job_of(self, drive: DriveId) -> Job? { @drives[drive].job }
 
-pub fn Library.finish_mount(edit self, edit tx: Tx, drive: DriveId) {
+pub fn Library.finish_mount(edit self, edit tx: Tx, drive: DriveId, now: MonotonicTime) {
   @drives[drive].job = none
-  @dispatch(edit tx)
+  @dispatch(edit tx, now)
 }
 
 // The piece goes to whoever wants it now, who may not be who wanted it when the read began.
+// `contents` is none if the spot was bad.
 pub fn Library.finish_read(
   edit self,
   edit tx: Tx,
   drive: DriveId,
-  contents: Contents,
+  contents: Contents?,
   now: MonotonicTime,
 ) {
   :read(spot) = @drives[drive].job.take() else panic("the drive was reading")
   piece = @catalog.piece_at(spot) else panic("only pieces are read")
   tickets = @backlog.edit_value(backlog => backlog.take_piece(piece))
-  if not tickets.is_empty() { @staging.stage(drive, piece, contents, tickets, now) }
-  for ticket in tickets { @offer(edit tx, ticket, piece, contents) }
-  @dispatch(edit tx)
+  if contents is some(bytes) {
+    if not tickets.is_empty() { @staging.stage(drive, piece, bytes, tickets, now) }
+    for ticket in tickets { @offer(edit tx, ticket, piece, bytes) }
+  } else {
+    @fall_back(edit tx, piece, spot, tickets)
+  }
+
+  @dispatch(edit tx, now)
+}
+
+// Has the requests wait for the piece's second copy, or tells them that it's lost.
+fn Library.fall_back(edit self, edit tx: Tx, piece: Piece, failed: Spot, tickets: [Ticket]) {
+  fallback = @catalog.fallback(piece, failed)
+  for ticket in tickets {
+    if fallback is some(run) {
+      @backlog.edit_value(backlog => backlog.add(ticket, [run]))
+    } else {
+      @tell(edit tx, ticket.caller, :lost(@name_of(piece.file), piece.number))
+      @settle_piece(edit tx, ticket, :lost)
+    }
+  }
 }
 
 // Gives a job to every drive that can take one. Call it after anything that the planner looks at
 // has changed, or a slot has been freed.
-fn Library.dispatch(edit self, edit tx: Tx) {
-  while planner.next_mount(@backlog.needs, @drives) is some(mount) {
+fn Library.dispatch(edit self, edit tx: Tx, now: MonotonicTime) {
+  while planner.next_mount(@backlog.needs, @drives, now, @wait_limit) is some(mount) {
     @drives[mount.drive] = Drive { tape: mount.tape, head: 0, job: :mount(mount.tape) }
     tx.wake_all(job_assigned.derive(mount.drive))
   }

@@ -12,15 +12,21 @@ fn extent(tape: catalog.Tape, start: catalog.Position, pieces: catalog.Length) -
 }
 
 // Callers 1, 2 and 3 are connected.
-fn Bench.new(drive_count: Size = 1, slots_per_drive: Size = 8) -> Bench {
+fn Bench.new(drive_count: Size = 1, slots_per_drive: Size = 8, bad: [(Size, Size)] = []) -> Bench {
   files: List<ListedFile> = [
-    ListedFile { name: "ice", size: 3, first_copy: [extent(1, 10, 3)] },
+    ListedFile {
+      name: "ice",
+      size: 3,
+      first_copy: [extent(1, 10, 3)],
+      second_copy: [extent(4, 20, 3)],
+    },
     ListedFile { name: "sky", size: 3, first_copy: [extent(2, 0, 2), extent(1, 0, 1)] },
     ListedFile { name: "sea", size: 1, first_copy: [extent(3, 0, 1)] },
     ListedFile { name: "nil", size: 0, first_copy: [] },
   ]
-  policy = Policy { drive_count, slots_per_drive, ack_timeout: 30s }
-  var library = Library(Frozen.of(Catalog(Listing { piece_size: 1, files })), policy)
+  bad_spots = bad.map(((tape, position)) => Spot { tape, position })
+  policy = Policy { drive_count, slots_per_drive, ack_timeout: 30s, wait_limit: 10m }
+  var library = Library(Frozen.of(Catalog(Listing { piece_size: 1, files, bad_spots })), policy)
   for _ in 0..3 { _ = library.connect() }
   Bench { library }
 }
@@ -28,7 +34,7 @@ fn Bench.new(drive_count: Size = 1, slots_per_drive: Size = 8) -> Bench {
 fn Bench.get(edit self, caller: CallerId, name: Str) { @library.get(edit @tx, caller, name, @now) }
 
 fn Bench.acknowledge(edit self, caller: CallerId, name: Str, number: Size) {
-  @library.acknowledge(edit @tx, caller, name, number)
+  @library.acknowledge(edit @tx, caller, name, number, @now)
 }
 
 fn Bench.wait(edit self, time: Duration) {
@@ -40,11 +46,17 @@ fn Bench.wait(edit self, time: Duration) {
 fn Bench.step(edit self, drive: DriveId = 0) -> Text? {
   match try @library.job_of(drive) {
     :mount(tape) => {
-      @library.finish_mount(edit @tx, drive)
+      @library.finish_mount(edit @tx, drive, @now)
       "mount {tape}"
     }
     :read(spot) => {
-      @library.finish_read(edit @tx, drive, Frozen.of(copy "x".bytes), @now)
+      contents: Contents? = if @library.catalog.is_bad(spot) {
+        none
+      } else {
+        Frozen.of(copy "x".bytes)
+      }
+
+      @library.finish_read(edit @tx, drive, contents, @now)
       "{spot.tape}:{spot.position}"
     }
   }
@@ -111,10 +123,10 @@ test "a caller who cancels or leaves frees the drive" {
   bench.get(2, "sea")
   expect bench.run() == "mount 1, 1:10"
   if each(true, false) {
-    bench.library.cancel(edit bench.tx, 1, "ice")
+    bench.library.cancel(edit bench.tx, 1, "ice", bench.now)
     expect bench.heard(1) == "ACCEPTED ice 3 3 1, CANCELED ice"
   } else {
-    bench.library.disconnect(edit bench.tx, 1)
+    bench.library.disconnect(edit bench.tx, 1, bench.now)
   }
 
   expect bench.run() == "mount 3, 3:0"
@@ -161,4 +173,29 @@ test "callers who stall one after another can't keep a slot" {
   expect bench.heard(3) == "ACCEPTED ice 3 3 1"
   bench.wait(10s)
   expect bench.run() == "1:11"
+}
+
+test "a bad spot is read once from the second copy, after the rest of the sweep" {
+  var bench = Bench(bad: [(1, 11)])
+  bench.get(1, "ice")
+  bench.get(2, "ice")
+  expect bench.run() == "mount 1, 1:10, 1:11, 1:12, mount 4, 4:21"
+  expect bench.heard(each(1, 2))
+    == "ACCEPTED ice 3 3 1, PIECE ice 0 1, PIECE ice 2 1, PIECE ice 1 1"
+}
+
+test "a piece that's bad in both copies is lost, and the rest are delivered" {
+  var bench = Bench(bad: [(1, 11), (4, 21)])
+  bench.get(1, "ice")
+  _ = bench.run()
+  for number in [0, 2] { bench.acknowledge(1, "ice", number) }
+  expect bench.heard(1)
+    == "ACCEPTED ice 3 3 1, PIECE ice 0 1, PIECE ice 2 1, LOST ice 1, INCOMPLETE ice 1"
+}
+
+test "a bad piece with no second copy is lost" {
+  var bench = Bench(bad: [(3, 0)])
+  bench.get(1, "sea")
+  _ = bench.run()
+  expect bench.heard(1) == "ACCEPTED sea 1 1 1, LOST sea 0, INCOMPLETE sea 1"
 }

@@ -24,6 +24,7 @@ data Options is cli.Cli {
   drives: DriveCount = 2,         // how many tapes can be mounted at once
   staging: SlotCount = 8,         // how many unacknowledged pieces are held for each drive
   ack_timeout: AckTimeout = 30s,  // how long a caller has to acknowledge a piece
+  wait_limit: Delay = 10m,        // how long a request waits before it comes first
   mount_time: Delay = 5s,         // how long it takes to change tapes
   wind_time: Delay = 1ms,         // how long it takes to wind past one piece
   read_time: Delay = 50ms,        // how long it takes to read one piece
@@ -37,6 +38,7 @@ fn main() {
     drive_count: options.drives,
     slots_per_drive: options.staging,
     ack_timeout: options.ack_timeout,
+    wait_limit: options.wait_limit,
   }
 
   speeds = Speeds { mount: options.mount_time, wind: options.wind_time, read: options.read_time }

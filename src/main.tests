@@ -6,7 +6,12 @@ const catalog_json = """
   \{"piece_size": 16, "files": [
     \{"name": "ice", "size": 20, "first_copy": [\{"tape": 1, "start": 10, "pieces": 2}]},
     \{"name": "sky", "size": 48, "first_copy": [
-      \{"tape": 2, "start": 0, "pieces": 2}, \{"tape": 1, "start": 0, "pieces": 1}]}
+      \{"tape": 2, "start": 0, "pieces": 2}, \{"tape": 1, "start": 0, "pieces": 1}]},
+    \{"name": "sea", "size": 3200, "first_copy": [\{"tape": 3, "start": 0, "pieces": 200}]},
+    \{"name": "old", "size": 20, "first_copy": [\{"tape": 4, "start": 0, "pieces": 2}],
+      "second_copy": [\{"tape": 5, "start": 7, "pieces": 2}]}
+  ], "bad_spots": [
+    \{"tape": 4, "position": 0}, \{"tape": 4, "position": 1}, \{"tape": 5, "position": 8}
   ]}
   """
 
@@ -40,6 +45,14 @@ test "a file arrives once its tape is mounted, and is done once it's acknowledge
     expect receive_after(2s, "a") == ice_pieces
     expect send("a", "ACK ice 1\n") == ""
     expect send("a", "ACK ice 0\n") == "DONE ice\n"
+  })
+}
+
+test "a bad spot is read from the second copy, or reported if that's bad too" with scenarios {
+  with_server(() => {
+    _ = send("a", "GET old\n")
+    expect receive_after(11s, "a") == "PIECE old 0 16\nold 0\nold 0\nold LOST old 1\n"
+    expect send("a", "ACK old 0\n") == "INCOMPLETE old 1\n"
   })
 }
 
@@ -86,6 +99,21 @@ test "a caller who doesn't acknowledge gives up the drive at the timeout" with s
   })
 }
 
+test "an overdue request takes the drive from a newer one, unless that's overdue too"
+    with scenarios {
+  // The sweep for the newer request would last until 205 s, and a mount takes 5 s more.
+  (gap, quiet_until) = each((10s, 64s), (0s, 209s))
+  with_server("--drives 1 --staging 256 --read-time 1s --ack-timeout 1h --wait-limit 1m", () => {
+    _ = send("first", "GET sea\n")
+    _ = send("older", "GET ice\n")
+    wait(gap)
+    _ = send("newer", "GET sea\n")
+    close("first")
+    expect receive_after(quiet_until - gap - 1s, "older") == ""
+    expect receive_after(4s, "older") == ice_pieces
+  })
+}
+
 test "a caller may be silent for as long as its tape takes" with scenarios {
   with_server("--mount-time 10m", () => {
     _ = send("a", "GET ice\n")
@@ -95,7 +123,8 @@ test "a caller may be silent for as long as its tape takes" with scenarios {
 
 test "LIST gives each file's size and pieces" with scenarios {
   with_server(() => {
-    expect send("a", "LIST\n") == "FILE ice 20 2\nFILE sky 48 3\nEND\n"
+    expect send("a", "LIST\n")
+      == "FILE ice 20 2\nFILE sky 48 3\nFILE sea 3200 200\nFILE old 20 2\nEND\n"
   })
 }
 

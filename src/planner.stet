@@ -1,5 +1,5 @@
 // Decides what the drives do next: which tape to mount, and which spot to read.
-import ./backlog { Need }
+import ./backlog { Need, Ticket }
 import ./catalog { Spot, Tape }
 
 pub type DriveId = Size
@@ -54,14 +54,19 @@ fn first_needed(needs: [Need], tape: Tape, from: Size) -> Size? {
   max(nearest.run.start, from)
 }
 
-fn lies_ahead(need: Need, tape: Tape, from: Size) -> Bool {
-  need.run.tape == tape and from < need.run.start + need.run.count
+fn lies_ahead(need: Need, tape: Tape?, from: Size) -> Bool {
+  tape == need.run.tape and from < need.run.start + need.run.count
 }
 
 // ## Changing tapes
 
 // Returns a mount to begin now, or none if every tape should stay where it is.
-pub fn next_mount(needs: [Need], drives: [Drive]) -> Mount? {
+pub fn next_mount(
+  needs: [Need],
+  drives: [Drive],
+  now: MonotonicTime,
+  wait_limit: Duration,
+) -> Mount? {
   // A mount is for a tape that's wanted and isn't in a drive, and it interrupts no job.
   claim if result is some(mount) {
     mount.drive < drives.size
@@ -70,9 +75,63 @@ pub fn next_mount(needs: [Need], drives: [Drive]) -> Mount? {
       and (any need in needs { need.run.tape == mount.tape })
   }
 
-  drive = try spare_drive(needs, drives)
-  shelved = needs.filter(need => not drives.any(each => each.tape == need.run.tape))
-  Mount { drive, tape: try best_tape(shelved, needs) }
+  // **The waiting limit.** Once a request has passed it, no tape is mounted solely for newer ones.
+  claim if result is some(mount) {
+    every late in needs {
+      if now - late.ticket.made_at > wait_limit {
+        any need in needs {
+          need.run.tape == mount.tape and need.ticket.number <= late.ticket.number
+        }
+      }
+    }
+  }
+
+  // The oldest overdue request is never kept from a drive that's between jobs, unless that drive's
+  // tape has something for an overdue request.
+  claim if result is none {
+    every late in needs {
+      if now - late.ticket.made_at > wait_limit
+          and is_oldest(needs, late)
+          and is_shelved(drives, late.run.tape) {
+        every drive in drives {
+          drive.job is not none or any need in needs {
+            drive.tape == need.run.tape and now - need.ticket.made_at > wait_limit
+          }
+        }
+      }
+    }
+  }
+
+  // Until some request is overdue, no drive stands unused while a wanted tape is on the shelf.
+  claim if result is none and (every need in needs { now - need.ticket.made_at <= wait_limit }) {
+    (every need in needs { not is_shelved(drives, need.run.tape) }) or every drive in drives {
+      drive.job is not none or any need in needs { drive.tape == need.run.tape }
+    }
+  }
+
+  if drives.all(drive => drive.job is not none) { return none }
+
+  overdue = needs.filter(need => is_overdue(need.ticket, now, wait_limit))
+  oldest = overdue.min_by(need => need.ticket.number) else {
+    drive = try spare_drive(needs, drives)
+    return Mount { drive, tape: try best_tape(needs, needs, drives) }
+  }
+
+  urgent = overdue.filter(need => need.ticket.number == oldest.ticket.number)
+  drive = spare_drive(needs, drives) else drive_to_take_over(urgent, overdue, drives)
+  Mount { drive: try drive, tape: try best_tape(urgent, needs, drives) }
+}
+
+spec fn is_oldest(needs: [Need], need: Need) -> Bool {
+  every other in needs { need.ticket.number <= other.ticket.number }
+}
+
+spec fn is_shelved(drives: [Drive], tape: Tape) -> Bool {
+  every drive in drives { drive.tape != tape }
+}
+
+pub fn is_overdue(ticket: Ticket, now: MonotonicTime, wait_limit: Duration) -> Bool {
+  now - ticket.made_at > wait_limit
 }
 
 // Prefers an empty drive, since a tape that's left mounted may be wanted again.
@@ -81,14 +140,26 @@ fn spare_drive(needs: [Need], drives: [Drive]) -> DriveId? {
     else drives.find_where(drive => drive.job is none and not is_wanted(needs, drive.tape))
 }
 
+// Finds a drive whose tape can be unloaded for the oldest overdue request. A sweep may go on while
+// it's on its way to another overdue request's piece. Otherwise, once everyone was overdue, the
+// drives would change tapes for each request in turn and never catch up.
+fn drive_to_take_over(urgent: [Need], overdue: [Need], drives: [Drive]) -> DriveId? {
+  drives.find_where(
+    drive => drive.job is none
+      and not is_wanted(urgent, drive.tape)
+      and not overdue.any(need => lies_ahead(need, drive.tape, drive.head))
+  )
+}
+
 fn is_wanted(needs: [Need], tape: Tape?) -> Bool { needs.any(need => tape == need.run.tape) }
 
-// Of the candidates' tapes, returns the one that the most requests are waiting for. A tie goes to
-// the oldest request.
-fn best_tape(candidates: [Need], needs: [Need]) -> Tape? {
-  if candidates.is_empty() { return none }
+// Of the candidates' tapes that aren't in a drive, returns the one that the most requests are
+// waiting for. A tie goes to the oldest request.
+fn best_tape(candidates: [Need], needs: [Need], drives: [Drive]) -> Tape? {
+  shelved = candidates.filter(need => not drives.any(drive => drive.tape == need.run.tape))
+  if shelved.is_empty() { return none }
   demand = requests_by_tape(needs)
-  candidates.min_by(need => (-demand[need.run.tape], need.ticket.number))?.run.tape
+  shelved.min_by(need => (-demand[need.run.tape], need.ticket.number))?.run.tape
 }
 
 fn requests_by_tape(needs: [Need]) -> Map<Tape, Int> {

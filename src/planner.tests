@@ -10,6 +10,11 @@ fn need(request: Int, tape: Tape, start: Size = 0, count: Size = 1) -> Need {
   }
 }
 
+// The waiting limit is ten minutes.
+fn mount_at(time: Duration, needs: [Need], drives: [Drive]) -> Mount? {
+  next_mount(needs, drives, MonotonicTime.distant_past() + time, 10m)
+}
+
 test "a sweep goes forward from the head, and then starts again" {
   needs = [need(1, 7, start: 50), need(2, 7, start: 10, count: 5), need(3, 8, start: 20)]
   (head, position) = each((0, 10), (12, 12), (15, 50), (50, 50), (51, 10))
@@ -20,20 +25,48 @@ test "a sweep goes forward from the head, and then starts again" {
 
 test "the tape that most requests want is mounted first" {
   needs = [need(1, 7, start: 0), need(1, 7, start: 5), need(1, 7, start: 9), need(2, 8), need(3, 8)]
-  expect next_mount(needs, [Drive {}]) == Mount { drive: 0, tape: 8 }
-  expect next_mount(needs, [Drive { tape: 8 }, Drive {}]) == Mount { drive: 1, tape: 7 }
+  expect mount_at(9m, needs, [Drive {}]) == Mount { drive: 0, tape: 8 }
+  expect mount_at(9m, needs, [Drive { tape: 8 }, Drive {}]) == Mount { drive: 1, tape: 7 }
 }
 
 test "a tie between tapes goes to the oldest request" {
-  expect next_mount([need(2, 7), need(1, 8)], [Drive {}]) == Mount { drive: 0, tape: 8 }
+  expect mount_at(9m, [need(2, 7), need(1, 8)], [Drive {}]) == Mount { drive: 0, tape: 8 }
 }
 
 test "an empty drive is used before a tape is unloaded" {
-  expect next_mount([need(1, 7)], [Drive { tape: 8 }, Drive {}]) == Mount { drive: 1, tape: 7 }
-  expect next_mount([need(1, 7)], [Drive { tape: 8 }]) == Mount { drive: 0, tape: 7 }
+  expect mount_at(9m, [need(1, 7)], [Drive { tape: 8 }, Drive {}]) == Mount { drive: 1, tape: 7 }
+  expect mount_at(9m, [need(1, 7)], [Drive { tape: 8 }]) == Mount { drive: 0, tape: 7 }
 }
 
 test "a tape stays while it's wanted, or while its drive is busy" {
-  expect next_mount([need(1, 7), need(2, 8)], [Drive { tape: 8, head: 99 }]) is none
-  expect next_mount([need(1, 7)], [Drive { tape: 8, job: :mount(8) }]) is none
+  expect mount_at(9m, [need(1, 7), need(2, 8)], [Drive { tape: 8, head: 99 }]) is none
+  expect mount_at(9m, [need(1, 7)], [Drive { tape: 8, job: :mount(8) }]) is none
+}
+
+test "an overdue request goes ahead of a more popular tape, just after the limit" {
+  needs = [need(1, 7), need(2, 8), need(3, 8)]
+  expect mount_at(11m, needs, [Drive {}]) == Mount { drive: 0, tape: 8 }
+  expect mount_at(11m + each(1us, 1h, 24h * 36_500), needs, [Drive {}])
+    == Mount { drive: 0, tape: 7 }
+}
+
+test "a free drive stays empty while the overdue request's tape is in another" {
+  expect mount_at(each(12m, 1h), [need(1, 7), need(2, 8)], [Drive { tape: 7 }, Drive {}]) is none
+}
+
+test "an overdue request takes over a drive that's sweeping for newer ones" {
+  needs = [need(1, 7), need(5, 8, start: 0, count: 100)]
+  expect mount_at(12m, needs, [Drive { tape: 8, head: 50 }]) == Mount { drive: 0, tape: 7 }
+  expect mount_at(12m, needs, [Drive { tape: 8, head: 50 }, Drive { tape: 9 }])
+    == Mount { drive: 1, tape: 7 }
+}
+
+test "a sweep for another overdue request is finished, but isn't begun again" {
+  needs = [need(1, 7), need(2, 8, start: 0, count: 100)]
+  expect mount_at(1h, needs, [Drive { tape: 8, head: 99 }]) is none
+  expect mount_at(1h, needs, [Drive { tape: 8, head: 100 }]) == Mount { drive: 0, tape: 7 }
+}
+
+test "an overdue request's own tape isn't unloaded for another of its tapes" {
+  expect mount_at(1h, [need(1, 7), need(1, 8)], [Drive { tape: 8, head: 50 }]) is none
 }

@@ -34,7 +34,9 @@ pub table Refusal   | word: Str {
 pub type Notice =
   | accepted(name: Text, size: Size, piece_count: Size, piece_size: Size)
   | piece(name: Text, number: Size, contents: Contents)
+  | lost(name: Text, number: Size)
   | done(name: Text)
+  | incomplete(name: Text, lost_count: Size)
   | canceled(name: Text)
   | stalled(name: Text)
   | refused(name: Text, reason: Refusal)
@@ -45,7 +47,9 @@ pub fn Notice.line(self) -> Text {
     :accepted(name, size, piece_count, piece_size) =>
       "ACCEPTED {name} {size} {piece_count} {piece_size}"
     :piece(name, number, contents) => "PIECE {name} {number} {contents.size}"
+    :lost(name, number) => "LOST {name} {number}"
     :done(name) => "DONE {name}"
+    :incomplete(name, lost_count) => "INCOMPLETE {name} {lost_count}"
     :canceled(name) => "CANCELED {name}"
     :stalled(name) => "STALLED {name}"
     :refused(name, reason) => "REFUSED {name} {reason.word}"

@@ -24,7 +24,7 @@ pub fn options(catalog: Catalog) -> listener.Options {
 unique type Session { caller: CallerId } cleanup disconnect(caller)
 
 fn disconnect(caller: CallerId) {
-  shared_state.change(Shared, (state, tx) => state.disconnect(edit tx, caller))
+  shared_state.change(Shared, (state, tx) => state.disconnect(edit tx, caller, Clock.monotonic()))
 }
 
 pub fn handle_connection(edit connection: listener.Connection, catalog: Catalog) {
@@ -64,10 +64,11 @@ fn read_line_or_notice(edit connection: listener.Connection, caller: CallerId) -
 }
 
 fn act(caller: CallerId, name: Str, action: Action) {
+  now = Clock.monotonic()
   shared_state.change(Shared, (state, tx) => match action {
-    :get => state.get(edit tx, caller, name, Clock.monotonic())
-    :acknowledge(number) => state.acknowledge(edit tx, caller, name, number)
-    :cancel => state.cancel(edit tx, caller, name)
+    :get => state.get(edit tx, caller, name, now)
+    :acknowledge(number) => state.acknowledge(edit tx, caller, name, number, now)
+    :cancel => state.cancel(edit tx, caller, name, now)
   }) catch reason {
     shared_state.change(Shared, (state, tx) => state.tell(edit tx, caller, :refused(name, reason)))
   }

@@ -24,10 +24,17 @@ fn run_drive(id: DriveId, catalog: Catalog, speeds: Speeds) {
     match job {
       :mount(tape) => {
         drive.mount(tape)
-        shared_state.change(Shared, (state, tx) => state.finish_mount(edit tx, id))
+        shared_state.change(
+          Shared,
+          (state, tx) => state.finish_mount(edit tx, id, Clock.monotonic()),
+        )
       }
       :read(spot) => {
-        contents = Frozen.of(drive.read(catalog, spot.position))
+        contents = drive.read(catalog, spot.position).map(bytes => Frozen.of(bytes))
+        if contents is none {
+          Log.line("bad spot at position {spot.position} of tape {spot.tape}")
+        }
+
         shared_state.change(
           Shared,
           (state, tx) => state.finish_read(edit tx, id, contents, Clock.monotonic()),
