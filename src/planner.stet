@@ -5,8 +5,14 @@ import ./catalog { Spot, Tape }
 pub type DriveId = Size
 pub type Job = mount(Tape) | read(Spot)
 
-// While a drive has a job, `tape` and `head` say where it will be once that's done.
-pub data Drive { tape: Tape? = none, head: Size = 0, job: Job? = none }
+// While a drive has a job, `tape` and `head` say where it will be once that's done, and
+// `busy_until` when that should be.
+pub data Drive {
+  tape: Tape? = none,
+  head: Size = 0,
+  job: Job? = none,
+  busy_until: MonotonicTime = MonotonicTime.distant_past(),
+}
 
 pub data Mount { drive: DriveId, tape: Tape }
 
@@ -153,13 +159,23 @@ fn drive_to_take_over(urgent: [Need], overdue: [Need], drives: [Drive]) -> Drive
 
 fn is_wanted(needs: [Need], tape: Tape?) -> Bool { needs.any(need => tape == need.run.tape) }
 
-// Of the candidates' tapes that aren't in a drive, returns the one that the most requests are
-// waiting for. A tie goes to the oldest request.
+// Of the candidates' tapes that aren't in a drive, returns the one that ranks first.
 fn best_tape(candidates: [Need], needs: [Need], drives: [Drive]) -> Tape? {
   shelved = candidates.filter(need => not drives.any(drive => drive.tape == need.run.tape))
   if shelved.is_empty() { return none }
   demand = requests_by_tape(needs)
-  shelved.min_by(need => (-demand[need.run.tape], need.ticket.number))?.run.tape
+  shelved.min_by(need => rank(need, demand))?.run.tape
+}
+
+// Sorts needs so that each tape first appears in the order that it would be mounted in.
+pub fn best_first(needs: [Need]) -> List<Need> {
+  demand = requests_by_tape(needs)
+  needs.sorted_by(need => rank(need, demand))
+}
+
+// The tape that the most requests are waiting for comes first. A tie goes to the oldest request.
+fn rank(need: Need, demand: Map<Tape, Int>) -> (Int, Int) {
+  (-demand[need.run.tape], need.ticket.number)
 }
 
 fn requests_by_tape(needs: [Need]) -> Map<Tape, Int> {

@@ -1,0 +1,53 @@
+import ./catalog { Run, Spot }
+
+const now = MonotonicTime.distant_past() + 24h
+
+fn need(request: Int, tape: Tape, start: Size, count: Size, age: Duration = 0s) -> Need {
+  Need {
+    ticket: Ticket { number: request, caller: request, made_at: now - age },
+    run: Run { file: 0, first: 0, count, tape, start },
+  }
+}
+
+// Returns each request's wait in seconds, oldest first. The waiting limit is 1,000 s.
+fn waits(needs: [Need], drives: [Drive]) -> List<Int> {
+  speeds = Speeds { mount: 100s, wind: 1s, read: 10s }
+  times = finish_times(needs, drives, speeds, 1_000s, now).into_list()
+  times.sorted_by(((ticket, _)) => ticket.number).map(((_, time)) => (time - now).seconds())
+}
+
+test "a wait is the mounts, the winding and the reads that come first" {
+  needs = [need(1, 7, 5, 2), need(2, 8, 0, 1)]
+  expect waits(needs, [Drive {}]) == [125, 242]
+  expect waits(needs, [Drive {}, Drive {}]) == [125, 110]
+  expect waits([], [Drive {}]) == []
+}
+
+test "shared pieces are counted once, and a popular tape comes first" {
+  expect waits([need(1, 7, 0, 1), need(2, 8, 0, 4), need(3, 8, 1, 2)], [Drive {}])
+    == [254, 140, 130]
+}
+
+test "a job in progress counts for the time that it has left" {
+  needs = [need(1, 7, 0, 2), need(2, 7, 5, 2)]
+  expect waits(needs, [Drive { tape: 7, job: :mount(7), busy_until: now + 30s }]) == [50, 73]
+
+  reading = Drive {
+    tape: 7,
+    head: 6,
+    job: :read(Spot { tape: 7, position: 5 }),
+    busy_until: now + 4s,
+  }
+
+  expect waits(needs, [reading]) == [41, 14]
+}
+
+test "an overdue request comes first, and holds up the other drives' mounts" {
+  needs = [need(1, 7, 0, 1, age: 1h), need(2, 8, 0, 1), need(3, 8, 0, 1)]
+  expect waits(needs, [Drive {}, Drive {}]) == [110, 220, 220]
+}
+
+test "a request that will become overdue interrupts a newer one's long sweep" {
+  needs = [need(1, 7, 0, 1, age: 500s), need(2, 8, 0, 1_000)]
+  expect waits(needs, [Drive { tape: 8 }]) == [610, 10_211]
+}
