@@ -4,15 +4,18 @@ import shared_state { SharedState, Table, Tx, Visitor }
 import tasks
 import ./backlog { Backlog, CallerId, Ticket }
 import ./catalog { Catalog, FileId, Piece, Spot }
+import ./forecast
+import ./hardware { Speeds }
 import ./planner { Drive, DriveId, Job }
 import ./protocol { Notice, Refusal }
 import ./staging { AckTimeout, Contents, Staging }
 
 pub const max_requests_per_caller = 16
 
-// Derive these by the caller's id and the drive's.
+// Derive the first two by the caller's id and the drive's.
 pub const notice_queued = tasks.Notify.new()
 pub const job_assigned = tasks.Notify.new()
+pub const request_made = tasks.Notify.new()
 
 pub shared port Shared = SharedState<Library>
 
@@ -22,6 +25,7 @@ pub data Policy {
   slots_per_drive: Size,
   ack_timeout: AckTimeout,
   wait_limit: Duration,
+  estimate_every: Duration,
 }
 
 // `unsettled` counts the pieces that are neither acknowledged nor lost, whether read or not.
@@ -32,6 +36,7 @@ data Caller { requests: List<Request> = [], outbox: List<Notice> = [] }
 // Every change copies the fields that aren't Frozen or in a Table.
 pub type Library {
   catalog: Frozen<Catalog>,
+  speeds: Speeds,
   wait_limit: Duration,
   backlog: Frozen<Backlog> = Frozen.of(Backlog()),
   staging: Staging,
@@ -39,11 +44,14 @@ pub type Library {
   callers: Table<CallerId, Caller> = Table(),
   next_caller: CallerId = 1,
   next_request: Int = 1,
+  // Requests from this number on have yet to get an estimate.
+  first_unestimated: Int = 1,
 }
 
-pub fn Library.new(take catalog: Frozen<Catalog>, policy: Policy) -> Library {
+pub fn Library.new(take catalog: Frozen<Catalog>, policy: Policy, speeds: Speeds) -> Library {
   Library {
     catalog,
+    speeds,
     wait_limit: policy.wait_limit,
     staging: Staging(policy.slots_per_drive, policy.ack_timeout),
     drives: List.filled(policy.drive_count, Drive {}),
@@ -106,6 +114,7 @@ pub fn Library.get(edit self, edit tx: Tx, caller: CallerId, name: Str, now: Mon
   @callers.at_to_edit(caller).requests
     .push(Request { ticket, file: id, unsettled: file.piece_count })
   @backlog.edit_value(backlog => backlog.add(ticket, file.first_copy))
+  tx.wake_all(request_made)
   @offer_staged_pieces(edit tx, id, now)
   @dispatch(edit tx, now)
 }
@@ -211,6 +220,25 @@ fn Library.find_request(self, caller: CallerId, file: FileId) -> Request? {
 
 fn Library.name_of(self, file: FileId) -> Text { @catalog.files[file].name }
 
+// ## Estimates
+
+pub type Audience = new_requests | everyone
+
+pub fn Library.has_new_requests(self) -> Bool { @first_unestimated < @next_request }
+
+// A request whose pieces have all been read gets none.
+pub fn Library.send_estimates(edit self, edit tx: Tx, audience: Audience, now: MonotonicTime) {
+  for ticket, finish in forecast.finish_times(@backlog.needs, @drives, @speeds, @wait_limit, now) {
+    if audience is :new_requests and ticket.number < @first_unestimated { continue }
+    request = @callers.at(ticket.caller).requests.first_where(each => each.ticket == ticket)
+      else panic("a request's pieces are withdrawn with it")
+    seconds = (finish - now).round_up(1s).seconds()
+    @tell(edit tx, ticket.caller, :estimate(@name_of(request.file), seconds))
+  }
+
+  @first_unestimated = @next_request
+}
+
 // ## Drives
 
 pub fn Library.job_of(self, drive: DriveId) -> Job? { @drives[drive].job }
@@ -259,13 +287,15 @@ fn Library.fall_back(edit self, edit tx: Tx, piece: Piece, failed: Spot, tickets
 // has changed, or a slot has been freed.
 fn Library.dispatch(edit self, edit tx: Tx, now: MonotonicTime) {
   while planner.next_mount(@backlog.needs, @drives, now, @wait_limit) is some(mount) {
-    @drives[mount.drive] = Drive { tape: mount.tape, head: 0, job: :mount(mount.tape) }
+    busy_until = now + @speeds.time_to_mount(@drives[mount.drive].head)
+    @drives[mount.drive] = Drive { tape: mount.tape, head: 0, job: :mount(mount.tape), busy_until }
     tx.wake_all(job_assigned.derive(mount.drive))
   }
 
   for id, edit drive in @drives {
     if drive.job is not none or not @staging.has_room(id) { continue }
     spot = planner.next_read(@backlog.needs, drive) else continue
+    drive.busy_until = now + @speeds.time_to_wind(drive.head, spot.position) + @speeds.read
     drive.head = spot.position + 1
     drive.job = :read(spot)
     tx.wake_all(job_assigned.derive(id))

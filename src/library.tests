@@ -1,6 +1,8 @@
 import ./catalog { Extent, ListedFile, Listing, Spot }
 
-// Runs a Library by hand, with drives that take no time.
+const speeds = Speeds { mount: 100s, wind: 1s, read: 10s }
+
+// Runs a Library by hand. Its time passes only when a test says so.
 type Bench {
   library: Library,
   tx: Tx = Tx.for_test(),
@@ -25,8 +27,16 @@ fn Bench.new(drive_count: Size = 1, slots_per_drive: Size = 8, bad: [(Size, Size
     ListedFile { name: "nil", size: 0, first_copy: [] },
   ]
   bad_spots = bad.map(((tape, position)) => Spot { tape, position })
-  policy = Policy { drive_count, slots_per_drive, ack_timeout: 30s, wait_limit: 10m }
-  var library = Library(Frozen.of(Catalog(Listing { piece_size: 1, files, bad_spots })), policy)
+  policy = Policy {
+    drive_count,
+    slots_per_drive,
+    ack_timeout: 30s,
+    wait_limit: 10m,
+    estimate_every: 5s,
+  }
+
+  var library =
+    Library(Frozen.of(Catalog(Listing { piece_size: 1, files, bad_spots })), policy, speeds)
   for _ in 0..3 { _ = library.connect() }
   Bench { library }
 }
@@ -198,4 +208,20 @@ test "a bad piece with no second copy is lost" {
   bench.get(1, "sea")
   _ = bench.run()
   expect bench.heard(1) == "ACCEPTED sea 1 1 1, LOST sea 0, INCOMPLETE sea 1"
+}
+
+test "a new request gets an estimate, and a round updates everyone's" {
+  var bench = Bench()
+  bench.get(1, "sea")
+  bench.library.send_estimates(edit bench.tx, :new_requests, bench.now)
+  expect bench.heard(1) == "ACCEPTED sea 1 1 1, WAIT sea 110"
+
+  bench.wait(20.5s)
+  bench.get(2, "ice")
+  bench.library.send_estimates(edit bench.tx, :new_requests, bench.now)
+  expect bench.heard(1) == ""
+  expect bench.heard(2) == "ACCEPTED ice 3 3 1, WAIT ice 231"
+
+  bench.library.send_estimates(edit bench.tx, :everyone, bench.now)
+  expect bench.heard(1) == "WAIT sea 90"
 }

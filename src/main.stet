@@ -15,6 +15,7 @@ import ./workers
 
 type DriveCount = Int where 1 <= it <= 64
 type SlotCount = Int where 1 <= it <= 256
+type Interval = Duration where it >= 1s, "has to be at least 1s"
 type Delay = Duration where it >= 0s, "can't be negative"
 
 // Delivers files from a simulated tape library.
@@ -25,6 +26,7 @@ data Options is cli.Cli {
   staging: SlotCount = 8,         // how many unacknowledged pieces are held for each drive
   ack_timeout: AckTimeout = 30s,  // how long a caller has to acknowledge a piece
   wait_limit: Delay = 10m,        // how long a request waits before it comes first
+  estimate_every: Interval = 5s,  // how often callers are told how long they have to wait
   mount_time: Delay = 5s,         // how long it takes to change tapes
   wind_time: Delay = 1ms,         // how long it takes to wind past one piece
   read_time: Delay = 50ms,        // how long it takes to read one piece
@@ -39,12 +41,13 @@ fn main() {
     slots_per_drive: options.staging,
     ack_timeout: options.ack_timeout,
     wait_limit: options.wait_limit,
+    estimate_every: options.estimate_every,
   }
 
   speeds = Speeds { mount: options.mount_time, wind: options.wind_time, read: options.read_time }
 
   address = options.listen
-  with Shared = shared_state.new(Library(catalog, policy), Library.visit_tables) {
+  with Shared = shared_state.new(Library(catalog, policy, speeds), Library.visit_tables) {
     has_listened = listener.serve(
       address.host,
       address.port,

@@ -26,8 +26,18 @@ fn with_server(flags: Str = "", scenario: fn()) {
 }
 
 // Sends text on the named connection, which stays open, and returns what arrives within a second.
-fn send(connection: Str, text: Str) -> Text {
+fn send_with_estimates(connection: Str, text: Str) -> Text {
   write_bytes(connection, text, 1s).bytes().utf8_lossy()
+}
+
+// The same, without the WAIT lines, which can come between any two others.
+fn send(connection: Str, text: Str) -> Text {
+  var kept = ""
+  for i, part in send_with_estimates(connection, text).split_text("WAIT ").list() {
+    kept.add(if i == 0 { part } else { part.cut('\n').1 else panic("half a line") })
+  }
+
+  kept
 }
 
 // Waits, and returns what has arrived.
@@ -53,6 +63,15 @@ test "a bad spot is read from the second copy, or reported if that's bad too" wi
     _ = send("a", "GET old\n")
     expect receive_after(11s, "a") == "PIECE old 0 16\nold 0\nold 0\nold LOST old 1\n"
     expect send("a", "ACK old 0\n") == "INCOMPLETE old 1\n"
+  })
+}
+
+test "a caller gets an estimate at once, and updates until its pieces are read" with scenarios {
+  with_server("--mount-time 17.5s", () => {
+    wait(1s)
+    expect send_with_estimates("a", "GET ice\n") == "ACCEPTED ice 20 2 16\nWAIT ice 18\n"
+    wait(30s)
+    expect send_with_estimates("a", "") == "WAIT ice 14\nWAIT ice 9\nWAIT ice 4\n{ice_pieces}"
   })
 }
 
@@ -102,15 +121,15 @@ test "a caller who doesn't acknowledge gives up the drive at the timeout" with s
 test "an overdue request takes the drive from a newer one, unless that's overdue too"
     with scenarios {
   // The sweep for the newer request would last until 205 s, and a mount takes 5 s more.
-  (gap, quiet_until) = each((10s, 64s), (0s, 209s))
+  (gap, quiet_until) = each((10s, 66s), (0s, 210s))
   with_server("--drives 1 --staging 256 --read-time 1s --ack-timeout 1h --wait-limit 1m", () => {
     _ = send("first", "GET sea\n")
     _ = send("older", "GET ice\n")
     wait(gap)
     _ = send("newer", "GET sea\n")
     close("first")
-    expect receive_after(quiet_until - gap - 1s, "older") == ""
-    expect receive_after(4s, "older") == ice_pieces
+    expect receive_after(quiet_until - gap, "older") == ""
+    expect receive_after(3s, "older") == ice_pieces
   })
 }
 

@@ -33,6 +33,7 @@ pub table Refusal   | word: Str {
 // What the server tells a caller about a file.
 pub type Notice =
   | accepted(name: Text, size: Size, piece_count: Size, piece_size: Size)
+  | estimate(name: Text, seconds: Int)
   | piece(name: Text, number: Size, contents: Contents)
   | lost(name: Text, number: Size)
   | done(name: Text)
@@ -46,6 +47,7 @@ pub fn Notice.line(self) -> Text {
   match self {
     :accepted(name, size, piece_count, piece_size) =>
       "ACCEPTED {name} {size} {piece_count} {piece_size}"
+    :estimate(name, seconds) => "WAIT {name} {seconds}"
     :piece(name, number, contents) => "PIECE {name} {number} {contents.size}"
     :lost(name, number) => "LOST {name} {number}"
     :done(name) => "DONE {name}"

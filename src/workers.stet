@@ -3,12 +3,19 @@ import shared_state
 import tasks
 import ./catalog { Catalog }
 import ./hardware { Speeds, TapeDrive }
-import ./library { Policy, Shared, job_assigned }
+import ./library { Policy, Shared, job_assigned, request_made }
 import ./planner { DriveId }
+
+// A burst of requests shares one forecast, since each looks at the whole backlog.
+const min_forecast_gap = 50ms
 
 // Runs until it's canceled.
 pub fn run(catalog: Catalog, policy: Policy, speeds: Speeds) {
-  _ = tasks.all(() => run_drives(catalog, policy.drive_count, speeds), watch_for_stalls)
+  _ = tasks.all(
+    () => run_drives(catalog, policy.drive_count, speeds),
+    watch_for_stalls,
+    () => send_estimates(policy.estimate_every),
+  )
 }
 
 fn run_drives(catalog: Catalog, count: Size, speeds: Speeds) {
@@ -52,5 +59,21 @@ fn watch_for_stalls() {
       Shared,
       (state, tx) => state.drop_stalled_callers(edit tx, Clock.monotonic()),
     )
+  }
+}
+
+// Sends an estimate for each request soon after it's made, and then for all of them at intervals.
+fn send_estimates(interval: Duration) {
+  var next_round = Clock.monotonic() + interval
+  while tasks.sleep(min_forecast_gap) is :woke {
+    _ = request_made.wait_until(
+      next_round - Clock.monotonic(),
+      () => shared_state.read(Shared, state => state.has_new_requests()),
+    )
+
+    now = Clock.monotonic()
+    audience: library.Audience = if now >= next_round { :everyone } else { :new_requests }
+    if audience is :everyone { next_round = now + interval }
+    shared_state.change(Shared, (state, tx) => state.send_estimates(edit tx, audience, now))
   }
 }
