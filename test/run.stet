@@ -1,21 +1,120 @@
-// Tries the built server over real sockets. It runs in an empty folder, with the program's path in
-// PROGRAM and a free port in PORT.
+// Tries the built server over real sockets, at its limits. It runs in an empty folder, with the
+// program's path in PROGRAM and a free port in PORT.
 import exec
 import io
 import net
 import settings
+import tasks
+import server/listener
+
+data File { name: Text, size: Int }
 
 fn main() {
+  // As many callers as may connect, each with as many requests as it may have.
+  many = List.filled_by(17, i => File { name: "file-{i}", size: 3 * 1024 + i })
+  with_server("a crowd", 1024, many, "--drives 4 --mount-time 20ms --wait-limit 1s", port => {
+    _ = tasks.map_index(1000, _ => download(port, many[..16], 1024))
+  })
+
+  large = [File { name: "large", size: (256 << 20) + 5 }]
+  with_server("the largest pieces", 1 << 20, large, "--mount-time 20ms --read-time 0s", port => {
+    _ = tasks.map_index(3, _ => download(port, large, 1 << 20))
+  })
+
+  // The server can't even finish writing to this caller.
+  with_server(
+    "a caller who never reads",
+    1 << 20,
+    large + many[..1],
+    "--drives 1 --staging 64 --mount-time 20ms --read-time 0s --ack-timeout 5s",
+    port => {
+      stalled = net.connect("127.0.0.1", port)
+      stalled.add("GET large\n".bytes)
+      _ = tasks.sleep(200ms)
+      download(port, many[..1], 1 << 20)
+      stalled.add("LIST\n".bytes)
+    },
+  )
+
+  // The server always has another piece to send to this caller, and has to hear it all the same.
+  steady = [File { name: "steady", size: 200 << 20 }]
+  with_server(
+    "a slow reader",
+    1 << 20,
+    steady,
+    "--drives 1 --staging 256 --mount-time 20ms --read-time 40ms --ack-timeout 5s",
+    port => { download(port, steady, 1 << 20, pause: 50ms) },
+  )
+}
+
+fn with_server<E>(
+  title: Str,
+  piece_size: Int,
+  files: [File],
+  flags: Str,
+  scene: fn(net.Port) fails E,
+) {
   program = Env.get("PROGRAM") else panic("PROGRAM isn't set")
   port = settings.port("PORT") else panic("PORT isn't set")
-  io.save("catalog.json", `{"piece_size": 16, "files": []}`)
-  command = exec.any_program(program, ["--listen", "127.0.0.1:{port}", "--catalog", "catalog.json"])
+  io.save("catalog.json", catalog_json(piece_size, files))
+  words = "--listen 127.0.0.1:{port} --catalog catalog.json {flags}"
+  command = exec.any_program(program, words.words().map(word => Text(word)))
   :started(server) = exec.start(command, exec.Start { output: :pipe, error: :inherit })
     else panic("the server didn't start")
   if Exec.stream(server, :output)?.next() is none { panic("the server didn't start") }
 
-  caller = net.connect("127.0.0.1", port)
-  caller.add("LIST\n".bytes)
-  if (caller.next() else []).utf8_lossy() != "END\n" { panic("wrong listing") }
+  start = Clock.monotonic()
+  scene(port)
+  Console.print("{title} took {Clock.monotonic() - start}")
   if exec.stop(server, :term, 10s) is not :exited(0) { panic("the server didn't stop cleanly") }
+}
+
+// Each file has its first piece on one tape, and any others on a second.
+fn catalog_json(piece_size: Int, files: [File]) -> Text {
+  var entries = List<Text>()
+  for i, file in files {
+    rest = file.size.ceil_div(piece_size) - 1
+    second = if rest == 0 {
+      ""
+    } else {
+      `, {"tape": TAPE, "start": 0, "pieces": REST}`
+        .replace("TAPE", "{2 * i + 1}")
+        .replace("REST", "{rest}")
+    }
+
+    extents = "\{\"tape\": {2 * i}, \"start\": 0, \"pieces\": 1}{second}"
+    entries.push("\{\"name\": \"{file.name}\", \"size\": {file.size}, \"first_copy\": [{extents}]}")
+  }
+
+  "\{\"piece_size\": {piece_size}, \"files\": [{entries.join(", ")}]}"
+}
+
+// Panics unless every piece arrives once, with the right bytes. It pauses after each.
+fn download(port: net.Port, files: [File], piece_size: Int, pause: Duration = 0s) {
+  socket = net.connect("127.0.0.1", port)
+  var connection = listener.wrap_outgoing(socket.id(), 60s)
+  connection.send(files.map(file => "GET {file.name}\n").join(""))
+
+  var seen = Set<(Text, Int)>(), byte_count = 0, done_count = 0
+  while done_count < files.size {
+    line = connection.read_line(512).utf8_lossy()
+    match line.words().list() {
+      ["ACCEPTED", ..] | ["WAIT", ..] => {}
+      ["DONE", _] => done_count += 1
+      ["PIECE", name, number_word, size_word] => {
+        number = number_word.to_int() else panic("bad line: {line}")
+        contents = connection.read_exact(size_word.to_int() else panic("bad line: {line}"))
+        expected = "{name} {number}\n".repeat(piece_size / 4).first_bytes(contents.size).bytes
+        if contents != expected { panic("wrong contents: {line}") }
+        if not seen.add((name, number)) { panic("sent twice: {line}") }
+        byte_count += contents.size
+        connection.send("ACK {name} {number}\n")
+        connection.flush()
+        _ = tasks.sleep(pause)
+      }
+      else => panic("unexpected line: {line}")
+    }
+  }
+
+  if byte_count != files.sum(file => file.size) { panic("{byte_count} bytes arrived") }
 }
