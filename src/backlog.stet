@@ -26,6 +26,10 @@ pub fn Backlog.remove_request(edit self, ticket: Ticket) {
   @needs.retain(need => need.ticket != ticket)
 }
 
+pub fn Backlog.remove_caller(edit self, caller: CallerId) {
+  @needs.retain(need => need.ticket.caller != caller)
+}
+
 // Takes a piece off the backlog, and returns the requests that were waiting for it.
 pub fn Backlog.take_piece(edit self, piece: Piece) -> List<Ticket> {
   // **Sharing.** One read serves exactly those who are waiting for the piece.

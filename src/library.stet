@@ -3,7 +3,7 @@
 import shared_state { SharedState, Table, Tx, Visitor }
 import tasks
 import ./backlog { Backlog, CallerId, Ticket }
-import ./catalog { Catalog, FileId, Piece, Spot }
+import ./catalog { Catalog, FileId, Piece, Run, Spot }
 import ./forecast
 import ./hardware { Speeds }
 import ./planner { Drive, DriveId, Job }
@@ -70,8 +70,8 @@ pub fn Library.connect(edit self) -> CallerId {
 
 // This is safe to repeat, as a cleanup has to be.
 pub fn Library.disconnect(edit self, edit tx: Tx, caller: CallerId, now: MonotonicTime) {
-  requests = copy (@callers.get(caller) else return).requests
-  for request in requests { @withdraw(request) }
+  if not @callers.has(caller) { return }
+  _ = @withdraw_all(caller)
   @callers.remove(caller)
   @dispatch(edit tx, now)
 }
@@ -113,22 +113,30 @@ pub fn Library.get(edit self, edit tx: Tx, caller: CallerId, name: Str, now: Mon
 
   @callers.at_to_edit(caller).requests
     .push(Request { ticket, file: id, unsettled: file.piece_count })
-  @backlog.edit_value(backlog => backlog.add(ticket, file.first_copy))
+  unread = @offer_staged_pieces(edit tx, ticket, file.first_copy, now)
+  @backlog.edit_value(backlog => backlog.add(ticket, unread))
   tx.wake_all(request_made)
-  @offer_staged_pieces(edit tx, id, now)
   @dispatch(edit tx, now)
 }
 
-// A piece that's still staged doesn't have to be read again for a new request.
-fn Library.offer_staged_pieces(edit self, edit tx: Tx, file: FileId, now: MonotonicTime) {
+// A piece that's still staged doesn't have to be read again for a new request. Returns the rest.
+fn Library.offer_staged_pieces(
+  edit self,
+  edit tx: Tx,
+  ticket: Ticket,
+  runs: [Run],
+  now: MonotonicTime,
+) -> List<Run> {
+  var own = Backlog()
+  own.add(ticket, runs)
   for index in 0..@staging.slots.size {
     piece = @staging.slots[index].piece
-    if piece.file != file or not @staging.can_join(index, now) { continue }
-    for ticket in @backlog.edit_value(backlog => backlog.take_piece(piece)) {
-      @staging.join(index, ticket, now)
-      @offer(edit tx, ticket, piece, @staging.slots[index].contents)
-    }
+    if not @staging.can_join(index, now) or own.take_piece(piece).is_empty() { continue }
+    @staging.join(index, ticket, now)
+    @offer(edit tx, ticket, piece, @staging.slots[index].contents)
   }
+
+  own.needs.map(need => need.run)
 }
 
 fn Library.offer(edit self, edit tx: Tx, ticket: Ticket, piece: Piece, contents: Contents) {
@@ -174,7 +182,9 @@ fn Library.settle_piece(edit self, edit tx: Tx, ticket: Ticket, outcome: Outcome
 }
 
 pub fn Library.cancel(edit self, edit tx: Tx, caller: CallerId, name: Str, now: MonotonicTime) {
-  @withdraw(@open_request(caller, name))
+  request = @open_request(caller, name)
+  @backlog.edit_value(backlog => backlog.remove_request(request.ticket))
+  @release(request)
   @tell(edit tx, caller, :canceled(name))
   @dispatch(edit tx, now)
 }
@@ -185,8 +195,7 @@ pub fn Library.drop_stalled_callers(edit self, edit tx: Tx, now: MonotonicTime) 
   claim every slot in @staging.slots { now - slot.read_at < @staging.ack_timeout * 2 }
 
   while @staging.find_stalled(now) is some(ticket) {
-    for request in copy @callers.at(ticket.caller).requests {
-      @withdraw(request)
+    for request in @withdraw_all(ticket.caller) {
       @tell(edit tx, ticket.caller, :stalled(@name_of(request.file)))
     }
   }
@@ -198,9 +207,17 @@ pub fn Library.time_to_next_stall(self, now: MonotonicTime) -> Duration {
   @staging.time_to_next_stall(now)
 }
 
-// Ends a request early, and lets go of everything that's held for it.
-fn Library.withdraw(edit self, request: Request) {
-  @backlog.edit_value(backlog => backlog.remove_request(request.ticket))
+// Ends all of a caller's requests in one pass over the backlog, and returns them.
+fn Library.withdraw_all(edit self, caller: CallerId) -> List<Request> {
+  requests = copy @callers.at(caller).requests
+  if requests.is_empty() { return [] }
+  @backlog.edit_value(backlog => backlog.remove_caller(caller))
+  for request in requests { @release(request) }
+  requests
+}
+
+// Forgets a request that has been taken off the backlog, and lets go of the pieces held for it.
+fn Library.release(edit self, request: Request) {
   @staging.release_request(request.ticket)
 
   name = @name_of(request.file)
