@@ -278,6 +278,7 @@ pub fn Library.finish_read(
   piece = @catalog.piece_at(spot) else panic("only pieces are read")
   tickets = @backlog.edit_value(backlog => backlog.take_piece(piece))
   if contents is some(bytes) {
+    // allow(slow-guard): it counts the slots, which are few, once for each read.
     if not tickets.is_empty() { @staging.stage(drive, piece, bytes, tickets, now) }
     for ticket in tickets { @offer(edit tx, ticket, piece, bytes) }
   } else {

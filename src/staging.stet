@@ -11,12 +11,13 @@ pub type AckTimeout = Duration where 1ms <= it <= 24h, "has to be from 1ms to 24
 // A request that has been offered a piece, and has yet to acknowledge it.
 pub data Hold { ticket: Ticket, offered_at: MonotonicTime }
 
+// The holds are Frozen so that a change to the shared state copies only those that it edits.
 pub data Slot {
   piece: Piece,
   contents: Contents,
   drive: DriveId,
   read_at: MonotonicTime,
-  holds: List<Hold>,
+  holds: Frozen<List<Hold>>,
 }
 
 pub type Staging {
@@ -61,7 +62,7 @@ pub fn Staging.stage(
   require @has_room(drive), tickets.size > 0
   claim every ticket in tickets { is_held(@slots, ticket, piece) }
 
-  holds = tickets.map(ticket => Hold { ticket, offered_at: now })
+  holds = Frozen.of(tickets.map(ticket => Hold { ticket, offered_at: now }))
   @slots.push(Slot { piece, contents, drive, read_at: now, holds })
 }
 
@@ -75,7 +76,7 @@ pub fn Staging.can_join(self, index: Size, now: MonotonicTime) -> Bool {
 pub fn Staging.join(edit self, index: Size, ticket: Ticket, now: MonotonicTime) {
   require @can_join(index, now)
 
-  @slots[index].holds.push(Hold { ticket, offered_at: now })
+  @slots[index].holds.edit_value(holds => holds.push(Hold { ticket, offered_at: now }))
 }
 
 // Returns false if the piece wasn't being held for the request.
@@ -150,5 +151,7 @@ fn Slot.release(edit self, ticket: Ticket) {
     @is_held_for(other) == (old @is_held_for(other) and other != ticket)
   }
 
-  @holds.retain(hold => hold.ticket != ticket)
+  if @is_held_for(ticket) {
+    @holds.edit_value(holds => holds.retain(hold => hold.ticket != ticket))
+  }
 }
