@@ -1,6 +1,8 @@
-import ./catalog { Run, Spot }
+import ./backlog { Backlog }
+import ./catalog { Piece, Run, Spot }
 
 const now = MonotonicTime.distant_past() + 24h
+const speeds = Speeds { mount: 100s, wind: 1s, read: 10s }
 
 fn need(request: Int, tape: Tape, start: Size, count: Size, age: Duration = 0s) -> Need {
   Need {
@@ -11,7 +13,6 @@ fn need(request: Int, tape: Tape, start: Size, count: Size, age: Duration = 0s) 
 
 // Returns each request's wait in seconds, oldest first. The waiting limit is 1,000 s.
 fn waits(needs: [Need], drives: [Drive]) -> List<Int> {
-  speeds = Speeds { mount: 100s, wind: 1s, read: 10s }
   times = finish_times(needs, drives, speeds, 1_000s, now).into_list()
   times.sorted_by(((ticket, _)) => ticket.number).map(((_, time)) => (time - now).seconds())
 }
@@ -50,4 +51,49 @@ test "an overdue request comes first, and holds up the other drives' mounts" {
 test "a request that will become overdue interrupts a newer one's long sweep" {
   needs = [need(1, 7, 0, 1, age: 500s), need(2, 8, 0, 1_000)]
   expect waits(needs, [Drive { tape: 8 }]) == [610, 10_211]
+}
+
+// Runs the planner a piece at a time, with no waiting limit. Each tape holds one file.
+fn actual_times(take backlog: Backlog, drive_count: Size) -> Map<Ticket, MonotonicTime> {
+  var left = backlog, drives = List.filled(drive_count, Drive {}), time = now
+  var times = Map<Ticket, MonotonicTime>()
+  loop {
+    while planner.next_mount(left.needs, drives, time, forever) is some(mount) {
+      busy_until = time + speeds.time_to_mount(drives[mount.drive].head)
+      drives[mount.drive] = Drive { tape: mount.tape, job: :mount(mount.tape), busy_until }
+    }
+
+    for edit drive in drives {
+      if drive.job is none and planner.next_read(left.needs, drive) is some(spot) {
+        busy_until = time + speeds.time_to_wind(drive.head, spot.position) + speeds.read
+        drive = Drive { tape: spot.tape, head: spot.position + 1, job: :read(spot), busy_until }
+      }
+    }
+
+    if left.needs.is_empty() { return times }
+    edit next =
+      drives.min_by(drive => (drive.job is none, drive.busy_until)) else panic("no drives")
+    time = next.busy_until
+    if next.job.take() is some(:read(spot)) {
+      for ticket in left.take_piece(Piece { file: spot.tape, number: spot.position }) {
+        times[ticket] = time
+      }
+    }
+  }
+}
+
+type Few = Int where 1 <= it <= 5
+
+test "the forecast is exact while nobody is overdue" (
+  wants: List<(Few, Few, Few, Few)>,
+  drive_count: Few,
+) {
+  var backlog = Backlog()
+  for (request, tape, start, count) in wants {
+    each_need = need(request, tape, start, count)
+    backlog.add(each_need.ticket, [Run { ..each_need.run, file: tape, first: start }])
+  }
+
+  expect finish_times(backlog.needs, List.filled(drive_count, Drive {}), speeds, forever, now)
+    == actual_times(backlog, drive_count)
 }
