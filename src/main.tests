@@ -175,6 +175,21 @@ test "a caller with nothing to say is sent away after a minute" with scenarios {
   })
 }
 
+test "a caller's minute begins when its last request ends" with scenarios {
+  with_server("--mount-time 10m", () => {
+    _ = send("a", "GET ice\n")
+    expect receive_after(680s, "a") == ice_pieces + "STALLED ice\n"
+    expect receive_after(10s, "a") == "BYE idle\n"
+  })
+}
+
+test "half a line doesn't keep a connection open" with scenarios {
+  with_server(() => {
+    _ = send("a", "GET ic")
+    expect receive_after(60s, "a") == "BYE idle\n"
+  })
+}
+
 test "a shutdown doesn't wait for a caller or a drive" with scenarios {
   with_server(() => {
     _ = send("a", each("LIST\n", "GET ice\n"))

@@ -15,6 +15,7 @@ pub fn options(catalog: Catalog) -> listener.Options {
     max_connections: 1_000,
     files_per_connection: 0,
     memory_per_connection: (128 << 10) + catalog.piece_size,
+    idle_timeout: forever,
     read_timeout: idle_timeout,
     shutdown_timeout: 4s,
   }
@@ -56,11 +57,18 @@ fn has_notices(caller: CallerId) -> Bool {
 
 // Returns none if there's a notice to send first.
 fn read_line_or_notice(edit connection: listener.Connection, caller: CallerId) -> List<u8>? {
-  // A caller who's waiting for a tape has nothing to say.
-  is_waiting = shared_state.read(Shared, state => state.has_requests(caller))
-  connection.idle_timeout = if is_waiting { forever } else { idle_timeout }
   connection.mark_idle()
-  connection.read_line_or(max_line_size, notice_queued.derive(caller), () => has_notices(caller))
+  queued = notice_queued.derive(caller)
+
+  // A caller who's waiting for a tape has nothing to say, so only the silence after its last
+  // request counts. The listener's own timeout would count from its last line.
+  if not shared_state.read(Shared, state => state.has_requests(caller))
+      and connection.wait_for_input_or(queued, idle_timeout, () => has_notices(caller))
+        is :timed_out {
+    fail listener.EndReason.idle
+  }
+
+  connection.read_line_or(max_line_size, queued, () => has_notices(caller))
 }
 
 fn act(caller: CallerId, name: Str, action: Action) {
