@@ -10,7 +10,7 @@ import ./planner { Drive, DriveId, Job }
 import ./protocol { Notice, Refusal }
 import ./staging { AckTimeout, Contents, Staging }
 
-pub const max_requests_per_caller = 16
+const max_requests_per_caller = 16
 
 // Derive the first two by the caller's id and the drive's.
 pub const notice_queued = tasks.Notify.new()

@@ -225,3 +225,15 @@ test "a new request gets an estimate, and a round updates everyone's" {
   bench.library.send_estimates(edit bench.tx, :everyone, bench.now)
   expect bench.heard(1) == "WAIT sea 90"
 }
+
+test "a caller may have 16 requests, and another once one ends" {
+  files =
+    List.filled_by(17, i => ListedFile { name: "{i}", size: 1, first_copy: [extent(i, 0, 1)] })
+  var bench = Bench()
+  bench.library.catalog = Frozen.of(Catalog(Listing { piece_size: 1, files }))
+  for i in 0..16 { bench.get(1, "{i}") }
+  expect bench.get(1, "16") fails :too_many_requests
+  bench.get(2, "16")
+  bench.library.cancel(edit bench.tx, 1, "0", bench.now)
+  bench.get(1, "16")
+}

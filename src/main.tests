@@ -85,11 +85,12 @@ test "a refusal leaves the connection open" with scenarios {
   })
 }
 
-test "callers who ask at once all get the file" with scenarios {
-  with_server(() => {
+// There's time for one read of each piece, and no more.
+test "callers who ask at once share the reads" with scenarios {
+  with_server("--read-time 10s", () => {
     heard = simulate(only: [], () => tasks.map_index(3, i => {
       _ = send("caller-{i}", "GET ice\n")
-      receive_after(6s, "caller-{i}") + send("caller-{i}", "ACK ice 0\nACK ice 1\n")
+      receive_after(29s, "caller-{i}") + send("caller-{i}", "ACK ice 0\nACK ice 1\n")
     }))
 
     expect heard.all(text => text == ice_pieces + "DONE ice\n")

@@ -62,6 +62,9 @@ pub fn Staging.stage(
   require @has_room(drive), tickets.size > 0
   claim every ticket in tickets { is_held(@slots, ticket, piece) }
 
+  // No piece is pushed out to make room.
+  claim @slots[..(old @slots).size] == old @slots
+
   holds = Frozen.of(tickets.map(ticket => Hold { ticket, offered_at: now }))
   @slots.push(Slot { piece, contents, drive, read_at: now, holds })
 }
@@ -75,6 +78,10 @@ pub fn Staging.can_join(self, index: Size, now: MonotonicTime) -> Bool {
 // Holds the piece in a slot for one more request.
 pub fn Staging.join(edit self, index: Size, ticket: Ticket, now: MonotonicTime) {
   require @can_join(index, now)
+  claim is_held(@slots, ticket, (old @slots)[index].piece)
+  claim every other: Ticket, piece: Piece {
+    if is_held(old @slots, other, piece) { is_held(@slots, other, piece) }
+  }
 
   @slots[index].holds.edit_value(holds => holds.push(Hold { ticket, offered_at: now }))
 }
