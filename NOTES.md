@@ -21,3 +21,20 @@
 5. A piece is held for me until I acknowledge it, leave or stall, and the staging area never holds
    more than it has room for.
 6. A tape is in one drive at a time, and is swept in position order.
+
+## Other rules that a user would notice
+- A request's age counts from its GET. It stops holding up mounts once its pieces have all been read.
+- A drive that's paused for a slow caller can take up to one `--ack-timeout` to notice that another
+  request has become overdue.
+- A piece's timeout starts when it's queued for the caller, so time on the network counts.
+- A new request is given the pieces of its file that are still staged, if they were read less than
+  one `--ack-timeout` ago. It gets the others that it missed on the next sweep.
+- Callers who share a read go at the pace of the slowest.
+- A second copy is read only after the first has failed. Bad spots are logged but not remembered, so
+  a later request tries the first copy again.
+- An estimate assumes no more requests, no bad spots and prompt acknowledgments, so it can go up.
+- A download can't be resumed, and no request survives a restart.
+- A connection with no request open is closed after 60 s of silence. Any is closed if it stops for
+  60 s in the middle of a line, reads nothing for 60 s while the server is blocked writing to it, or
+  closes its sending side.
+- A file's name is 1 to 200 visible ASCII characters, and a command's line is at most 512 bytes.
