@@ -2,23 +2,25 @@
 // program's path in PROGRAM and a free port in PORT.
 import exec
 import io
+import json
 import net
 import settings
 import tasks
 import server/listener
+import /src/catalog { Extent, ListedFile, Listing }
 
 data File { name: Text, size: Int }
 
 fn main() {
   // As many callers as may connect, each with as many requests as it may have.
-  many = List.filled_by(17, i => File { name: "file-{i}", size: 3 * 1024 + i })
+  many = List.filled_by(16, i => File { name: "file-{i}", size: 3 * 1024 + i })
   with_server("a crowd", 1024, many, "--drives 4 --mount-time 20ms --wait-limit 1s", port => {
-    _ = tasks.map_index(1000, _ => download(port, many[..16], 1024))
+    _ = tasks.map_index(1000, _ => download(port, many))
   })
 
   large = [File { name: "large", size: (256 << 20) + 5 }]
   with_server("the largest pieces", 1 << 20, large, "--mount-time 20ms --read-time 0s", port => {
-    _ = tasks.map_index(3, _ => download(port, large, 1 << 20))
+    _ = tasks.map_index(3, _ => download(port, large))
   })
 
   // The server can't even finish writing to this caller.
@@ -31,8 +33,7 @@ fn main() {
       stalled = net.connect("127.0.0.1", port)
       stalled.add("GET large\n".bytes)
       _ = tasks.sleep(200ms)
-      download(port, many[..1], 1 << 20)
-      stalled.add("LIST\n".bytes)
+      download(port, many[..1])
     },
   )
 
@@ -43,7 +44,7 @@ fn main() {
     1 << 20,
     steady,
     "--drives 1 --staging 256 --mount-time 20ms --read-time 40ms --ack-timeout 5s",
-    port => { download(port, steady, 1 << 20, pause: 50ms) },
+    port => download(port, steady, pause: 50ms),
   )
 }
 
@@ -71,26 +72,22 @@ fn with_server<E>(
 
 // Each file has its first piece on one tape, and any others on a second.
 fn catalog_json(piece_size: Int, files: [File]) -> Text {
-  var entries = List<Text>()
+  var listed = List<ListedFile>()
   for i, file in files {
+    var first_copy: List<Extent> = [Extent { tape: 2 * i, start: 0, pieces: 1 }]
     rest = file.size.ceil_div(piece_size) - 1
-    second = if rest == 0 {
-      ""
-    } else {
-      `, {"tape": TAPE, "start": 0, "pieces": REST}`
-        .replace("TAPE", "{2 * i + 1}")
-        .replace("REST", "{rest}")
+    if rest > 0 {
+      first_copy.push(Extent { tape: 2 * i + 1, start: 0, pieces: rest })
     }
 
-    extents = "\{\"tape\": {2 * i}, \"start\": 0, \"pieces\": 1}{second}"
-    entries.push("\{\"name\": \"{file.name}\", \"size\": {file.size}, \"first_copy\": [{extents}]}")
+    listed.push(ListedFile { name: file.name, size: file.size, first_copy })
   }
 
-  "\{\"piece_size\": {piece_size}, \"files\": [{entries.join(", ")}]}"
+  json.encode(Listing { piece_size, files: listed })
 }
 
 // Panics unless every piece arrives once, with the right bytes. It pauses after each.
-fn download(port: net.Port, files: [File], piece_size: Int, pause: Duration = 0s) {
+fn download(port: net.Port, files: [File], pause: Duration = 0s) {
   socket = net.connect("127.0.0.1", port)
   var connection = listener.wrap_outgoing(socket.id(), 60s)
   connection.send(files.map(file => "GET {file.name}\n").join(""))
@@ -104,7 +101,8 @@ fn download(port: net.Port, files: [File], piece_size: Int, pause: Duration = 0s
       ["PIECE", name, number_word, size_word] => {
         number = number_word.to_int() else panic("bad line: {line}")
         contents = connection.read_exact(size_word.to_int() else panic("bad line: {line}"))
-        expected = "{name} {number}\n".repeat(piece_size / 4).first_bytes(contents.size).bytes
+        label = "{name} {number}\n"
+        expected = label.repeat(contents.size / label.size + 1).first_bytes(contents.size).bytes
         if contents != expected { panic("wrong contents: {line}") }
         if not seen.add((name, number)) { panic("sent twice: {line}") }
         byte_count += contents.size
