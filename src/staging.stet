@@ -100,6 +100,12 @@ pub fn Staging.acknowledge(edit self, ticket: Ticket, piece: Piece) -> Bool {
     if slot.piece == piece { slot.release(ticket) }
   }
 
+  // The holds are right already, and dropping empty slots changes none. This shortens the proof.
+  prove every other: Ticket, held: Piece {
+    is_held(@slots, other, held)
+      == (is_held(old @slots, other, held) and not (other == ticket and held == piece))
+  }
+
   @slots.retain(slot => slot.holds.size > 0)
   was_held
 }
