@@ -35,6 +35,52 @@ pub type Catalog {
   // Only the simulated drives look at these. The server finds a bad spot by failing to read it.
   bad_spots: Set<Spot>,
 }
+  // A copy has each of its file's pieces once, and nothing else.
+  claim every id, file in @files {
+    is_whole(file.first_copy, id, file.piece_count)
+      and (file.second_copy.size == 0 or is_whole(file.second_copy, id, file.piece_count))
+  }
+
+  // The two indexes agree with the files.
+  claim every id, file in @files { @ids.get(file.name) == id }
+  claim every name, id in @ids { id < @files.size and @files[id].name == name }
+  claim every run: Run { @layout.has(run) == is_listed(@files, run) }
+
+  // No two runs overlap.
+  claim every j in 0..@layout.size {
+    every i in 0..j { ends_before(@layout[i], @layout[j]) }
+  }
+
+pub spec fn Run.puts(self, piece: Piece, spot: Spot) -> Bool {
+  @has(piece) and spot.tape == @tape and spot.position - @start == piece.number - @first
+}
+
+pub spec fn Catalog.is_first_copy(self, piece: Piece, spot: Spot) -> Bool {
+  piece.file < @files.size and any run in @files[piece.file].first_copy { run.puts(piece, spot) }
+}
+
+pub spec fn Catalog.is_second_copy(self, piece: Piece, spot: Spot) -> Bool {
+  piece.file < @files.size and any run in @files[piece.file].second_copy { run.puts(piece, spot) }
+}
+
+pub spec fn Catalog.is_copy(self, piece: Piece, spot: Spot) -> Bool {
+  @is_first_copy(piece, spot) or @is_second_copy(piece, spot)
+}
+
+spec fn is_whole(runs: [Run], file: Int, piece_count: Int) -> Bool {
+  (every run in runs { run.file == file }) and every piece: Piece {
+    runs.count(run => run.has(piece)) == Int(piece.file == file and piece.number < piece_count)
+  }
+}
+
+spec fn is_listed(files: [File], run: Run) -> Bool {
+  run.file < files.size
+    and (files[run.file].first_copy.has(run) or files[run.file].second_copy.has(run))
+}
+
+spec fn ends_before(run: Run, next: Run) -> Bool {
+  run.tape < next.tape or (run.tape == next.tape and run.start + run.count <= next.start)
+}
 
 // ## What the operator writes
 
@@ -80,9 +126,43 @@ pub fn is_name(word: [u8]) -> Bool {
   1 <= word.size <= max_name_size and word.all(byte => byte is '!'..='~')
 }
 
+// The runs lie where the extents say, and number the pieces in the extents' order.
+spec fn follows(runs: [Run], extents: [Extent]) -> Bool {
+  runs.size == extents.size and every i, run in runs {
+    (run.tape, run.start, run.count) == (extents[i].tape, extents[i].start, extents[i].pieces)
+      and run.first == extents[..i].sum(extent => extent.pieces)
+  }
+}
+
+spec fn File.is_as_listed(self, listed: ListedFile, piece_size: PieceSize) -> Bool {
+  @name == listed.name
+    and @size == listed.size
+    and @piece_count == listed.size.ceil_div(piece_size)
+    and follows(@first_copy, listed.first_copy)
+    and follows(@second_copy, listed.second_copy else [])
+}
+
 pub fn Catalog.new(listing: Listing) -> Catalog fails Mistake {
+  // The catalog says what the operator wrote.
+  claim if succeeds {
+    result.files.size == listing.files.size and every id, file in result.files {
+      file.is_as_listed(listing.files[id], listing.piece_size)
+    }
+  }
+
   var files = List<File>(), ids = Map<Text, FileId>(), layout = List<Run>()
   for id, listed in listing.files {
+    invariant files.size == id
+    invariant every at, file in files { file.is_as_listed(listing.files[at], listing.piece_size) }
+    invariant every at, file in files {
+      is_whole(file.first_copy, at, file.piece_count)
+        and (file.second_copy.size == 0 or is_whole(file.second_copy, at, file.piece_count))
+    }
+
+    invariant every at, file in files { ids.get(file.name) == at }
+    invariant every name, at in ids { at < files.size and files[at].name == name }
+    invariant every run: Run { layout.has(run) == is_listed(files, run) }
+
     if not is_name(listed.name) { fail Mistake.bad_name(listed.name) }
     if ids.put(listed.name, id) is not none { fail Mistake.repeated_name(listed.name) }
 
@@ -100,6 +180,10 @@ pub fn Catalog.new(listing: Listing) -> Catalog fails Mistake {
 
   layout.sort_by(run => (run.tape, run.start))
   for i in 1..layout.size {
+    invariant every later in 0..min(i, layout.size) {
+      every earlier in 0..later { ends_before(layout[earlier], layout[later]) }
+    }
+
     spot = Spot { tape: layout[i].tape, position: layout[i].start }
     if layout[i - 1].piece_at(spot) is not none { fail Mistake.overlap(spot) }
   }
@@ -115,8 +199,15 @@ pub fn Catalog.new(listing: Listing) -> Catalog fails Mistake {
 
 // Numbers the pieces in one copy of a file.
 fn runs_of(extents: [Extent], file: FileId, name: Str, piece_count: Size) -> List<Run> {
+  claim if succeeds {
+    is_whole(result, file, piece_count) and follows(result, extents)
+  }
+
   var runs = List<Run>(), first = 0
-  for extent in extents {
+  for at, extent in extents {
+    invariant follows(runs, extents[..at]) and first == extents[..at].sum(each => each.pieces)
+    invariant is_whole(runs, file, first)
+
     runs.push(Run { file, first, count: extent.pieces, tape: extent.tape, start: extent.start })
     first += extent.pieces
   }
@@ -136,9 +227,18 @@ pub fn Run.piece_at(self, spot: Spot) -> Piece? {
   Piece { file: @file, number: @first + spot.position - @start }
 }
 
-pub fn Catalog.find(self, name: Str) -> FileId? { @ids.get(name) }
+pub fn Catalog.find(self, name: Str) -> FileId? {
+  claim every id: FileId {
+    (result == id) == (id < @files.size and @files[id].name == name)
+  }
+
+  @ids.get(name)
+}
 
 pub fn Catalog.piece_at(self, spot: Spot) -> Piece? {
+  // **Where pieces lie.** It finds a piece exactly where one of its file's copies puts it.
+  claim every piece: Piece { (result == piece) == @is_copy(piece, spot) }
+
   after = @layout.partition_point(run => (run.tape, run.start) <= (spot.tape, spot.position))
   (try @layout.get(after - 1)).piece_at(spot)
 }
@@ -148,6 +248,21 @@ pub fn Catalog.is_bad(self, spot: Spot) -> Bool { @bad_spots.has(spot) }
 // Returns where else to read a piece that couldn't be read at a spot. First copies are always tried
 // first, so there's nowhere left after the second.
 pub fn Catalog.fallback(self, piece: Piece, failed: Spot) -> Run? {
+  // It gives up only if the piece has no second copy, or that's the one that failed.
+  claim if result is none {
+    every spot: Spot {
+      if @is_second_copy(piece, spot) { spot == failed }
+    }
+  }
+
+  // Otherwise it gives that piece alone, in the second copy.
+  claim if result is some(run) {
+    run.count == 1
+      and run.has(piece)
+      and not run.puts(piece, failed)
+      and @is_second_copy(piece, Spot { tape: run.tape, position: run.start })
+  }
+
   run = try @files[piece.file].second_copy.first_where(each => each.has(piece))
   if run.piece_at(failed) == piece { return none }
   Run { ..run, first: piece.number, count: 1, start: run.start + piece.number - run.first }
