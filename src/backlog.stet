@@ -1,5 +1,5 @@
 // The pieces that requests are waiting for the drives to read.
-import ./catalog { Piece, Run }
+import ./catalog { Piece, Run, Spot }
 
 pub type CallerId = Int
 
@@ -14,19 +14,64 @@ pub type Backlog { pub readonly needs: List<Need> = [] }
 
 pub fn Backlog.new() -> Backlog { Backlog {} }
 
-spec fn waits_for(needs: [Need], ticket: Ticket, piece: Piece) -> Bool {
+pub spec fn waits_for(needs: [Need], ticket: Ticket, piece: Piece) -> Bool {
   any need in needs { need.ticket == ticket and need.run.has(piece) }
 }
 
+// The request is waiting for the piece to be read from that spot.
+pub spec fn waits_at(needs: [Need], ticket: Ticket, piece: Piece, spot: Spot) -> Bool {
+  any need in needs { need.ticket == ticket and need.run.puts(piece, spot) }
+}
+
+// How many times a read of the piece would serve the request.
+pub spec fn times_wanted(needs: [Need], ticket: Ticket, piece: Piece) -> Int {
+  needs.count(need => need.ticket == ticket and need.run.has(piece))
+}
+
 pub fn Backlog.add(edit self, ticket: Ticket, runs: [Run]) {
+  // The request now waits for the runs' pieces too, where they lie, and nothing else changes.
+  claim every other: Ticket, piece: Piece, spot: Spot {
+    waits_at(@needs, other, piece, spot)
+      == (waits_at(old @needs, other, piece, spot)
+        or (other == ticket and any run in runs { run.puts(piece, spot) }))
+  }
+
+  claim every other: Ticket, piece: Piece {
+    times_wanted(@needs, other, piece)
+      == times_wanted(old @needs, other, piece)
+        + if other == ticket { runs.count(run => run.has(piece)) } else { 0 }
+  }
+
   for run in runs { @needs.push(Need { ticket, run }) }
 }
 
 pub fn Backlog.remove_request(edit self, ticket: Ticket) {
+  // The request waits for nothing more, and the others wait just as they did.
+  claim every other: Ticket, piece: Piece, spot: Spot {
+    waits_at(@needs, other, piece, spot)
+      == (other != ticket and waits_at(old @needs, other, piece, spot))
+  }
+
+  claim every other: Ticket, piece: Piece {
+    times_wanted(@needs, other, piece)
+      == if other == ticket { 0 } else { times_wanted(old @needs, other, piece) }
+  }
+
   @needs.retain(need => need.ticket != ticket)
 }
 
 pub fn Backlog.remove_caller(edit self, caller: CallerId) {
+  // The caller waits for nothing more, and the others wait just as they did.
+  claim every ticket: Ticket, piece: Piece, spot: Spot {
+    waits_at(@needs, ticket, piece, spot)
+      == (ticket.caller != caller and waits_at(old @needs, ticket, piece, spot))
+  }
+
+  claim every ticket: Ticket, piece: Piece {
+    times_wanted(@needs, ticket, piece)
+      == if ticket.caller == caller { 0 } else { times_wanted(old @needs, ticket, piece) }
+  }
+
   @needs.retain(need => need.ticket.caller != caller)
 }
 
@@ -38,6 +83,22 @@ pub fn Backlog.take_piece(edit self, piece: Piece) -> List<Ticket> {
   // It leaves nobody waiting for that piece, and everybody waiting for their others.
   claim every ticket: Ticket, other: Piece {
     waits_for(@needs, ticket, other) == (other != piece and waits_for(old @needs, ticket, other))
+  }
+
+  // No request is served more often than it asked, by this read or a later one.
+  claim every ticket: Ticket {
+    result.count_of(ticket) == times_wanted(old @needs, ticket, piece)
+  }
+
+  claim every ticket: Ticket, other: Piece {
+    times_wanted(@needs, ticket, other)
+      == if other == piece { 0 } else { times_wanted(old @needs, ticket, other) }
+  }
+
+  // The pieces that are left stay on their tapes, at their positions.
+  claim every ticket: Ticket, other: Piece, spot: Spot {
+    waits_at(@needs, ticket, other, spot)
+      == (other != piece and waits_at(old @needs, ticket, other, spot))
   }
 
   var served = List<Ticket>(), left = List<Need>()
