@@ -86,33 +86,54 @@ pub fn next_mount(
     every late in needs {
       if now - late.ticket.made_at > wait_limit {
         any need in needs {
-          need.run.tape == mount.tape and need.ticket.number <= late.ticket.number
+          need.run.tape == mount.tape
+            and need.ticket.number <= late.ticket.number
+            and now - need.ticket.made_at > wait_limit
         }
       }
     }
   }
 
-  // The oldest overdue request is never kept from a drive that's between jobs, unless that drive's
-  // tape has something for an overdue request.
+  // The oldest overdue request is never kept from a drive that's between jobs, unless that drive
+  // has another of its tapes, or a piece ahead for an overdue request.
   claim if result is none {
     every late in needs {
       if now - late.ticket.made_at > wait_limit
           and is_oldest(needs, late)
           and is_shelved(drives, late.run.tape) {
         every drive in drives {
-          drive.job is not none or any need in needs {
-            drive.tape == need.run.tape and now - need.ticket.made_at > wait_limit
-          }
+          drive.job is not none
+            or (any need in needs { drive.tape == need.run.tape and is_oldest(needs, need) })
+            or has_overdue_ahead(needs, drive, now, wait_limit)
         }
       }
     }
   }
 
+  // A wanted tape is unloaded only for an overdue request. It's never unloaded on its way to an
+  // overdue request's piece, or while the oldest overdue request wants it.
+  claim if result is some(mount) {
+    every displaced in needs {
+      if drives[mount.drive].tape == displaced.run.tape {
+        not has_overdue_ahead(needs, drives[mount.drive], now, wait_limit) and any late in needs {
+          late.run.tape == mount.tape
+            and now - late.ticket.made_at > wait_limit
+            and (late.ticket.number < displaced.ticket.number
+              or now - displaced.ticket.made_at <= wait_limit)
+        }
+      }
+    }
+  }
+
+  // Nor is one unloaded while another drive is to spare.
+  claim if result is some(mount) and (any drive in drives { is_spare(needs, drive) }) {
+    is_spare(needs, drives[mount.drive])
+  }
+
   // Until some request is overdue, no drive stands unused while a wanted tape is on the shelf.
   claim if result is none and (every need in needs { now - need.ticket.made_at <= wait_limit }) {
-    (every need in needs { not is_shelved(drives, need.run.tape) }) or every drive in drives {
-      drive.job is not none or any need in needs { drive.tape == need.run.tape }
-    }
+    (every need in needs { not is_shelved(drives, need.run.tape) })
+      or every drive in drives { not is_spare(needs, drive) }
   }
 
   if drives.all(drive => drive.job is not none) { return none }
@@ -126,6 +147,43 @@ pub fn next_mount(
   urgent = overdue.filter(need => need.ticket.number == oldest.ticket.number)
   drive = spare_drive(needs, drives) else drive_to_take_over(urgent, overdue, drives)
   Mount { drive: try drive, tape: try best_tape(urgent, needs, drives) }
+}
+
+// Tapes aren't changed forever without a read. While the backlog stays the same, a tape is mounted
+// in vain only if the first request becomes overdue before it's read, which can happen just once.
+pub proof fn no_mount_is_wasted(
+  needs: [Need],
+  drives: [Drive],
+  now: MonotonicTime,
+  later_drives: [Drive],
+  later: MonotonicTime,
+  wait_limit: Duration,
+) {
+  require now <= later
+  claim if next_mount(needs, drives, now, wait_limit) is some(first)
+      and next_mount(needs, later_drives, later, wait_limit) is some(second)
+      and later_drives[second.drive].tape == first.tape
+      and later_drives[second.drive].head == 0 {
+    (every need in needs { now - need.ticket.made_at <= wait_limit })
+      and (any need in needs { later - need.ticket.made_at > wait_limit })
+  }
+}
+
+spec fn has_overdue_ahead(
+  needs: [Need],
+  drive: Drive,
+  now: MonotonicTime,
+  wait_limit: Duration,
+) -> Bool {
+  any need in needs {
+    drive.tape == need.run.tape
+      and drive.head < need.run.start + need.run.count
+      and now - need.ticket.made_at > wait_limit
+  }
+}
+
+spec fn is_spare(needs: [Need], drive: Drive) -> Bool {
+  drive.job is none and every need in needs { drive.tape != need.run.tape }
 }
 
 spec fn is_oldest(needs: [Need], need: Need) -> Bool {
