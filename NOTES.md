@@ -26,6 +26,8 @@
 - A request's age counts from its GET. It stops holding up mounts once its pieces have all been read.
 - A drive that's paused for a slow caller can take up to one `--ack-timeout` to notice that another
   request has become overdue.
+- A tape that's being changed stays in its drive until the new one is mounted, and no other drive
+  can mount it before then.
 - A piece's timeout starts when it's queued for the caller, so time on the network counts.
 - A new request is given the pieces of its file that are still staged, if they were read less than
   one `--ack-timeout` ago. It gets the others that it missed on the next sweep.

@@ -25,6 +25,8 @@ type Forecast {
   unswept: Map<Tape, List<Need>>,
   // The tapes with the best last. Those that have been swept are skipped.
   ranking: List<Tape>,
+  // When each tape that's being unloaded will be out of its drive.
+  shelved_at: Map<Tape, MonotonicTime> = Map(),
   finish: Map<Ticket, MonotonicTime> = Map(),
 }
 
@@ -66,6 +68,8 @@ fn Forecast.add_lane(edit self, drive: Drive, now: MonotonicTime) {
     some(:read(spot)) => (max(now, drive.busy_until) - @speeds.read, spot.position)
   }
 
+  if drive.unloading is some(tape) { @shelved_at[tape] = free_at }
+
   var lane = Lane { free_at, head, has_tape: drive.tape is not none, sweeping_from: free_at }
   if drive.tape is some(tape) { @sweep(edit lane, tape) }
   lane.free_at = max(lane.free_at, max(now, drive.busy_until))
@@ -95,24 +99,29 @@ fn Forecast.plan_oldest(edit self, own: [Need], urgent_from: MonotonicTime) {
   }
 }
 
-fn Forecast.next_lane(self) -> Size {
-  @lanes.find_min_by(lane => (lane.free_at, lane.has_tape)) else panic("there's a drive")
+fn Forecast.next_free_at(self) -> MonotonicTime {
+  @lanes.min_by(lane => lane.free_at)?.free_at else panic("there's a drive")
 }
-
-fn Forecast.next_free_at(self) -> MonotonicTime { @lanes[@next_lane()].free_at }
 
 fn Forecast.best_tape(edit self) -> Tape? {
   while not @unswept.has(try @ranking.last()) { _ = @ranking.pop() }
-  @ranking.last()
+  time = @next_free_at()
+  @ranking.last_where(tape => @unswept.has(tape) and @earliest_mount(tape, time) == time)
+    else @ranking.last()
+}
+
+fn Forecast.earliest_mount(self, tape: Tape, from: MonotonicTime) -> MonotonicTime {
+  max(from, @shelved_at.get(tape) else from)
 }
 
 fn Forecast.mount(edit self, tape: Tape) {
-  index = @next_lane()
+  index = @lanes.find_min_by(lane => (@earliest_mount(tape, lane.free_at), lane.has_tape))
+    else panic("there's a drive")
   @lanes[index] = @after_mounting(tape, @lanes[index].free_at, @lanes[index].head)
 }
 
 fn Forecast.after_mounting(edit self, tape: Tape, start: MonotonicTime, old_head: Size) -> Lane {
-  ready = start + @speeds.time_to_mount(old_head)
+  ready = @earliest_mount(tape, start) + @speeds.time_to_mount(old_head)
   var lane = Lane { free_at: ready, head: 0, sweeping_from: ready }
   @sweep(edit lane, tape)
   lane

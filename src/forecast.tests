@@ -43,6 +43,12 @@ test "a job in progress counts for the time that it has left" {
   expect waits(needs, [reading]) == [41, 14]
 }
 
+test "a tape that's being unloaded has to come out first, and another is mounted meanwhile" {
+  drives = [Drive { tape: 9, unloading: 7, job: :mount(9), busy_until: now + 500s }, Drive {}]
+  expect waits([need(1, 7, 0, 1)], drives) == [610]
+  expect waits([need(1, 7, 0, 1), need(2, 8, 0, 1)], drives) == [610, 110]
+}
+
 test "an overdue request comes first, and holds up the other drives' mounts" {
   needs = [need(1, 7, 0, 1, age: 1h), need(2, 8, 0, 1), need(3, 8, 0, 1)]
   expect waits(needs, [Drive {}, Drive {}]) == [110, 220, 220]

@@ -262,6 +262,7 @@ pub fn Library.job_of(self, drive: DriveId) -> Job? { @drives[drive].job }
 
 pub fn Library.finish_mount(edit self, edit tx: Tx, drive: DriveId, now: MonotonicTime) {
   @drives[drive].job = none
+  @drives[drive].unloading = none
   @dispatch(edit tx, now)
 }
 
@@ -305,8 +306,15 @@ fn Library.fall_back(edit self, edit tx: Tx, piece: Piece, failed: Spot, tickets
 // has changed, or a slot has been freed.
 fn Library.dispatch(edit self, edit tx: Tx, now: MonotonicTime) {
   while planner.next_mount(@backlog.needs, @drives, now, @wait_limit) is some(mount) {
-    busy_until = now + @speeds.time_to_mount(@drives[mount.drive].head)
-    @drives[mount.drive] = Drive { tape: mount.tape, head: 0, job: :mount(mount.tape), busy_until }
+    before = @drives[mount.drive]
+    @drives[mount.drive] = Drive {
+      tape: mount.tape,
+      unloading: before.tape,
+      head: 0,
+      job: :mount(mount.tape),
+      busy_until: now + @speeds.time_to_mount(before.head),
+    }
+
     tx.wake_all(job_assigned.derive(mount.drive))
   }
 

@@ -237,3 +237,21 @@ test "a caller may have 16 requests, and another once one ends" {
   bench.library.cancel(edit bench.tx, 1, "0", bench.now)
   bench.get(1, "16")
 }
+
+test "a tape isn't mounted in one drive while another is still rewinding it" {
+  var bench = Bench(drive_count: 2)
+  bench.get(1, "ice")
+  bench.get(1, "sea")
+  expect bench.run(0) == "mount 1, 1:10, 1:11, 1:12"
+  expect bench.run(1) == "mount 3, 3:0"
+  bench.wait(30s)
+
+  // Drive 0 begins to change tape 1 for tape 2, and then tape 1 is wanted again.
+  bench.get(2, "sea")
+  bench.get(2, "sky")
+  expect bench.step(0) == "1:0"
+  bench.get(3, "ice")
+  expect bench.run(1) == "3:0"
+  expect bench.step(0) == "mount 2"
+  expect bench.run(1) == "mount 1, 1:10, 1:11, 1:12"
+}

@@ -6,9 +6,10 @@ pub type DriveId = Size
 pub type Job = mount(Tape) | read(Spot)
 
 // While a drive has a job, `tape` and `head` say where it will be once that's done, and
-// `busy_until` when that should be.
+// `busy_until` when that should be. During a mount, the old tape is still in it, as `unloading`.
 pub data Drive {
   tape: Tape? = none,
+  unloading: Tape? = none,
   head: Size = 0,
   job: Job? = none,
   busy_until: MonotonicTime = MonotonicTime.distant_past(),
@@ -77,7 +78,7 @@ pub fn next_mount(
   claim if result is some(mount) {
     mount.drive < drives.size
       and drives[mount.drive].job is none
-      and (every drive in drives { drive.tape != mount.tape })
+      and is_shelved(drives, mount.tape)
       and (any need in needs { need.run.tape == mount.tape })
   }
 
@@ -191,7 +192,7 @@ spec fn is_oldest(needs: [Need], need: Need) -> Bool {
 }
 
 spec fn is_shelved(drives: [Drive], tape: Tape) -> Bool {
-  every drive in drives { drive.tape != tape }
+  every drive in drives { drive.tape != tape and drive.unloading != tape }
 }
 
 pub fn is_overdue(ticket: Ticket, now: MonotonicTime, wait_limit: Duration) -> Bool {
@@ -215,11 +216,13 @@ fn drive_to_take_over(urgent: [Need], overdue: [Need], drives: [Drive]) -> Drive
   )
 }
 
+fn Drive.holds(self, tape: Tape) -> Bool { @tape == tape or @unloading == tape }
+
 fn is_wanted(needs: [Need], tape: Tape?) -> Bool { needs.any(need => tape == need.run.tape) }
 
 // Of the candidates' tapes that aren't in a drive, returns the one that ranks first.
 fn best_tape(candidates: [Need], needs: [Need], drives: [Drive]) -> Tape? {
-  shelved = candidates.filter(need => not drives.any(drive => drive.tape == need.run.tape))
+  shelved = candidates.filter(need => not drives.any(drive => drive.holds(need.run.tape)))
   if shelved.is_empty() { return none }
   demand = requests_by_tape(needs)
   shelved.min_by(need => rank(need, demand))?.run.tape

@@ -45,7 +45,8 @@ data Download {
   lost: Size = 0,
 }
 
-data SeenDrive { tape: Size? = none, head: Size = 0, job: Job? = none }
+// A drive keeps its previous tape until the new one is mounted.
+data SeenDrive { tape: Size? = none, previous: Size? = none, head: Size = 0, job: Job? = none }
 
 type World {
   library: Library,
@@ -156,7 +157,10 @@ fn World.acknowledge_one(edit self, caller: Small) -> Bool {
 
 fn World.finish_job(edit self, drive: Size) {
   match @drives[drive].job.take() else return {
-    :mount(_) => @library.finish_mount(edit @tx, drive, @now)
+    :mount(_) => {
+      @drives[drive].previous = none
+      @library.finish_mount(edit @tx, drive, @now)
+    }
     :read(spot) => if @setup.bad_spots().has(spot) {
       for edit download in @downloads {
         if download.piece_at(spot) is some(number) and copies_of(download.name)[0].has(spot) {
@@ -266,7 +270,7 @@ fn World.check_new_job(edit self, id: Size, job: Job) {
       expect @downloads[..first].all(
         older => older.unread.is_empty() or @now - older.made_at <= wait_limit
       )
-      @drives[id] = SeenDrive { tape, job }
+      @drives[id] = SeenDrive { tape, previous: @drives[id].tape, job }
     }
     :read(spot) => {
       // Rule 6: the nearest wanted piece ahead, or the first if there's none.
@@ -290,6 +294,7 @@ fn play(setup: Setup, steps: [Step], falls_silent: Bool) {
   for step in steps {
     world.apply(step)
     tapes = world.drives.filter_map(drive => drive.tape)
+      + world.drives.filter_map(drive => drive.previous)
     expect Set.of(tapes).size == tapes.size
   }
 
