@@ -19,6 +19,12 @@ pub const request_made = tasks.Notify.new()
 
 pub shared port Shared = SharedState<Library>
 
+// Every change goes through here. It reads the clock once it has the state, since a time that was
+// read before might be older than another task's change.
+pub fn change<R: Owned, E>(f: pure fn(edit Library, edit Tx, MonotonicTime) -> R fails E) -> R {
+  shared_state.change(Shared, (state, tx) => f(edit state, edit tx, Clock.monotonic()))
+}
+
 // What the operator chooses.
 pub data Policy {
   drive_count: Size,

@@ -32,6 +32,13 @@ data Options is cli.Cli {
   read_time: Delay = 50ms,        // how long it takes to read one piece
 }
 
+// No change is made with a time that was read before it began.
+claim never uses shared_state.change except [library.change]
+
+claim before Library.dispatch(now: time) inside shared_state.change {
+  Clock.monotonic returned time
+}
+
 // The exit code is 2 for a bad option or catalog, and 1 for any other failure.
 fn main() {
   options = cli.read<Options>("tapes")

@@ -25,11 +25,11 @@ pub fn options(catalog: Catalog) -> listener.Options {
 unique type Session { caller: CallerId } cleanup disconnect(caller)
 
 fn disconnect(caller: CallerId) {
-  shared_state.change(Shared, (state, tx) => state.disconnect(edit tx, caller, Clock.monotonic()))
+  library.change((state, tx, now) => state.disconnect(edit tx, caller, now))
 }
 
 pub fn handle_connection(edit connection: listener.Connection, catalog: Catalog) {
-  session = Session { caller: shared_state.change(Shared, (state, _) => state.connect()) }
+  session = Session { caller: library.change((state, _, _) => state.connect()) }
   loop {
     send_notices(edit connection, session.caller)
     line = read_line_or_notice(edit connection, session.caller) else continue
@@ -45,7 +45,7 @@ pub fn handle_connection(edit connection: listener.Connection, catalog: Catalog)
 
 fn send_notices(edit connection: listener.Connection, caller: CallerId) {
   if not has_notices(caller) { return }
-  for notice in shared_state.change(Shared, (state, _) => state.take_notices(caller)) {
+  for notice in library.change((state, _, _) => state.take_notices(caller)) {
     connection.send("{notice.line()}\n")
     if notice is :piece(_, _, contents) { connection.send(contents) }
   }
@@ -72,13 +72,12 @@ fn read_line_or_notice(edit connection: listener.Connection, caller: CallerId) -
 }
 
 fn act(caller: CallerId, name: Str, action: Action) {
-  now = Clock.monotonic()
-  shared_state.change(Shared, (state, tx) => match action {
+  library.change((state, tx, now) => match action {
     :get => state.get(edit tx, caller, name, now)
     :acknowledge(number) => state.acknowledge(edit tx, caller, name, number, now)
     :cancel => state.cancel(edit tx, caller, name, now)
   }) catch reason {
-    shared_state.change(Shared, (state, tx) => state.tell(edit tx, caller, :refused(name, reason)))
+    library.change((state, tx, _) => state.tell(edit tx, caller, :refused(name, reason)))
   }
 }
 

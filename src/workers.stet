@@ -31,10 +31,7 @@ fn run_drive(id: DriveId, catalog: Catalog, speeds: Speeds) {
     match job {
       :mount(tape) => {
         drive.mount(tape)
-        shared_state.change(
-          Shared,
-          (state, tx) => state.finish_mount(edit tx, id, Clock.monotonic()),
-        )
+        library.change((state, tx, now) => state.finish_mount(edit tx, id, now))
       }
       :read(spot) => {
         contents = drive.read(catalog, spot.position).map(bytes => Frozen.of(bytes))
@@ -42,10 +39,7 @@ fn run_drive(id: DriveId, catalog: Catalog, speeds: Speeds) {
           Log.line("bad spot at position {spot.position} of tape {spot.tape}")
         }
 
-        shared_state.change(
-          Shared,
-          (state, tx) => state.finish_read(edit tx, id, contents, Clock.monotonic()),
-        )
+        library.change((state, tx, now) => state.finish_read(edit tx, id, contents, now))
       }
     }
   }
@@ -55,10 +49,7 @@ fn watch_for_stalls() {
   loop {
     pause = shared_state.read(Shared, state => state.time_to_next_stall(Clock.monotonic()))
     if tasks.sleep(pause) is not :woke { return }
-    shared_state.change(
-      Shared,
-      (state, tx) => state.drop_stalled_callers(edit tx, Clock.monotonic()),
-    )
+    library.change((state, tx, now) => state.drop_stalled_callers(edit tx, now))
   }
 }
 
@@ -71,9 +62,9 @@ fn send_estimates(interval: Duration) {
       () => shared_state.read(Shared, state => state.has_new_requests()),
     )
 
-    now = Clock.monotonic()
-    audience: library.Audience = if now >= next_round { :everyone } else { :new_requests }
-    if audience is :everyone { next_round = now + interval }
-    shared_state.change(Shared, (state, tx) => state.send_estimates(edit tx, audience, now))
+    woke_at = Clock.monotonic()
+    audience: library.Audience = if woke_at >= next_round { :everyone } else { :new_requests }
+    if audience is :everyone { next_round = woke_at + interval }
+    library.change((state, tx, now) => state.send_estimates(edit tx, audience, now))
   }
 }
