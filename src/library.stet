@@ -1,8 +1,9 @@
-// The state that the callers and the drives share. It keeps the requests, hands out the planner's
-// jobs, and queues what each caller is to be told. Nothing here waits.
-import shared_state { SharedState, Table, Tx, Visitor }
+// The state that the callers and the drives share. It moves each request's pieces from the
+// backlog to the staging area, and hands out the planner's jobs. Nothing here waits.
+import shared_state { SharedState, Tx, Visitor }
 import tasks
 import ./backlog { Backlog, CallerId, Ticket }
+import ./callers { Callers, Request }
 import ./catalog { Catalog, FileId, Piece, Run, Spot }
 import ./forecast
 import ./hardware { Speeds }
@@ -10,10 +11,7 @@ import ./planner { Drive, DriveId, Job }
 import ./protocol { Notice, Refusal }
 import ./staging { AckTimeout, Contents, Staging }
 
-const max_requests_per_caller = 16
-
-// Derive the first two by the caller's id and the drive's.
-pub const notice_queued = tasks.Notify.new()
+// Derive the first by the drive's id.
 pub const job_assigned = tasks.Notify.new()
 pub const request_made = tasks.Notify.new()
 
@@ -34,11 +32,6 @@ pub data Policy {
   estimate_every: Duration,
 }
 
-// `unsettled` counts the pieces that are neither acknowledged nor lost, whether read or not.
-data Request { ticket: Ticket, file: FileId, unsettled: Size, lost_count: Size = 0 }
-type Outcome = acknowledged | lost
-data Caller { requests: List<Request> = [], outbox: List<Notice> = [] }
-
 // Every change copies the fields that aren't Frozen or in a Table.
 pub type Library {
   catalog: Frozen<Catalog>,
@@ -47,9 +40,7 @@ pub type Library {
   backlog: Frozen<Backlog> = Frozen.of(Backlog()),
   staging: Staging,
   drives: List<Drive>,
-  callers: Table<CallerId, Caller> = Table(),
-  next_caller: CallerId = 1,
-  next_request: Int = 1,
+  callers: Callers = Callers(),
   // Requests from this number on have yet to get an estimate.
   first_unestimated: Int = 1,
 }
@@ -64,61 +55,45 @@ pub fn Library.new(take catalog: Frozen<Catalog>, policy: Policy, speeds: Speeds
   }
 }
 
-pub fn Library.visit_tables(edit self, edit visitor: Visitor) { @callers.visit(edit visitor) }
+pub fn Library.visit_tables(edit self, edit visitor: Visitor) {
+  @callers.visit_tables(edit visitor)
+}
 
 // ## Callers
 
-pub fn Library.connect(edit self) -> CallerId {
-  @callers.put(@next_caller, Caller {})
-  @next_caller += 1
-  @next_caller - 1
-}
+pub fn Library.connect(edit self) -> CallerId { @callers.connect() }
 
 // This is safe to repeat, as a cleanup has to be.
 pub fn Library.disconnect(edit self, edit tx: Tx, caller: CallerId, now: MonotonicTime) {
   if not @callers.has(caller) { return }
   _ = @withdraw_all(caller)
-  @callers.remove(caller)
+  @callers.disconnect(caller)
   @dispatch(edit tx, now)
 }
 
 pub fn Library.has_requests(self, caller: CallerId) -> Bool {
-  not @callers.at(caller).requests.is_empty()
+  not @callers.requests(caller).is_empty()
 }
 
-pub fn Library.has_notices(self, caller: CallerId) -> Bool {
-  not @callers.at(caller).outbox.is_empty()
-}
+pub fn Library.has_notices(self, caller: CallerId) -> Bool { @callers.has_notices(caller) }
 
-// Stops after one piece, so that a connection has no more than that outside the staging area.
 pub fn Library.take_notices(edit self, caller: CallerId) -> List<Notice> {
-  edit outbox = @callers.at_to_edit(caller).outbox
-  last = outbox.find_where(notice => notice is :piece(..)) else outbox.size - 1
-  later = outbox.split_off(last + 1)
-  replace(edit outbox, later)
+  @callers.take_notices(caller)
 }
 
-pub fn Library.tell(edit self, edit tx: Tx, caller: CallerId, take notice: Notice) {
-  @callers.at_to_edit(caller).outbox.push(notice)
-  tx.wake_all(notice_queued.derive(caller))
+pub fn Library.refuse(edit self, edit tx: Tx, caller: CallerId, name: Str, reason: Refusal) {
+  @callers.tell(edit tx, caller, :refused(name, reason))
 }
 
 // ## Requests
 
 pub fn Library.get(edit self, edit tx: Tx, caller: CallerId, name: Str, now: MonotonicTime) {
   id = @catalog.find(name) else fail Refusal.no_such_file
-  if @find_request(caller, id) is not none { fail Refusal.already_requested }
-  if @callers.at(caller).requests.size >= max_requests_per_caller { fail Refusal.too_many_requests }
-
   catalog = copy @catalog
   file = catalog.files[id]
-  ticket = Ticket { number: @next_request, caller, made_at: now }
-  @next_request += 1
-  @tell(edit tx, caller, :accepted(name, file.size, file.piece_count, @catalog.piece_size))
-  if file.piece_count == 0 { return @tell(edit tx, caller, :done(name)) }
+  ticket = @callers.accept(edit tx, caller, id, file, catalog.piece_size, now)
+  if file.piece_count == 0 { return }
 
-  @callers.at_to_edit(caller).requests
-    .push(Request { ticket, file: id, unsettled: file.piece_count })
   unread = @offer_staged_pieces(edit tx, ticket, file.first_copy, now)
   @backlog.edit_value(backlog => backlog.add(ticket, unread))
   tx.wake_all(request_made)
@@ -139,14 +114,10 @@ fn Library.offer_staged_pieces(
     piece = @staging.slots[index].piece
     if not @staging.can_join(index, now) or own.take_piece(piece).is_empty() { continue }
     @staging.join(index, ticket, now)
-    @offer(edit tx, ticket, piece, @staging.slots[index].contents)
+    @callers.offer(edit tx, ticket, @name_of(piece.file), piece, @staging.slots[index].contents)
   }
 
   own.needs.map(need => need.run)
-}
-
-fn Library.offer(edit self, edit tx: Tx, ticket: Ticket, piece: Piece, contents: Contents) {
-  @tell(edit tx, ticket.caller, :piece(@name_of(piece.file), piece.number, contents))
 }
 
 pub fn Library.acknowledge(
@@ -163,35 +134,16 @@ pub fn Library.acknowledge(
     fail Refusal.not_offered
   }
 
-  @settle_piece(edit tx, request.ticket, :acknowledged)
+  @callers.acknowledge(edit tx, request.ticket, name)
   if @staging.slots.size < staged_before { @dispatch(edit tx, now) }
 }
 
-// Counts one of a request's pieces as dealt with, and ends the request at its last.
-fn Library.settle_piece(edit self, edit tx: Tx, ticket: Ticket, outcome: Outcome) {
-  edit requests = @callers.at_to_edit(ticket.caller).requests
-  index = requests.find_where(request => request.ticket == ticket)
-    else panic("a request's pieces are withdrawn with it")
-  requests[index].unsettled -= 1
-  if outcome is :lost { requests[index].lost_count += 1 }
-  if requests[index].unsettled > 0 { return }
-
-  request = requests.remove(index)
-  name = @name_of(request.file)
-  ending: Notice = if request.lost_count == 0 {
-    :done(name)
-  } else {
-    :incomplete(name, request.lost_count)
-  }
-
-  @tell(edit tx, ticket.caller, ending)
-}
-
 pub fn Library.cancel(edit self, edit tx: Tx, caller: CallerId, name: Str, now: MonotonicTime) {
-  request = @open_request(caller, name)
-  @backlog.edit_value(backlog => backlog.remove_request(request.ticket))
-  @release(request)
-  @tell(edit tx, caller, :canceled(name))
+  ticket = @open_request(caller, name).ticket
+  @backlog.edit_value(backlog => backlog.remove_request(ticket))
+  @staging.release_request(ticket)
+  @callers.withdraw(ticket, name)
+  @callers.tell(edit tx, caller, :canceled(name))
   @dispatch(edit tx, now)
 }
 
@@ -202,7 +154,7 @@ pub fn Library.drop_stalled_callers(edit self, edit tx: Tx, now: MonotonicTime) 
 
   while @staging.find_stalled(now) is some(ticket) {
     for request in @withdraw_all(ticket.caller) {
-      @tell(edit tx, ticket.caller, :stalled(@name_of(request.file)))
+      @callers.tell(edit tx, ticket.caller, :stalled(@name_of(request.file)))
     }
   }
 
@@ -215,30 +167,21 @@ pub fn Library.time_to_next_stall(self, now: MonotonicTime) -> Duration {
 
 // Ends all of a caller's requests in one pass over the backlog, and returns them.
 fn Library.withdraw_all(edit self, caller: CallerId) -> List<Request> {
-  requests = copy @callers.at(caller).requests
+  requests = copy @callers.requests(caller)
   if requests.is_empty() { return [] }
   @backlog.edit_value(backlog => backlog.remove_caller(caller))
-  for request in requests { @release(request) }
+  for request in requests {
+    @staging.release_request(request.ticket)
+    @callers.withdraw(request.ticket, @catalog.files[request.file].name)
+  }
+
   requests
-}
-
-// Forgets a request that has been taken off the backlog, and lets go of the pieces held for it.
-fn Library.release(edit self, request: Request) {
-  @staging.release_request(request.ticket)
-
-  name = @name_of(request.file)
-  edit caller = @callers.at_to_edit(request.ticket.caller)
-  caller.requests.retain(each => each.ticket != request.ticket)
-  caller.outbox.retain(notice => not (notice is :piece(of, _, _) and of == name))
 }
 
 fn Library.open_request(self, caller: CallerId, name: Str) -> Request {
   file = @catalog.find(name) else fail Refusal.no_such_file
-  @find_request(caller, file) else fail Refusal.not_requested
-}
-
-fn Library.find_request(self, caller: CallerId, file: FileId) -> Request? {
-  @callers.at(caller).requests.first_where(request => request.file == file)
+  @callers.requests(caller).first_where(request => request.file == file)
+    else fail Refusal.not_requested
 }
 
 fn Library.name_of(self, file: FileId) -> Text { @catalog.files[file].name }
@@ -247,19 +190,19 @@ fn Library.name_of(self, file: FileId) -> Text { @catalog.files[file].name }
 
 pub type Audience = new_requests | everyone
 
-pub fn Library.has_new_requests(self) -> Bool { @first_unestimated < @next_request }
+pub fn Library.has_new_requests(self) -> Bool { @first_unestimated < @callers.next_request }
 
 // A request whose pieces have all been read gets none.
 pub fn Library.send_estimates(edit self, edit tx: Tx, audience: Audience, now: MonotonicTime) {
   for ticket, finish in forecast.finish_times(@backlog.needs, @drives, @speeds, @wait_limit, now) {
     if audience is :new_requests and ticket.number < @first_unestimated { continue }
-    request = @callers.at(ticket.caller).requests.first_where(each => each.ticket == ticket)
+    request = @callers.requests(ticket.caller).first_where(each => each.ticket == ticket)
       else panic("a request's pieces are withdrawn with it")
     seconds = (finish - now).round_up(1s).seconds()
-    @tell(edit tx, ticket.caller, :estimate(@name_of(request.file), seconds))
+    @callers.tell(edit tx, ticket.caller, :estimate(@name_of(request.file), seconds))
   }
 
-  @first_unestimated = @next_request
+  @first_unestimated = @callers.next_request
 }
 
 // ## Drives
@@ -287,7 +230,9 @@ pub fn Library.finish_read(
   if contents is some(bytes) {
     // allow(slow-guard): it counts the slots, which are few, once for each read.
     if not tickets.is_empty() { @staging.stage(drive, piece, bytes, tickets, now) }
-    for ticket in tickets { @offer(edit tx, ticket, piece, bytes) }
+    for ticket in tickets {
+      @callers.offer(edit tx, ticket, @name_of(piece.file), piece, bytes)
+    }
   } else {
     @fall_back(edit tx, piece, spot, tickets)
   }
@@ -302,8 +247,7 @@ fn Library.fall_back(edit self, edit tx: Tx, piece: Piece, failed: Spot, tickets
     if fallback is some(run) {
       @backlog.edit_value(backlog => backlog.add(ticket, [run]))
     } else {
-      @tell(edit tx, ticket.caller, :lost(@name_of(piece.file), piece.number))
-      @settle_piece(edit tx, ticket, :lost)
+      @callers.report_lost(edit tx, ticket, @name_of(piece.file), piece)
     }
   }
 }

@@ -3,8 +3,9 @@ import net
 import shared_state
 import server/listener
 import ./backlog { CallerId }
+import ./callers { notice_queued }
 import ./catalog { Catalog }
-import ./library { Shared, notice_queued }
+import ./library { Shared }
 import ./protocol { Action }
 
 const max_line_size = 512
@@ -77,7 +78,7 @@ fn act(caller: CallerId, name: Str, action: Action) {
     :acknowledge(number) => state.acknowledge(edit tx, caller, name, number, now)
     :cancel => state.cancel(edit tx, caller, name, now)
   }) catch reason {
-    library.change((state, tx, _) => state.tell(edit tx, caller, :refused(name, reason)))
+    library.change((state, tx, _) => state.refuse(edit tx, caller, name, reason))
   }
 }
 
