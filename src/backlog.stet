@@ -45,6 +45,18 @@ pub fn Backlog.add(edit self, ticket: Ticket, runs: [Run]) {
   for run in runs { @needs.push(Need { ticket, run }) }
 }
 
+pub fn Backlog.runs_for(self, ticket: Ticket) -> List<Run> {
+  claim every piece: Piece {
+    result.count(run => run.has(piece)) == times_wanted(@needs, ticket, piece)
+  }
+
+  claim every piece: Piece, spot: Spot {
+    result.any(run => run.puts(piece, spot)) == waits_at(@needs, ticket, piece, spot)
+  }
+
+  @needs.filter(need => need.ticket == ticket).map(need => need.run)
+}
+
 pub fn Backlog.remove_request(edit self, ticket: Ticket) {
   // The request waits for nothing more, and the others wait just as they did.
   claim every other: Ticket, piece: Piece, spot: Spot {
@@ -115,6 +127,34 @@ pub fn Backlog.take_piece(edit self, piece: Piece) -> List<Ticket> {
 
   @needs = left
   served
+}
+
+// Has those who are waiting for a piece wait for it in `run` instead.
+pub fn Backlog.redirect(edit self, piece: Piece, run: Run) {
+  require run.count == 1, run.has(piece)
+  claim every ticket: Ticket, other: Piece {
+    times_wanted(@needs, ticket, other) == times_wanted(old @needs, ticket, other)
+  }
+
+  claim every ticket: Ticket, other: Piece, spot: Spot {
+    if waits_at(@needs, ticket, other, spot) {
+      if other == piece { run.puts(piece, spot) } else { waits_at(old @needs, ticket, other, spot) }
+    }
+  }
+
+  tickets = @take_piece(piece)
+  for at, ticket in tickets {
+    invariant every each: Ticket, other: Piece {
+      times_wanted(@needs, each, other)
+        == if other == piece {
+          tickets[..at].count_of(each)
+        } else {
+          times_wanted(old @needs, each, other)
+        }
+    }
+
+    @add(ticket, [run])
+  }
 }
 
 fn part_before(run: Run, piece: Piece) -> Run? {

@@ -11,30 +11,132 @@ const max_requests_per_caller = 16
 // Derive this by the caller's id.
 pub const notice_queued = tasks.Notify.new()
 
+// How far one of a request's pieces has got.
+pub type Status = owed | offered | acknowledged | lost
+
 pub type Request {
   pub readonly ticket: Ticket,
   pub readonly file: FileId,
-  // The pieces that are neither acknowledged nor lost, whether read or not.
+  pub readonly name: Frozen<Text>,
   unsettled: Size,
   lost_count: Size = 0,
+  statuses: ProofOnly<List<Status>>,
 }
+  // The two counts are right.
+  claim @unsettled == @statuses.count(status => status is :owed | :offered)
+  claim @lost_count == @statuses.count(status => status is :lost)
 
-type Outcome = acknowledged | lost
 type Caller { requests: List<Request> = [], outbox: List<Notice> = [] }
+  claim every i, a in @requests {
+    every j, b in @requests { i == j or (a.ticket != b.ticket and a.file != b.file) }
+  }
 
 pub type Callers {
   rows: Table<CallerId, Caller> = Table(),
   next_caller: CallerId = 1,
   pub readonly next_request: Int = 1,
+  last_request_at: MonotonicTime = MonotonicTime.distant_past(),
+}
+  claim every caller: CallerId {
+    if @rows.get(caller) is some(row) {
+      every request in row.requests { request.ticket.caller == caller }
+    }
+  }
+
+  // No id or ticket is given out while it's in use.
+  claim every caller: CallerId {
+    if @rows.has(caller) { caller < @next_caller }
+  }
+  claim every ticket: Ticket {
+    if is_in(@rows, ticket) {
+      ticket.number < @next_request and ticket.made_at <= @last_request_at
+    }
+  }
+
+  // **Age.** A request with a lower number was made no later.
+  claim every a: Ticket, b: Ticket {
+    if is_in(@rows, a) and is_in(@rows, b) and a.number <= b.number { a.made_at <= b.made_at }
+  }
+
+pub fn Callers.new() -> Callers {
+  claim every ticket: Ticket { result.request(ticket) is none }
+
+  Callers {}
 }
 
-pub fn Callers.new() -> Callers { Callers {} }
+pub fn Callers.visit_tables(edit self, edit visitor: Visitor) {
+  claim @has_same_requests(old self), @has_same_notices(old self)
 
-pub fn Callers.visit_tables(edit self, edit visitor: Visitor) { @rows.visit(edit visitor) }
+  @rows.visit(edit visitor)
+}
+
+// ## Words for claims
+
+spec fn request_in(rows: Table<CallerId, Caller>, ticket: Ticket) -> Request? {
+  (try rows.get(ticket.caller)).requests.first_where(request => request.ticket == ticket)
+}
+
+spec fn is_in(rows: Table<CallerId, Caller>, ticket: Ticket) -> Bool {
+  request_in(rows, ticket) is not none
+}
+
+// This is none unless the request is open.
+pub spec fn Callers.request(self, ticket: Ticket) -> Request? { request_in(@rows, ticket) }
+
+// This is none unless an open request is owed the piece, or has yet to acknowledge it.
+pub spec fn Callers.pending(self, ticket: Ticket, piece: Piece) -> Status? {
+  request = try @request(ticket)
+  status = try request.statuses.get(piece.number)
+  if piece.file == request.file and status is :owed | :offered { status } else { none }
+}
+
+pub spec fn Callers.outbox(self, caller: CallerId) -> [Notice] {
+  if @rows.get(caller) is some(row) { row.outbox } else { [] }
+}
+
+spec fn Callers.has_same_requests(self, before: Callers) -> Bool {
+  every ticket: Ticket { identical(@request(ticket), before.request(ticket)) }
+}
+
+spec fn Callers.has_same_notices(self, before: Callers) -> Bool {
+  every caller: CallerId { @outbox(caller) == before.outbox(caller) }
+}
+
+// Each of the requests is owed the piece, and none is listed twice.
+spec fn Callers.owes_each(self, tickets: [Ticket], piece: Piece) -> Bool {
+  every ticket: Ticket {
+    tickets.count_of(ticket) <= Int(@pending(ticket, piece) == :owed)
+  }
+}
+
+// The piece has a new status for those requests, and no other status has changed.
+spec fn Callers.has_moved(
+  self,
+  before: Callers,
+  tickets: [Ticket],
+  piece: Piece,
+  status: Status?,
+) -> Bool {
+  every ticket: Ticket, each: Piece {
+    @pending(ticket, each)
+      == if tickets.has(ticket) and each == piece { status } else { before.pending(ticket, each) }
+  }
+}
+
+// Those notices have been queued for that caller, and no others for anyone.
+spec fn Callers.has_told(self, before: Callers, caller: CallerId, notices: [Notice]) -> Bool {
+  @outbox(caller) == before.outbox(caller) + notices and @has_told_only(before, caller)
+}
+
+spec fn Callers.has_told_only(self, before: Callers, caller: CallerId) -> Bool {
+  every other: CallerId { other == caller or @outbox(other) == before.outbox(other) }
+}
 
 // ## Connections
 
 pub fn Callers.connect(edit self) -> CallerId {
+  claim @has_same_requests(old self), @has_same_notices(old self)
+
   @rows.put(@next_caller, Caller {})
   @next_caller += 1
   @next_caller - 1
@@ -42,7 +144,18 @@ pub fn Callers.connect(edit self) -> CallerId {
 
 pub fn Callers.has(self, caller: CallerId) -> Bool { @rows.has(caller) }
 
-pub fn Callers.disconnect(edit self, caller: CallerId) { @rows.remove(caller) }
+pub fn Callers.disconnect(edit self, caller: CallerId) {
+  claim every ticket: Ticket {
+    identical(
+      @request(ticket),
+      if ticket.caller == caller { none } else { (old self).request(ticket) },
+    )
+  }
+
+  claim @has_told_only(old self, caller)
+
+  @rows.remove(caller)
+}
 
 // ## Notices
 
@@ -52,6 +165,11 @@ pub fn Callers.has_notices(self, caller: CallerId) -> Bool {
 
 // Stops after one piece, so that a connection has no more than that outside the staging area.
 pub fn Callers.take_notices(edit self, caller: CallerId) -> List<Notice> {
+  // Each notice comes out once, in its turn.
+  claim result + @outbox(caller) == (old self).outbox(caller)
+  claim result.size > 0 or @outbox(caller).size == 0
+  claim @has_same_requests(old self), @has_told_only(old self, caller)
+
   edit outbox = @rows.at_to_edit(caller).outbox
   last = outbox.find_where(notice => notice is :piece(..)) else outbox.size - 1
   later = outbox.split_off(last + 1)
@@ -59,13 +177,34 @@ pub fn Callers.take_notices(edit self, caller: CallerId) -> List<Notice> {
 }
 
 pub fn Callers.tell(edit self, edit tx: Tx, caller: CallerId, take notice: Notice) {
+  claim @has_same_requests(old self), @has_told(old self, caller, [old notice])
+
   @rows.at_to_edit(caller).outbox.push(notice)
   tx.wake_all(notice_queued.derive(caller))
 }
 
 // ## Requests
 
-pub fn Callers.requests(self, caller: CallerId) -> [Request] { @rows.at(caller).requests }
+pub fn Callers.requests(self, caller: CallerId) -> [Request] {
+  claim every ticket: Ticket {
+    result.any(request => request.ticket == ticket)
+      == (ticket.caller == caller and @request(ticket) is not none)
+  }
+
+  @rows.at(caller).requests
+}
+
+pub fn Callers.name_of(self, ticket: Ticket) -> Text {
+  claim @request(ticket) is some(request) and result == request.name
+
+  row = @rows.at(ticket.caller)
+  row.requests[row.index_of(ticket)].name
+}
+
+fn Caller.index_of(self, ticket: Ticket) -> Size {
+  @requests.find_where(request => request.ticket == ticket)
+    else panic("a request's pieces are withdrawn with it")
+}
 
 pub fn Callers.accept(
   edit self,
@@ -76,64 +215,156 @@ pub fn Callers.accept(
   piece_size: PieceSize,
   now: MonotonicTime,
 ) -> Ticket {
+  // A request is refused only if it's a repeat, or one too many.
+  claim fails
+    == ((old self).requests(caller).size >= 16
+      or any request in (old self).requests(caller) { request.file == id })
+  claim if fails { identical(self, old self) }
+
+  // Otherwise it gets a new ticket, and is owed every piece of the file.
+  claim if succeeds {
+    result.caller == caller
+      and result.made_at == max(now, old @last_request_at)
+      and (old self).request(result) is none
+  }
+
+  claim if succeeds {
+    every ticket: Ticket, piece: Piece {
+      @pending(ticket, piece)
+        == if ticket == result and piece.file == id and piece.number < file.piece_count {
+          some(Status.owed)
+        } else {
+          (old self).pending(ticket, piece)
+        }
+    }
+  }
+
   if @requests(caller).any(request => request.file == id) { fail Refusal.already_requested }
   if @requests(caller).size >= max_requests_per_caller { fail Refusal.too_many_requests }
 
-  ticket = Ticket { number: @next_request, caller, made_at: now }
-  @next_request += 1
-  @tell(edit tx, caller, :accepted(file.name, file.size, file.piece_count, piece_size))
-  if file.piece_count == 0 {
-    @tell(edit tx, caller, :done(file.name))
-  } else {
-    @rows.at_to_edit(caller).requests
-      .push(Request { ticket, file: id, unsettled: file.piece_count })
+  ticket = @issue_ticket(caller, now)
+  if file.piece_count > 0 {
+    @rows.at_to_edit(caller).requests.push(Request(ticket, id, file))
   }
 
+  @tell(edit tx, caller, :accepted(file.name, file.size, file.piece_count, piece_size))
+  if file.piece_count == 0 { @tell(edit tx, caller, :done(file.name)) }
   ticket
 }
 
+fn Callers.issue_ticket(edit self, caller: CallerId, now: MonotonicTime) -> Ticket {
+  // The planner takes "older" from the numbers, so the times mustn't disagree with them.
+  @last_request_at = max(now, @last_request_at)
+  @next_request += 1
+  Ticket { number: @next_request - 1, caller, made_at: @last_request_at }
+}
+
+fn Request.new(ticket: Ticket, id: FileId, file: File) -> Request {
+  Request {
+    ticket,
+    file: id,
+    name: Frozen.of(file.name),
+    unsettled: file.piece_count,
+    statuses: proof_only(range_list(0, file.piece_count).map(_ => Status.owed)),
+  }
+}
+
 // Ends a request early, and takes back its pieces that have yet to be sent.
-pub fn Callers.withdraw(edit self, ticket: Ticket, name: Str) {
+pub fn Callers.withdraw(edit self, ticket: Ticket) {
+  claim every other: Ticket {
+    identical(@request(other), if other == ticket { none } else { (old self).request(other) })
+  }
+
+  claim @has_told_only(old self, ticket.caller)
+  claim (old self).request(ticket) is some(request)
+    and @outbox(ticket.caller) == (old self).outbox(ticket.caller)
+      .filter(notice => not (notice is :piece(of, _, _) and of == request.name))
+
   edit caller = @rows.at_to_edit(ticket.caller)
-  caller.requests.retain(request => request.ticket != ticket)
-  caller.outbox.retain(notice => not (notice is :piece(of, _, _) and of == name))
+  name = caller.requests.remove(caller.index_of(ticket)).name
+  caller.outbox.retain(notice => not (notice is :piece(of, _, _) and of == name.value))
 }
 
 // ## Pieces
+//
+// **Once.** A piece is offered or reported lost only while it's owed, and then it no longer is.
 
-pub fn Callers.offer(
+pub fn Callers.offer(edit self, edit tx: Tx, ticket: Ticket, piece: Piece, contents: Contents) {
+  proved require @pending(ticket, piece) == :owed
+  claim @has_moved(old self, [ticket], piece, :offered)
+  claim (old self).request(ticket) is some(request)
+    and @has_told(old self, ticket.caller, [:piece(request.name, piece.number, contents)])
+
+  edit caller = @rows.at_to_edit(ticket.caller)
+  edit request = caller.requests[caller.index_of(ticket)]
+  request.statuses = proof_only(request.statuses.with_item_at(piece.number, :offered))
+  @tell(edit tx, ticket.caller, :piece(request.name, piece.number, contents))
+}
+
+pub fn Callers.offer_to_all(
   edit self,
   edit tx: Tx,
-  ticket: Ticket,
-  name: Str,
+  tickets: [Ticket],
   piece: Piece,
   contents: Contents,
 ) {
-  @tell(edit tx, ticket.caller, :piece(name, piece.number, contents))
+  proved require @owes_each(tickets, piece)
+  claim @has_moved(old self, tickets, piece, :offered)
+
+  for at, ticket in tickets {
+    invariant @has_moved(old self, tickets[..at], piece, :offered)
+
+    @offer(edit tx, ticket, piece, contents)
+  }
 }
 
-pub fn Callers.acknowledge(edit self, edit tx: Tx, ticket: Ticket, name: Str) {
-  @settle(edit tx, ticket, name, :acknowledged)
+pub fn Callers.report_lost_to_all(edit self, edit tx: Tx, tickets: [Ticket], piece: Piece) {
+  proved require @owes_each(tickets, piece)
+  claim @has_moved(old self, tickets, piece, none)
+
+  for at, ticket in tickets {
+    invariant @has_moved(old self, tickets[..at], piece, none)
+
+    @report_lost(edit tx, ticket, piece)
+  }
 }
 
-pub fn Callers.report_lost(edit self, edit tx: Tx, ticket: Ticket, name: Str, piece: Piece) {
-  @tell(edit tx, ticket.caller, :lost(name, piece.number))
-  @settle(edit tx, ticket, name, :lost)
+pub fn Callers.acknowledge(edit self, edit tx: Tx, ticket: Ticket, piece: Piece) {
+  proved require @pending(ticket, piece) == :offered
+  claim @has_moved(old self, [ticket], piece, none)
+
+  @settle(edit tx, ticket, piece, :acknowledged)
+}
+
+fn Callers.report_lost(edit self, edit tx: Tx, ticket: Ticket, piece: Piece) {
+  proved require @pending(ticket, piece) == :owed
+  claim @has_moved(old self, [ticket], piece, none)
+
+  @tell(edit tx, ticket.caller, :lost(@name_of(ticket), piece.number))
+  @settle(edit tx, ticket, piece, :lost)
 }
 
 // Counts one of a request's pieces as dealt with, and ends the request at its last.
-fn Callers.settle(edit self, edit tx: Tx, ticket: Ticket, name: Str, outcome: Outcome) {
-  edit requests = @rows.at_to_edit(ticket.caller).requests
-  index = requests.find_where(request => request.ticket == ticket)
-    else panic("a request's pieces are withdrawn with it")
-  requests[index].unsettled -= 1
-  if outcome is :lost { requests[index].lost_count += 1 }
-  if requests[index].unsettled > 0 { return }
+fn Callers.settle(edit self, edit tx: Tx, ticket: Ticket, piece: Piece, outcome: Status) {
+  proved require @pending(ticket, piece) is not none, outcome is :acknowledged | :lost
+  claim @has_moved(old self, [ticket], piece, none)
 
-  lost_count = requests.remove(index).lost_count
+  edit caller = @rows.at_to_edit(ticket.caller)
+  index = caller.index_of(ticket)
+  edit request = caller.requests[index]
+  request.statuses = proof_only(request.statuses.with_item_at(piece.number, outcome))
+  request.unsettled -= 1
+  if outcome is :lost { request.lost_count += 1 }
+  if request.unsettled > 0 { return }
+
+  ended = caller.requests.remove(index)
   @tell(
     edit tx,
     ticket.caller,
-    if lost_count == 0 { :done(name) } else { :incomplete(name, lost_count) },
+    if ended.lost_count == 0 {
+      :done(ended.name)
+    } else {
+      :incomplete(ended.name, ended.lost_count)
+    },
   )
 }

@@ -2,14 +2,14 @@
 // backlog to the staging area, and hands out the planner's jobs. Nothing here waits.
 import shared_state { SharedState, Tx, Visitor }
 import tasks
-import ./backlog { Backlog, CallerId, Ticket }
+import ./backlog { Backlog, CallerId, Need, Ticket, times_wanted }
 import ./callers { Callers, Request }
 import ./catalog { Catalog, FileId, Piece, Run, Spot }
 import ./forecast
 import ./hardware { Speeds }
 import ./planner { Drive, DriveId, Job }
 import ./protocol { Notice, Refusal }
-import ./staging { AckTimeout, Contents, Staging }
+import ./staging { AckTimeout, Contents, Staging, is_held }
 
 // Derive the first by the drive's id.
 pub const job_assigned = tasks.Notify.new()
@@ -43,6 +43,20 @@ pub type Library {
   callers: Callers = Callers(),
   // Requests from this number on have yet to get an estimate.
   first_unestimated: Int = 1,
+}
+  // **Every piece.** The backlog has each piece that a request is owed, once, and nothing else.
+  claim every ticket: Ticket, piece: Piece {
+    times_wanted(@backlog.needs, ticket, piece) == Int(@callers.pending(ticket, piece) == :owed)
+  }
+
+  // **Holding.** A piece is held for a request from its offer until it's acknowledged or the
+  // request ends.
+  claim holds_offers(@staging, @callers)
+
+spec fn holds_offers(staging: Staging, callers: Callers) -> Bool {
+  every ticket: Ticket, piece: Piece {
+    is_held(staging.slots, ticket, piece) == (callers.pending(ticket, piece) == :offered)
+  }
 }
 
 pub fn Library.new(take catalog: Frozen<Catalog>, policy: Policy, speeds: Speeds) -> Library {
@@ -94,30 +108,49 @@ pub fn Library.get(edit self, edit tx: Tx, caller: CallerId, name: Str, now: Mon
   ticket = @callers.accept(edit tx, caller, id, file, catalog.piece_size, now)
   if file.piece_count == 0 { return }
 
-  unread = @offer_staged_pieces(edit tx, ticket, file.first_copy, now)
+  unread = offer_staged_pieces(edit @staging, edit @callers, edit tx, ticket, file.first_copy, now)
   @backlog.edit_value(backlog => backlog.add(ticket, unread))
   tx.wake_all(request_made)
   @dispatch(edit tx, now)
 }
 
 // A piece that's still staged doesn't have to be read again for a new request. Returns the rest.
-fn Library.offer_staged_pieces(
-  edit self,
+fn offer_staged_pieces(
+  edit staging: Staging,
+  edit callers: Callers,
   edit tx: Tx,
   ticket: Ticket,
   runs: [Run],
   now: MonotonicTime,
 ) -> List<Run> {
-  var own = Backlog()
-  own.add(ticket, runs)
-  for index in 0..@staging.slots.size {
-    piece = @staging.slots[index].piece
-    if not @staging.can_join(index, now) or own.take_piece(piece).is_empty() { continue }
-    @staging.join(index, ticket, now)
-    @callers.offer(edit tx, ticket, @name_of(piece.file), piece, @staging.slots[index].contents)
+  proved require holds_offers(staging, callers), are_owed(runs, callers, ticket)
+  claim holds_offers(staging, callers), are_owed(result, callers, ticket)
+  claim every other: Ticket, piece: Piece {
+    other == ticket or callers.pending(other, piece) == (old callers).pending(other, piece)
   }
 
-  own.needs.map(need => need.run)
+  var own = Backlog()
+  own.add(ticket, runs)
+  for index in 0..staging.slots.size {
+    invariant holds_offers(staging, callers)
+    invariant every each: Piece {
+      times_wanted(own.needs, ticket, each) == Int(callers.pending(ticket, each) == :owed)
+    }
+
+    piece = staging.slots[index].piece
+    if not staging.can_join(index, now) or not own.take_piece(piece).has(ticket) { continue }
+    staging.join(index, ticket, now)
+    callers.offer(edit tx, ticket, piece, staging.slots[index].contents)
+  }
+
+  own.runs_for(ticket)
+}
+
+// The runs have each piece that the request is owed, once, and nothing else.
+spec fn are_owed(runs: [Run], callers: Callers, ticket: Ticket) -> Bool {
+  every piece: Piece {
+    runs.count(run => run.has(piece)) == Int(callers.pending(ticket, piece) == :owed)
+  }
 }
 
 pub fn Library.acknowledge(
@@ -130,11 +163,10 @@ pub fn Library.acknowledge(
 ) {
   request = @open_request(caller, name)
   staged_before = @staging.slots.size
-  if not @staging.acknowledge(request.ticket, Piece { file: request.file, number }) {
-    fail Refusal.not_offered
-  }
+  piece = Piece { file: request.file, number }
+  if not @staging.acknowledge(request.ticket, piece) { fail Refusal.not_offered }
 
-  @callers.acknowledge(edit tx, request.ticket, name)
+  @callers.acknowledge(edit tx, request.ticket, piece)
   if @staging.slots.size < staged_before { @dispatch(edit tx, now) }
 }
 
@@ -142,7 +174,7 @@ pub fn Library.cancel(edit self, edit tx: Tx, caller: CallerId, name: Str, now: 
   ticket = @open_request(caller, name).ticket
   @backlog.edit_value(backlog => backlog.remove_request(ticket))
   @staging.release_request(ticket)
-  @callers.withdraw(ticket, name)
+  @callers.withdraw(ticket)
   @callers.tell(edit tx, caller, :canceled(name))
   @dispatch(edit tx, now)
 }
@@ -154,7 +186,7 @@ pub fn Library.drop_stalled_callers(edit self, edit tx: Tx, now: MonotonicTime) 
 
   while @staging.find_stalled(now) is some(ticket) {
     for request in @withdraw_all(ticket.caller) {
-      @callers.tell(edit tx, ticket.caller, :stalled(@name_of(request.file)))
+      @callers.tell(edit tx, ticket.caller, :stalled(request.name))
     }
   }
 
@@ -167,12 +199,28 @@ pub fn Library.time_to_next_stall(self, now: MonotonicTime) -> Duration {
 
 // Ends all of a caller's requests in one pass over the backlog, and returns them.
 fn Library.withdraw_all(edit self, caller: CallerId) -> List<Request> {
+  claim every ticket: Ticket {
+    identical(
+      @callers.request(ticket),
+      if ticket.caller == caller { none } else { (old @callers).request(ticket) },
+    )
+  }
+
   requests = copy @callers.requests(caller)
   if requests.is_empty() { return [] }
   @backlog.edit_value(backlog => backlog.remove_caller(caller))
-  for request in requests {
+  for at, request in requests {
+    invariant holds_offers(@staging, @callers)
+    invariant every ticket: Ticket {
+      is_gone = requests[..at].any(each => each.ticket == ticket)
+      identical(
+        @callers.request(ticket),
+        if is_gone { none } else { (old @callers).request(ticket) },
+      )
+    }
+
     @staging.release_request(request.ticket)
-    @callers.withdraw(request.ticket, @catalog.files[request.file].name)
+    @callers.withdraw(request.ticket)
   }
 
   requests
@@ -184,8 +232,6 @@ fn Library.open_request(self, caller: CallerId, name: Str) -> Request {
     else fail Refusal.not_requested
 }
 
-fn Library.name_of(self, file: FileId) -> Text { @catalog.files[file].name }
-
 // ## Estimates
 
 pub type Audience = new_requests | everyone
@@ -196,10 +242,8 @@ pub fn Library.has_new_requests(self) -> Bool { @first_unestimated < @callers.ne
 pub fn Library.send_estimates(edit self, edit tx: Tx, audience: Audience, now: MonotonicTime) {
   for ticket, finish in forecast.finish_times(@backlog.needs, @drives, @speeds, @wait_limit, now) {
     if audience is :new_requests and ticket.number < @first_unestimated { continue }
-    request = @callers.requests(ticket.caller).first_where(each => each.ticket == ticket)
-      else panic("a request's pieces are withdrawn with it")
     seconds = (finish - now).round_up(1s).seconds()
-    @callers.tell(edit tx, ticket.caller, :estimate(@name_of(request.file), seconds))
+    @callers.tell(edit tx, ticket.caller, :estimate(@callers.name_of(ticket), seconds))
   }
 
   @first_unestimated = @callers.next_request
@@ -226,29 +270,38 @@ pub fn Library.finish_read(
 ) {
   :read(spot) = @drives[drive].job.take() else panic("the drive was reading")
   piece = @catalog.piece_at(spot) else panic("only pieces are read")
-  tickets = @backlog.edit_value(backlog => backlog.take_piece(piece))
   if contents is some(bytes) {
-    // allow(slow-guard): it counts the slots, which are few, once for each read.
-    if not tickets.is_empty() { @staging.stage(drive, piece, bytes, tickets, now) }
-    for ticket in tickets {
-      @callers.offer(edit tx, ticket, @name_of(piece.file), piece, bytes)
-    }
+    @deliver(edit tx, drive, piece, bytes, now)
   } else {
-    @fall_back(edit tx, piece, spot, tickets)
+    @fall_back(edit tx, piece, spot)
   }
 
   @dispatch(edit tx, now)
 }
 
-// Has the requests wait for the piece's second copy, or tells them that it's lost.
-fn Library.fall_back(edit self, edit tx: Tx, piece: Piece, failed: Spot, tickets: [Ticket]) {
-  fallback = @catalog.fallback(piece, failed)
-  for ticket in tickets {
-    if fallback is some(run) {
-      @backlog.edit_value(backlog => backlog.add(ticket, [run]))
-    } else {
-      @callers.report_lost(edit tx, ticket, @name_of(piece.file), piece)
-    }
+// Stages a piece that has been read, and offers it to the requests that were waiting for it.
+fn Library.deliver(
+  edit self,
+  edit tx: Tx,
+  drive: DriveId,
+  piece: Piece,
+  contents: Contents,
+  now: MonotonicTime,
+) {
+  tickets = @backlog.edit_value(backlog => backlog.take_piece(piece))
+
+  // allow(slow-guard): it counts the slots, which are few, once for each read.
+  if not tickets.is_empty() { @staging.stage(drive, piece, contents, tickets, now) }
+  @callers.offer_to_all(edit tx, tickets, piece, contents)
+}
+
+// Has the piece's requests wait for its second copy, or tells them that it's lost.
+fn Library.fall_back(edit self, edit tx: Tx, piece: Piece, failed: Spot) {
+  if @catalog.fallback(piece, failed) is some(run) {
+    @backlog.edit_value(backlog => backlog.redirect(piece, run))
+  } else {
+    tickets = @backlog.edit_value(backlog => backlog.take_piece(piece))
+    @callers.report_lost_to_all(edit tx, tickets, piece)
   }
 }
 

@@ -42,7 +42,7 @@ pub fn Staging.new(slots_per_drive: Size, ack_timeout: AckTimeout) -> Staging {
   Staging { slots_per_drive, ack_timeout }
 }
 
-spec fn is_held(slots: [Slot], ticket: Ticket, piece: Piece) -> Bool {
+pub spec fn is_held(slots: [Slot], ticket: Ticket, piece: Piece) -> Bool {
   any slot in slots { slot.piece == piece and slot.is_held_for(ticket) }
 }
 
@@ -60,7 +60,10 @@ pub fn Staging.stage(
   now: MonotonicTime,
 ) {
   require @has_room(drive), tickets.size > 0
-  claim every ticket in tickets { is_held(@slots, ticket, piece) }
+  claim every ticket: Ticket, held: Piece {
+    is_held(@slots, ticket, held)
+      == (is_held(old @slots, ticket, held) or (tickets.has(ticket) and held == piece))
+  }
 
   // No piece is pushed out to make room.
   claim @slots[..(old @slots).size] == old @slots
@@ -78,9 +81,10 @@ pub fn Staging.can_join(self, index: Size, now: MonotonicTime) -> Bool {
 // Holds the piece in a slot for one more request.
 pub fn Staging.join(edit self, index: Size, ticket: Ticket, now: MonotonicTime) {
   require @can_join(index, now)
-  claim is_held(@slots, ticket, (old @slots)[index].piece)
   claim every other: Ticket, piece: Piece {
-    if is_held(old @slots, other, piece) { is_held(@slots, other, piece) }
+    is_held(@slots, other, piece)
+      == (is_held(old @slots, other, piece)
+        or (other == ticket and piece == (old @slots)[index].piece))
   }
 
   @slots[index].holds.edit_value(holds => holds.push(Hold { ticket, offered_at: now }))
