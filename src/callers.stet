@@ -94,7 +94,7 @@ pub spec fn Callers.outbox(self, caller: CallerId) -> [Notice] {
   if @rows.get(caller) is some(row) { row.outbox } else { [] }
 }
 
-spec fn Callers.has_same_requests(self, before: Callers) -> Bool {
+pub spec fn Callers.has_same_requests(self, before: Callers) -> Bool {
   every ticket: Ticket { identical(@request(ticket), before.request(ticket)) }
 }
 
@@ -110,7 +110,7 @@ spec fn Callers.owes_each(self, tickets: [Ticket], piece: Piece) -> Bool {
 }
 
 // The piece has a new status for those requests, and no other status has changed.
-spec fn Callers.has_moved(
+pub spec fn Callers.has_moved(
   self,
   before: Callers,
   tickets: [Ticket],
@@ -128,8 +128,33 @@ spec fn Callers.has_told(self, before: Callers, caller: CallerId, notices: [Noti
   @outbox(caller) == before.outbox(caller) + notices and @has_told_only(before, caller)
 }
 
-spec fn Callers.has_told_only(self, before: Callers, caller: CallerId) -> Bool {
+pub spec fn Callers.has_told_only(self, before: Callers, caller: CallerId) -> Bool {
   every other: CallerId { other == caller or @outbox(other) == before.outbox(other) }
+}
+
+// Nothing has been taken out of any outbox.
+pub spec fn Callers.has_kept_notices(self, before: Callers) -> Bool {
+  every caller: CallerId { before.outbox(caller).is_prefix_of(@outbox(caller)) }
+}
+
+// The piece is in the outbox of the request's caller, under its file's name.
+pub spec fn Callers.has_queued(self, ticket: Ticket, piece: Piece, contents: Contents) -> Bool {
+  @request(ticket) is some(request)
+    and @outbox(ticket.caller).has(:piece(request.name, piece.number, contents))
+}
+
+pub spec fn Callers.has_reported_lost(self, before: Callers, ticket: Ticket, piece: Piece) -> Bool {
+  before.request(ticket) is some(request)
+    and @outbox(ticket.caller).has(:lost(request.name, piece.number))
+}
+
+// The notice that ends a request once a piece has that outcome, if it was the last to be settled.
+spec fn Request.ending_after(self, piece: Piece, outcome: Status) -> [Notice] {
+  if piece.number >= @statuses.size { return [] }
+  statuses = @statuses.with_item_at(piece.number, outcome)
+  if statuses.any(status => status is :owed | :offered) { return [] }
+  lost_count = Size.of(statuses.count(status => status is :lost)) else return []
+  if lost_count == 0 { [:done(@name)] } else { [:incomplete(@name, lost_count)] }
 }
 
 // ## Connections
@@ -176,7 +201,15 @@ pub fn Callers.take_notices(edit self, caller: CallerId) -> List<Notice> {
   replace(edit outbox, later)
 }
 
+// The other kinds of notice come only from the methods below, which keep count of them.
 pub fn Callers.tell(edit self, edit tx: Tx, caller: CallerId, take notice: Notice) {
+  proved require notice is :estimate(..) | :canceled(_) | :stalled(_) | :refused(..)
+  claim @has_same_requests(old self), @has_told(old self, caller, [old notice])
+
+  @queue(edit tx, caller, notice)
+}
+
+fn Callers.queue(edit self, edit tx: Tx, caller: CallerId, take notice: Notice) {
   claim @has_same_requests(old self), @has_told(old self, caller, [old notice])
 
   @rows.at_to_edit(caller).outbox.push(notice)
@@ -239,6 +272,8 @@ pub fn Callers.accept(
     }
   }
 
+  claim if succeeds and @request(result) is some(request) { request.name == file.name }
+
   if @requests(caller).any(request => request.file == id) { fail Refusal.already_requested }
   if @requests(caller).size >= max_requests_per_caller { fail Refusal.too_many_requests }
 
@@ -247,8 +282,8 @@ pub fn Callers.accept(
     @rows.at_to_edit(caller).requests.push(Request(ticket, id, file))
   }
 
-  @tell(edit tx, caller, :accepted(file.name, file.size, file.piece_count, piece_size))
-  if file.piece_count == 0 { @tell(edit tx, caller, :done(file.name)) }
+  @queue(edit tx, caller, :accepted(file.name, file.size, file.piece_count, piece_size))
+  if file.piece_count == 0 { @queue(edit tx, caller, :done(file.name)) }
   ticket
 }
 
@@ -292,13 +327,14 @@ pub fn Callers.withdraw(edit self, ticket: Ticket) {
 pub fn Callers.offer(edit self, edit tx: Tx, ticket: Ticket, piece: Piece, contents: Contents) {
   proved require @pending(ticket, piece) == :owed
   claim @has_moved(old self, [ticket], piece, :offered)
+  claim every other: Ticket { @request(other)?.name == (old self).request(other)?.name }
   claim (old self).request(ticket) is some(request)
     and @has_told(old self, ticket.caller, [:piece(request.name, piece.number, contents)])
 
   edit caller = @rows.at_to_edit(ticket.caller)
   edit request = caller.requests[caller.index_of(ticket)]
   request.statuses = proof_only(request.statuses.with_item_at(piece.number, :offered))
-  @tell(edit tx, ticket.caller, :piece(request.name, piece.number, contents))
+  @queue(edit tx, ticket.caller, :piece(request.name, piece.number, contents))
 }
 
 pub fn Callers.offer_to_all(
@@ -309,10 +345,13 @@ pub fn Callers.offer_to_all(
   contents: Contents,
 ) {
   proved require @owes_each(tickets, piece)
-  claim @has_moved(old self, tickets, piece, :offered)
+  claim @has_moved(old self, tickets, piece, :offered), @has_kept_notices(old self)
+  claim every ticket in tickets { @has_queued(ticket, piece, contents) }
 
   for at, ticket in tickets {
     invariant @has_moved(old self, tickets[..at], piece, :offered)
+    invariant @has_kept_notices(old self)
+    invariant every done in tickets[..at] { @has_queued(done, piece, contents) }
 
     @offer(edit tx, ticket, piece, contents)
   }
@@ -320,10 +359,16 @@ pub fn Callers.offer_to_all(
 
 pub fn Callers.report_lost_to_all(edit self, edit tx: Tx, tickets: [Ticket], piece: Piece) {
   proved require @owes_each(tickets, piece)
-  claim @has_moved(old self, tickets, piece, none)
+  claim @has_moved(old self, tickets, piece, none), @has_kept_notices(old self)
+  claim every ticket in tickets { @has_reported_lost(old self, ticket, piece) }
 
   for at, ticket in tickets {
     invariant @has_moved(old self, tickets[..at], piece, none)
+    invariant @has_kept_notices(old self)
+    invariant every done in tickets[..at] { @has_reported_lost(old self, done, piece) }
+    invariant every other: Ticket {
+      tickets[..at].has(other) or identical(@request(other), (old self).request(other))
+    }
 
     @report_lost(edit tx, ticket, piece)
   }
@@ -332,6 +377,8 @@ pub fn Callers.report_lost_to_all(edit self, edit tx: Tx, tickets: [Ticket], pie
 pub fn Callers.acknowledge(edit self, edit tx: Tx, ticket: Ticket, piece: Piece) {
   proved require @pending(ticket, piece) == :offered
   claim @has_moved(old self, [ticket], piece, none)
+  claim (old self).request(ticket) is some(before)
+    and @has_told(old self, ticket.caller, before.ending_after(piece, :acknowledged))
 
   @settle(edit tx, ticket, piece, :acknowledged)
 }
@@ -339,8 +386,18 @@ pub fn Callers.acknowledge(edit self, edit tx: Tx, ticket: Ticket, piece: Piece)
 fn Callers.report_lost(edit self, edit tx: Tx, ticket: Ticket, piece: Piece) {
   proved require @pending(ticket, piece) == :owed
   claim @has_moved(old self, [ticket], piece, none)
+  claim every other: Ticket {
+    other == ticket or identical(@request(other), (old self).request(other))
+  }
 
-  @tell(edit tx, ticket.caller, :lost(@name_of(ticket), piece.number))
+  claim (old self).request(ticket) is some(before)
+    and @has_told(
+      old self,
+      ticket.caller,
+      [Notice.lost(before.name, piece.number)] + before.ending_after(piece, :lost),
+    )
+
+  @queue(edit tx, ticket.caller, :lost(@name_of(ticket), piece.number))
   @settle(edit tx, ticket, piece, :lost)
 }
 
@@ -348,6 +405,15 @@ fn Callers.report_lost(edit self, edit tx: Tx, ticket: Ticket, piece: Piece) {
 fn Callers.settle(edit self, edit tx: Tx, ticket: Ticket, piece: Piece, outcome: Status) {
   proved require @pending(ticket, piece) is not none, outcome is :acknowledged | :lost
   claim @has_moved(old self, [ticket], piece, none)
+  claim every other: Ticket {
+    other == ticket or identical(@request(other), (old self).request(other))
+  }
+
+  // **Ending.** A request ends just when its last piece is settled, and is done only if none was
+  // lost.
+  claim (old self).request(ticket) is some(before)
+    and @has_told(old self, ticket.caller, before.ending_after(piece, outcome))
+    and (@request(ticket) is none) == (before.ending_after(piece, outcome).size > 0)
 
   edit caller = @rows.at_to_edit(ticket.caller)
   index = caller.index_of(ticket)
@@ -358,7 +424,7 @@ fn Callers.settle(edit self, edit tx: Tx, ticket: Ticket, piece: Piece, outcome:
   if request.unsettled > 0 { return }
 
   ended = caller.requests.remove(index)
-  @tell(
+  @queue(
     edit tx,
     ticket.caller,
     if ended.lost_count == 0 {

@@ -259,6 +259,10 @@ pub fn Library.finish_mount(edit self, edit tx: Tx, drive: DriveId, now: Monoton
   @dispatch(edit tx, now)
 }
 
+spec fn Library.piece_being_read(self, drive: DriveId) -> Piece? {
+  if @drives.get(drive)?.job is some(:read(spot)) { @catalog.piece_at(spot) } else { none }
+}
+
 // The piece goes to whoever wants it now, who may not be who wanted it when the read began.
 // `contents` is none if the spot was bad.
 pub fn Library.finish_read(
@@ -268,6 +272,25 @@ pub fn Library.finish_read(
   contents: Contents?,
   now: MonotonicTime,
 ) {
+  // **Sharing.** A good read is queued for every request that was owed its piece, and leaves none
+  // waiting for it.
+  claim if contents is some(bytes) {
+    (old self).piece_being_read(drive) is some(piece) and every ticket: Ticket {
+      @callers.pending(ticket, piece) != :owed
+        and if (old @callers).pending(ticket, piece) == :owed {
+          @callers.pending(ticket, piece) == :offered and @callers.has_queued(ticket, piece, bytes)
+        }
+    }
+  }
+
+  // A read changes nothing for other pieces or other requests.
+  claim every ticket: Ticket, piece: Piece {
+    ((old self).piece_being_read(drive) == piece and (old @callers).pending(ticket, piece) == :owed)
+      or @callers.pending(ticket, piece) == (old @callers).pending(ticket, piece)
+  }
+
+  claim @callers.has_kept_notices(old @callers)
+
   :read(spot) = @drives[drive].job.take() else panic("the drive was reading")
   piece = @catalog.piece_at(spot) else panic("only pieces are read")
   if contents is some(bytes) {
