@@ -4,7 +4,7 @@ import shared_state { SharedState, Tx, Visitor }
 import tasks
 import ./backlog { Backlog, CallerId, Need, Ticket, times_wanted }
 import ./callers { Callers, Request }
-import ./catalog { Catalog, FileId, Piece, Run, Spot }
+import ./catalog { Catalog, FileId, Piece, Run, Spot, Tape }
 import ./forecast
 import ./hardware { Speeds }
 import ./planner { Drive, DriveId, Job }
@@ -52,6 +52,28 @@ pub type Library {
   // **Holding.** A piece is held for a request from its offer until it's acknowledged or the
   // request ends.
   claim holds_offers(@staging, @callers)
+
+  // **One drive.** A tape is in one drive at a time, even while it's being unloaded.
+  claim share_no_tape(@drives)
+
+  // A drive reads from the tape that it has, and has room for the piece.
+  claim can_finish_reads(@drives, @staging)
+
+spec fn share_no_tape(drives: [Drive]) -> Bool {
+  every i, a in drives {
+    every j, b in drives {
+      every tape: Tape {
+        if planner.is_inside(tape, a) and planner.is_inside(tape, b) { i == j }
+      }
+    }
+  }
+}
+
+spec fn can_finish_reads(drives: [Drive], staging: Staging) -> Bool {
+  every id, drive in drives {
+    if drive.job is some(:read(spot)) { drive.tape == spot.tape and staging.has_room(id) }
+  }
+}
 
 spec fn holds_offers(staging: Staging, callers: Callers) -> Bool {
   every ticket: Ticket, piece: Piece {
@@ -311,9 +333,10 @@ fn Library.deliver(
   contents: Contents,
   now: MonotonicTime,
 ) {
+  proved require drive < @drives.size and @drives[drive].job is none, @staging.has_room(drive)
+
   tickets = @backlog.edit_value(backlog => backlog.take_piece(piece))
 
-  // allow(slow-guard): it counts the slots, which are few, once for each read.
   if not tickets.is_empty() { @staging.stage(drive, piece, contents, tickets, now) }
   @callers.offer_to_all(edit tx, tickets, piece, contents)
 }

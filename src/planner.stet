@@ -192,7 +192,11 @@ spec fn is_oldest(needs: [Need], need: Need) -> Bool {
 }
 
 spec fn is_shelved(drives: [Drive], tape: Tape) -> Bool {
-  every drive in drives { drive.tape != tape and drive.unloading != tape }
+  every drive in drives { not is_inside(tape, drive) }
+}
+
+pub spec fn is_inside(tape: Tape, drive: Drive) -> Bool {
+  drive.tape == tape or drive.unloading == tape
 }
 
 pub fn is_overdue(ticket: Ticket, now: MonotonicTime, wait_limit: Duration) -> Bool {

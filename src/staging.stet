@@ -38,6 +38,13 @@ pub type Staging {
     every hold in slot.holds { hold.offered_at - slot.read_at < @ack_timeout }
   }
 
+  // Only a newly read piece takes room.
+  claim every method except [stage] {
+    every drive: DriveId {
+      if (old self).has_room(drive) { @has_room(drive) }
+    }
+  }
+
 pub fn Staging.new(slots_per_drive: Size, ack_timeout: AckTimeout) -> Staging {
   Staging { slots_per_drive, ack_timeout }
 }
@@ -59,7 +66,12 @@ pub fn Staging.stage(
   tickets: [Ticket],
   now: MonotonicTime,
 ) {
-  require @has_room(drive), tickets.size > 0
+  require tickets.size > 0
+  proved require @has_room(drive)
+  claim every other: DriveId {
+    other == drive or @has_room(other) == (old self).has_room(other)
+  }
+
   claim every ticket: Ticket, held: Piece {
     is_held(@slots, ticket, held)
       == (is_held(old @slots, ticket, held) or (tickets.has(ticket) and held == piece))
