@@ -55,9 +55,26 @@ pub type Library {
 
   // **One drive.** A tape is in one drive at a time, even while it's being unloaded.
   claim share_no_tape(@drives)
+  claim every drive in @drives { drive.unloading is none or drive.job is some(:mount(_)) }
 
   // A drive reads from the tape that it has, and has room for the piece.
   claim can_finish_reads(@drives, @staging)
+
+  // Only these methods change a request or a drive, and each claims how.
+  claim every pub method except [
+    get,
+    acknowledge,
+    cancel,
+    disconnect,
+    drop_stalled_callers,
+    finish_mount,
+    finish_read,
+  ] {
+    @drives == old @drives
+      and @backlog.needs == old @backlog.needs
+      and identical(@staging, old @staging)
+      and @callers.has_same_requests(old @callers)
+  }
 
 spec fn share_no_tape(drives: [Drive]) -> Bool {
   every i, a in drives {
@@ -101,6 +118,8 @@ pub fn Library.connect(edit self) -> CallerId { @callers.connect() }
 
 // This is safe to repeat, as a cleanup has to be.
 pub fn Library.disconnect(edit self, edit tx: Tx, caller: CallerId, now: MonotonicTime) {
+  claim @has_kept_drives_going(old self, now)
+
   if not @callers.has(caller) { return }
   _ = @withdraw_all(caller)
   @callers.disconnect(caller)
@@ -124,6 +143,8 @@ pub fn Library.refuse(edit self, edit tx: Tx, caller: CallerId, name: Str, reaso
 // ## Requests
 
 pub fn Library.get(edit self, edit tx: Tx, caller: CallerId, name: Str, now: MonotonicTime) {
+  claim @has_kept_drives_going(old self, now)
+
   id = @catalog.find(name) else fail Refusal.no_such_file
   catalog = copy @catalog
   file = catalog.files[id]
@@ -183,6 +204,8 @@ pub fn Library.acknowledge(
   number: Size,
   now: MonotonicTime,
 ) {
+  claim @has_kept_drives_going(old self, now)
+
   request = @open_request(caller, name)
   staged_before = @staging.slots.size
   piece = Piece { file: request.file, number }
@@ -193,6 +216,8 @@ pub fn Library.acknowledge(
 }
 
 pub fn Library.cancel(edit self, edit tx: Tx, caller: CallerId, name: Str, now: MonotonicTime) {
+  claim @has_kept_drives_going(old self, now)
+
   ticket = @open_request(caller, name).ticket
   @backlog.edit_value(backlog => backlog.remove_request(ticket))
   @staging.release_request(ticket)
@@ -203,6 +228,8 @@ pub fn Library.cancel(edit self, edit tx: Tx, caller: CallerId, name: Str, now: 
 
 // Ends all of a stalled caller's requests, or each in its turn would hold a drive for the timeout.
 pub fn Library.drop_stalled_callers(edit self, edit tx: Tx, now: MonotonicTime) {
+  claim @has_dispatched(old @drives, now)
+
   // Afterward, every piece that has been staged for twice the timeout is gone.
   claim every slot in @staging.slots { now - slot.read_at < @staging.ack_timeout * 2 }
 
@@ -276,6 +303,8 @@ pub fn Library.send_estimates(edit self, edit tx: Tx, audience: Audience, now: M
 pub fn Library.job_of(self, drive: DriveId) -> Job? { @drives[drive].job }
 
 pub fn Library.finish_mount(edit self, edit tx: Tx, drive: DriveId, now: MonotonicTime) {
+  claim @has_dispatched(after_job(old @drives, drive), now)
+
   @drives[drive].job = none
   @drives[drive].unloading = none
   @dispatch(edit tx, now)
@@ -294,6 +323,8 @@ pub fn Library.finish_read(
   contents: Contents?,
   now: MonotonicTime,
 ) {
+  claim @has_dispatched(after_job(old @drives, drive), now)
+
   // **Sharing.** A good read is queued for every request that was owed its piece, and leaves none
   // waiting for it.
   claim if contents is some(bytes) {
@@ -354,7 +385,95 @@ fn Library.fall_back(edit self, edit tx: Tx, piece: Piece, failed: Spot) {
 // Gives a job to every drive that can take one. Call it after anything that the planner looks at
 // has changed, or a slot has been freed.
 fn Library.dispatch(edit self, edit tx: Tx, now: MonotonicTime) {
+  claim identical(self, Library { ..old self, drives: @drives })
+  claim @has_dispatched(old @drives, now)
+
+  @start_mounts(edit tx, now)
+  @start_reads(edit tx, now)
+}
+
+// The drives were as in `before`, and have been given just the jobs that they should have.
+spec fn Library.has_dispatched(self, before: [Drive], now: MonotonicTime) -> Bool {
+  @drives.size == before.size
+    and (every id, drive in @drives {
+      drive == before[id]
+        or begins_mount(@backlog.needs, before[id], drive, now, @wait_limit)
+        or begins_read(@backlog.needs, before[id], drive)
+    })
+    and planner.leaves_no_mount(@backlog.needs, @drives, now, @wait_limit)
+    and (every id, drive in @drives {
+      not (@staging.has_room(id) and could_read(@backlog.needs, drive))
+    })
+}
+
+// The drives have been given their jobs, unless nothing that they depend on has changed.
+spec fn Library.has_kept_drives_going(self, before: Library, now: MonotonicTime) -> Bool {
+  @has_dispatched(before.drives, now)
+    or (@drives == before.drives
+      and @backlog.needs == before.backlog.needs
+      and every drive: DriveId { @staging.has_room(drive) == before.staging.has_room(drive) })
+}
+
+spec fn after_job(drives: [Drive], id: DriveId) -> [Drive] {
+  drive = drives.get(id) else return drives
+  drives.with_item_at(id, Drive { ..drive, job: none, unloading: none })
+}
+
+// **The waiting limit.** The tape is wanted, and by a request that's no newer than any that's
+// overdue, whether by number or by time.
+spec fn begins_mount(
+  needs: [Need],
+  before: Drive,
+  drive: Drive,
+  now: MonotonicTime,
+  wait_limit: Duration,
+) -> Bool {
+  before.job is none
+    and drive.job is some(:mount(tape))
+    and drive.tape == tape
+    and drive.unloading == before.tape
+    and drive.head == 0
+    and (any need in needs { need.run.tape == tape })
+    and every late in needs {
+      if now - late.ticket.made_at > wait_limit {
+        any need in needs {
+          need.run.tape == tape
+            and need.ticket.number <= late.ticket.number
+            and need.ticket.made_at <= late.ticket.made_at
+        }
+      }
+    }
+}
+
+spec fn begins_read(needs: [Need], before: Drive, drive: Drive) -> Bool {
+  before.job is none
+    and drive.job is some(:read(spot))
+    and drive.tape == before.tape
+    and drive.unloading == before.unloading
+    and drive.head == spot.position + 1
+    and planner.is_next_in_sweep(needs, before, spot)
+}
+
+spec fn could_read(needs: [Need], drive: Drive) -> Bool {
+  drive.job is none and any need in needs { drive.tape == need.run.tape }
+}
+
+fn Library.start_mounts(edit self, edit tx: Tx, now: MonotonicTime) {
+  claim @drives.size == old @drives.size and every id, drive in @drives {
+    drive == (old @drives)[id]
+      or begins_mount(@backlog.needs, (old @drives)[id], drive, now, @wait_limit)
+  }
+
+  claim planner.leaves_no_mount(@backlog.needs, @drives, now, @wait_limit)
+
+  proof needs_are_in_order(self)
   while planner.next_mount(@backlog.needs, @drives, now, @wait_limit) is some(mount) {
+    invariant share_no_tape(@drives), can_finish_reads(@drives, @staging)
+    invariant @drives.size == old @drives.size and every id, drive in @drives {
+      drive == (old @drives)[id]
+        or begins_mount(@backlog.needs, (old @drives)[id], drive, now, @wait_limit)
+    }
+
     before = @drives[mount.drive]
     @drives[mount.drive] = Drive {
       tape: mount.tape,
@@ -365,6 +484,26 @@ fn Library.dispatch(edit self, edit tx: Tx, now: MonotonicTime) {
     }
 
     tx.wake_all(job_assigned.derive(mount.drive))
+  }
+}
+
+proof fn needs_are_in_order(library: Library) {
+  claim every a in library.backlog.needs {
+    every b in library.backlog.needs {
+      if a.ticket.number <= b.ticket.number { a.ticket.made_at <= b.ticket.made_at }
+    }
+  }
+
+  prove every need in library.backlog.needs {
+    library.callers.pending(need.ticket, Piece { file: need.run.file, number: need.run.first })
+      == :owed
+  }
+}
+
+fn Library.start_reads(edit self, edit tx: Tx, now: MonotonicTime) {
+  claim @drives.size == old @drives.size and every id, drive in @drives {
+    (drive == (old @drives)[id] or begins_read(@backlog.needs, (old @drives)[id], drive))
+      and not (@staging.has_room(id) and could_read(@backlog.needs, drive))
   }
 
   for id, edit drive in @drives {

@@ -25,29 +25,25 @@ spec fn is_needed(needs: [Need], tape: Tape?, position: Int) -> Bool {
   }
 }
 
-// Returns the next spot in the drive's sweep, or none if nobody wants anything from its tape.
-pub fn next_read(needs: [Need], drive: Drive) -> Spot? {
-  // A drive reads only what's wanted, and has something to read while anything on its tape is.
-  claim if result is some(spot) {
-    drive.tape == spot.tape and is_needed(needs, spot.tape, spot.position)
-  }
-
-  claim if result is none {
-    every position: Int { not is_needed(needs, drive.tape, position) }
-  }
-
-  // **Position order.** It passes no wanted piece. It winds back only when there's none ahead, and
-  // then to the first.
-  claim if result is some(spot) {
-    every position: Int {
-      if is_needed(needs, drive.tape, position) {
-        if position >= drive.head {
-          drive.head <= spot.position <= position
-        } else {
-          spot.position >= drive.head or spot.position <= position
-        }
+// **Position order.** The spot is wanted, and the drive passes no wanted piece to reach it. It
+// winds back only when there's none ahead, and then to the first.
+pub spec fn is_next_in_sweep(needs: [Need], drive: Drive, spot: Spot) -> Bool {
+  drive.tape == spot.tape and is_needed(needs, spot.tape, spot.position) and every position: Int {
+    if is_needed(needs, drive.tape, position) {
+      if position >= drive.head {
+        drive.head <= spot.position <= position
+      } else {
+        spot.position >= drive.head or spot.position <= position
       }
     }
+  }
+}
+
+// Returns the next spot in the drive's sweep, or none if nobody wants anything from its tape.
+pub fn next_read(needs: [Need], drive: Drive) -> Spot? {
+  claim if result is some(spot) { is_next_in_sweep(needs, drive, spot) }
+  claim if result is none {
+    every need in needs { drive.tape != need.run.tape }
   }
 
   tape = try drive.tape
@@ -95,22 +91,6 @@ pub fn next_mount(
     }
   }
 
-  // The oldest overdue request is never kept from a drive that's between jobs, unless that drive
-  // has another of its tapes, or a piece ahead for an overdue request.
-  claim if result is none {
-    every late in needs {
-      if now - late.ticket.made_at > wait_limit
-          and is_oldest(needs, late)
-          and is_shelved(drives, late.run.tape) {
-        every drive in drives {
-          drive.job is not none
-            or (any need in needs { drive.tape == need.run.tape and is_oldest(needs, need) })
-            or has_overdue_ahead(needs, drive, now, wait_limit)
-        }
-      }
-    }
-  }
-
   // A wanted tape is unloaded only for an overdue request. It's never unloaded on its way to an
   // overdue request's piece, or while the oldest overdue request wants it.
   claim if result is some(mount) {
@@ -131,11 +111,7 @@ pub fn next_mount(
     is_spare(needs, drives[mount.drive])
   }
 
-  // Until some request is overdue, no drive stands unused while a wanted tape is on the shelf.
-  claim if result is none and (every need in needs { now - need.ticket.made_at <= wait_limit }) {
-    (every need in needs { not is_shelved(drives, need.run.tape) })
-      or every drive in drives { not is_spare(needs, drive) }
-  }
+  claim if result is none { leaves_no_mount(needs, drives, now, wait_limit) }
 
   if drives.all(drive => drive.job is not none) { return none }
 
@@ -168,6 +144,40 @@ pub proof fn no_mount_is_wasted(
     (every need in needs { now - need.ticket.made_at <= wait_limit })
       and (any need in needs { later - need.ticket.made_at > wait_limit })
   }
+}
+
+pub spec fn leaves_no_mount(
+  needs: [Need],
+  drives: [Drive],
+  now: MonotonicTime,
+  wait_limit: Duration,
+) -> Bool {
+  every waiting in needs {
+    if is_shelved(drives, waiting.run.tape) {
+      every drive in drives { not should_mount(needs, waiting, drive, now, wait_limit) }
+    }
+  }
+}
+
+// Until some request is overdue, no drive stands unused while a wanted tape is on the shelf. After
+// that, the oldest is never kept from a drive that's between jobs, unless that drive has another of
+// its tapes, or a piece ahead for an overdue request.
+spec fn should_mount(
+  needs: [Need],
+  waiting: Need,
+  drive: Drive,
+  now: MonotonicTime,
+  wait_limit: Duration,
+) -> Bool {
+  if (every need in needs { now - need.ticket.made_at <= wait_limit }) {
+    return is_spare(needs, drive)
+  }
+
+  now - waiting.ticket.made_at > wait_limit
+    and is_oldest(needs, waiting)
+    and drive.job is none
+    and not (any need in needs { drive.tape == need.run.tape and is_oldest(needs, need) })
+    and not has_overdue_ahead(needs, drive, now, wait_limit)
 }
 
 spec fn has_overdue_ahead(

@@ -111,6 +111,12 @@ pub fn Staging.acknowledge(edit self, ticket: Ticket, piece: Piece) -> Bool {
       == (is_held(old @slots, other, held) and not (other == ticket and held == piece))
   }
 
+  claim if @slots.size >= old @slots.size {
+    every drive: DriveId { @has_room(drive) == (old self).has_room(drive) }
+  }
+
+  claim result or @slots.size == old @slots.size
+
   was_held = @slots.any(slot => slot.piece == piece and slot.is_held_for(ticket))
   for edit slot in @slots {
     if slot.piece == piece { slot.release(ticket) }
