@@ -14,8 +14,10 @@ pub data Spot is Json { tape: Tape, position: Size }
 // A file's pieces are numbered from 0.
 pub data Piece { file: FileId, number: Size }
 
-// Consecutive pieces of one file that lie next to each other on one tape.
-pub data Run { file: FileId, first: Size, count: Size, tape: Tape, start: Size } where count >= 1
+// Consecutive pieces of one file that lie next to each other on one tape. Even the last one's
+// number is a Size.
+pub data Run { file: FileId, first: Size, count: Size, tape: Tape, start: Size }
+  where count >= 1 and first + count <= 1 << 56
 
 // `second_copy` is empty if there's only one.
 pub data File {
@@ -65,6 +67,12 @@ pub spec fn Catalog.is_second_copy(self, piece: Piece, spot: Spot) -> Bool {
 
 pub spec fn Catalog.is_copy(self, piece: Piece, spot: Spot) -> Bool {
   @is_first_copy(piece, spot) or @is_second_copy(piece, spot)
+}
+
+pub proof fn first_copy_has_one_spot(catalog: Catalog, piece: Piece) {
+  claim every a: Spot, b: Spot {
+    if catalog.is_first_copy(piece, a) and catalog.is_first_copy(piece, b) { a == b }
+  }
 }
 
 spec fn is_whole(runs: [Run], file: Int, piece_count: Int) -> Bool {

@@ -2,7 +2,7 @@
 // backlog to the staging area, and hands out the planner's jobs. Nothing here waits.
 import shared_state { SharedState, Tx, Visitor }
 import tasks
-import ./backlog { Backlog, CallerId, Need, Ticket, times_wanted }
+import ./backlog { Backlog, CallerId, Need, Ticket, times_wanted, waits_at }
 import ./callers { Callers, Request }
 import ./catalog { Catalog, FileId, Piece, Run, Spot, Tape }
 import ./forecast
@@ -43,6 +43,8 @@ pub type Library {
   callers: Callers = Callers(),
   // Requests from this number on have yet to get an estimate.
   first_unestimated: Int = 1,
+  // Where the drives have reported a bad read.
+  failures: ProofOnly<List<Spot>> = proof_only([]),
 }
   // **Every piece.** The backlog has each piece that a request is owed, once, and nothing else.
   claim every ticket: Ticket, piece: Piece {
@@ -52,6 +54,13 @@ pub type Library {
   // **Holding.** A piece is held for a request from its offer until it's acknowledged or the
   // request ends.
   claim holds_offers(@staging, @callers)
+
+  // **Second copies.** Only a piece's own copies are waited for or read, and the first comes first.
+  claim every ticket: Ticket, piece: Piece, spot: Spot {
+    if waits_at(@backlog.needs, ticket, piece, spot) { may_try(@catalog, @failures, piece, spot) }
+  }
+
+  claim read_only_copies(@drives, @catalog, @failures)
 
   // **One drive.** A tape is in one drive at a time, even while it's being unloaded.
   claim share_no_tape(@drives)
@@ -75,6 +84,20 @@ pub type Library {
       and identical(@staging, old @staging)
       and @callers.has_same_requests(old @callers)
   }
+
+spec fn may_try(catalog: Catalog, failures: [Spot], piece: Piece, spot: Spot) -> Bool {
+  catalog.is_first_copy(piece, spot)
+    or (catalog.is_second_copy(piece, spot)
+      and any failed in failures { catalog.is_first_copy(piece, failed) })
+}
+
+spec fn read_only_copies(drives: [Drive], catalog: Catalog, failures: [Spot]) -> Bool {
+  every drive in drives {
+    if drive.job is some(:read(spot)) {
+      any piece: Piece { may_try(catalog, failures, piece, spot) }
+    }
+  }
+}
 
 spec fn share_no_tape(drives: [Drive]) -> Bool {
   every i, a in drives {
@@ -172,10 +195,18 @@ fn offer_staged_pieces(
     other == ticket or callers.pending(other, piece) == (old callers).pending(other, piece)
   }
 
+  claim every piece: Piece, spot: Spot {
+    if result.any(run => run.puts(piece, spot)) { runs.any(run => run.puts(piece, spot)) }
+  }
+
   var own = Backlog()
   own.add(ticket, runs)
   for index in 0..staging.slots.size {
     invariant holds_offers(staging, callers)
+    invariant every each: Piece, spot: Spot {
+      if waits_at(own.needs, ticket, each, spot) { runs.any(run => run.puts(each, spot)) }
+    }
+
     invariant every each: Piece {
       times_wanted(own.needs, ticket, each) == Int(callers.pending(ticket, each) == :owed)
     }
@@ -310,6 +341,12 @@ pub fn Library.finish_mount(edit self, edit tx: Tx, drive: DriveId, now: Monoton
   @dispatch(edit tx, now)
 }
 
+spec fn Library.has_tried_every_copy(self, piece: Piece) -> Bool {
+  every spot: Spot {
+    if @catalog.is_copy(piece, spot) { @failures.has(spot) }
+  }
+}
+
 spec fn Library.piece_being_read(self, drive: DriveId) -> Piece? {
   if @drives.get(drive)?.job is some(:read(spot)) { @catalog.piece_at(spot) } else { none }
 }
@@ -333,6 +370,19 @@ pub fn Library.finish_read(
         and if (old @callers).pending(ticket, piece) == :owed {
           @callers.pending(ticket, piece) == :offered and @callers.has_queued(ticket, piece, bytes)
         }
+    }
+  }
+
+  // **Bad spots.** After a bad read, the piece is still owed unless every copy has failed. Then
+  // it's reported lost.
+  claim (old @drives).get(drive)?.job is some(:read(spot))
+    and @failures == old @failures + if contents is none { [spot] } else { [] }
+  claim if contents is none {
+    (old self).piece_being_read(drive) is some(piece) and every ticket: Ticket {
+      if (old @callers).pending(ticket, piece) == :owed
+          and @callers.pending(ticket, piece) != :owed {
+        @has_tried_every_copy(piece) and @callers.has_reported_lost(old @callers, ticket, piece)
+      }
     }
   }
 
@@ -374,6 +424,10 @@ fn Library.deliver(
 
 // Has the piece's requests wait for its second copy, or tells them that it's lost.
 fn Library.fall_back(edit self, edit tx: Tx, piece: Piece, failed: Spot) {
+  proved require may_try(@catalog, @failures, piece, failed)
+
+  proof catalog.first_copy_has_one_spot(@catalog, piece)
+  @failures = proof_only(@failures + [failed])
   if @catalog.fallback(piece, failed) is some(run) {
     @backlog.edit_value(backlog => backlog.redirect(piece, run))
   } else {
@@ -509,6 +563,7 @@ fn Library.start_reads(edit self, edit tx: Tx, now: MonotonicTime) {
   for id, edit drive in @drives {
     if drive.job is not none or not @staging.has_room(id) { continue }
     spot = planner.next_read(@backlog.needs, drive) else continue
+    proof planner.someone_waits_at(@backlog.needs, spot)
     drive.busy_until = now + @speeds.time_to_wind(drive.head, spot.position) + @speeds.read
     drive.head = spot.position + 1
     drive.job = :read(spot)

@@ -1,6 +1,6 @@
 // Decides what the drives do next: which tape to mount, and which spot to read.
-import ./backlog { Need, Ticket }
-import ./catalog { Spot, Tape }
+import ./backlog { Need, Ticket, waits_at }
+import ./catalog { Piece, Spot, Tape }
 
 pub type DriveId = Size
 pub type Job = mount(Tape) | read(Spot)
@@ -22,6 +22,18 @@ pub data Mount { drive: DriveId, tape: Tape }
 spec fn is_needed(needs: [Need], tape: Tape?, position: Int) -> Bool {
   any need in needs {
     tape == need.run.tape and need.run.start <= position < need.run.start + need.run.count
+  }
+}
+
+pub proof fn someone_waits_at(needs: [Need], spot: Spot) {
+  require is_needed(needs, spot.tape, spot.position)
+  claim any ticket: Ticket, piece: Piece { waits_at(needs, ticket, piece, spot) }
+
+  if needs.first_where(
+    each => each.run.tape == spot.tape and 0 <= spot.position - each.run.start < each.run.count
+  ) is some(need) {
+    piece = Piece { file: need.run.file, number: need.run.first + spot.position - need.run.start }
+    prove waits_at(needs, need.ticket, piece, spot)
   }
 }
 
