@@ -102,6 +102,24 @@ spec fn Callers.has_same_notices(self, before: Callers) -> Bool {
   every caller: CallerId { @outbox(caller) == before.outbox(caller) }
 }
 
+// The caller's requests have ended, and nothing has changed for anyone else.
+pub spec fn Callers.has_dropped(self, before: Callers, caller: CallerId) -> Bool {
+  @has_told_only(before, caller) and every ticket: Ticket {
+    identical(@request(ticket), if ticket.caller == caller { none } else { before.request(ticket) })
+  }
+}
+
+// A caller may have 16 requests open, for different files.
+pub spec fn Callers.may_request(self, caller: CallerId, file: FileId) -> Bool {
+  @rows.get(caller) is some(row)
+    and row.requests.size < 16
+    and every request in row.requests { request.file != file }
+}
+
+pub spec fn Callers.next_ticket(self, caller: CallerId, now: MonotonicTime) -> Ticket {
+  Ticket { number: @next_request, caller, made_at: max(now, @last_request_at) }
+}
+
 // Each of the requests is owed the piece, and none is listed twice.
 spec fn Callers.owes_each(self, tickets: [Ticket], piece: Piece) -> Bool {
   every ticket: Ticket {
@@ -170,14 +188,7 @@ pub fn Callers.connect(edit self) -> CallerId {
 pub fn Callers.has(self, caller: CallerId) -> Bool { @rows.has(caller) }
 
 pub fn Callers.disconnect(edit self, caller: CallerId) {
-  claim every ticket: Ticket {
-    identical(
-      @request(ticket),
-      if ticket.caller == caller { none } else { (old self).request(ticket) },
-    )
-  }
-
-  claim @has_told_only(old self, caller)
+  claim @has_dropped(old self, caller)
 
   @rows.remove(caller)
 }
@@ -227,6 +238,17 @@ pub fn Callers.requests(self, caller: CallerId) -> [Request] {
   @rows.at(caller).requests
 }
 
+pub fn Callers.find_request(self, caller: CallerId, file: FileId) -> Request? {
+  claim if result is some(request) { request.ticket.caller == caller and request.file == file }
+  claim every ticket: Ticket, piece: Piece {
+    if @pending(ticket, piece) is not none {
+      (result?.ticket == ticket) == (ticket.caller == caller and piece.file == file)
+    }
+  }
+
+  @requests(caller).first_where(request => request.file == file)
+}
+
 pub fn Callers.name_of(self, ticket: Ticket) -> Text {
   claim @request(ticket) is some(request) and result == request.name
 
@@ -248,17 +270,13 @@ pub fn Callers.accept(
   piece_size: PieceSize,
   now: MonotonicTime,
 ) -> Ticket {
-  // A request is refused only if it's a repeat, or one too many.
-  claim fails
-    == ((old self).requests(caller).size >= 16
-      or any request in (old self).requests(caller) { request.file == id })
+  claim succeeds == (old self).may_request(caller, id)
   claim if fails { identical(self, old self) }
+  claim @has_kept_notices(old self)
 
   // Otherwise it gets a new ticket, and is owed every piece of the file.
   claim if succeeds {
-    result.caller == caller
-      and result.made_at == max(now, old @last_request_at)
-      and (old self).request(result) is none
+    result == (old self).next_ticket(caller, now) and (old self).request(result) is none
   }
 
   claim if succeeds {

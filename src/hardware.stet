@@ -29,6 +29,10 @@ pub fn TapeDrive.mount(edit self, tape: Tape) {
 
 // Returns none at a bad spot.
 pub fn TapeDrive.read(edit self, catalog: Catalog, position: Size) -> List<u8>? {
+  claim if succeeds {
+    old @tape is some(tape) and (result is none) == catalog.is_bad(Spot { tape, position })
+  }
+
   spot = Spot { tape: @tape else panic("no tape is mounted"), position }
   spend(@speeds.time_to_wind(@head, position) + @speeds.read)
   @head = position + 1

@@ -69,6 +69,11 @@ pub type Library {
   // A drive reads from the tape that it has, and has room for the piece.
   claim can_finish_reads(@drives, @staging)
 
+  // A notice stays in its outbox until it's taken, or its request ends early.
+  claim every pub method except [take_notices, cancel, disconnect, drop_stalled_callers] {
+    @callers.has_kept_notices(old @callers)
+  }
+
   // Only these methods change a request or a drive, and each claims how.
   claim every pub method except [
     get,
@@ -143,6 +148,8 @@ pub fn Library.connect(edit self) -> CallerId { @callers.connect() }
 pub fn Library.disconnect(edit self, edit tx: Tx, caller: CallerId, now: MonotonicTime) {
   claim @has_kept_drives_going(old self, now)
 
+  claim @callers.has_dropped(old @callers, caller)
+
   if not @callers.has(caller) { return }
   _ = @withdraw_all(caller)
   @callers.disconnect(caller)
@@ -168,6 +175,23 @@ pub fn Library.refuse(edit self, edit tx: Tx, caller: CallerId, name: Str, reaso
 pub fn Library.get(edit self, edit tx: Tx, caller: CallerId, name: Str, now: MonotonicTime) {
   claim @has_kept_drives_going(old self, now)
 
+  // A request for a file in the catalog is accepted, unless it's a repeat or one too many.
+  claim succeeds
+    == ((old @catalog).find(name) is some(id) and (old @callers).may_request(caller, id))
+  claim if fails { identical(self, old self) }
+
+  // The new request is owed or offered just the file's pieces, and no other request changes.
+  claim if succeeds {
+    @catalog.find(name) is some(id) and every ticket: Ticket, piece: Piece {
+      if ticket == (old @callers).next_ticket(caller, now) {
+        (@callers.pending(ticket, piece) is not none)
+          == (piece.file == id and piece.number < @catalog.files[id].piece_count)
+      } else {
+        @callers.pending(ticket, piece) == (old @callers).pending(ticket, piece)
+      }
+    }
+  }
+
   id = @catalog.find(name) else fail Refusal.no_such_file
   catalog = copy @catalog
   file = catalog.files[id]
@@ -191,6 +215,11 @@ fn offer_staged_pieces(
 ) -> List<Run> {
   proved require holds_offers(staging, callers), are_owed(runs, callers, ticket)
   claim holds_offers(staging, callers), are_owed(result, callers, ticket)
+  claim callers.has_kept_notices(old callers)
+  claim every piece: Piece {
+    (callers.pending(ticket, piece) is none) == ((old callers).pending(ticket, piece) is none)
+  }
+
   claim every other: Ticket, piece: Piece {
     other == ticket or callers.pending(other, piece) == (old callers).pending(other, piece)
   }
@@ -237,6 +266,18 @@ pub fn Library.acknowledge(
 ) {
   claim @has_kept_drives_going(old self, now)
 
+  // An acknowledgment settles that piece of that caller's request, if it was offered, and nothing
+  // else.
+  claim every ticket: Ticket, piece: Piece {
+    is_named =
+      ticket.caller == caller and @catalog.find(name) == piece.file and piece.number == number
+    if is_named and (old @callers).pending(ticket, piece) == :offered {
+      succeeds and @callers.pending(ticket, piece) is none
+    } else {
+      @callers.pending(ticket, piece) == (old @callers).pending(ticket, piece)
+    }
+  }
+
   request = @open_request(caller, name)
   staged_before = @staging.slots.size
   piece = Piece { file: request.file, number }
@@ -248,6 +289,13 @@ pub fn Library.acknowledge(
 
 pub fn Library.cancel(edit self, edit tx: Tx, caller: CallerId, name: Str, now: MonotonicTime) {
   claim @has_kept_drives_going(old self, now)
+
+  // It ends that caller's request for that file, and no other.
+  claim every ticket: Ticket, piece: Piece {
+    is_named = ticket.caller == caller and @catalog.find(name) == piece.file
+    @callers.pending(ticket, piece)
+      == if is_named { none } else { (old @callers).pending(ticket, piece) }
+  }
 
   ticket = @open_request(caller, name).ticket
   @backlog.edit_value(backlog => backlog.remove_request(ticket))
@@ -264,7 +312,15 @@ pub fn Library.drop_stalled_callers(edit self, edit tx: Tx, now: MonotonicTime) 
   // Afterward, every piece that has been staged for twice the timeout is gone.
   claim every slot in @staging.slots { now - slot.read_at < @staging.ack_timeout * 2 }
 
+  // **Stalls.** Nobody is left with a piece that's past the timeout, and only callers who had one
+  // lose a request.
+  claim every ticket: Ticket { not @staging.has_stalled(ticket, now) }
+  claim has_dropped_only_stalled(@callers, old @callers, old @staging, now)
+
   while @staging.find_stalled(now) is some(ticket) {
+    invariant @staging.has_no_new_holds(old @staging)
+    invariant has_dropped_only_stalled(@callers, old @callers, old @staging, now)
+
     for request in @withdraw_all(ticket.caller) {
       @callers.tell(edit tx, ticket.caller, :stalled(request.name))
     }
@@ -273,18 +329,27 @@ pub fn Library.drop_stalled_callers(edit self, edit tx: Tx, now: MonotonicTime) 
   @dispatch(edit tx, now)
 }
 
+spec fn has_dropped_only_stalled(
+  callers: Callers,
+  before: Callers,
+  staging: Staging,
+  now: MonotonicTime,
+) -> Bool {
+  every ticket: Ticket {
+    identical(callers.request(ticket), before.request(ticket))
+      or (callers.request(ticket) is none and any late: Ticket {
+        late.caller == ticket.caller and staging.has_stalled(late, now)
+      })
+  }
+}
+
 pub fn Library.time_to_next_stall(self, now: MonotonicTime) -> Duration {
   @staging.time_to_next_stall(now)
 }
 
 // Ends all of a caller's requests in one pass over the backlog, and returns them.
 fn Library.withdraw_all(edit self, caller: CallerId) -> List<Request> {
-  claim every ticket: Ticket {
-    identical(
-      @callers.request(ticket),
-      if ticket.caller == caller { none } else { (old @callers).request(ticket) },
-    )
-  }
+  claim @callers.has_dropped(old @callers, caller), @staging.has_no_new_holds(old @staging)
 
   requests = copy @callers.requests(caller)
   if requests.is_empty() { return [] }
@@ -308,8 +373,7 @@ fn Library.withdraw_all(edit self, caller: CallerId) -> List<Request> {
 
 fn Library.open_request(self, caller: CallerId, name: Str) -> Request {
   file = @catalog.find(name) else fail Refusal.no_such_file
-  @callers.requests(caller).first_where(request => request.file == file)
-    else fail Refusal.not_requested
+  @callers.find_request(caller, file) else fail Refusal.not_requested
 }
 
 // ## Estimates

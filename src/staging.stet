@@ -38,6 +38,8 @@ pub type Staging {
     every hold in slot.holds { hold.offered_at - slot.read_at < @ack_timeout }
   }
 
+  claim every method except [stage, join] { @has_no_new_holds(old self) }
+
   // Only a newly read piece takes room.
   claim every method except [stage] {
     every drive: DriveId {
@@ -51,6 +53,23 @@ pub fn Staging.new(slots_per_drive: Size, ack_timeout: AckTimeout) -> Staging {
 
 pub spec fn is_held(slots: [Slot], ticket: Ticket, piece: Piece) -> Bool {
   any slot in slots { slot.piece == piece and slot.is_held_for(ticket) }
+}
+
+pub spec fn Staging.has_stalled(self, ticket: Ticket, now: MonotonicTime) -> Bool {
+  any hold: Hold {
+    has_hold(@slots, hold) and hold.ticket == ticket and now - hold.offered_at >= @ack_timeout
+  }
+}
+
+// No hold has been added, or had its time changed.
+pub spec fn Staging.has_no_new_holds(self, before: Staging) -> Bool {
+  @ack_timeout == before.ack_timeout and every hold: Hold {
+    if has_hold(@slots, hold) { has_hold(before.slots, hold) }
+  }
+}
+
+spec fn has_hold(slots: [Slot], hold: Hold) -> Bool {
+  any slot in slots { slot.holds.has(hold) }
 }
 
 pub fn Staging.has_room(self, drive: DriveId) -> Bool {
@@ -77,6 +96,10 @@ pub fn Staging.stage(
       == (is_held(old @slots, ticket, held) or (tickets.has(ticket) and held == piece))
   }
 
+  claim every hold: Hold {
+    if has_hold(@slots, hold) { has_hold(old @slots, hold) or hold.offered_at == now }
+  }
+
   // No piece is pushed out to make room.
   claim @slots[..(old @slots).size] == old @slots
 
@@ -97,6 +120,11 @@ pub fn Staging.join(edit self, index: Size, ticket: Ticket, now: MonotonicTime) 
     is_held(@slots, other, piece)
       == (is_held(old @slots, other, piece)
         or (other == ticket and piece == (old @slots)[index].piece))
+  }
+
+  claim every hold: Hold {
+    has_hold(@slots, hold)
+      == (has_hold(old @slots, hold) or hold == Hold { ticket, offered_at: now })
   }
 
   @slots[index].holds.edit_value(holds => holds.push(Hold { ticket, offered_at: now }))
@@ -145,18 +173,9 @@ pub fn Staging.release_request(edit self, ticket: Ticket) {
 // Returns a request that has left a piece unacknowledged for the whole timeout.
 pub fn Staging.find_stalled(self, now: MonotonicTime) -> Ticket? {
   // **Stalls.** A request has stalled exactly when it has used up the timeout on some piece.
-  claim if result is some(ticket) {
-    any slot in @slots {
-      any hold in slot.holds {
-        hold.ticket == ticket and now - hold.offered_at >= @ack_timeout
-      }
-    }
-  }
-
+  claim if result is some(ticket) { @has_stalled(ticket, now) }
   claim if result is none {
-    every slot in @slots {
-      every hold in slot.holds { now - hold.offered_at < @ack_timeout }
-    }
+    every ticket: Ticket { not @has_stalled(ticket, now) }
   }
 
   // However callers come and go, they can't keep a slot for twice the timeout without stalling.
@@ -175,6 +194,12 @@ pub fn Staging.find_stalled(self, now: MonotonicTime) -> Ticket? {
 
 // Nobody can stall sooner than this, even over a piece that has yet to be offered.
 pub fn Staging.time_to_next_stall(self, now: MonotonicTime) -> Duration {
+  claim every ticket: Ticket, later: MonotonicTime {
+    if @has_stalled(ticket, later) { later - now >= result }
+  }
+
+  claim if @slots.is_empty() { result <= @ack_timeout }
+
   earliest = @slots.flat_map(slot => slot.holds.map(hold => hold.offered_at)).min() else now
   earliest + @ack_timeout - now
 }
@@ -185,6 +210,8 @@ fn Slot.release(edit self, ticket: Ticket) {
   claim every other: Ticket {
     @is_held_for(other) == (old @is_held_for(other) and other != ticket)
   }
+
+  claim every hold in @holds { (old @holds).has(hold) }
 
   if @is_held_for(ticket) {
     @holds.edit_value(holds => holds.retain(hold => hold.ticket != ticket))
