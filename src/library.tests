@@ -156,6 +156,7 @@ test "commands that make no sense are refused" {
   expect bench.get(1, "ice") fails :already_requested
   expect bench.acknowledge(1, "ice", 0) fails :not_offered
   expect bench.acknowledge(2, "ice", 0) fails :not_requested
+  expect bench.acknowledge(1, "fire", 0) fails :no_such_file
 }
 
 test "a stalled caller loses all its requests, and those who share its reads carry on" {
@@ -254,4 +255,42 @@ test "a tape isn't mounted in one drive while another is still rewinding it" {
   expect bench.run(1) == "3:0"
   expect bench.step(0) == "mount 2"
   expect bench.run(1) == "mount 1, 1:10, 1:11, 1:12"
+}
+
+test "a request that comes with a stale time is no older than the one before it" {
+  var bench = Bench()
+  bench.wait(1h)
+  bench.get(1, "ice")
+  bench.now -= 1m
+  bench.get(2, "sea")
+
+  // By the stale time, the newer request would now be overdue, and would take the drive.
+  bench.wait(10m + 30s)
+  expect bench.run() == "mount 1, 1:10, 1:11, 1:12, mount 3, 3:0"
+}
+
+test "an estimate counts the rest of a read, and the rewinding in a mount" {
+  var bench = Bench()
+  bench.get(1, "ice")
+  bench.get(2, "sea")
+  (steps, seconds) = each((1, 163), (4, 123))
+  for _ in 0..steps { _ = bench.step() }
+  bench.library.send_estimates(edit bench.tx, :everyone, bench.now)
+  expect bench.heard(2) == "ACCEPTED sea 1 1 1, WAIT sea {seconds}"
+}
+
+test "a connection takes one piece at a time" {
+  var bench = Bench()
+  bench.get(1, "ice")
+  _ = bench.run()
+  for size in [2, 1, 1, 0] { expect bench.library.take_notices(1).size == size }
+}
+
+test "a caller can be disconnected twice" {
+  var bench = Bench()
+  bench.get(1, "sea")
+  bench.get(2, "sea")
+  for _ in 0..2 { bench.library.disconnect(edit bench.tx, 1, bench.now) }
+  expect bench.run() == "mount 3, 3:0"
+  expect bench.heard(2) == "ACCEPTED sea 1 1 1, PIECE sea 0 1"
 }

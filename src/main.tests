@@ -60,9 +60,12 @@ test "a file arrives once its tape is mounted, and is done once it's acknowledge
 
 test "a bad spot is read from the second copy, or reported if that's bad too" with scenarios {
   with_server(() => {
+    since = checkpoint()
     _ = send("a", "GET old\n")
     expect receive_after(11s, "a") == "PIECE old 0 16\nold 0\nold 0\nold LOST old 1\n"
     expect send("a", "ACK old 0\n") == "INCOMPLETE old 1\n"
+    expect since.was_logged("bad spot at position 8 of tape 5")
+    expect not since.was_logged("bad spot at position 7 of tape 5")
   })
 }
 
@@ -94,6 +97,72 @@ test "callers who ask at once share the reads" with scenarios {
     }))
 
     expect heard.all(text => text == ice_pieces + "DONE ice\n")
+  })
+}
+
+test "two drives work at once, and each goes on as soon as it has room" with scenarios {
+  with_server("--drives 2 --staging 1", () => {
+    _ = send("a", "GET ice\n")
+    _ = send("b", "GET sea\n")
+    expect receive_after(6s, "a") == "PIECE ice 0 16\nice 0\nice 0\nice "
+    expect send("b", "") == "PIECE sea 0 16\nsea 0\nsea 0\nsea "
+    expect send("b", "ACK sea 0\n") == "PIECE sea 1 16\nsea 1\nsea 1\nsea "
+    expect send("a", "ACK ice 0\n") == "PIECE ice 1 4\nice "
+  })
+}
+
+// Acknowledges each piece until the request ends. Returns the messages in sorted order, each piece
+// with its contents.
+fn download(connection: Str, name: Str) -> List<Text> {
+  var messages = List<Text>(), commands = "GET {name}\n"
+  for _ in 0..200 {
+    var rest = send(connection, replace(edit commands, ""))
+    while rest.find('\n') is some(end) {
+      var size = end + 1
+      if rest[..end].words().list() is ["PIECE", _, number, length] {
+        size += length.to_int() else panic("not a size")
+        commands.add("ACK {name} {number}\n")
+      }
+
+      messages.push(rest[..size])
+      rest = rest[size..]
+    }
+
+    if messages.any(each => each.starts_with("DONE") or each.starts_with("INCOMPLETE")) { break }
+  }
+
+  messages.sorted()
+}
+
+type SmallFile = ice | sky | old
+
+fn messages_for(file: SmallFile) -> Text {
+  match file {
+    :ice => "ACCEPTED ice 20 2 16\nDONE ice\n{ice_pieces}"
+    :sky => "ACCEPTED sky 48 3 16\nDONE sky\n"
+      + [0, 1, 2].map(n => "PIECE sky {n} 16\nsky {n}\nsky {n}\nsky ").join("")
+    :old => "ACCEPTED old 20 2 16\nINCOMPLETE old 1\nLOST old 1\nPIECE old 0 16\nold 0\nold 0\nold "
+  }
+}
+
+type OneToThree = Int where 1 <= it <= 3
+type Seconds = Int where 0 <= it <= 15
+type Arrivals = List<(Seconds, SmallFile)> where it.size <= 6
+
+test "callers who overlap each get every piece once" (
+  arrivals: Arrivals,
+  drives: OneToThree,
+  slots: OneToThree,
+  wait_limit: Seconds,
+) with scenarios {
+  with_server("--drives {drives} --staging {slots} --wait-limit {wait_limit}s", () => {
+    heard = simulate(only: [], () => tasks.map_index(arrivals.size, i => {
+      (delay, file) = arrivals[i]
+      wait(1s * delay)
+      download("caller-{i}", file.name).join("")
+    }))
+
+    expect heard == arrivals.map(((_, file)) => messages_for(file))
   })
 }
 
@@ -165,6 +234,13 @@ test "a bad line closes the connection" with scenarios {
     )
     expect reply.bytes() == "BYE bad-command\n"
     expect reply.is_closed()
+  })
+}
+
+test "a line may have 512 bytes, and no more" with scenarios {
+  with_server(() => {
+    expect send("a", "GET fire".pad_end(512) + "\n") == "REFUSED fire no-such-file\n"
+    expect send("a", "GET fire".pad_end(513) + "\n") == "BYE bad-command\n"
   })
 }
 

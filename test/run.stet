@@ -18,6 +18,21 @@ fn main() {
     _ = tasks.map_index(1000, _ => download(port, many))
   })
 
+  with_server("one caller too many", 1024, [], "", port => {
+    var sockets = List<net.Conn>()
+    for count in 1..=1001 {
+      socket = net.connect("127.0.0.1", port)
+      if count <= 1000 { socket.add("LIST\n".bytes) }
+      var connection = listener.wrap_outgoing(socket.id(), 30s)
+      line = connection.read_line(512).utf8_lossy()
+      if line != (if count <= 1000 { "END" } else { "BYE full" }) {
+        panic("caller {count} got {line}")
+      }
+
+      sockets.push(socket)
+    }
+  })
+
   large = [File { name: "large", size: (256 << 20) + 5 }]
   with_server("the largest pieces", 1 << 20, large, "--mount-time 20ms --read-time 0s", port => {
     _ = tasks.map_index(3, _ => download(port, large))
