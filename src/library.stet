@@ -69,6 +69,10 @@ pub type Library {
   // A drive reads from the tape that it has, and has room for the piece.
   claim can_finish_reads(@drives, @staging)
 
+  claim every method {
+    identical(@catalog, old @catalog) and @wait_limit == old @wait_limit
+  }
+
   // A notice stays in its outbox until it's taken, or its request ends early.
   claim every pub method except [take_notices, cancel, disconnect, drop_stalled_callers] {
     @callers.has_kept_notices(old @callers)
@@ -291,6 +295,7 @@ pub fn Library.cancel(edit self, edit tx: Tx, caller: CallerId, name: Str, now: 
   claim @has_kept_drives_going(old self, now)
 
   // It ends that caller's request for that file, and no other.
+  claim @callers.has_told_only(old @callers, caller)
   claim every ticket: Ticket, piece: Piece {
     is_named = ticket.caller == caller and @catalog.find(name) == piece.file
     @callers.pending(ticket, piece)
@@ -481,7 +486,6 @@ fn Library.deliver(
   proved require drive < @drives.size and @drives[drive].job is none, @staging.has_room(drive)
 
   tickets = @backlog.edit_value(backlog => backlog.take_piece(piece))
-
   if not tickets.is_empty() { @staging.stage(drive, piece, contents, tickets, now) }
   @callers.offer_to_all(edit tx, tickets, piece, contents)
 }

@@ -40,6 +40,13 @@ pub type Staging {
 
   claim every method except [stage, join] { @has_no_new_holds(old self) }
 
+  // A slot keeps its piece's bytes and the time of its read.
+  claim every method except [stage] {
+    every slot in @slots {
+      any before in old @slots { slot == Slot { ..before, holds: slot.holds } }
+    }
+  }
+
   // Only a newly read piece takes room.
   claim every method except [stage] {
     every drive: DriveId {
@@ -102,6 +109,9 @@ pub fn Staging.stage(
 
   // No piece is pushed out to make room.
   claim @slots[..(old @slots).size] == old @slots
+  claim every slot in @slots[(old @slots).size..] {
+    slot == Slot { piece, contents: old contents, drive, read_at: now, holds: slot.holds }
+  }
 
   holds = Frozen.of(tickets.map(ticket => Hold { ticket, offered_at: now }))
   @slots.push(Slot { piece, contents, drive, read_at: now, holds })
