@@ -1,5 +1,7 @@
 // The state that the callers and the drives share. It moves each request's pieces from the
 // backlog to the staging area, and hands out the planner's jobs. Nothing here waits.
+part drives
+
 import shared_state { SharedState, Tx, Visitor }
 import tasks
 import ./backlog { Backlog, CallerId, Need, Ticket, times_wanted, waits_at }
@@ -93,36 +95,6 @@ pub type Library {
       and identical(@staging, old @staging)
       and @callers.has_same_requests(old @callers)
   }
-
-spec fn may_try(catalog: Catalog, failures: [Spot], piece: Piece, spot: Spot) -> Bool {
-  catalog.is_first_copy(piece, spot)
-    or (catalog.is_second_copy(piece, spot)
-      and any failed in failures { catalog.is_first_copy(piece, failed) })
-}
-
-spec fn read_only_copies(drives: [Drive], catalog: Catalog, failures: [Spot]) -> Bool {
-  every drive in drives {
-    if drive.job is some(:read(spot)) {
-      any piece: Piece { may_try(catalog, failures, piece, spot) }
-    }
-  }
-}
-
-spec fn share_no_tape(drives: [Drive]) -> Bool {
-  every i, a in drives {
-    every j, b in drives {
-      every tape: Tape {
-        if planner.is_inside(tape, a) and planner.is_inside(tape, b) { i == j }
-      }
-    }
-  }
-}
-
-spec fn can_finish_reads(drives: [Drive], staging: Staging) -> Bool {
-  every id, drive in drives {
-    if drive.job is some(:read(spot)) { drive.tape == spot.tape and staging.has_room(id) }
-  }
-}
 
 spec fn holds_offers(staging: Staging, callers: Callers) -> Bool {
   every ticket: Ticket, piece: Piece {
@@ -396,245 +368,4 @@ pub fn Library.send_estimates(edit self, edit tx: Tx, audience: Audience, now: M
   }
 
   @first_unestimated = @callers.next_request
-}
-
-// ## Drives
-
-pub fn Library.job_of(self, drive: DriveId) -> Job? { @drives[drive].job }
-
-pub fn Library.finish_mount(edit self, edit tx: Tx, drive: DriveId, now: MonotonicTime) {
-  claim @has_dispatched(after_job(old @drives, drive), now)
-
-  @drives[drive].job = none
-  @drives[drive].unloading = none
-  @dispatch(edit tx, now)
-}
-
-spec fn Library.has_tried_every_copy(self, piece: Piece) -> Bool {
-  every spot: Spot {
-    if @catalog.is_copy(piece, spot) { @failures.has(spot) }
-  }
-}
-
-spec fn Library.piece_being_read(self, drive: DriveId) -> Piece? {
-  if @drives.get(drive)?.job is some(:read(spot)) { @catalog.piece_at(spot) } else { none }
-}
-
-// The piece goes to whoever wants it now, who may not be who wanted it when the read began.
-// `contents` is none if the spot was bad.
-pub fn Library.finish_read(
-  edit self,
-  edit tx: Tx,
-  drive: DriveId,
-  contents: Contents?,
-  now: MonotonicTime,
-) {
-  claim @has_dispatched(after_job(old @drives, drive), now)
-
-  // **Sharing.** A good read is queued for every request that was owed its piece, and leaves none
-  // waiting for it.
-  claim if contents is some(bytes) {
-    (old self).piece_being_read(drive) is some(piece) and every ticket: Ticket {
-      @callers.pending(ticket, piece) != :owed
-        and if (old @callers).pending(ticket, piece) == :owed {
-          @callers.pending(ticket, piece) == :offered and @callers.has_queued(ticket, piece, bytes)
-        }
-    }
-  }
-
-  // **Bad spots.** After a bad read, the piece is still owed unless every copy has failed. Then
-  // it's reported lost.
-  claim (old @drives).get(drive)?.job is some(:read(spot))
-    and @failures == old @failures + if contents is none { [spot] } else { [] }
-  claim if contents is none {
-    (old self).piece_being_read(drive) is some(piece) and every ticket: Ticket {
-      if (old @callers).pending(ticket, piece) == :owed
-          and @callers.pending(ticket, piece) != :owed {
-        @has_tried_every_copy(piece) and @callers.has_reported_lost(old @callers, ticket, piece)
-      }
-    }
-  }
-
-  // A read changes nothing for other pieces or other requests.
-  claim every ticket: Ticket, piece: Piece {
-    ((old self).piece_being_read(drive) == piece and (old @callers).pending(ticket, piece) == :owed)
-      or @callers.pending(ticket, piece) == (old @callers).pending(ticket, piece)
-  }
-
-  claim @callers.has_kept_notices(old @callers)
-
-  :read(spot) = @drives[drive].job.take() else panic("the drive was reading")
-  piece = @catalog.piece_at(spot) else panic("only pieces are read")
-  if contents is some(bytes) {
-    @deliver(edit tx, drive, piece, bytes, now)
-  } else {
-    @fall_back(edit tx, piece, spot)
-  }
-
-  @dispatch(edit tx, now)
-}
-
-// Stages a piece that has been read, and offers it to the requests that were waiting for it.
-fn Library.deliver(
-  edit self,
-  edit tx: Tx,
-  drive: DriveId,
-  piece: Piece,
-  contents: Contents,
-  now: MonotonicTime,
-) {
-  proved require drive < @drives.size and @drives[drive].job is none, @staging.has_room(drive)
-
-  tickets = @backlog.edit_value(backlog => backlog.take_piece(piece))
-  if not tickets.is_empty() { @staging.stage(drive, piece, contents, tickets, now) }
-  @callers.offer_to_all(edit tx, tickets, piece, contents)
-}
-
-// Has the piece's requests wait for its second copy, or tells them that it's lost.
-fn Library.fall_back(edit self, edit tx: Tx, piece: Piece, failed: Spot) {
-  proved require may_try(@catalog, @failures, piece, failed)
-
-  proof catalog.first_copy_has_one_spot(@catalog, piece)
-  @failures = proof_only(@failures + [failed])
-  if @catalog.fallback(piece, failed) is some(run) {
-    @backlog.edit_value(backlog => backlog.redirect(piece, run))
-  } else {
-    tickets = @backlog.edit_value(backlog => backlog.take_piece(piece))
-    @callers.report_lost_to_all(edit tx, tickets, piece)
-  }
-}
-
-// Gives a job to every drive that can take one. Call it after anything that the planner looks at
-// has changed, or a slot has been freed.
-fn Library.dispatch(edit self, edit tx: Tx, now: MonotonicTime) {
-  claim identical(self, Library { ..old self, drives: @drives })
-  claim @has_dispatched(old @drives, now)
-
-  @start_mounts(edit tx, now)
-  @start_reads(edit tx, now)
-}
-
-// The drives were as in `before`, and have been given just the jobs that they should have.
-spec fn Library.has_dispatched(self, before: [Drive], now: MonotonicTime) -> Bool {
-  @drives.size == before.size
-    and (every id, drive in @drives {
-      drive == before[id]
-        or begins_mount(@backlog.needs, before[id], drive, now, @wait_limit)
-        or begins_read(@backlog.needs, before[id], drive)
-    })
-    and planner.leaves_no_mount(@backlog.needs, @drives, now, @wait_limit)
-    and (every id, drive in @drives {
-      not (@staging.has_room(id) and could_read(@backlog.needs, drive))
-    })
-}
-
-// The drives have been given their jobs, unless nothing that they depend on has changed.
-spec fn Library.has_kept_drives_going(self, before: Library, now: MonotonicTime) -> Bool {
-  @has_dispatched(before.drives, now)
-    or (@drives == before.drives
-      and @backlog.needs == before.backlog.needs
-      and every drive: DriveId { @staging.has_room(drive) == before.staging.has_room(drive) })
-}
-
-spec fn after_job(drives: [Drive], id: DriveId) -> [Drive] {
-  drive = drives.get(id) else return drives
-  drives.with_item_at(id, Drive { ..drive, job: none, unloading: none })
-}
-
-// **The waiting limit.** The tape is wanted, and by a request that's no newer than any that's
-// overdue, whether by number or by time.
-spec fn begins_mount(
-  needs: [Need],
-  before: Drive,
-  drive: Drive,
-  now: MonotonicTime,
-  wait_limit: Duration,
-) -> Bool {
-  before.job is none
-    and drive.job is some(:mount(tape))
-    and drive.tape == tape
-    and drive.unloading == before.tape
-    and drive.head == 0
-    and (any need in needs { need.run.tape == tape })
-    and every late in needs {
-      if now - late.ticket.made_at > wait_limit {
-        any need in needs {
-          need.run.tape == tape
-            and need.ticket.number <= late.ticket.number
-            and need.ticket.made_at <= late.ticket.made_at
-        }
-      }
-    }
-}
-
-spec fn begins_read(needs: [Need], before: Drive, drive: Drive) -> Bool {
-  before.job is none
-    and drive.job is some(:read(spot))
-    and drive.tape == before.tape
-    and drive.unloading == before.unloading
-    and drive.head == spot.position + 1
-    and planner.is_next_in_sweep(needs, before, spot)
-}
-
-spec fn could_read(needs: [Need], drive: Drive) -> Bool {
-  drive.job is none and any need in needs { drive.tape == need.run.tape }
-}
-
-fn Library.start_mounts(edit self, edit tx: Tx, now: MonotonicTime) {
-  claim @drives.size == old @drives.size and every id, drive in @drives {
-    drive == (old @drives)[id]
-      or begins_mount(@backlog.needs, (old @drives)[id], drive, now, @wait_limit)
-  }
-
-  claim planner.leaves_no_mount(@backlog.needs, @drives, now, @wait_limit)
-
-  proof needs_are_in_order(self)
-  while planner.next_mount(@backlog.needs, @drives, now, @wait_limit) is some(mount) {
-    invariant share_no_tape(@drives), can_finish_reads(@drives, @staging)
-    invariant @drives.size == old @drives.size and every id, drive in @drives {
-      drive == (old @drives)[id]
-        or begins_mount(@backlog.needs, (old @drives)[id], drive, now, @wait_limit)
-    }
-
-    before = @drives[mount.drive]
-    @drives[mount.drive] = Drive {
-      tape: mount.tape,
-      unloading: before.tape,
-      head: 0,
-      job: :mount(mount.tape),
-      busy_until: now + @speeds.time_to_mount(before.head),
-    }
-
-    tx.wake_all(job_assigned.derive(mount.drive))
-  }
-}
-
-proof fn needs_are_in_order(library: Library) {
-  claim every a in library.backlog.needs {
-    every b in library.backlog.needs {
-      if a.ticket.number <= b.ticket.number { a.ticket.made_at <= b.ticket.made_at }
-    }
-  }
-
-  prove every need in library.backlog.needs {
-    library.callers.pending(need.ticket, Piece { file: need.run.file, number: need.run.first })
-      == :owed
-  }
-}
-
-fn Library.start_reads(edit self, edit tx: Tx, now: MonotonicTime) {
-  claim @drives.size == old @drives.size and every id, drive in @drives {
-    (drive == (old @drives)[id] or begins_read(@backlog.needs, (old @drives)[id], drive))
-      and not (@staging.has_room(id) and could_read(@backlog.needs, drive))
-  }
-
-  for id, edit drive in @drives {
-    if drive.job is not none or not @staging.has_room(id) { continue }
-    spot = planner.next_read(@backlog.needs, drive) else continue
-    proof planner.someone_waits_at(@backlog.needs, spot)
-    drive.busy_until = now + @speeds.time_to_wind(drive.head, spot.position) + @speeds.read
-    drive.head = spot.position + 1
-    drive.job = :read(spot)
-    tx.wake_all(job_assigned.derive(id))
-  }
 }
