@@ -223,8 +223,12 @@ pub fn Callers.tell(edit self, edit tx: Tx, caller: CallerId, take notice: Notic
 fn Callers.queue(edit self, edit tx: Tx, caller: CallerId, take notice: Notice) {
   claim @has_same_requests(old self), @has_told(old self, caller, [old notice])
 
-  @rows.at_to_edit(caller).outbox.push(notice)
-  tx.wake_all(notice_queued.derive(caller))
+  @rows.at_to_edit(caller).queue(edit tx, caller, notice)
+}
+
+fn Caller.queue(edit self, edit tx: Tx, id: CallerId, take notice: Notice) {
+  @outbox.push(notice)
+  tx.wake_all(notice_queued.derive(id))
 }
 
 // ## Requests
@@ -352,7 +356,7 @@ pub fn Callers.offer(edit self, edit tx: Tx, ticket: Ticket, piece: Piece, conte
   edit caller = @rows.at_to_edit(ticket.caller)
   edit request = caller.requests[caller.index_of(ticket)]
   request.statuses = proof_only(request.statuses.with_item_at(piece.number, :offered))
-  @queue(edit tx, ticket.caller, :piece(request.name, piece.number, contents))
+  caller.queue(edit tx, ticket.caller, :piece(request.name, piece.number, contents))
 }
 
 pub fn Callers.offer_to_all(
