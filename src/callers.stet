@@ -2,7 +2,7 @@
 import shared_state { Table, Tx, Visitor }
 import tasks
 import ./backlog { CallerId, Ticket }
-import ./catalog { File, FileId, Piece, PieceSize }
+import ./catalog { Catalog, File, FileId, Piece }
 import ./protocol { Notice, Refusal }
 import ./staging { Contents }
 
@@ -17,7 +17,6 @@ pub type Status = owed | offered | acknowledged | lost
 pub type Request {
   pub readonly ticket: Ticket,
   pub readonly file: FileId,
-  pub readonly name: Frozen<Text>,
   unsettled: Size,
   lost_count: Size = 0,
   statuses: ProofOnly<List<Status>>,
@@ -32,6 +31,7 @@ type Caller { requests: List<Request> = [], outbox: List<Notice> = [] }
   }
 
 pub type Callers {
+  pub readonly catalog: Frozen<Catalog>,
   rows: Table<CallerId, Caller> = Table(),
   next_caller: CallerId = 1,
   pub readonly next_request: Int = 1,
@@ -58,10 +58,10 @@ pub type Callers {
     if is_in(@rows, a) and is_in(@rows, b) and a.number <= b.number { a.made_at <= b.made_at }
   }
 
-pub fn Callers.new() -> Callers {
+pub fn Callers.new(take catalog: Frozen<Catalog>) -> Callers {
   claim every ticket: Ticket { result.request(ticket) is none }
 
-  Callers {}
+  Callers { catalog }
 }
 
 pub fn Callers.visit_tables(edit self, edit visitor: Visitor) {
@@ -89,6 +89,8 @@ pub spec fn Callers.pending(self, ticket: Ticket, piece: Piece) -> Status? {
   status = try request.statuses.get(piece.number)
   if piece.file == request.file and status is :owed | :offered { status } else { none }
 }
+
+spec fn Callers.name(self, file: FileId) -> Text { @catalog.files.get(file)?.name else "" }
 
 pub spec fn Callers.outbox(self, caller: CallerId) -> [Notice] {
   if @rows.get(caller) is some(row) { row.outbox } else { [] }
@@ -157,22 +159,20 @@ pub spec fn Callers.has_kept_notices(self, before: Callers) -> Bool {
 
 // The piece is in the outbox of the request's caller, under its file's name.
 pub spec fn Callers.has_queued(self, ticket: Ticket, piece: Piece, contents: Contents) -> Bool {
-  @request(ticket) is some(request)
-    and @outbox(ticket.caller).has(:piece(request.name, piece.number, contents))
+  @outbox(ticket.caller).has(:piece(@name(piece.file), piece.number, contents))
 }
 
-pub spec fn Callers.has_reported_lost(self, before: Callers, ticket: Ticket, piece: Piece) -> Bool {
-  before.request(ticket) is some(request)
-    and @outbox(ticket.caller).has(:lost(request.name, piece.number))
+pub spec fn Callers.has_reported_lost(self, ticket: Ticket, piece: Piece) -> Bool {
+  @outbox(ticket.caller).has(:lost(@name(piece.file), piece.number))
 }
 
 // The notice that ends a request once a piece has that outcome, if it was the last to be settled.
-spec fn Request.ending_after(self, piece: Piece, outcome: Status) -> [Notice] {
+spec fn Request.ending_after(self, name: Text, piece: Piece, outcome: Status) -> [Notice] {
   if piece.number >= @statuses.size { return [] }
   statuses = @statuses.with_item_at(piece.number, outcome)
   if statuses.any(status => status is :owed | :offered) { return [] }
   lost_count = Size.of(statuses.count(status => status is :lost)) else return []
-  if lost_count == 0 { [:done(@name)] } else { [:incomplete(@name, lost_count)] }
+  if lost_count == 0 { [:done(name)] } else { [:incomplete(name, lost_count)] }
 }
 
 // ## Connections
@@ -254,10 +254,8 @@ pub fn Callers.find_request(self, caller: CallerId, file: FileId) -> Request? {
 }
 
 pub fn Callers.name_of(self, ticket: Ticket) -> Text {
-  claim @request(ticket) is some(request) and result == request.name
-
   row = @rows.at(ticket.caller)
-  row.requests[row.index_of(ticket)].name
+  @catalog.files[row.requests[row.index_of(ticket)].file].name
 }
 
 fn Caller.index_of(self, ticket: Ticket) -> Size {
@@ -270,8 +268,6 @@ pub fn Callers.accept(
   edit tx: Tx,
   caller: CallerId,
   id: FileId,
-  file: File,
-  piece_size: PieceSize,
   now: MonotonicTime,
 ) -> Ticket {
   claim succeeds == (old self).may_request(caller, id)
@@ -286,25 +282,27 @@ pub fn Callers.accept(
   claim if succeeds {
     every ticket: Ticket, piece: Piece {
       @pending(ticket, piece)
-        == if ticket == result and piece.file == id and piece.number < file.piece_count {
-          some(Status.owed)
-        } else {
-          (old self).pending(ticket, piece)
-        }
+        == if ticket == result
+            and piece.file == id
+            and piece.number < @catalog.files[id].piece_count {
+              some(Status.owed)
+            } else {
+              (old self).pending(ticket, piece)
+            }
     }
   }
-
-  claim if succeeds and @request(result) is some(request) { request.name == file.name }
 
   if @requests(caller).any(request => request.file == id) { fail Refusal.already_requested }
   if @requests(caller).size >= max_requests_per_caller { fail Refusal.too_many_requests }
 
+  catalog = copy @catalog
+  file = catalog.files[id]
   ticket = @issue_ticket(caller, now)
   if file.piece_count > 0 {
     @rows.at_to_edit(caller).requests.push(Request(ticket, id, file))
   }
 
-  @queue(edit tx, caller, :accepted(file.name, file.size, file.piece_count, piece_size))
+  @queue(edit tx, caller, :accepted(file.name, file.size, file.piece_count, catalog.piece_size))
   if file.piece_count == 0 { @queue(edit tx, caller, :done(file.name)) }
   ticket
 }
@@ -320,7 +318,6 @@ fn Request.new(ticket: Ticket, id: FileId, file: File) -> Request {
   Request {
     ticket,
     file: id,
-    name: Frozen.of(file.name),
     unsettled: file.piece_count,
     statuses: proof_only(range_list(0, file.piece_count).map(_ => Status.owed)),
   }
@@ -335,11 +332,11 @@ pub fn Callers.withdraw(edit self, ticket: Ticket) {
   claim @has_told_only(old self, ticket.caller)
   claim (old self).request(ticket) is some(request)
     and @outbox(ticket.caller) == (old self).outbox(ticket.caller)
-      .filter(notice => not (notice is :piece(of, _, _) and of == request.name))
+      .filter(notice => not (notice is :piece(of, _, _) and of == @name(request.file)))
 
   edit caller = @rows.at_to_edit(ticket.caller)
-  name = caller.requests.remove(caller.index_of(ticket)).name
-  caller.outbox.retain(notice => not (notice is :piece(of, _, _) and of == name.value))
+  name = @catalog.files[caller.requests.remove(caller.index_of(ticket)).file].name
+  caller.outbox.retain(notice => not (notice is :piece(of, _, _) and of == name))
 }
 
 // ## Pieces
@@ -349,14 +346,16 @@ pub fn Callers.withdraw(edit self, ticket: Ticket) {
 pub fn Callers.offer(edit self, edit tx: Tx, ticket: Ticket, piece: Piece, contents: Contents) {
   proved require @pending(ticket, piece) == :owed
   claim @has_moved(old self, [ticket], piece, :offered)
-  claim every other: Ticket { @request(other)?.name == (old self).request(other)?.name }
-  claim (old self).request(ticket) is some(request)
-    and @has_told(old self, ticket.caller, [:piece(request.name, piece.number, contents)])
+  claim @has_told(old self, ticket.caller, [:piece(@name(piece.file), piece.number, contents)])
 
   edit caller = @rows.at_to_edit(ticket.caller)
   edit request = caller.requests[caller.index_of(ticket)]
   request.statuses = proof_only(request.statuses.with_item_at(piece.number, :offered))
-  caller.queue(edit tx, ticket.caller, :piece(request.name, piece.number, contents))
+  caller.queue(
+    edit tx,
+    ticket.caller,
+    :piece(@catalog.files[piece.file].name, piece.number, contents),
+  )
 }
 
 pub fn Callers.offer_to_all(
@@ -382,12 +381,12 @@ pub fn Callers.offer_to_all(
 pub fn Callers.report_lost_to_all(edit self, edit tx: Tx, tickets: [Ticket], piece: Piece) {
   proved require @owes_each(tickets, piece)
   claim @has_moved(old self, tickets, piece, none), @has_kept_notices(old self)
-  claim every ticket in tickets { @has_reported_lost(old self, ticket, piece) }
+  claim every ticket in tickets { @has_reported_lost(ticket, piece) }
 
   for at, ticket in tickets {
     invariant @has_moved(old self, tickets[..at], piece, none)
     invariant @has_kept_notices(old self)
-    invariant every done in tickets[..at] { @has_reported_lost(old self, done, piece) }
+    invariant every done in tickets[..at] { @has_reported_lost(done, piece) }
     invariant every other: Ticket {
       tickets[..at].has(other) or identical(@request(other), (old self).request(other))
     }
@@ -400,7 +399,11 @@ pub fn Callers.acknowledge(edit self, edit tx: Tx, ticket: Ticket, piece: Piece)
   proved require @pending(ticket, piece) == :offered
   claim @has_moved(old self, [ticket], piece, none)
   claim (old self).request(ticket) is some(before)
-    and @has_told(old self, ticket.caller, before.ending_after(piece, :acknowledged))
+    and @has_told(
+      old self,
+      ticket.caller,
+      before.ending_after(@name(piece.file), piece, :acknowledged),
+    )
 
   @settle(edit tx, ticket, piece, :acknowledged)
 }
@@ -416,10 +419,11 @@ fn Callers.report_lost(edit self, edit tx: Tx, ticket: Ticket, piece: Piece) {
     and @has_told(
       old self,
       ticket.caller,
-      [Notice.lost(before.name, piece.number)] + before.ending_after(piece, :lost),
+      [Notice.lost(@name(piece.file), piece.number)]
+        + before.ending_after(@name(piece.file), piece, :lost),
     )
 
-  @queue(edit tx, ticket.caller, :lost(@name_of(ticket), piece.number))
+  @queue(edit tx, ticket.caller, :lost(@catalog.files[piece.file].name, piece.number))
   @settle(edit tx, ticket, piece, :lost)
 }
 
@@ -434,8 +438,9 @@ fn Callers.settle(edit self, edit tx: Tx, ticket: Ticket, piece: Piece, outcome:
   // **Ending.** A request ends just when its last piece is settled, and is done only if none was
   // lost.
   claim (old self).request(ticket) is some(before)
-    and @has_told(old self, ticket.caller, before.ending_after(piece, outcome))
-    and (@request(ticket) is none) == (before.ending_after(piece, outcome).size > 0)
+    and @has_told(old self, ticket.caller, before.ending_after(@name(piece.file), piece, outcome))
+    and (@request(ticket) is none)
+      == (before.ending_after(@name(piece.file), piece, outcome).size > 0)
 
   edit caller = @rows.at_to_edit(ticket.caller)
   index = caller.index_of(ticket)
@@ -446,13 +451,10 @@ fn Callers.settle(edit self, edit tx: Tx, ticket: Ticket, piece: Piece, outcome:
   if request.unsettled > 0 { return }
 
   ended = caller.requests.remove(index)
+  name = @catalog.files[ended.file].name
   @queue(
     edit tx,
     ticket.caller,
-    if ended.lost_count == 0 {
-      :done(ended.name)
-    } else {
-      :incomplete(ended.name, ended.lost_count)
-    },
+    if ended.lost_count == 0 { :done(name) } else { :incomplete(name, ended.lost_count) },
   )
 }

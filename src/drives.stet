@@ -86,7 +86,7 @@ pub fn Library.finish_read(
     (old self).piece_being_read(drive) is some(piece) and every ticket: Ticket {
       if (old @callers).pending(ticket, piece) == :owed
           and @callers.pending(ticket, piece) != :owed {
-        @has_tried_every_copy(piece) and @callers.has_reported_lost(old @callers, ticket, piece)
+        @has_tried_every_copy(piece) and @callers.has_reported_lost(ticket, piece)
       }
     }
   }

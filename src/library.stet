@@ -42,7 +42,7 @@ pub type Library {
   backlog: Frozen<Backlog> = Frozen.of(Backlog()),
   staging: Staging,
   drives: List<Drive>,
-  callers: Callers = Callers(),
+  callers: Callers,
   // Requests from this number on have yet to get an estimate.
   first_unestimated: Int = 1,
   // Where the drives have reported a bad read.
@@ -71,6 +71,7 @@ pub type Library {
   // A drive reads from the tape that it has, and has room for the piece.
   claim can_finish_reads(@drives, @staging)
 
+  claim identical(@callers.catalog, @catalog)
   claim every method {
     identical(@catalog, old @catalog) and @wait_limit == old @wait_limit
   }
@@ -109,6 +110,7 @@ pub fn Library.new(take catalog: Frozen<Catalog>, policy: Policy, speeds: Speeds
     wait_limit: policy.wait_limit,
     staging: Staging(policy.slots_per_drive, policy.ack_timeout),
     drives: List.filled(policy.drive_count, Drive {}),
+    callers: Callers(catalog),
   }
 }
 
@@ -169,9 +171,8 @@ pub fn Library.get(edit self, edit tx: Tx, caller: CallerId, name: Str, now: Mon
   }
 
   id = @catalog.find(name) else fail Refusal.no_such_file
-  catalog = copy @catalog
-  file = catalog.files[id]
-  ticket = @callers.accept(edit tx, caller, id, file, catalog.piece_size, now)
+  file = @catalog.files[id]
+  ticket = @callers.accept(edit tx, caller, id, now)
   if file.piece_count == 0 { return }
 
   unread = offer_staged_pieces(edit @staging, edit @callers, edit tx, ticket, file.first_copy, now)
@@ -299,7 +300,7 @@ pub fn Library.drop_stalled_callers(edit self, edit tx: Tx, now: MonotonicTime) 
     invariant has_dropped_only_stalled(@callers, old @callers, old @staging, now)
 
     for request in @withdraw_all(ticket.caller) {
-      @callers.tell(edit tx, ticket.caller, :stalled(request.name))
+      @callers.tell(edit tx, ticket.caller, :stalled(@catalog.files[request.file].name))
     }
   }
 

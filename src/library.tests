@@ -232,6 +232,8 @@ test "a caller may have 16 requests, and another once one ends" {
     List.filled_by(17, i => ListedFile { name: "{i}", size: 1, first_copy: [extent(i, 0, 1)] })
   var bench = Bench()
   bench.library.catalog = Frozen.of(Catalog(Listing { piece_size: 1, files }))
+  bench.library.callers = Callers(bench.library.catalog)
+  for _ in 0..2 { _ = bench.library.connect() }
   for i in 0..16 { bench.get(1, "{i}") }
   expect bench.get(1, "16") fails :too_many_requests
   bench.get(2, "16")
