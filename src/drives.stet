@@ -193,6 +193,7 @@ spec fn begins_mount(
     and drive.tape == tape
     and drive.unloading == before.tape
     and drive.head == 0
+    and planner.may_unload(needs, before, tape, now, wait_limit)
     and (any need in needs { need.run.tape == tape })
     and every late in needs {
       if now - late.ticket.made_at > wait_limit {

@@ -103,22 +103,11 @@ pub fn next_mount(
     }
   }
 
-  // A wanted tape is unloaded only for an overdue request. It's never unloaded on its way to an
-  // overdue request's piece, or while the oldest overdue request wants it.
   claim if result is some(mount) {
-    every displaced in needs {
-      if drives[mount.drive].tape == displaced.run.tape {
-        not has_overdue_ahead(needs, drives[mount.drive], now, wait_limit) and any late in needs {
-          late.run.tape == mount.tape
-            and now - late.ticket.made_at > wait_limit
-            and (late.ticket.number < displaced.ticket.number
-              or now - displaced.ticket.made_at <= wait_limit)
-        }
-      }
-    }
+    may_unload(needs, drives[mount.drive], mount.tape, now, wait_limit)
   }
 
-  // Nor is one unloaded while another drive is to spare.
+  // No wanted tape is unloaded while another drive is to spare.
   claim if result is some(mount) and (any drive in drives { is_spare(needs, drive) }) {
     is_spare(needs, drives[mount.drive])
   }
@@ -155,6 +144,27 @@ pub proof fn no_mount_is_wasted(
       and later_drives[second.drive].head == 0 {
     (every need in needs { now - need.ticket.made_at <= wait_limit })
       and (any need in needs { later - need.ticket.made_at > wait_limit })
+  }
+}
+
+// A wanted tape is unloaded only for an overdue request that comes before all who want it, and
+// never on its way to an overdue request's piece.
+pub spec fn may_unload(
+  needs: [Need],
+  drive: Drive,
+  for_tape: Tape,
+  now: MonotonicTime,
+  wait_limit: Duration,
+) -> Bool {
+  every displaced in needs {
+    if drive.tape == displaced.run.tape {
+      not has_overdue_ahead(needs, drive, now, wait_limit) and any late in needs {
+        late.run.tape == for_tape
+          and now - late.ticket.made_at > wait_limit
+          and (late.ticket.number < displaced.ticket.number
+            or now - displaced.ticket.made_at <= wait_limit)
+      }
+    }
   }
 }
 
