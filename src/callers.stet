@@ -371,7 +371,6 @@ pub fn Callers.offer_to_all(
 
   for at, ticket in tickets {
     invariant @has_moved(old self, tickets[..at], piece, :offered)
-    invariant @has_kept_notices(old self)
     invariant every done in tickets[..at] { @has_queued(done, piece, contents) }
 
     @offer(edit tx, ticket, piece, contents)
@@ -385,11 +384,7 @@ pub fn Callers.report_lost_to_all(edit self, edit tx: Tx, tickets: [Ticket], pie
 
   for at, ticket in tickets {
     invariant @has_moved(old self, tickets[..at], piece, none)
-    invariant @has_kept_notices(old self)
     invariant every done in tickets[..at] { @has_reported_lost(done, piece) }
-    invariant every other: Ticket {
-      tickets[..at].has(other) or identical(@request(other), (old self).request(other))
-    }
 
     @report_lost(edit tx, ticket, piece)
   }

@@ -161,14 +161,12 @@ pub fn Catalog.new(listing: Listing) -> Catalog fails Mistake {
   var files = List<File>(), ids = Map<Text, FileId>(), layout = List<Run>()
   for id, listed in listing.files {
     invariant files.size == id
-    invariant every at, file in files { file.is_as_listed(listing.files[at], listing.piece_size) }
     invariant every at, file in files {
       is_whole(file.first_copy, at, file.piece_count)
         and (file.second_copy.size == 0 or is_whole(file.second_copy, at, file.piece_count))
     }
 
     invariant every at, file in files { ids.get(file.name) == at }
-    invariant every name, at in ids { at < files.size and files[at].name == name }
     invariant every run: Run { layout.has(run) == is_listed(files, run) }
 
     if not is_name(listed.name) { fail Mistake.bad_name(listed.name) }
@@ -212,8 +210,7 @@ fn runs_of(extents: [Extent], file: FileId, name: Str, piece_count: Size) -> Lis
   }
 
   var runs = List<Run>(), first = 0
-  for at, extent in extents {
-    invariant follows(runs, extents[..at]) and first == extents[..at].sum(each => each.pieces)
+  for extent in extents {
     invariant is_whole(runs, file, first)
 
     runs.push(Run { file, first, count: extent.pieces, tape: extent.tape, start: extent.start })

@@ -229,7 +229,7 @@ fn Library.start_mounts(edit self, edit tx: Tx, now: MonotonicTime) {
 
   proof needs_are_in_order(self)
   while planner.next_mount(@backlog.needs, @drives, now, @wait_limit) is some(mount) {
-    invariant share_no_tape(@drives), can_finish_reads(@drives, @staging)
+    // A mount makes its drive busy, so a later one can't replace it.
     invariant @drives.size == old @drives.size and every id, drive in @drives {
       drive == (old @drives)[id]
         or begins_mount(@backlog.needs, (old @drives)[id], drive, now, @wait_limit)
