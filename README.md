@@ -71,29 +71,53 @@ requests open, for different files, and 1,000 callers may connect. There's no si
 - A drive with nothing left to read mounts the tape that the most requests want. A tie goes to the
   oldest request.
 - While the oldest request with unread pieces is overdue, only its tapes are mounted. It takes over
-  a drive in mid-sweep, unless that sweep has a piece ahead for another overdue request.
+  a drive in mid-sweep, unless that sweep has a piece ahead for another overdue request, or is of a
+  tape that it wants itself.
 
 ## What's proved
-These hold for the planner, the backlog and the staging area, on every input.
-- Once a request has passed the waiting limit, the planner chooses no tape solely for newer requests.
-  It never keeps the oldest overdue request from a drive that's between jobs and has nothing for an
-  overdue request. While nobody is overdue, it leaves no drive without work if a wanted tape is on the
-  shelf.
-- The planner mounts only a wanted tape that isn't in a drive. A sweep reads only what's wanted,
-  passes no wanted piece, and winds back only when there's none ahead.
-- Taking a piece off the backlog yields exactly the requests that were waiting for it. It leaves
-  nobody waiting for that piece, and everybody waiting for their others.
-- No drive has more pieces staged than it has slots. Staging a piece, acknowledging one or ending a
-  request never drops a piece that's held for someone else.
-- A request is found stalled only if it has had a piece for the whole timeout. After each check for
-  stalls, no piece has been staged for twice the timeout, however callers come and go.
+These hold for the state that the server runs on, whatever callers send and in whatever order the
+drives finish. The proofs stop where a message is queued for a caller, or a job is set for a drive.
+- **Every piece once.** A `GET` for a file in the catalog is accepted, unless it's a repeat or a 17th
+  request, and is then owed just that file's pieces. Each stays on the backlog until it's queued or
+  reported lost, and that happens once. `DONE` is queued just when all are acknowledged, or else
+  `INCOMPLETE`, with the number lost. A request ends sooner only if its own caller cancels it, leaves
+  or stalls.
+- **Bad spots.** Pieces are read only where the catalog's listing puts them, and a second copy only
+  after the first has failed. A piece is reported lost only after a read of every copy has failed. A
+  simulated drive's read fails exactly at its bad spots.
+- **Sharing.** The bytes of a good read are queued for every request that's owed the piece, and
+  nobody is left waiting for it.
+- **The waiting limit.** While a request with unread pieces is past the limit, every mount that
+  begins is for a request that was made no later. Jobs are chosen by a reading of the clock from
+  within that same change.
+- **Keeping the drives going.** A wanted tape is unloaded only for an overdue request that's older
+  than all who want it, and never on its way to an overdue request's piece. After each change to the
+  backlog, the drives or their room, and each check for stalls:
+  - No drive is idle if it has room and a wanted tape.
+  - While nobody is overdue, no drive is without work if a wanted tape is on the shelf.
+  - The oldest overdue request's shelved tape isn't kept from an idle drive, unless that drive has
+    another of its tapes, or a piece ahead for an overdue request.
+- **No endless changing of tapes.** While the backlog stays the same, the planner unloads a tape that
+  it has just mounted only if the first request has become overdue in between.
+- **Sweeps.** A tape is in one drive at a time, even while it's being unloaded. A drive begins a read
+  only for a wanted piece, passes no wanted piece, and winds back only when there's none ahead.
+- **Staging.** A piece is held for a request from when it's queued until it's acknowledged or the
+  request ends. A drive has room for each piece that it reads, and never has more staged than it has
+  slots.
+- **Stalls.** A check for stalls drops only callers who have had a piece for the whole timeout, and
+  leaves none who have. After it, no piece has been staged for twice the timeout, however callers
+  come and go.
 
 ## What's only tested
-The server's use of those parts is only tested: that every piece arrives once with the right bytes,
-that a read reaches everyone who shares it, that the drives follow the planner, and that the check
-for stalls runs on time. So are bad spots, the choice among tapes, estimates, the catalog and the
-protocol. That a drive has room for the piece it has read is checked on every read.
+- That things happen in the end: a drive or a connection is woken for its work, the check for stalls
+  runs on time, and every download finishes. Nothing proves that a call returns without a panic.
+- That a drive does the job that it's set, in the time that it should take, and reports what it read.
+- That a piece has the right bytes, and that a new request is given the pieces that are still staged.
+- Reading and writing the protocol's lines, the limits on connections, and all messages but `PIECE`,
+  `LOST`, `DONE` and `INCOMPLETE`. An empty file's `DONE` is only tested too.
+- That the options and the listed bad spots reach the library, and which catalogs are refused.
+- The choice among tapes, and estimates.
 
 src/rules.tests plays random callers against the rules in NOTES.md, src/main.tests runs the server on
-a simulated network, and test/run.stet runs the built one with 1,000 callers, 1 MiB pieces, and slow
-and stalled readers.
+a simulated network, with callers who overlap at random, and test/run.stet runs the built one with
+1,000 callers and one too many, 1 MiB pieces, and slow and stalled readers.
