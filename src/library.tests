@@ -25,6 +25,12 @@ fn Bench.new(drive_count: Size = 1, slots_per_drive: Size = 8, bad: [(Size, Size
     ListedFile { name: "sky", size: 3, first_copy: [extent(2, 0, 2), extent(1, 0, 1)] },
     ListedFile { name: "sea", size: 1, first_copy: [extent(3, 0, 1)] },
     ListedFile { name: "nil", size: 0, first_copy: [] },
+    ListedFile {
+      name: "big",
+      size: 100,
+      first_copy: [extent(5, 0, 50), extent(6, 0, 50)],
+      second_copy: [extent(7, 0, 100)],
+    },
   ]
   bad_spots = bad.map(((tape, position)) => Spot { tape, position })
   policy = Policy {
@@ -193,6 +199,17 @@ test "a bad spot is read once from the second copy, after the rest of the sweep"
   expect bench.run() == "mount 1, 1:10, 1:11, 1:12, mount 4, 4:21"
   expect bench.heard(each(1, 2))
     == "ACCEPTED ice 3 3 1, PIECE ice 0 1, PIECE ice 2 1, PIECE ice 1 1"
+}
+
+// Each read goes through the whole backlog, so its size is what a read costs.
+test "a damaged stretch of tape is one entry in the backlog for each request" {
+  var bench = Bench(bad: List.filled_by(50, position => (Size(5), Size(position))))
+  for caller in 1..=3 { bench.get(caller, "big") }
+  while bench.step() != "5:49" {}
+
+  // Each request is left with tape 6, and then the second copy of tape 5.
+  expect bench.library.backlog.needs.size == 6
+  expect bench.step() == "mount 6"
 }
 
 test "a piece that's bad in both copies is lost, and the rest are delivered" {
