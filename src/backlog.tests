@@ -29,3 +29,22 @@ test "a run is used up whatever order its pieces are taken in" {
 
   expect backlog.needs.is_empty()
 }
+
+type Number = Int where 0 <= it <= 11
+type Step = ask | read(Number) | fail_to_read(Number)
+
+// Every read goes through the whole backlog, so a stretch of pieces mustn't become many entries.
+test "a request's pieces that follow each other on a tape are always one need" (steps: List<Step>) {
+  var backlog = Backlog()
+  for at, step in [Step.ask] + steps {
+    match step {
+      :ask => backlog.add(ticket(at), [run(0, 12)])
+      :read(number) => _ = backlog.take_piece(Piece { file: 0, number })
+      :fail_to_read(number) =>
+        backlog.redirect(Piece { file: 0, number }, Run { ..run(number, 1), tape: 8 })
+    }
+
+    ends = backlog.needs.map(need => (need.ticket, need.run.tape, need.run.start + need.run.count))
+    expect not backlog.needs.any(need => ends.has((need.ticket, need.run.tape, need.run.start)))
+  }
+}
