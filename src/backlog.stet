@@ -155,6 +155,59 @@ pub fn Backlog.redirect(edit self, piece: Piece, run: Run) {
 
     @add(ticket, [run])
   }
+
+  @join_around(run)
+}
+
+// Makes one need of a request's pieces in `run` and those on either side. Otherwise a damaged
+// stretch of tape would add a need for each piece, and each read goes through them all.
+fn Backlog.join_around(edit self, run: Run) {
+  claim are_alike(@needs, old @needs)
+
+  near = @needs
+    .filter(need => is_near(need.run, run))
+    .sorted_by(need => (need.ticket.number, need.run.first))
+  @needs.retain(need => not is_near(need.run, run))
+  @needs.append(joined(near))
+}
+
+// The same requests wait for the same pieces, in the same places.
+spec fn are_alike(a: [Need], b: [Need]) -> Bool {
+  (every ticket: Ticket, piece: Piece {
+    times_wanted(a, ticket, piece) == times_wanted(b, ticket, piece)
+  })
+    and every ticket: Ticket, piece: Piece, spot: Spot {
+      waits_at(a, ticket, piece, spot) == waits_at(b, ticket, piece, spot)
+    }
+}
+
+fn joined(needs: [Need]) -> List<Need> {
+  claim are_alike(result, needs)
+
+  var longer = List<Need>()
+  for at, need in needs {
+    invariant are_alike(longer, needs[..at])
+
+    if edit longer.last() is some(last)
+        and last.ticket == need.ticket
+        and leads_to(last.run, need.run) {
+      last.run.count += need.run.count
+    } else {
+      longer.push(need)
+    }
+  }
+
+  longer
+}
+
+fn is_near(a: Run, b: Run) -> Bool { a == b or leads_to(a, b) or leads_to(b, a) }
+
+// The next run carries on where this one ends, both in the file and on the tape.
+fn leads_to(run: Run, next: Run) -> Bool {
+  run.file == next.file
+    and run.tape == next.tape
+    and run.first + run.count == next.first
+    and run.start + run.count == next.start
 }
 
 fn part_before(run: Run, piece: Piece) -> Run? {
