@@ -179,6 +179,18 @@ test "a stalled caller loses all its requests, and those who share its reads car
   expect bench.heard(1) == "ACCEPTED ice 3 3 1, ACCEPTED sea 1 1 1, STALLED ice, STALLED sea"
 }
 
+test "a stalled caller doesn't hold up a tape that another drive could read" {
+  var bench = Bench(drive_count: 2, slots_per_drive: 1)
+  bench.get(1, "sea")
+  bench.get(2, "big")
+  bench.library.cancel(edit bench.tx, 2, "big", bench.now)
+  expect (bench.run(0), bench.run(1)) == ("mount 3, 3:0", "mount 5")
+
+  // Both drives are to spare, but caller 1 has drive 0's only slot.
+  bench.get(3, "ice")
+  expect (bench.run(0), bench.run(1)) == ("", "mount 1, 1:10")
+}
+
 test "callers who stall one after another can't keep a slot" {
   var bench = Bench(slots_per_drive: 1)
   bench.get(1, "ice")
