@@ -164,6 +164,19 @@ spec fn Library.has_dispatched(self, before: [Drive], now: MonotonicTime) -> Boo
     and (every id, drive in @drives {
       not (@staging.has_room(id) and could_read(@backlog.needs, drive))
     })
+    and @has_wasted_no_room(before)
+}
+
+// **Slow callers.** No tape has been sent to wait in a drive whose slots are full, while a drive
+// with room is left to spare.
+spec fn Library.has_wasted_no_room(self, before: [Drive]) -> Bool {
+  every id, drive in @drives {
+    if drive != before.get(id) and not @staging.has_room(id) {
+      every other_id, other in @drives {
+        not (@staging.has_room(other_id) and planner.is_spare(@backlog.needs, other))
+      }
+    }
+  }
 }
 
 // The drives have been given their jobs, unless nothing that they depend on has changed.

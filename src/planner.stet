@@ -215,7 +215,7 @@ spec fn has_overdue_ahead(
   }
 }
 
-spec fn is_spare(needs: [Need], drive: Drive) -> Bool {
+pub spec fn is_spare(needs: [Need], drive: Drive) -> Bool {
   drive.job is none and every need in needs { drive.tape != need.run.tape }
 }
 
