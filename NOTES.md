@@ -26,6 +26,8 @@
 - A request's age counts from its GET. It stops holding up mounts once its pieces have all been read.
 - A drive that's paused for a slow caller can take up to one `--ack-timeout` to notice that another
   request has become overdue.
+- If the only drive to spare has full slots, it mounts the next tape anyway. The tape then waits
+  for a slot, for up to twice `--ack-timeout`, even if another drive comes free first.
 - A tape that's being changed stays in its drive until the new one is mounted, and no other drive
   can mount it before then.
 - A piece's timeout starts when it's queued for the caller, so time on the network counts.

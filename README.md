@@ -69,7 +69,7 @@ requests open, for different files, and 1,000 callers may connect. There's no si
 - A drive sweeps its tape forward, and starts again if pieces behind the head are wanted. It pauses
   while its staging slots are full.
 - A drive with nothing left to read mounts the tape that the most requests want. A tie goes to the
-  oldest request.
+  oldest request. A drive whose slots are full does so only if none with room is to spare.
 - While the oldest request with unread pieces is overdue, only its tapes are mounted. It takes over
   a drive in mid-sweep, unless that sweep has a piece ahead for another overdue request, or is of a
   tape that it wants itself.
@@ -97,6 +97,7 @@ drives finish. The proofs stop where a message is queued for a caller, or a job 
   - While nobody is overdue, no drive is without work if a wanted tape is on the shelf.
   - The oldest overdue request's shelved tape isn't kept from an idle drive, unless that drive has
     another of its tapes, or a piece ahead for an overdue request.
+  - No tape has gone into a drive whose slots are full, if one with room is left without work.
 - **No endless changing of tapes.** While the backlog stays the same, the planner unloads a tape that
   it has just mounted only if the first request has become overdue in between.
 - **Sweeps.** A tape is in one drive at a time, even while it's being unloaded. A drive begins a read

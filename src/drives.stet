@@ -239,9 +239,11 @@ fn Library.start_mounts(edit self, edit tx: Tx, now: MonotonicTime) {
   }
 
   claim planner.leaves_no_mount(@backlog.needs, @drives, now, @wait_limit)
+  claim @has_wasted_no_room(old @drives)
 
   proof needs_are_in_order(self)
-  while planner.next_mount(@backlog.needs, @drives, now, @wait_limit) is some(mount) {
+  full = planner.idle_drives(@drives).filter(id => not @staging.has_room(id))
+  while planner.next_mount(@backlog.needs, @drives, full, now, @wait_limit) is some(mount) {
     // A mount makes its drive busy, so a later one can't replace it.
     invariant @drives.size == old @drives.size and every id, drive in @drives {
       drive == (old @drives)[id]

@@ -64,7 +64,7 @@ fn actual_times(take backlog: Backlog, drive_count: Size) -> Map<Ticket, Monoton
   var left = backlog, drives = List.filled(drive_count, Drive {}), time = now
   var times = Map<Ticket, MonotonicTime>()
   loop {
-    while planner.next_mount(left.needs, drives, time, forever) is some(mount) {
+    while planner.next_mount(left.needs, drives, [], time, forever) is some(mount) {
       busy_until = time + speeds.time_to_mount(drives[mount.drive].head)
       drives[mount.drive] = Drive { tape: mount.tape, job: :mount(mount.tape), busy_until }
     }

@@ -75,10 +75,12 @@ fn lies_ahead(need: Need, tape: Tape?, from: Size) -> Bool {
 
 // ## Changing tapes
 
-// Returns a mount to begin now, or none if every tape should stay where it is.
+// Returns a mount to begin now, or none if every tape should stay where it is. `full` has the idle
+// drives that have no room for another piece.
 pub fn next_mount(
   needs: [Need],
   drives: [Drive],
+  full: [DriveId],
   now: MonotonicTime,
   wait_limit: Duration,
 ) -> Mount? {
@@ -112,18 +114,23 @@ pub fn next_mount(
     is_spare(needs, drives[mount.drive])
   }
 
+  // A full drive couldn't read the tape, so it gets one only if no drive with room is to spare.
+  claim if result is some(mount) and full.has(mount.drive) {
+    every id, drive in drives { full.has(id) or not is_spare(needs, drive) }
+  }
+
   claim if result is none { leaves_no_mount(needs, drives, now, wait_limit) }
 
   if drives.all(drive => drive.job is not none) { return none }
 
   overdue = needs.filter(need => is_overdue(need.ticket, now, wait_limit))
   oldest = overdue.min_by(need => need.ticket.number) else {
-    drive = try spare_drive(needs, drives)
+    drive = try spare_drive(needs, drives, full)
     return Mount { drive, tape: try best_tape(needs, needs, drives) }
   }
 
   urgent = overdue.filter(need => need.ticket.number == oldest.ticket.number)
-  drive = spare_drive(needs, drives) else drive_to_take_over(urgent, overdue, drives)
+  drive = spare_drive(needs, drives, full) else drive_to_take_over(urgent, overdue, drives)
   Mount { drive: try drive, tape: try best_tape(urgent, needs, drives) }
 }
 
@@ -132,14 +139,16 @@ pub fn next_mount(
 pub proof fn no_mount_is_wasted(
   needs: [Need],
   drives: [Drive],
+  full: [DriveId],
   now: MonotonicTime,
   later_drives: [Drive],
+  later_full: [DriveId],
   later: MonotonicTime,
   wait_limit: Duration,
 ) {
   require now <= later
-  claim if next_mount(needs, drives, now, wait_limit) is some(first)
-      and next_mount(needs, later_drives, later, wait_limit) is some(second)
+  claim if next_mount(needs, drives, full, now, wait_limit) is some(first)
+      and next_mount(needs, later_drives, later_full, later, wait_limit) is some(second)
       and later_drives[second.drive].tape == first.tape
       and later_drives[second.drive].head == 0 {
     (every need in needs { now - need.ticket.made_at <= wait_limit })
@@ -235,10 +244,25 @@ pub fn is_overdue(ticket: Ticket, now: MonotonicTime, wait_limit: Duration) -> B
   now - ticket.made_at > wait_limit
 }
 
-// Prefers an empty drive, since a tape that's left mounted may be wanted again.
-fn spare_drive(needs: [Need], drives: [Drive]) -> DriveId? {
-  drives.find_where(drive => drive.job is none and drive.tape is none)
-    else drives.find_where(drive => drive.job is none and not is_wanted(needs, drive.tape))
+// Prefers a drive with room, and then an empty one, since a tape that's left mounted may be wanted
+// again.
+fn spare_drive(needs: [Need], drives: [Drive], full: [DriveId]) -> DriveId? {
+  idle_drives(drives)
+    .sorted_by(id => (full.has(id), drives[id].tape is not none))
+    .first_where(id => not is_wanted(needs, drives[id].tape))
+}
+
+pub fn idle_drives(drives: [Drive]) -> List<DriveId> {
+  claim every id: DriveId {
+    result.has(id) == (id < drives.size and drives[id].job is none)
+  }
+
+  var idle = List<DriveId>()
+  for id, drive in drives {
+    if drive.job is none { idle.push(id) }
+  }
+
+  idle
 }
 
 // Finds a drive whose tape can be unloaded for the oldest overdue request. A sweep may go on while

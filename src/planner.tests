@@ -11,8 +11,8 @@ fn need(request: Int, tape: Tape, start: Size = 0, count: Size = 1) -> Need {
 }
 
 // The waiting limit is ten minutes.
-fn mount_at(time: Duration, needs: [Need], drives: [Drive]) -> Mount? {
-  next_mount(needs, drives, MonotonicTime.distant_past() + time, 10m)
+fn mount_at(time: Duration, needs: [Need], drives: [Drive], full: [DriveId] = []) -> Mount? {
+  next_mount(needs, drives, full, MonotonicTime.distant_past() + time, 10m)
 }
 
 test "a sweep goes forward from the head, and then starts again" {
@@ -36,6 +36,13 @@ test "a tie between tapes goes to the oldest request" {
 test "an empty drive is used before a tape is unloaded" {
   expect mount_at(9m, [need(1, 7)], [Drive { tape: 8 }, Drive {}]) == Mount { drive: 1, tape: 7 }
   expect mount_at(9m, [need(1, 7)], [Drive { tape: 8 }]) == Mount { drive: 0, tape: 7 }
+}
+
+test "a full drive gets a tape only if no other is to spare" {
+  drives = [Drive { tape: 8 }, Drive { tape: 9 }]
+  time = each(9m, 1h)
+  expect mount_at(time, [need(1, 7)], drives, full: [0]) == Mount { drive: 1, tape: 7 }
+  expect mount_at(time, [need(1, 7)], drives, full: [0, 1]) == Mount { drive: 0, tape: 7 }
 }
 
 test "a tape stays while it's wanted, or while its drive is busy" {
