@@ -59,6 +59,16 @@ test "a request that will become overdue interrupts a newer one's long sweep" {
   expect waits(needs, [Drive { tape: 8 }]) == [610, 10_211]
 }
 
+test "a request waits for an overdue one that takes its tape out before its piece is read" {
+  needs = [need(1, 7, 0, 1, age: 950s), need(1, 8, 0, 1_500, age: 950s), need(2, 7, 5, 1)]
+  expect waits(needs, [Drive {}]) == [15_211, 16_826]
+}
+
+test "an overdue request doesn't wait for the rest of a sweep that it has had its piece from" {
+  needs = [need(1, 7, 0, 2, age: 888s), need(1, 8, 0, 2, age: 888s), need(2, 7, 50, 134, age: 671s)]
+  expect waits(needs, [Drive {}]) == [242, 1_734]
+}
+
 // Runs the planner a piece at a time, with no waiting limit. Each tape holds one file.
 fn actual_times(take backlog: Backlog, drive_count: Size) -> Map<Ticket, MonotonicTime> {
   var left = backlog, drives = List.filled(drive_count, Drive {}), time = now
