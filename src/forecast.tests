@@ -1,3 +1,4 @@
+import random
 import ./backlog { Backlog }
 import ./catalog { Piece, Run, Spot }
 
@@ -69,33 +70,64 @@ test "an overdue request doesn't wait for the rest of a sweep that it has had it
   expect waits(needs, [Drive {}]) == [242, 1_734]
 }
 
-// Runs the planner a piece at a time, with no waiting limit. Each tape holds one file.
-fn actual_times(take backlog: Backlog, drive_count: Size) -> Map<Ticket, MonotonicTime> {
-  var left = backlog, drives = List.filled(drive_count, Drive {}), time = now
+// Runs the planner a piece at a time. Each tape holds one file.
+type Trial {
+  drives: List<Drive>,
+  wait_limit: Duration,
+  backlog: Backlog = Backlog(),
+  time: MonotonicTime = now,
+}
+
+fn Trial.add(edit self, request: Int, tape: Tape, start: Size, count: Size) {
+  ticket = Ticket { number: request, caller: request, made_at: @time }
+  @backlog.add(ticket, [Run { file: tape, first: start, count, tape, start }])
+}
+
+fn Trial.start_jobs(edit self) {
+  while planner.next_mount(@backlog.needs, @drives, [], @time, @wait_limit) is some(mount) {
+    before = @drives[mount.drive]
+    @drives[mount.drive] = Drive {
+      tape: mount.tape,
+      unloading: before.tape,
+      job: :mount(mount.tape),
+      busy_until: @time + speeds.time_to_mount(before.head),
+    }
+  }
+
+  for edit drive in @drives {
+    if drive.job is none and planner.next_read(@backlog.needs, drive) is some(spot) {
+      busy_until = @time + speeds.time_to_wind(drive.head, spot.position) + speeds.read
+      drive = Drive { tape: spot.tape, head: spot.position + 1, job: :read(spot), busy_until }
+    }
+  }
+}
+
+// Returns when each request last had a piece read.
+fn Trial.run_until(edit self, end: MonotonicTime) -> Map<Ticket, MonotonicTime> {
   var times = Map<Ticket, MonotonicTime>()
   loop {
-    while planner.next_mount(left.needs, drives, [], time, forever) is some(mount) {
-      busy_until = time + speeds.time_to_mount(drives[mount.drive].head)
-      drives[mount.drive] = Drive { tape: mount.tape, job: :mount(mount.tape), busy_until }
-    }
-
-    for edit drive in drives {
-      if drive.job is none and planner.next_read(left.needs, drive) is some(spot) {
-        busy_until = time + speeds.time_to_wind(drive.head, spot.position) + speeds.read
-        drive = Drive { tape: spot.tape, head: spot.position + 1, job: :read(spot), busy_until }
-      }
-    }
-
-    if left.needs.is_empty() { return times }
+    @start_jobs()
     edit next =
-      drives.min_by(drive => (drive.job is none, drive.busy_until)) else panic("no drives")
-    time = next.busy_until
+      @drives.min_by(drive => (drive.job is none, drive.busy_until)) else panic("no drives")
+    if next.job is none or next.busy_until > end { break }
+
+    @time = next.busy_until
+    next.unloading = none
     if next.job.take() is some(:read(spot)) {
-      for ticket in left.take_piece(Piece { file: spot.tape, number: spot.position }) {
-        times[ticket] = time
+      for ticket in @backlog.take_piece(Piece { file: spot.tape, number: spot.position }) {
+        times[ticket] = @time
       }
     }
   }
+
+  @time = end
+  times
+}
+
+fn Trial.check_forecast(self) {
+  var rest = copy self
+  expect finish_times(@backlog.needs, @drives, speeds, @wait_limit, @time)
+    == rest.run_until(MonotonicTime.distant_future())
 }
 
 type Few = Int where 1 <= it <= 5
@@ -104,12 +136,27 @@ test "the forecast is exact while nobody is overdue" (
   wants: List<(Few, Few, Few, Few)>,
   drive_count: Few,
 ) {
-  var backlog = Backlog()
-  for (request, tape, start, count) in wants {
-    each_need = need(request, tape, start, count)
-    backlog.add(each_need.ticket, [Run { ..each_need.run, file: tape, first: start }])
+  var trial = Trial { drives: List.filled(drive_count, Drive {}), wait_limit: forever }
+  for (request, tape, start, count) in wants { trial.add(request, tape, start, count) }
+  trial.check_forecast()
+}
+
+// The times are multiples of a read's, so that jobs often end together, or just at the limit.
+test "the forecast is exact at any point, whoever is or becomes overdue" {
+  var rng = random.new(each(0..300))
+  var trial = Trial {
+    drives: List.filled(rng.between(1, 4), Drive {}),
+    wait_limit: speeds.read * rng.below(100),
   }
 
-  expect finish_times(backlog.needs, List.filled(drive_count, Drive {}), speeds, forever, now)
-    == actual_times(backlog, drive_count)
+  for request in 0..12 {
+    for _ in 0..rng.between(1, 3) {
+      trial.add(request, rng.below(7), 10 * rng.below(4), rng.between(1, 40))
+    }
+
+    trial.check_forecast()
+    _ = trial.run_until(trial.time + speeds.read * rng.below(25))
+    if rng.chance(0.2) { trial.backlog.remove_caller(rng.below(request + 1)) }
+    trial.check_forecast()
+  }
 }
