@@ -1,32 +1,47 @@
 // Estimates when each request's last piece will be read.
 //
-// It follows the planner's rules a whole tape at a time, since running the planner itself for each
-// piece would take too long. It assumes that no more requests come, no spot is bad and every piece
-// is acknowledged at once.
+// It plays the planner's rules forward with many reads to a job, since running the planner itself
+// for each piece would take too long. It assumes that no more requests come, no spot is bad and
+// every piece is acknowledged at once.
+import sorted { SortedMap }
 import ./backlog { Need, Ticket }
 import ./catalog { Tape }
 import ./hardware { Speeds }
-import ./planner { Drive }
+import ./planner { Drive, DriveId, Mount }
+import ./sweep { Stretch, Sweep }
 
-// One drive's future: when it will be free, and where its head will be. Its last sweep is for
-// `served`, and can be interrupted from `sweeping_from` on.
-data Lane {
-  free_at: MonotonicTime,
+// One drive. While it's busy, `head` is where it will be after the job's `read_count` reads.
+type Lane {
+  tape: Tape?,
+  unloading: Tape?,
   head: Size,
-  has_tape: Bool = true,
-  sweeping_from: MonotonicTime,
-  served: List<Ticket> = [],
+  sweep: Sweep,
+  busy_until: MonotonicTime?,
+  read_count: Size = 0,
 }
+
+// When a drive will next be between jobs, and where its head will be.
+data Pause { time: MonotonicTime, drive: DriveId, head: Size }
+
+// The planner's order for tapes: the most requests, the oldest request, and then the first need.
+type Rank = (Int, Int, Size)
 
 type Forecast {
   speeds: Speeds,
   wait_limit: Duration,
+  now: MonotonicTime,
+  // Drives that pause at the same time do so in order, and this one has just done so.
+  last_paused: DriveId = 0,
   lanes: List<Lane> = [],
-  unswept: Map<Tape, List<Need>>,
-  // The tapes with the best last. Those that have been swept are skipped.
-  ranking: List<Tape>,
-  // When each tape that's being unloaded will be out of its drive.
-  shelved_at: Map<Tape, MonotonicTime> = Map(),
+  // What's wanted from the tapes that are on the shelf or being unloaded.
+  unmounted: Map<Tape, List<Stretch>> = Map(),
+  // The wanted tapes that are on the shelf, looked up either way.
+  shelf: SortedMap<Rank, Tape> = SortedMap(),
+  ranks: Map<Tape, Rank> = Map(),
+  // How many stretches each request has left on each tape.
+  unread: Map<Ticket, Map<Tape, Int>> = Map(),
+  // The last is the oldest that's unfinished.
+  queue: List<Ticket> = [],
   finish: Map<Ticket, MonotonicTime> = Map(),
 }
 
@@ -38,144 +53,153 @@ pub fn finish_times(
   wait_limit: Duration,
   now: MonotonicTime,
 ) -> Map<Ticket, MonotonicTime> {
-  ranked = planner.best_first(needs)
-  var ranking = ranked.map(need => need.run.tape).reversed()
-  ranking.dedup()
-  var forecast = Forecast {
-    speeds,
-    wait_limit,
-    unswept: needs.group_by(need => need.run.tape),
-    ranking,
-  }
-
-  for drive in drives { forecast.add_lane(drive, now) }
-
-  var oldest_from = now
-  for own in ranked.sorted_by(need => need.ticket.number).chunks_by(need => need.ticket) {
-    ticket = own[0].ticket
-    forecast.plan_oldest(own, max(oldest_from, ticket.made_at + wait_limit + 1us))
-    oldest_from = max(oldest_from, forecast.finish[ticket])
+  var forecast = Forecast { speeds, wait_limit, now }
+  forecast.load(needs, drives)
+  while forecast.queue.last() is some(oldest) {
+    while forecast.next_mount(oldest) is some(mount) { forecast.start_mount(mount) }
+    forecast.start_reads()
+    forecast.finish_job(forecast.next_pause(oldest))
   }
 
   forecast.finish
 }
 
-fn Forecast.add_lane(edit self, drive: Drive, now: MonotonicTime) {
-  // The piece that's being read is still in the backlog, so count it as the sweep's first.
-  (free_at, head) = match drive.job {
-    none => (now, drive.head)
-    some(:mount(_)) => (max(now, drive.busy_until), drive.head)
-    some(:read(spot)) => (max(now, drive.busy_until) - @speeds.read, spot.position)
-  }
-
-  if drive.unloading is some(tape) { @shelved_at[tape] = free_at }
-
-  var lane = Lane { free_at, head, has_tape: drive.tape is not none, sweeping_from: free_at }
-  if drive.tape is some(tape) { @sweep(edit lane, tape) }
-  lane.free_at = max(lane.free_at, max(now, drive.busy_until))
-  @lanes.push(lane)
-}
-
-// Plans the mounts that begin while this request is the oldest. It comes first from `urgent_from`.
-fn Forecast.plan_oldest(edit self, own: [Need], urgent_from: MonotonicTime) {
-  ticket = own[0].ticket
-  for need in own {
-    while @unswept.has(need.run.tape) {
-      if @next_free_at() < urgent_from {
-        @mount(@best_tape() else panic("this request's tape is left"))
-      } else if not @try_to_interrupt(need.run.tape, urgent_from) {
-        @mount(need.run.tape)
-      }
+// A need that lies on both sides of a drive's head becomes two stretches.
+fn Forecast.load(edit self, needs: [Need], drives: [Drive]) {
+  heads = Map.of(drives, drive => (drive.tape, first_unread(drive)))
+  for order, need in needs {
+    (first, last) = (need.run.start, need.run.start + need.run.count)
+    head = (heads.get(need.run.tape) else 0).clamp(first, last)
+    for (start, end) in [(first, head), (head, last)] {
+      if start == end { continue }
+      @unmounted.get_or_insert(need.run.tape, [])
+        .push(Stretch { ticket: need.ticket, start, end, order })
+      @unread.get_or_insert(need.ticket, Map()).increment(need.run.tape)
     }
   }
 
-  while @next_free_at() < @finish[ticket] and @next_free_at() < urgent_from {
-    @mount(@best_tape() else break)
+  @queue = @unread.keys().sorted_by(ticket => -ticket.number)
+  for drive in drives {
+    stretches = if drive.tape is some(tape) { @unmounted.swap_remove(tape) } else { none }
+    @lanes.push(Lane {
+      tape: drive.tape,
+      unloading: drive.unloading,
+      head: drive.head,
+      sweep: Sweep(stretches else [], first_unread(drive)),
+      busy_until: drive.job.map(_ => max(@now, drive.busy_until)),
+    })
   }
 
-  // Nothing else is mounted until an overdue request is finished.
-  if @finish[ticket] > urgent_from {
-    for edit lane in @lanes { lane.free_at = max(lane.free_at, @finish[ticket]) }
+  unloading = Set.of(drives.filter_map(drive => drive.unloading))
+  for tape in @unmounted.keys() {
+    if not unloading.has(tape) { @shelve(tape) }
   }
 }
 
-fn Forecast.next_free_at(self) -> MonotonicTime {
-  @lanes.min_by(lane => lane.free_at)?.free_at else panic("there's a drive")
+// The piece that's being read is still in the backlog.
+fn first_unread(drive: Drive) -> Size {
+  if drive.job is some(:read(spot)) { spot.position } else { drive.head }
 }
 
-fn Forecast.best_tape(edit self) -> Tape? {
-  while not @unswept.has(try @ranking.last()) { _ = @ranking.pop() }
-  time = @next_free_at()
-  @ranking.last_where(tape => @unswept.has(tape) and @earliest_mount(tape, time) == time)
-    else @ranking.last()
+fn Forecast.shelve(edit self, tape: Tape) {
+  stretches = @unmounted.get(tape) else return
+  first = stretches.min_by(each => (each.ticket.number, each.order)) else return
+  demand = Set.of(stretches.map(each => each.ticket.number)).size
+  rank: Rank = (-demand, first.ticket.number, first.order)
+  @ranks[tape] = rank
+  _ = @shelf.put(rank, tape)
 }
 
-fn Forecast.earliest_mount(self, tape: Tape, from: MonotonicTime) -> MonotonicTime {
-  max(from, @shelved_at.get(tape) else from)
-}
+// ## Starting jobs
 
-fn Forecast.mount(edit self, tape: Tape) {
-  index = @lanes.find_min_by(lane => (@earliest_mount(tape, lane.free_at), lane.has_tape))
-    else panic("there's a drive")
-  @lanes[index] = @after_mounting(tape, @lanes[index].free_at, @lanes[index].head)
-}
-
-fn Forecast.after_mounting(edit self, tape: Tape, start: MonotonicTime, old_head: Size) -> Lane {
-  ready = @earliest_mount(tape, start) + @speeds.time_to_mount(old_head)
-  var lane = Lane { free_at: ready, head: 0, sweeping_from: ready }
-  @sweep(edit lane, tape)
-  lane
-}
-
-// Fits a tape into the middle of a sweep that no overdue request is waiting for, if there is one.
-// It's rough about winding, since it doesn't know where the head will be.
-fn Forecast.try_to_interrupt(edit self, tape: Tape, from: MonotonicTime) -> Bool {
-  index =
-    @lanes.find_where(lane => @can_interrupt(lane, max(from, lane.sweeping_from))) else return false
-  start = max(from, @lanes[index].sweeping_from)
-  delayed = @lanes[index].served.filter(ticket => @finish[ticket] > start)
-  detour = @after_mounting(tape, start, 0)
-  delay = detour.free_at + @speeds.time_to_mount(detour.head) - start
-  for ticket in delayed { @finish[ticket] += delay }
-  @lanes[index].free_at += delay
-  @lanes[index].sweeping_from = detour.free_at
-  true
-}
-
-fn Forecast.can_interrupt(self, lane: Lane, time: MonotonicTime) -> Bool {
-  time < @next_free_at()
-    and not lane.served.any(
-      ticket => @finish[ticket] > time and planner.is_overdue(ticket, time, @wait_limit)
-    )
-}
-
-// Reads all that's wanted from the lane's tape: first from the head on, and then what was behind
-// it.
-fn Forecast.sweep(edit self, edit lane: Lane, tape: Tape) {
-  needs = (@unswept.swap_remove(tape) else return).sorted_by(need => need.run.start)
-  lane.served = Set.of(needs.map(need => need.ticket)).into_list()
-  for (low, high) in [(lane.head, Int.max_value()), (0, lane.head)] {
-    var has_read = false
-    for need in needs {
-      start = max(need.run.start, low)
-      end = min(need.run.start + need.run.count, high)
-      if start >= end { continue }
-
-      if not has_read or start > lane.head {
-        lane.free_at += @speeds.time_to_wind(lane.head, start)
-        lane.head = start
-        has_read = true
-      }
-
-      if end > lane.head {
-        lane.free_at += @speeds.read * (end - lane.head)
-        lane.head = end
-      }
-
-      // The head is past `end` if this need lies inside a longer one.
-      read_at = lane.free_at - @speeds.read * (lane.head - end)
-      edit finish = @finish.get_or_insert(need.ticket, read_at)
-      finish = max(finish, read_at)
-    }
+// As in the planner. If any request is overdue, the oldest is.
+fn Forecast.next_mount(self, oldest: Ticket) -> Mount? {
+  spare = @lanes.find_where(lane => lane.tape is none)
+    else @lanes.find_where(lane => lane.busy_until is none and lane.sweep.is_finished())
+  if not planner.is_overdue(oldest, @now, @wait_limit) {
+    return Mount { drive: try spare, tape: try @shelf.first()?.value }
   }
+
+  drive = try (spare
+    else @lanes.find_where(lane => lane.busy_until is none and @may_take_over(lane, oldest, @now)))
+  best = try @unread[oldest].filter_map((tape, _) => @ranks.get(tape)).min()
+  Mount { drive, tape: try @shelf.get(best) }
+}
+
+fn Forecast.may_take_over(self, lane: Lane, oldest: Ticket, time: MonotonicTime) -> Bool {
+  not (lane.sweep.oldest_ahead() is some(ticket) and planner.is_overdue(ticket, time, @wait_limit))
+    and not (lane.tape is some(tape) and @unread[oldest].has(tape))
+}
+
+fn Forecast.start_mount(edit self, mount: Mount) {
+  rank = @ranks.swap_remove(mount.tape) else panic("the tape is on the shelf")
+  _ = @shelf.remove(rank)
+  stretches = @unmounted.swap_remove(mount.tape) else panic("the tape is wanted")
+  edit lane = @lanes[mount.drive]
+  if lane.tape is some(tape) { @unmounted[tape] = lane.sweep.unread(lane.head) }
+  lane = Lane {
+    tape: mount.tape,
+    unloading: lane.tape,
+    head: 0,
+    sweep: Sweep(stretches, 0),
+    busy_until: @now + @speeds.time_to_mount(lane.head),
+  }
+}
+
+fn Forecast.start_reads(edit self) {
+  for edit lane in @lanes {
+    if lane.busy_until is not none { continue }
+    (start, end) = lane.sweep.next_reads(lane.head) else continue
+    lane.read_count = end - start
+    lane.busy_until = @now + @speeds.time_to_wind(lane.head, start) + @speeds.read * lane.read_count
+    lane.head = end
+  }
+}
+
+// ## Finishing jobs
+
+// A job ends with its last read, unless it's interrupted for the oldest request.
+fn Forecast.next_pause(self, oldest: Ticket) -> Pause {
+  wants_a_drive = @unread[oldest].any((tape, _) => @ranks.has(tape))
+  var next: Pause? = none
+  for drive, lane in @lanes {
+    end = Pause { time: lane.busy_until else continue, drive, head: lane.head }
+    pause = if wants_a_drive { @interruption(end, oldest) else end } else { end }
+    if not (next is some(other) and other.time <= pause.time) { next = pause }
+  }
+
+  next else panic("a drive is busy while a request is unfinished")
+}
+
+// Returns the first gap between a job's reads at which the oldest request would take its drive.
+fn Forecast.interruption(self, end: Pause, oldest: Ticket) -> Pause? {
+  if @speeds.read == 0s { return none }
+  from = max(
+    oldest.made_at + @wait_limit + 1us,
+    if end.drive < @last_paused { @now + 1us } else { @now },
+  )
+  lane = @lanes[end.drive]
+  skipped = min((end.time - from) / @speeds.read, lane.read_count - 1)
+  if skipped <= 0 { return none }
+  pause = Pause { ..end, time: end.time - @speeds.read * skipped, head: end.head - skipped }
+  if @may_take_over(lane, oldest, pause.time) { pause } else { none }
+}
+
+fn Forecast.finish_job(edit self, pause: Pause) {
+  @now = pause.time
+  @last_paused = pause.drive
+  if @lanes[pause.drive].unloading.take() is some(tape) { @shelve(tape) }
+
+  edit lane = @lanes[pause.drive]
+  lane.busy_until = none
+  lane.head = pause.head
+  tape = lane.tape else panic("a busy drive has a tape")
+  while lane.sweep.take_passed(lane.head) is some(ticket) {
+    @finish[ticket] = @now
+    edit tapes = @unread[ticket]
+    tapes[tape] -= 1
+    if tapes[tape] == 0 { _ = tapes.swap_remove(tape) }
+  }
+
+  while @queue.last() is some(ticket) and @unread[ticket].is_empty() { _ = @queue.pop() }
 }

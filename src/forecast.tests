@@ -57,7 +57,7 @@ test "an overdue request comes first, and holds up the other drives' mounts" {
 
 test "a request that will become overdue interrupts a newer one's long sweep" {
   needs = [need(1, 7, 0, 1, age: 500s), need(2, 8, 0, 1_000)]
-  expect waits(needs, [Drive { tape: 8 }]) == [610, 10_211]
+  expect waits(needs, [Drive { tape: 8 }]) == [671, 10_313]
 }
 
 test "a request waits for an overdue one that takes its tape out before its piece is read" {

@@ -1,4 +1,5 @@
-// Decides what the drives do next: which tape to mount, and which spot to read.
+// Decides what the drives do next: which tape to mount, and which spot to read. forecast.stet
+// follows the same rules, and its tests fail if the two disagree.
 import ./backlog { Need, Ticket, waits_at }
 import ./catalog { Piece, Spot, Tape }
 
@@ -286,12 +287,6 @@ fn best_tape(candidates: [Need], needs: [Need], drives: [Drive]) -> Tape? {
   if shelved.is_empty() { return none }
   demand = requests_by_tape(needs)
   shelved.min_by(need => rank(need, demand))?.run.tape
-}
-
-// Sorts needs so that each tape first appears in the order that it would be mounted in.
-pub fn best_first(needs: [Need]) -> List<Need> {
-  demand = requests_by_tape(needs)
-  needs.sorted_by(need => rank(need, demand))
 }
 
 // The tape that the most requests are waiting for comes first. A tie goes to the oldest request.
