@@ -115,7 +115,7 @@ drives finish. The proofs stop where a message is queued for a caller, or a job 
 - That a drive does the job that it's set, in the time that it should take, and reports what it read.
 - That a piece has the right bytes, and that a new request is given the pieces that are still staged.
 - Reading and writing the protocol's lines, the limits on connections, and all messages but `PIECE`,
-  `LOST`, `DONE` and `INCOMPLETE`. An empty file's `DONE` is only tested too.
+  `LOST`, `DONE` and `INCOMPLETE`.
 - That the options and the listed bad spots reach the library, and which catalogs are refused.
 - The choice among tapes, and estimates.
 

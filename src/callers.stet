@@ -274,6 +274,17 @@ pub fn Callers.accept(
   claim if fails { identical(self, old self) }
   claim @has_kept_notices(old self)
 
+  // The caller is told the file's size, and that it's done only if it's empty.
+  claim if succeeds {
+    file = @catalog.files[id]
+    @has_told(
+      old self,
+      caller,
+      [Notice.accepted(file.name, file.size, file.piece_count, @catalog.piece_size)]
+        + if file.piece_count == 0 { [Notice.done(file.name)] } else { [] },
+    )
+  }
+
   // Otherwise it gets a new ticket, and is owed every piece of the file.
   claim if succeeds {
     result == (old self).next_ticket(caller, now) and (old self).request(result) is none

@@ -41,6 +41,9 @@ pub fn Library.job_of(self, drive: DriveId) -> Job? { @drives[drive].job }
 pub fn Library.finish_mount(edit self, edit tx: Tx, drive: DriveId, now: MonotonicTime) {
   claim @has_dispatched(after_job(old @drives, drive), now)
 
+  // A mount changes nothing but the drives.
+  claim identical(self, Library { ..old self, drives: @drives })
+
   @drives[drive].job = none
   @drives[drive].unloading = none
   @dispatch(edit tx, now)

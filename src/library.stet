@@ -170,6 +170,11 @@ pub fn Library.get(edit self, edit tx: Tx, caller: CallerId, name: Str, now: Mon
     }
   }
 
+  // An empty file is done at once.
+  claim if succeeds and @catalog.find(name) is some(id) and @catalog.files[id].piece_count == 0 {
+    @callers.outbox(caller).has(:done(@catalog.files[id].name))
+  }
+
   id = @catalog.find(name) else fail Refusal.no_such_file
   file = @catalog.files[id]
   ticket = @callers.accept(edit tx, caller, id, now)
