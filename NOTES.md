@@ -4,10 +4,20 @@
 - **Should drives stand idle for an overdue request?** The spec says that no tape is mounted solely
   for newer requests, and we take it at its word. While the oldest request is overdue and has pieces
   unread, only its tapes are mounted, even if they're all in drives already and another drive is
-  free. So one long download holds up every other mount once it has run past the limit.
+  free. So one long download holds up every other mount once it has run past the limit. The
+  alternative is to let newer requests use the drives that no overdue request can.
+- **Should a drive wind back for an overdue request?** The spec asks both for position order and for
+  a limit on anyone's wait, and we keep the order. If the oldest request's piece is behind the head,
+  it waits for the rest of the sweep, even one that's only for newer requests, and no other tape is
+  mounted meanwhile. The alternative is to cut that sweep short.
 - **How slow may a caller be?** The spec only speaks of stalled callers. One that acknowledges every
   piece just in time isn't stalled, and slows its drive, and those who share its reads, to
   `--staging` pieces for each `--ack-timeout`.
+- **Should a caller on a slow link count as stalled?** A piece's timeout starts when it's queued, so
+  it includes the time to send the pieces before it. With the default options and 1 MiB pieces, a
+  caller needs about 2.2 Mbit/s for each drive that reads for it, or it's dropped though it
+  acknowledges every piece on arrival. The alternative is to count from its last acknowledgment,
+  which would let a slow caller keep a slot for longer.
 - **Where do the files' bytes come from?** The library is simulated, so they're made up from the
   file's name and the piece's number.
 - **Who may download?** The spec names no accounts, so anyone who can connect may.
@@ -30,7 +40,6 @@
   for a slot, for up to twice `--ack-timeout`, even if another drive comes free first.
 - A tape that's being changed stays in its drive until the new one is mounted, and no other drive
   can mount it before then.
-- A piece's timeout starts when it's queued for the caller, so time on the network counts.
 - A new request is given the pieces of its file that are still staged, if they were read less than
   one `--ack-timeout` ago. It gets the others that it missed on the next sweep.
 - Callers who share a read go at the pace of the slowest.
