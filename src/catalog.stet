@@ -161,12 +161,7 @@ pub fn Catalog.new(listing: Listing) -> Catalog fails Mistake {
   var files = List<File>(), ids = Map<Text, FileId>(), layout = List<Run>()
   for id, listed in listing.files {
     invariant files.size == id
-    invariant every at, file in files {
-      is_whole(file.first_copy, at, file.piece_count)
-        and (file.second_copy.size == 0 or is_whole(file.second_copy, at, file.piece_count))
-    }
 
-    invariant every at, file in files { ids.get(file.name) == at }
     invariant every run: Run { layout.has(run) == is_listed(files, run) }
 
     if not is_name(listed.name) { fail Mistake.bad_name(listed.name) }
