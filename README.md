@@ -97,7 +97,7 @@ drives finish. The proofs stop where a message is queued for a caller, or a job 
   - While nobody is overdue, no drive is without work if a wanted tape is on the shelf.
   - The oldest overdue request's shelved tape isn't kept from an idle drive, unless that drive has
     another of its tapes, or a piece ahead for an overdue request.
-  - No tape has gone into a drive whose slots are full, if one with room is left without work.
+  - No mount has just begun in a drive whose slots are full, if one with room is left without work.
 - **No endless changing of tapes.** While the backlog stays the same, the planner unloads a tape that
   it has just mounted only if the first request has become overdue in between.
 - **Sweeps.** A tape is in one drive at a time, even while it's being unloaded. A drive begins a read
