@@ -1,26 +1,7 @@
 # Notes
 
 ## Open questions
-- **Should drives stand idle for an overdue request?** The spec says that no tape is mounted solely
-  for newer requests, and we take it at its word. While the oldest request is overdue and has pieces
-  unread, only its tapes are mounted, even if they're all in drives already and another drive is
-  free. So one long download holds up every other mount once it has run past the limit. The
-  alternative is to let newer requests use the drives that no overdue request can.
-- **Should a drive wind back for an overdue request?** The spec asks both for position order and for
-  a limit on anyone's wait, and we keep the order. If the oldest request's piece is behind the head,
-  it waits for the rest of the sweep, even one that's only for newer requests, and no other tape is
-  mounted meanwhile. The alternative is to cut that sweep short.
-- **How slow may a caller be?** The spec only speaks of stalled callers. One that acknowledges every
-  piece just in time isn't stalled, and slows its drive, and those who share its reads, to
-  `--staging` pieces for each `--ack-timeout`.
-- **Should a caller on a slow link count as stalled?** A piece's timeout starts when it's queued, so
-  it includes the time to send the pieces before it. With the default options and 1 MiB pieces, a
-  caller needs about 2.2 Mbit/s for each drive that reads for it, or it's dropped though it
-  acknowledges every piece on arrival. The alternative is to count from its last acknowledgment,
-  which would let a slow caller keep a slot for longer.
-- **Where do the files' bytes come from?** The library is simulated, so they're made up from the
-  file's name and the piece's number.
-- **Who may download?** The spec names no accounts, so anyone who can connect may.
+None.
 
 ## Rules that must always hold
 1. I get every piece of my file exactly once, with the right bytes, or I'm told that it's lost. It's
@@ -31,8 +12,21 @@
 5. A piece is held for me until I acknowledge it, leave or stall, and the staging area never holds
    more than it has room for.
 6. A tape is in one drive at a time, and is swept in position order.
+7. A download that fails never harms the file that I already had.
+8. I hear of each piece of my request once, as `PIECE` or as `LOST`, and of its end once, however
+   many share the read.
 
 ## Other rules that a user would notice
+- Drives stand idle for an overdue request. While the oldest request is overdue and has pieces
+  unread, only its tapes are mounted, even if they're all in drives already and another is free.
+- A drive doesn't wind back in mid-sweep for an overdue request. A piece behind the head waits for
+  the rest of the sweep, even one that's only for newer requests.
+- A caller who acknowledges every piece in time isn't stalled, however slow. It can slow its drive
+  to `--staging` pieces for each `--ack-timeout`.
+- A piece's timeout starts when it's queued, so it includes the time to send the pieces before it.
+  A slow overdue download holds up everyone's mounts, so there has to be a least speed.
+- The contents are made up from the file's name and the piece's number.
+- Anyone who can connect may download.
 - A request's age counts from its GET. It stops holding up mounts once its pieces have all been read.
 - A drive that's paused for a slow caller can take up to one `--ack-timeout` to notice that another
   request has become overdue.
