@@ -33,6 +33,15 @@ lines differ from run to run.
 | `--wind-time` | 1ms | Winding past one piece |
 | `--read-time` | 50ms | Reading one piece |
 
+## Choosing the options
+- **`--wait-limit` should be longer than the longest ordinary download.** Once it's overdue, one long
+  or slow download stops all other mounts until its pieces have been read, even if drives are free.
+- **A caller needs a least speed** of piece size × `--staging` × the drives reading for it ÷
+  `--ack-timeout`, or it can be dropped as stalled though it acknowledges each piece on arrival. With
+  1 MiB pieces, the defaults and both drives, that's 1 MiB × 8 × 2 ÷ 30 s, or about 4.5 Mbit/s.
+- **A large `--staging` slows the server when many callers leave together.** When 990 left with 16
+  requests each, on four drives, a reply took up to 0.2 s with 8 slots and 6.8 s with 256.
+
 ## The catalog
 A tape is a row of positions, each of which holds one piece of up to 1 MiB. The catalog, such as
 [examples/catalog.json](examples/catalog.json), gives the stretches of tape that hold each file's
