@@ -3,7 +3,10 @@
 import contextlib
 import json
 import os
+import resource
+import signal
 import socket
+import struct
 import subprocess
 import sys
 import tempfile
@@ -22,6 +25,17 @@ SMALL_CATALOG = {
     "bad_spots": [{"tape": 1, "position": 1}],
 }
 TIMEOUT = 60
+
+# Each message of a download, with what out.part then holds and what the client answers.
+DOWNLOAD = [
+    (b"ACCEPTED a 10 3 4\n", b"", b""),
+    (b"WAIT a 1\n", b"", b""),
+    (b"PIECE a 1 4\nefgh", b"\0\0\0\0efgh", b"ACK a 1\n"),
+    (b"PIECE a 2 2\nij", b"\0\0\0\0efghij", b"ACK a 2\n"),
+    (b"PIECE a 0 4\nabcd", b"abcdefghij", b"ACK a 0\n"),
+]
+ALL_BUT_DONE = b"".join(message for message, _, _ in DOWNLOAD)
+DONE = b"DONE a\n"
 
 
 @contextlib.contextmanager
@@ -42,6 +56,12 @@ def real_server(catalog):
     with running([os.environ["PROGRAM"], *flags.split()]) as server:
         assert server.stdout.readline().startswith("listening")
         yield address
+
+
+def send_all_but_done(connection, commands):
+    for message, _, answer in DOWNLOAD:
+        connection.sendall(message)
+        assert commands.read(len(answer)) == answer
 
 
 class ClientTest(unittest.TestCase):
@@ -124,6 +144,136 @@ class ClientTest(unittest.TestCase):
             self.assertEqual(commands.read(), b"")
             self.expect_failure(client, names_part=True)
         self.expect_files({"out": b"precious", "out.part": b"a 0\n"})
+
+    def test_the_connection_may_close_at_any_byte(self):
+        for before in [{"out": b"precious", "out.part": b"earlier"}, {}]:
+            sent, files, answers = b"", before, b""
+            for message, part, answer in DOWNLOAD + [(DONE, None, b"")]:
+                for size in range(len(message)):
+                    with self.subTest(sent=sent + message[:size]):
+                        self.start_with(before)
+                        with self.stand_in() as (client, connection, commands):
+                            connection.sendall(sent + message[:size])
+                            connection.shutdown(socket.SHUT_WR)
+                            self.assertEqual(commands.read(), answers)
+                            self.expect_failure(client, names_part=sent != b"")
+                        self.expect_files(files)
+                sent, files, answers = sent + message, before | {"out.part": part}, answers + answer
+
+    def test_only_done_replaces_the_file(self):
+        for ending in [
+            b"INCOMPLETE a 1\n",
+            b"CANCELED a\n",
+            b"STALLED a\n",
+            b"REFUSED a not-offered\n",
+            b"BYE shutdown\n",
+            b"ACCEPTED a 0 0 4\n" + DONE,
+            b"PIECE a one 4\n",
+            b"\xff\n",
+            "reset",
+            "interrupt",
+        ]:
+            self.start_with({"out": b"precious"})
+            # A job in the background inherits an order to ignore interrupts.
+            stand_in = self.stand_in(
+                preexec_fn=lambda: signal.signal(signal.SIGINT, signal.SIG_DFL)
+            )
+            with self.subTest(ending), stand_in as (client, connection, commands):
+                send_all_but_done(connection, commands)
+                self.expect_files({"out": b"precious", "out.part": b"abcdefghij"})
+                if ending == "reset":
+                    no_time = struct.pack("ii", 1, 0)
+                    connection.setsockopt(socket.SOL_SOCKET, socket.SO_LINGER, no_time)
+                    commands.close()
+                    connection.close()
+                elif ending == "interrupt":
+                    client.send_signal(signal.SIGINT)
+                else:
+                    connection.sendall(ending)
+                self.expect_failure(client, names_part=True)
+                self.expect_files({"out": b"precious", "out.part": b"abcdefghij"})
+
+    def test_done_with_a_piece_missing_is_a_failure(self):
+        self.start_with({"out": b"precious"})
+        with self.stand_in() as (client, connection, _):
+            connection.sendall(b"ACCEPTED a 8 2 4\nPIECE a 1 4\nefgh" + DONE)
+            self.expect_failure(client, names_part=True)
+        self.expect_files({"out": b"precious", "out.part": b"\0\0\0\0efgh"})
+
+    def test_nobody_is_listening(self):
+        self.start_with({"out": b"precious"})
+        with socket.socket() as deaf:
+            deaf.bind(("127.0.0.1", 0))
+            with self.client(f"127.0.0.1:{deaf.getsockname()[1]}", "a") as client:
+                self.expect_failure(client, names_part=False)
+        self.expect_files({"out": b"precious"})
+
+    def test_the_disk_may_fill_at_any_byte(self):
+        for room in range(8):
+            self.start_with({"out": b"precious"})
+            stand_in = self.stand_in(
+                preexec_fn=lambda: resource.setrlimit(resource.RLIMIT_FSIZE, (room, room))
+            )
+            with self.subTest(room=room), stand_in as (client, connection, commands):
+                connection.sendall(b"ACCEPTED a 8 2 4\nPIECE a 0 4\nabcdPIECE a 1 4\nefgh" + DONE)
+                self.assertEqual(commands.read(), b"ACK a 0\n" if room >= 4 else b"")
+                self.expect_failure(client, names_part=True)
+                self.expect_files({"out": b"precious", "out.part": b"abcdefgh"[:room]})
+
+    def test_a_folder_is_in_the_way(self):
+        for folder, before, after in [
+            ("out", {}, {"out.part": b"abcdefghij"}),
+            ("out.part", {"out": b"precious"}, {"out": b"precious"}),
+        ]:
+            self.start_with(before)
+            (self.folder / folder).mkdir()
+            with self.subTest(folder), self.stand_in() as (client, connection, _):
+                connection.sendall(ALL_BUT_DONE + DONE)
+                self.expect_failure(client, names_part=True)
+                (self.folder / folder).rmdir()
+                self.expect_files(after)
+
+    def test_the_replies_cannot_be_printed(self):
+        self.start_with({"out": b"precious"})
+        with open(os.devnull) as unwritable:
+            with self.stand_in(stdout=unwritable) as (client, connection, _):
+                connection.sendall(ALL_BUT_DONE + DONE)
+                self.expect_failure(client, names_part=False)
+        self.expect_files({"out": b"precious"})
+
+    def test_an_older_part_may_be_a_link_to_the_file(self):
+        for link in [os.link, os.symlink]:
+            self.start_with({"out": b"precious"})
+            link(self.folder.resolve() / "out", self.folder / "out.part")
+            with self.subTest(link.__name__), self.stand_in() as (client, connection, _):
+                connection.sendall(ALL_BUT_DONE + b"BYE shutdown\n")
+                self.expect_failure(client, names_part=True)
+                self.expect_files({"out": b"precious", "out.part": b"abcdefghij"})
+
+    def test_a_client_does_not_finish_with_another_clients_part(self):
+        self.start_with({"out": b"precious"})
+        with self.stand_in() as (first, to_first, from_first):
+            send_all_but_done(to_first, from_first)
+            with self.stand_in() as (second, to_second, from_second):
+                to_second.sendall(b"ACCEPTED a 8 2 4\nPIECE a 0 4\nABCD")
+                self.assertEqual(from_second.readline(), b"ACK a 0\n")
+                to_first.sendall(DONE)
+                self.expect_failure(first, names_part=True)
+                self.expect_files({"out": b"precious", "out.part": b"ABCD"})
+                to_second.sendall(b"PIECE a 1 4\nEFGH" + DONE)
+                self.expect_success(second)
+        self.expect_files({"out": b"ABCDEFGH"})
+
+    def test_the_file_is_replaced_in_one_step_and_stays_private(self):
+        self.start_with({"out": b"precious"})
+        out = self.folder / "out"
+        out.chmod(0o600)
+        with out.open("rb") as old_file, self.stand_in() as (client, connection, _):
+            connection.sendall(ALL_BUT_DONE + DONE)
+            self.expect_success(client)
+            self.assertEqual(old_file.read(), b"precious")
+        self.expect_files({"out": b"abcdefghij"})
+        self.assertEqual(out.stat().st_mode & 0o777, 0o600)
 
 
 unittest.main()
