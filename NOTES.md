@@ -45,3 +45,7 @@ None.
   60 s in the middle of a line, reads nothing for 60 s while the server is blocked writing to it, or
   closes its sending side.
 - A file's name is 1 to 200 visible ASCII characters, and a command's line is at most 512 bytes.
+- The example client gives the new OUTPUT the old one's permissions. If OUTPUT is a link, it's the
+  link that's replaced.
+- The example client fails at `DONE` if the pieces don't add up to the file's size, if another client
+  has since started the same `.part` file afresh, or if OUTPUT is a folder, a pipe or a device.

@@ -22,6 +22,10 @@ Then, in another terminal:
 Piece 1 comes last because it's on a bad spot, so a second tape is mounted for it. The later `WAIT`
 lines differ from run to run.
 
+The client collects the pieces in OUTPUT.part, here tmp/ice-cores.csv.part, which it starts afresh at
+`ACCEPTED` and renames to OUTPUT at `DONE`. A refusal or a failure gives one line on standard error
+and exit code 1. It leaves OUTPUT as it was, and any pieces that arrived in the `.part` file.
+
 | Option | Default | Meaning |
 |-|-|-|
 | `--drives` | 2 | How many tapes can be mounted at once, up to 64 |
@@ -127,7 +131,9 @@ drives finish. The proofs stop where a message is queued for a caller, or a job 
   `LOST`, `DONE` and `INCOMPLETE`.
 - That the options and the listed bad spots reach the library, and which catalogs are refused.
 - The choice among tapes, and estimates.
+- The example client, and that a download that fails leaves the old file alone.
 
 src/rules.tests plays random callers against the rules in NOTES.md, src/main.tests runs the server on
 a simulated network, with callers who overlap at random, and test/run.stet runs the built one with
-1,000 callers and one too many, 1 MiB pieces, and slow and stalled readers.
+1,000 callers and one too many, 1 MiB pieces, and slow and stalled readers. test/client.py runs
+the example client, with a connection that closes and a disk that fills at every byte.

@@ -233,6 +233,14 @@ class ClientTest(unittest.TestCase):
                 (self.folder / folder).rmdir()
                 self.expect_files(after)
 
+    def test_a_pipe_or_a_device_is_not_replaced(self):
+        self.start_with({})
+        os.mkfifo(self.folder / "out")
+        with self.stand_in() as (client, connection, _):
+            connection.sendall(ALL_BUT_DONE + DONE)
+            self.expect_failure(client, names_part=True)
+        self.assertTrue((self.folder / "out").is_fifo())
+
     def test_the_replies_cannot_be_printed(self):
         self.start_with({"out": b"precious"})
         with open(os.devnull) as unwritable:
