@@ -16,11 +16,11 @@ const catalog_json = """
   """
 
 // Unless `flags` say otherwise, a mount takes 5 s and a read 50 ms.
-fn with_server(flags: Str = "", scenario: fn()) {
+fn with_server(flags: Str = "", listing: Str = catalog_json, scenario: fn()) {
   scenarios.run(
     main,
     settings: "--listen 127.0.0.1:8090 --catalog catalog.json {flags}".words().list(),
-    files: [("catalog.json", catalog_json)],
+    files: [("catalog.json", listing)],
     scenario,
   )
 }
@@ -111,8 +111,8 @@ test "two drives work at once, and each goes on as soon as it has room" with sce
   })
 }
 
-// Acknowledges each piece until the request ends. Returns the messages in sorted order, each piece
-// with its contents.
+// Acknowledges each piece until the request ends. Returns the messages, each piece with its
+// contents.
 fn download(connection: Str, name: Str) -> List<Text> {
   var messages = List<Text>(), commands = "GET {name}\n"
   for _ in 0..200 {
@@ -131,7 +131,7 @@ fn download(connection: Str, name: Str) -> List<Text> {
     if messages.any(each => each.starts_with("DONE") or each.starts_with("INCOMPLETE")) { break }
   }
 
-  messages.sorted()
+  messages
 }
 
 type SmallFile = ice | sky | old
@@ -159,10 +159,25 @@ test "callers who overlap each get every piece once" (
     heard = simulate(only: [], () => tasks.map_index(arrivals.size, i => {
       (delay, file) = arrivals[i]
       wait(1s * delay)
-      download("caller-{i}", file.name).join("")
+      download("caller-{i}", file.name).sorted().join("")
     }))
 
     expect heard == arrivals.map(((_, file)) => messages_for(file))
+  })
+}
+
+test "a crowd that shares a bad read hears of the loss once each" with scenarios {
+  listing = """
+    \{"piece_size": 4, "files": [
+      \{"name": "a", "size": 12, "first_copy": [\{"tape": 1, "start": 0, "pieces": 3}]}
+    ], "bad_spots": [\{"tape": 1, "position": 1}]}
+    """
+  with_server("", listing, () => {
+    heard = simulate(only: [], () => tasks.map_index(25, i => download("caller-{i}", "a")))
+    for messages in heard {
+      expect messages.join("")
+        == "ACCEPTED a 12 3 4\nPIECE a 0 4\na 0\nLOST a 1\nPIECE a 2 4\na 2\nINCOMPLETE a 1\n"
+    }
   })
 }
 
