@@ -99,7 +99,9 @@ drives finish. The proofs stop where a message is queued for a caller, or a job 
   after the first has failed. A piece is reported lost only after a read of every copy has failed. A
   simulated drive's read fails exactly at its bad spots.
 - **Sharing.** The bytes of a good read are queued for every request that's owed the piece, and
-  nobody is left waiting for it.
+  nobody is left waiting for it. However many share a read, it queues one `PIECE` for each, or one
+  `LOST`, followed by `INCOMPLETE` if that ends the request. It queues nothing else for anyone, and
+  nothing at all if it has failed and there's a second copy to try.
 - **The waiting limit.** While a request with unread pieces is past the limit, every mount that
   begins is for a request that was made no later. Jobs are chosen by a reading of the clock from
   within that same change.

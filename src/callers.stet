@@ -175,6 +175,51 @@ spec fn Request.ending_after(self, name: Text, piece: Piece, outcome: Status) ->
   if lost_count == 0 { [:done(name)] } else { [:incomplete(name, lost_count)] }
 }
 
+// What a request hears when a read delivers its piece, or loses it if `contents` is none.
+spec fn Request.news_of_read(self, name: Text, piece: Piece, contents: Contents?) -> [Notice] {
+  match contents {
+    some(bytes) => [:piece(name, piece.number, bytes)]
+    none => [Notice.lost(name, piece.number)] + @ending_after(name, piece, :lost)
+  }
+}
+
+spec fn Callers.request_for(self, caller: CallerId, file: FileId) -> Request? {
+  (try @rows.get(caller)).requests.first_where(request => request.file == file)
+}
+
+// Each caller who was owed the piece, and no longer is, has had the news queued once. Nothing else
+// has been queued for anyone.
+pub spec fn Callers.has_told_of_read(
+  self,
+  before: Callers,
+  piece: Piece,
+  contents: Contents?,
+) -> Bool {
+  every caller: CallerId {
+    if before.request_for(caller, piece.file) is some(request)
+        and before.pending(request.ticket, piece) == :owed
+        and @pending(request.ticket, piece) != :owed {
+      @outbox(caller)
+        == before.outbox(caller) + request.news_of_read(before.name(piece.file), piece, contents)
+    } else {
+      @outbox(caller) == before.outbox(caller)
+    }
+  }
+}
+
+// A caller has one request for a file, so looking it up by its file or by its ticket is the same.
+proof fn one_request_per_file(callers: Callers, piece: Piece) {
+  claim every ticket: Ticket {
+    if callers.pending(ticket, piece) is not none {
+      identical(callers.request_for(ticket.caller, piece.file), callers.request(ticket))
+    }
+  }
+
+  claim every caller: CallerId {
+    if callers.request_for(caller, piece.file) is some(request) { request.ticket.caller == caller }
+  }
+}
+
 // ## Connections
 
 pub fn Callers.connect(edit self) -> CallerId {
@@ -379,10 +424,13 @@ pub fn Callers.offer_to_all(
   proved require @owes_each(tickets, piece)
   claim @has_moved(old self, tickets, piece, :offered), @has_kept_notices(old self)
   claim every ticket in tickets { @has_queued(ticket, piece, contents) }
+  claim @has_told_of_read(old self, piece, contents)
 
+  proof one_request_per_file(self, piece)
   for at, ticket in tickets {
     invariant @has_moved(old self, tickets[..at], piece, :offered)
     invariant every done in tickets[..at] { @has_queued(done, piece, contents) }
+    invariant @has_told_of_read(old self, piece, contents)
 
     @offer(edit tx, ticket, piece, contents)
   }
@@ -392,10 +440,16 @@ pub fn Callers.report_lost_to_all(edit self, edit tx: Tx, tickets: [Ticket], pie
   proved require @owes_each(tickets, piece)
   claim @has_moved(old self, tickets, piece, none), @has_kept_notices(old self)
   claim every ticket in tickets { @has_reported_lost(ticket, piece) }
+  claim @has_told_of_read(old self, piece, none)
 
+  proof one_request_per_file(self, piece)
   for at, ticket in tickets {
     invariant @has_moved(old self, tickets[..at], piece, none)
     invariant every done in tickets[..at] { @has_reported_lost(done, piece) }
+    invariant @has_told_of_read(old self, piece, none)
+    invariant every other: Ticket {
+      tickets[..at].has(other) or identical(@request(other), (old self).request(other))
+    }
 
     @report_lost(edit tx, ticket, piece)
   }

@@ -100,6 +100,13 @@ pub fn Library.finish_read(
       or @callers.pending(ticket, piece) == (old @callers).pending(ticket, piece)
   }
 
+  // **Once.** However many share the read, each hears of it once, and nobody hears anything else.
+  claim (old self).piece_being_read(drive) is some(piece)
+    and @callers.has_told_of_read(old @callers, piece, contents)
+  claim every caller: CallerId, notice: Notice {
+    @callers.outbox(caller).count_of(notice) <= (old @callers).outbox(caller).count_of(notice) + 1
+  }
+
   claim @callers.has_kept_notices(old @callers)
 
   :read(spot) = @drives[drive].job.take() else panic("the drive was reading")
