@@ -4,17 +4,21 @@
 None.
 
 ## Rules that must always hold
-1. I get every piece of my file exactly once, with the right bytes, or I'm told that it's lost. It's
-   lost only if every copy of it is bad.
+1. I get every piece that I chose exactly once, with the right bytes, or I'm told that it's lost.
+   It's lost only if every copy of it is bad. A plain `GET` chooses the whole file.
 2. A piece that several of us are waiting for is read once for all of us.
 3. A caller who stalls never holds a drive indefinitely.
 4. Once my request has passed the waiting limit, no tape is mounted solely for newer requests.
 5. A piece is held for me until I acknowledge it, leave or stall, and the staging area never holds
    more than it has room for.
 6. A tape is in one drive at a time, and is swept in position order.
-7. A download that fails never harms the file that I already had.
-8. I hear of each piece of my request once, as `PIECE` or as `LOST`, and of its end once, however
-   many share the read.
+7. A download that fails never harms the file that I already had. However often it's broken and
+   resumed, OUTPUT is either what I had before or exactly the whole file.
+8. I hear of each piece that I chose once, as `PIECE` or as `LOST`, of no other piece, and of my
+   request's end once, however many share the read.
+9. No piece is read or held, and no tape is mounted, on my behalf unless I chose a piece that needs
+   it.
+10. Sharing, stalls and the waiting limit (2 to 4) hold for chosen pieces as they do for whole files.
 
 ## Other rules that a user would notice
 - Drives stand idle for an overdue request. While the oldest request is overdue and has pieces
@@ -34,18 +38,20 @@ None.
   for a slot, for up to twice `--ack-timeout`, even if another drive comes free first.
 - A tape that's being changed stays in its drive until the new one is mounted, and no other drive
   can mount it before then.
-- A new request is given the pieces of its file that are still staged, if they were read less than
+- A new request is given its chosen pieces that are still staged, if they were read less than
   one `--ack-timeout` ago. It gets the others that it missed on the next sweep.
 - Callers who share a read go at the pace of the slowest.
 - A second copy is read only after the first has failed. Bad spots are logged but not remembered, so
   a later request tries the first copy again.
 - An estimate assumes no more requests, no bad spots and prompt acknowledgments, so it can go up.
-- A download can't be resumed, and no request survives a restart.
+- No request survives a restart. It's the caller who remembers which pieces it lacks.
 - A connection with no request open is closed after 60 s of silence. Any is closed if it stops for
   60 s in the middle of a line, reads nothing for 60 s while the server is blocked writing to it, or
   closes its sending side.
-- A file's name is 1 to 200 visible ASCII characters, and a command's line is at most 512 bytes.
+- A file's name is 1 to 200 visible ASCII characters, and a command's line is at most 512 bytes,
+  ranges included.
+- A number in a range may have leading zeros, and be of any size. A huge one gets `no-such-piece`.
 - The example client gives the new OUTPUT the old one's permissions. If OUTPUT is a link, it's the
   link that's replaced.
-- The example client fails at `DONE` if the pieces don't add up to the file's size, if another client
-  has since started the same `.part` file afresh, or if OUTPUT is a folder, a pipe or a device.
+- The example client fails after its last request if a piece is missing, if another client has since
+  started the same `.part` file afresh or finished it, or if OUTPUT is a folder, a pipe or a device.
