@@ -3,6 +3,7 @@ import shared_state { Table, Tx, Visitor }
 import tasks
 import ./backlog { CallerId, Ticket }
 import ./catalog { Catalog, File, FileId, Piece }
+import ./choice { Choice }
 import ./protocol { Notice, Refusal }
 import ./staging { Contents }
 
@@ -12,7 +13,7 @@ const max_requests_per_caller = 16
 pub const notice_queued = tasks.Notify.new()
 
 // How far one of a request's pieces has got.
-pub type Status = owed | offered | acknowledged | lost
+pub type Status = unchosen | owed | offered | acknowledged | lost
 
 pub type Request {
   pub readonly ticket: Ticket,
@@ -313,9 +314,13 @@ pub fn Callers.accept(
   edit tx: Tx,
   caller: CallerId,
   id: FileId,
+  choice: Choice,
   now: MonotonicTime,
 ) -> Ticket {
-  claim succeeds == (old self).may_request(caller, id)
+  claim succeeds
+    == ((old self).may_request(caller, id)
+      and id < @catalog.files.size
+      and choice.is_allowed(@catalog.files[id].piece_count))
   claim if fails { identical(self, old self) }
   claim @has_kept_notices(old self)
 
@@ -330,7 +335,7 @@ pub fn Callers.accept(
     )
   }
 
-  // Otherwise it gets a new ticket, and is owed every piece of the file.
+  // Otherwise it gets a new ticket, and is owed just the chosen pieces.
   claim if succeeds {
     result == (old self).next_ticket(caller, now) and (old self).request(result) is none
   }
@@ -340,7 +345,7 @@ pub fn Callers.accept(
       @pending(ticket, piece)
         == if ticket == result
             and piece.file == id
-            and piece.number < @catalog.files[id].piece_count {
+            and choice.has(piece.number, @catalog.files[id].piece_count) {
               some(Status.owed)
             } else {
               (old self).pending(ticket, piece)
@@ -353,9 +358,11 @@ pub fn Callers.accept(
 
   catalog = copy @catalog
   file = catalog.files[id]
+  if choice.refusal(file.piece_count) is some(reason) { fail reason }
+
   ticket = @issue_ticket(caller, now)
   if file.piece_count > 0 {
-    @rows.at_to_edit(caller).requests.push(Request(ticket, id, file))
+    @rows.at_to_edit(caller).requests.push(Request(ticket, id, file, choice))
   }
 
   @queue(edit tx, caller, :accepted(file.name, file.size, file.piece_count, catalog.piece_size))
@@ -370,12 +377,18 @@ fn Callers.issue_ticket(edit self, caller: CallerId, now: MonotonicTime) -> Tick
   Ticket { number: @next_request - 1, caller, made_at: @last_request_at }
 }
 
-fn Request.new(ticket: Ticket, id: FileId, file: File) -> Request {
+fn Request.new(ticket: Ticket, id: FileId, file: File, choice: Choice) -> Request {
   Request {
     ticket,
     file: id,
-    unsettled: file.piece_count,
-    statuses: proof_only(range_list(0, file.piece_count).map(_ => Status.owed)),
+    unsettled: choice.count(file.piece_count),
+    statuses: proof_only(
+      range_list(0, file.piece_count).map(number => if choice.has(number, file.piece_count) {
+        Status.owed
+      } else {
+        Status.unchosen
+      })
+    ),
   }
 }
 

@@ -1,6 +1,9 @@
 // Which of a file's pieces a request is for. The work here goes by ranges and never by pieces, so a
 // long range is as cheap as a short one.
 import ./catalog { File, Piece, Run, Spot }
+import ./protocol { Refusal }
+
+const max_ranges = 16
 
 // Both ends are included. If `last` is none, the range goes through the file's last piece.
 pub data Range { first: Size, last: Size? } where first <= (last else first)
@@ -18,6 +21,23 @@ pub spec fn Choice.has(self, number: Int, piece_count: Int) -> Bool {
     :whole_file => true
     :ranges(ranges) => any range in ranges { range.first <= number <= (range.last else number) }
   }
+}
+
+// A request may have 16 ranges, and every number in them has to be a piece of the file.
+pub spec fn Choice.is_allowed(self, piece_count: Int) -> Bool {
+  :ranges(ranges) = self else return true
+  ranges.size <= 16 and every range in ranges {
+    range.first < piece_count and (range.last else 0) < piece_count
+  }
+}
+
+pub fn Choice.refusal(self, piece_count: Size) -> Refusal? {
+  claim (result is none) == @is_allowed(piece_count)
+
+  :ranges(ranges) = self else return none
+  if ranges.size > max_ranges { return :too_many_ranges }
+  if ranges.any(range => (range.last else range.first) >= piece_count) { return :no_such_piece }
+  none
 }
 
 // How many pieces are chosen.

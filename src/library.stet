@@ -7,6 +7,7 @@ import tasks
 import ./backlog { Backlog, CallerId, Need, Ticket, times_wanted, waits_at }
 import ./callers { Callers, Request }
 import ./catalog { Catalog, FileId, Piece, Run, Spot, Tape }
+import ./choice { Choice }
 import ./forecast
 import ./hardware { Speeds }
 import ./planner { Drive, DriveId, Job }
@@ -150,20 +151,30 @@ pub fn Library.refuse(edit self, edit tx: Tx, caller: CallerId, name: Str, reaso
 
 // ## Requests
 
-pub fn Library.get(edit self, edit tx: Tx, caller: CallerId, name: Str, now: MonotonicTime) {
+pub fn Library.get(
+  edit self,
+  edit tx: Tx,
+  caller: CallerId,
+  name: Str,
+  choice: Choice,
+  now: MonotonicTime,
+) {
   claim @has_kept_drives_going(old self, now)
 
-  // A request for a file in the catalog is accepted, unless it's a repeat or one too many.
+  // A request for a file in the catalog is accepted, unless it's a repeat or one too many, or its
+  // ranges aren't allowed.
   claim succeeds
-    == ((old @catalog).find(name) is some(id) and (old @callers).may_request(caller, id))
+    == ((old @catalog).find(name) is some(id)
+      and (old @callers).may_request(caller, id)
+      and choice.is_allowed(@catalog.files[id].piece_count))
   claim if fails { identical(self, old self) }
 
-  // The new request is owed or offered just the file's pieces, and no other request changes.
+  // The new request is owed or offered just the chosen pieces, and no other request changes.
   claim if succeeds {
     @catalog.find(name) is some(id) and every ticket: Ticket, piece: Piece {
       if ticket == (old @callers).next_ticket(caller, now) {
         (@callers.pending(ticket, piece) is not none)
-          == (piece.file == id and piece.number < @catalog.files[id].piece_count)
+          == (piece.file == id and choice.has(piece.number, @catalog.files[id].piece_count))
       } else {
         @callers.pending(ticket, piece) == (old @callers).pending(ticket, piece)
       }
@@ -177,10 +188,11 @@ pub fn Library.get(edit self, edit tx: Tx, caller: CallerId, name: Str, now: Mon
 
   id = @catalog.find(name) else fail Refusal.no_such_file
   file = @catalog.files[id]
-  ticket = @callers.accept(edit tx, caller, id, now)
+  ticket = @callers.accept(edit tx, caller, id, choice, now)
   if file.piece_count == 0 { return }
 
-  unread = offer_staged_pieces(edit @staging, edit @callers, edit tx, ticket, file.first_copy, now)
+  chosen = choice.runs(file)
+  unread = offer_staged_pieces(edit @staging, edit @callers, edit tx, ticket, chosen, now)
   @backlog.edit_value(backlog => backlog.add(ticket, unread))
   tx.wake_all(request_made)
   @dispatch(edit tx, now)

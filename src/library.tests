@@ -1,4 +1,5 @@
 import ./catalog { Extent, ListedFile, Listing, Spot }
+import ./choice { Range }
 
 const speeds = Speeds { mount: 100s, wind: 1s, read: 10s }
 
@@ -47,7 +48,13 @@ fn Bench.new(drive_count: Size = 1, slots_per_drive: Size = 8, bad: [(Size, Size
   Bench { library }
 }
 
-fn Bench.get(edit self, caller: CallerId, name: Str) { @library.get(edit @tx, caller, name, @now) }
+fn Bench.get(edit self, caller: CallerId, name: Str) {
+  @library.get(edit @tx, caller, name, :whole_file, @now)
+}
+
+fn Bench.get_range(edit self, caller: CallerId, name: Str, first: Size, last: Size?) {
+  @library.get(edit @tx, caller, name, :ranges([Range { first, last }]), @now)
+}
 
 fn Bench.acknowledge(edit self, caller: CallerId, name: Str, number: Size) {
   @library.acknowledge(edit @tx, caller, name, number, @now)
@@ -265,6 +272,7 @@ test "a caller may have 16 requests, and another once one ends" {
   for _ in 0..2 { _ = bench.library.connect() }
   for i in 0..16 { bench.get(1, "{i}") }
   expect bench.get(1, "16") fails :too_many_requests
+  expect bench.get_range(1, "16", 9, 9) fails :too_many_requests
   bench.get(2, "16")
   bench.library.cancel(edit bench.tx, 1, "0", bench.now)
   bench.get(1, "16")
@@ -324,4 +332,52 @@ test "a caller can be disconnected twice" {
   for _ in 0..2 { bench.library.disconnect(edit bench.tx, 1, bench.now) }
   expect bench.run() == "mount 3, 3:0"
   expect bench.heard(2) == "ACCEPTED sea 1 1 1, PIECE sea 0 1"
+}
+
+test "only the tapes of chosen pieces are mounted, and only those pieces are read" {
+  var bench = Bench(bad: [(6, 9), (6, 11)])
+  bench.get_range(1, "big", 60, 62)
+  expect bench.run() == "mount 6, 6:10, 6:11, 6:12, mount 7, 7:61"
+  expect bench.acknowledge(1, "big", 63) fails :not_offered
+  for number in 60..=62 { bench.acknowledge(1, "big", number) }
+  expect bench.heard(1)
+    == "ACCEPTED big 100 100 1, PIECE big 60 1, PIECE big 62 1, PIECE big 61 1, DONE big"
+}
+
+test "ranges share reads with each other and with a whole file" {
+  var bench = Bench()
+  bench.get_range(1, "sky", 0, 1)
+  bench.get_range(2, "sky", 1, none)
+  bench.get(3, "sky")
+  expect bench.run() == "mount 2, 2:0, 2:1, mount 1, 1:0"
+  expect bench.heard(2) == "ACCEPTED sky 3 3 1, PIECE sky 1 1, PIECE sky 2 1"
+}
+
+test "a staged piece isn't held for a request that didn't choose it" {
+  var bench = Bench(slots_per_drive: 1)
+  bench.get(1, "ice")
+  expect bench.run() == "mount 1, 1:10"
+  bench.get_range(2, "ice", 2, 2)
+  expect bench.heard(2) == "ACCEPTED ice 3 3 1"
+  bench.acknowledge(1, "ice", 0)
+  expect bench.run() == "1:11"
+}
+
+test "a caller who stalls on a chosen piece gives up the drive" {
+  var bench = Bench(slots_per_drive: 1)
+  bench.get_range(1, "ice", 1, none)
+  bench.get(2, "sea")
+  expect bench.run() == "mount 1, 1:11"
+  bench.wait(30s)
+  expect bench.run() == "mount 3, 3:0"
+  expect bench.heard(1) == "ACCEPTED ice 3 3 1, STALLED ice"
+}
+
+test "an overdue request holds up mounts for its chosen pieces, and no others" {
+  var bench = Bench()
+  bench.get(3, "sea")
+  bench.get_range(1, "big", 99, none)
+  bench.wait(11m)
+  for caller in [2, 3] { bench.get(caller, "ice") }
+  expect bench.run() == "mount 3, 3:0, mount 6, 6:49, mount 1, 1:10, 1:11, 1:12"
 }

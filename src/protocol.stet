@@ -26,6 +26,8 @@ pub table Refusal   | word: Str {
   no_such_file      | "no-such-file"
   already_requested | "already-requested"
   too_many_requests | "too-many-requests"
+  too_many_ranges   | "too-many-ranges"
+  no_such_piece     | "no-such-piece"
   not_requested     | "not-requested"
   not_offered       | "not-offered"
 }

@@ -112,7 +112,7 @@ fn World.new(setup: Setup) -> World {
 fn World.apply(edit self, step: Step) {
   match step {
     :get(caller, file) => if @find(@callers[caller], layout[file].0) is none {
-      @library.get(edit @tx, @callers[caller], layout[file].0, @now)
+      @library.get(edit @tx, @callers[caller], layout[file].0, :whole_file, @now)
       @observe()
     }
     :cancel(caller, file) => if @find(@callers[caller], layout[file].0) is not none {
