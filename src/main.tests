@@ -113,8 +113,8 @@ test "two drives work at once, and each goes on as soon as it has room" with sce
 
 // Acknowledges each piece until the request ends. Returns the messages, each piece with its
 // contents.
-fn download(connection: Str, name: Str) -> List<Text> {
-  var messages = List<Text>(), commands = "GET {name}\n"
+fn download(connection: Str, name: Str, ranges: Str = "") -> List<Text> {
+  var messages = List<Text>(), commands = "GET {name} {ranges}".trim_end() + "\n"
   for _ in 0..200 {
     var rest = send(connection, replace(edit commands, ""))
     while rest.find('\n') is some(end) {
@@ -299,5 +299,134 @@ test "the server won't start with a bad catalog" with scenarios {
     result = run_command("--listen 127.0.0.1:8090 --catalog catalog.json")
     expect result.exit_code == 2
     expect result.stderr.contains("two pieces lie at position 0 of tape 1")
+  })
+}
+
+// ## Chosen pieces
+
+// File a has pieces 0 to 4 on tape 1, and 5 to 9 on tape 2. File e is empty.
+fn two_tapes(has_bad_spot: Bool = false, has_second_copy: Bool = false) -> Text {
+  bad_spot = if has_bad_spot { `{"tape": 1, "position": 3}` } else { "" }
+  second_copy = if has_second_copy { `[{"tape": 3, "start": 0, "pieces": 10}]` } else { "null" }
+  """
+    \{"piece_size": 4, "bad_spots": [{bad_spot}], "files": [
+      \{"name": "e", "size": 0, "first_copy": []},
+      \{"name": "a", "size": 38, "second_copy": {second_copy}, "first_copy": [
+        \{"tape": 1, "start": 0, "pieces": 5}, \{"tape": 2, "start": 0, "pieces": 5}]}
+    ]}
+    """
+}
+
+const accepted_a = "ACCEPTED a 38 10 4\n"
+
+fn pieces_of_a(numbers: [Int]) -> Text {
+  numbers.map(n => if n == 9 { Text("PIECE a 9 2\na ") } else { "PIECE a {n} 4\na {n}\n" }).join("")
+}
+
+fn download_of_a(numbers: [Int]) -> Text { "{accepted_a}{pieces_of_a(numbers)}DONE a\n" }
+
+// Each caller asks a second after the one before, and so during the first mount.
+fn download_together(lists: [Str]) -> List<Text> {
+  simulate(only: [], () => tasks.map_index(lists.size, i => {
+    wait(1s * i)
+    download("caller-{i}", "a", lists[i]).join("")
+  }))
+}
+
+test "just the chosen pieces are estimated, mounted for and sent" with scenarios {
+  with_server("--drives 1", two_tapes(), () => {
+    expect send_with_estimates("a", "GET a 8-,6,8\n") == accepted_a + "WAIT a 6\n"
+    expect receive_after(5s, "a") == pieces_of_a([6, 8, 9])
+    expect send("a", "ACK a 6\nACK a 7\nACK a 8\n") == "REFUSED a not-offered\n"
+    expect send("a", "ACK a 9\n") == "DONE a\n"
+
+    // Tape 2 is still in the drive.
+    expect send("a", "GET a 05-006\n") == accepted_a + pieces_of_a([5, 6])
+  })
+}
+
+test "a number beyond the last piece is refused, however large" with scenarios {
+  huge = "9".repeat(30)
+  with_server("", two_tapes(), () => {
+    for ranges in "10 10- 0,9-10 {huge} {huge}- 0-{huge} {huge}-1{huge}".words() {
+      expect send("a", "GET a {ranges}\n") == "REFUSED a no-such-piece\n"
+    }
+
+    expect send("a", "GET e 0-\n") == "REFUSED e no-such-piece\n"
+  })
+}
+
+test "a request may have 16 ranges, and the older refusals come first" with scenarios {
+  seventeen = "10,".repeat(16) + "10"
+  with_server("", two_tapes(), () => {
+    expect send("a", "GET typo 0\nGET typo {seventeen}\n")
+      == "REFUSED typo no-such-file\n".repeat(2)
+    expect send("a", "GET a {seventeen}\n") == "REFUSED a too-many-ranges\n"
+    expect send("a", "GET a {"0,".repeat(15)}0\n") == accepted_a
+    expect send("a", "GET a 1\nGET a 10\nGET a {seventeen}\n")
+      == "REFUSED a already-requested\n".repeat(3)
+    expect receive_after(6s, "a") == pieces_of_a([0])
+    expect send("a", "ACK a 0\n") == "DONE a\n"
+  })
+}
+
+test "a malformed or backward range closes the connection" with scenarios {
+  huge = "9".repeat(30)
+  lists = "3-2|1,,2|1,|-3|1 2|,1|-|1--|1-2-3|+1|1-x|10-9|10-009|1{huge}-{huge}"
+  with_server("", two_tapes(), () => {
+    for i, ranges in lists.split('|').list() {
+      reply = write_bytes("caller-{i}", "GET a {ranges}\nLIST\n", 1s)
+      expect reply.bytes() == "BYE bad-command\n"
+      expect reply.is_closed()
+    }
+  })
+}
+
+test "requests that overlap each get their own pieces" with scenarios {
+  with_server("--drives 1", two_tapes(), () => {
+    expect download_together(["5-7", "7-9", ""]) == [
+      download_of_a([5, 6, 7]),
+      download_of_a([7, 8, 9]),
+      download_of_a([5, 6, 7, 8, 9, 0, 1, 2, 3, 4]),
+    ]
+  })
+}
+
+// There's time for two mounts and ten reads, and no more.
+test "requests share a read wherever they overlap" with scenarios {
+  with_server("--drives 1 --read-time 10s --staging 10 --ack-timeout 1h", two_tapes(), () => {
+    start = Clock.monotonic()
+    for i, ranges in [" 5-7", " 7-9", ""] { _ = send("caller-{i}", "GET a{ranges}\n") }
+    expect receive_after(start + 111s - Clock.monotonic(), "caller-2")
+      == pieces_of_a([5, 6, 7, 8, 9, 0, 1, 2, 3, 4])
+  })
+}
+
+test "a new request is given only the staged pieces that it chose" with scenarios {
+  with_server("--drives 1 --read-time 3s", two_tapes(), () => {
+    _ = send("first", "GET a 5-9\n")
+    expect receive_after(20s, "first") == pieces_of_a([5, 6, 7, 8, 9])
+    expect send("second", "GET a 1,6\n") == accepted_a + pieces_of_a([6])
+    expect receive_after(8s, "second") == pieces_of_a([1])
+    expect send("second", "ACK a 6\nACK a 1\n") == "DONE a\n"
+  })
+}
+
+test "a lost piece counts only for those who chose it" with scenarios {
+  with_server("--drives 1", two_tapes(has_bad_spot: true), () => {
+    expect download_together(["2-4", "2,4"]) == [
+      "{accepted_a}{pieces_of_a([2])}LOST a 3\n{pieces_of_a([4])}INCOMPLETE a 1\n",
+      download_of_a([2, 4]),
+    ]
+  })
+}
+
+test "only those who chose a piece wait for its second copy" with scenarios {
+  with_server("--drives 1", two_tapes(has_bad_spot: true, has_second_copy: true), () => {
+    expect send("first", "GET a 2-4\n") == accepted_a
+    expect download("second", "a", "2,4").join("") == download_of_a([2, 4])
+    expect send("first", "ACK a 2\nACK a 4\n") == pieces_of_a([2, 4])
+    expect receive_after(5s, "first") == pieces_of_a([3])
+    expect send("first", "ACK a 3\n") == "DONE a\n"
   })
 }

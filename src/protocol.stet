@@ -1,14 +1,16 @@
 // The lines that callers and the server send each other. README.md describes them.
 import ./catalog
+import ./choice { Choice, Range }
 import ./staging { Contents }
 
 pub type Command = list | about_file(name: Text, action: Action)
-pub type Action = get | acknowledge(number: Size) | cancel
+pub type Action = get(Choice) | acknowledge(number: Size) | cancel
 
 pub fn parse_command(line: [u8]) -> Command? {
   match (try line.utf8()).words().list() {
     ["LIST"] => :list
-    ["GET", name] => about_file(name, :get)
+    ["GET", name] => about_file(name, :get(:whole_file))
+    ["GET", name, ranges] => about_file(name, :get(try parse_ranges(ranges)))
     ["ACK", name, number] => about_file(name, :acknowledge(try parse_number(number)))
     ["CANCEL", name] => about_file(name, :cancel)
     else => none
@@ -21,6 +23,26 @@ fn about_file(name: Str, action: Action) -> Command? {
 }
 
 fn parse_number(word: Str) -> Size? { Size.of(try word.parse_digits(10)) }
+
+fn parse_ranges(word: Str) -> Choice? {
+  var ranges = List<Range>()
+  for each in word.split(',') { ranges.push(try parse_range(each)) }
+  :ranges(ranges)
+}
+
+// A number that's too large for a Size is still well formed. It's read as the largest Size, which
+// is likewise beyond any file's last piece.
+fn parse_range(word: Str) -> Range? {
+  (from, after_dash) = word.cut('-')
+  first = try from.parse_size_clamped()
+  to = after_dash else from
+  if to.is_empty() { return Range { first, last: none } }
+  last = try to.parse_size_clamped()
+  if is_less(to, from) { none } else { Range { first, last } }
+}
+
+// Compares two numbers of any size by their digits.
+fn is_less(a: Str, b: Str) -> Bool { a.pad_start(b.size, '0') < b.pad_start(a.size, '0') }
 
 pub table Refusal   | word: Str {
   no_such_file      | "no-such-file"

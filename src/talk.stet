@@ -74,7 +74,7 @@ fn read_line_or_notice(edit connection: listener.Connection, caller: CallerId) -
 
 fn act(caller: CallerId, name: Str, action: Action) {
   library.change((state, tx, now) => match action {
-    :get => state.get(edit tx, caller, name, :whole_file, now)
+    :get(choice) => state.get(edit tx, caller, name, choice, now)
     :acknowledge(number) => state.acknowledge(edit tx, caller, name, number, now)
     :cancel => state.cancel(edit tx, caller, name, now)
   }) catch reason {
