@@ -4,6 +4,7 @@
 import random
 import shared_state { Tx }
 import ./catalog { Catalog, Extent, ListedFile, Listing, Spot }
+import ./choice { Choice, Range }
 import ./hardware { Speeds }
 import ./library { Library, Policy }
 import ./planner { Job }
@@ -25,8 +26,12 @@ type Small = Int where 0 <= it <= 3
 type Place = Int where 0 <= it <= 7
 data Setup { drives: OneToThree, slots: OneToThree, bad: List<(Small, Place)> }
 
+// These are taken modulo the file's number of pieces, and the lower end comes first.
+type Ends = List<(Place, Place?)> where 1 <= it.size <= 16
+
 type Step =
   | get(caller: Small, file: Small)
+  | get_ranges(caller: Small, file: Small, ends: Ends)
   | cancel(caller: Small, file: Small)
   | reconnect(caller: Small)
   | acknowledge_one(caller: Small)
@@ -54,6 +59,7 @@ type World {
   callers: List<Int>,
   drives: List<SeenDrive>,
   downloads: List<Download> = [],  // oldest first
+  chosen: List<Size> = [],         // by the latest GET
   tx: Tx = Tx.for_test(),
   now: MonotonicTime = MonotonicTime.distant_past(),
 }
@@ -111,10 +117,9 @@ fn World.new(setup: Setup) -> World {
 
 fn World.apply(edit self, step: Step) {
   match step {
-    :get(caller, file) => if @find(@callers[caller], layout[file].0) is none {
-      @library.get(edit @tx, @callers[caller], layout[file].0, :whole_file, @now)
-      @observe()
-    }
+    :get(caller, file) => @get(@callers[caller], layout[file].0, :whole_file)
+    :get_ranges(caller, file, ends) =>
+      @get(@callers[caller], layout[file].0, ranges_in(layout[file].0, ends))
     :cancel(caller, file) => if @find(@callers[caller], layout[file].0) is not none {
       @library.cancel(edit @tx, @callers[caller], layout[file].0, @now)
       @observe()
@@ -140,6 +145,25 @@ fn World.apply(edit self, step: Step) {
       expect not @downloads.any(download => @has_stalled(download))
     }
   }
+}
+
+fn ranges_in(name: Str, ends: Ends) -> Choice {
+  count = copies_of(name)[0].size
+  :ranges(ends.map(((a, other)) => match other {
+    some(b) => Range { first: min(a % count, b % count), last: max(a % count, b % count) }
+    none => Range { first: a % count, last: none }
+  }))
+}
+
+fn World.get(edit self, caller: Int, name: Str, choice: Choice) {
+  if @find(caller, name) is not none { return }
+  @chosen = List.filled_by(copies_of(name)[0].size, number => Size(number))
+  if choice is :ranges(ranges) {
+    @chosen.retain(number => ranges.any(range => range.first <= number <= (range.last else number)))
+  }
+
+  @library.get(edit @tx, caller, name, choice, @now)
+  @observe()
 }
 
 fn World.acknowledge_one(edit self, caller: Small) -> Bool {
@@ -229,11 +253,13 @@ fn World.hear_notices(edit self) {
   }
 }
 
-// Rule 1: each piece is offered once or is lost, and a request ends when all are settled.
+// Rule 1: each piece is offered once or is lost, and a request ends when all are settled. Only
+// chosen pieces go on the books, so a notice, a read or a mount for any other fails (rules 8 and
+// 9).
 fn World.hear(edit self, caller: Int, notice: protocol.Notice) {
   match notice {
-    :accepted(name, _, count, _) => {
-      unread = Map.of_pairs(List.filled_by(count, number => (Size(number), Size(0))))
+    :accepted(name, _, _, _) => {
+      unread = Map.of(@chosen, number => (number, Size(0)))
       @downloads.push(Download { caller, name, made_at: @now, unread })
     }
     :piece(name, number, contents) => {
@@ -311,13 +337,24 @@ test "the rules hold whatever callers do" (setup: Setup, steps: List<Step>, fall
   play(setup, steps, falls_silent)
 }
 
+fn random_ends(edit rng: random.Rng) -> Ends {
+  var ends = List<(Place, Place?)>()
+  for _ in 0..rng.between(1, 3) {
+    ends.push((rng.below(8), if rng.chance(0.2) { none } else { rng.below(8) }))
+  }
+
+  ends
+}
+
 // Generated lists are mostly too short for requests to overlap and become overdue.
 test "the rules hold in a long, busy run" {
   var rng = random.new(each(0..40))
+  has_ranges = each(false, true)
   bad: List<(Small, Place)> =
     List.filled_by(rng.below(12), _ => (Small(rng.below(4)), Place(rng.below(8))))
   setup = Setup { drives: rng.between(1, 3), slots: rng.between(1, 3), bad }
   steps: List<Step> = List.filled_by(300, _ => match rng.below(20) {
+    0..=3 if has_ranges => :get_ranges(rng.below(4), rng.below(4), random_ends(edit rng))
     0..=4 => :get(rng.below(4), rng.below(4))
     5 => :cancel(rng.below(4), rng.below(4))
     6 => if rng.chance(0.3) { :reconnect(rng.below(4)) } else { :finish_jobs }
