@@ -378,6 +378,8 @@ fn Callers.issue_ticket(edit self, caller: CallerId, now: MonotonicTime) -> Tick
 }
 
 fn Request.new(ticket: Ticket, id: FileId, file: File, choice: Choice) -> Request {
+  proved require choice.is_allowed(file.piece_count)
+
   Request {
     ticket,
     file: id,
