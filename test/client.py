@@ -13,6 +13,7 @@ import tempfile
 import unittest
 from pathlib import Path
 from subprocess import PIPE
+from unittest.mock import ANY
 
 EXAMPLES = Path(__file__).resolve().parent.parent / "examples"
 EXAMPLE_CATALOG = json.loads((EXAMPLES / "catalog.json").read_text())
@@ -56,6 +57,11 @@ def real_server(catalog):
     with running([os.environ["PROGRAM"], *flags.split()]) as server:
         assert server.stdout.readline().startswith("listening")
         yield address
+
+
+def unfinished(part, before={"out": b"precious"}):
+    """The files that a download leaves if it fails."""
+    return before | {"out.part": part, "out.part.pieces": ANY}
 
 
 def send_all_but_done(connection, commands):
@@ -132,7 +138,7 @@ class ClientTest(unittest.TestCase):
         with real_server(SMALL_CATALOG) as address, self.client(address, "a") as client:
             printed = self.expect_failure(client, names_part=True)
         self.assertEqual(printed.splitlines()[-1], "INCOMPLETE a 1")
-        self.expect_files({"out": b"precious", "out.part": b"a 0\n\0\0\0\0a 2\n"})
+        self.expect_files(unfinished(b"a 0\n\0\0\0\0a 2\n"))
 
     def test_half_a_piece_is_neither_written_nor_acknowledged(self):
         self.start_with({"out": b"precious"})
@@ -143,7 +149,7 @@ class ClientTest(unittest.TestCase):
             connection.shutdown(socket.SHUT_WR)
             self.assertEqual(commands.read(), b"")
             self.expect_failure(client, names_part=True)
-        self.expect_files({"out": b"precious", "out.part": b"a 0\n"})
+        self.expect_files(unfinished(b"a 0\n"))
 
     def test_the_connection_may_close_at_any_byte(self):
         for before in [{"out": b"precious", "out.part": b"earlier"}, {}]:
@@ -158,7 +164,7 @@ class ClientTest(unittest.TestCase):
                             self.assertEqual(commands.read(), answers)
                             self.expect_failure(client, names_part=sent != b"")
                         self.expect_files(files)
-                sent, files, answers = sent + message, before | {"out.part": part}, answers + answer
+                sent, files, answers = sent + message, unfinished(part, before), answers + answer
 
     def test_only_done_replaces_the_file(self):
         for ending in [
@@ -180,7 +186,7 @@ class ClientTest(unittest.TestCase):
             )
             with self.subTest(ending), stand_in as (client, connection, commands):
                 send_all_but_done(connection, commands)
-                self.expect_files({"out": b"precious", "out.part": b"abcdefghij"})
+                self.expect_files(unfinished(b"abcdefghij"))
                 if ending == "reset":
                     no_time = struct.pack("ii", 1, 0)
                     connection.setsockopt(socket.SOL_SOCKET, socket.SO_LINGER, no_time)
@@ -191,14 +197,14 @@ class ClientTest(unittest.TestCase):
                 else:
                     connection.sendall(ending)
                 self.expect_failure(client, names_part=True)
-                self.expect_files({"out": b"precious", "out.part": b"abcdefghij"})
+                self.expect_files(unfinished(b"abcdefghij"))
 
     def test_done_with_a_piece_missing_is_a_failure(self):
         self.start_with({"out": b"precious"})
         with self.stand_in() as (client, connection, _):
             connection.sendall(b"ACCEPTED a 8 2 4\nPIECE a 1 4\nefgh" + DONE)
             self.expect_failure(client, names_part=True)
-        self.expect_files({"out": b"precious", "out.part": b"\0\0\0\0efgh"})
+        self.expect_files(unfinished(b"\0\0\0\0efgh"))
 
     def test_nobody_is_listening(self):
         self.start_with({"out": b"precious"})
@@ -208,21 +214,47 @@ class ClientTest(unittest.TestCase):
                 self.expect_failure(client, names_part=False)
         self.expect_files({"out": b"precious"})
 
+    def stand_in_with_room(self, room):
+        """The client can't make a file larger than that."""
+        self.start_with({"out": b"precious"})
+        return self.stand_in(
+            preexec_fn=lambda: resource.setrlimit(resource.RLIMIT_FSIZE, (room, room))
+        )
+
     def test_the_disk_may_fill_at_any_byte(self):
-        for room in range(8):
-            self.start_with({"out": b"precious"})
-            stand_in = self.stand_in(
-                preexec_fn=lambda: resource.setrlimit(resource.RLIMIT_FSIZE, (room, room))
-            )
+        # The pieces lie far enough into the part that it's full before the record is.
+        for room in range(400, 408):
+            stand_in = self.stand_in_with_room(room)
+            with self.subTest(room=room), stand_in as (client, connection, commands):
+                pieces = b"PIECE a 100 4\nabcdPIECE a 101 4\nefgh"
+                connection.sendall(b"ACCEPTED a 408 102 4\n" + pieces + DONE)
+                self.assertEqual(commands.read(), b"ACK a 100\n" if room >= 404 else b"")
+                self.expect_failure(client, names_part=True)
+                part = (bytes(400) + b"abcdefgh")[:room] if room > 400 else b""
+                self.expect_files(unfinished(part))
+
+    def test_the_disk_may_fill_at_any_byte_of_the_record(self):
+        # The file's line takes 78 bytes, and each piece's 73.
+        for room in range(78 + 2 * 73):
+            lines = (room >= 78) + (room >= 78 + 73)
+            stand_in = self.stand_in_with_room(room)
             with self.subTest(room=room), stand_in as (client, connection, commands):
                 connection.sendall(b"ACCEPTED a 8 2 4\nPIECE a 0 4\nabcdPIECE a 1 4\nefgh" + DONE)
-                self.assertEqual(commands.read(), b"ACK a 0\n" if room >= 4 else b"")
+                self.assertEqual(commands.read(), b"ACK a 0\n" if lines == 2 else b"")
                 self.expect_failure(client, names_part=True)
-                self.expect_files({"out": b"precious", "out.part": b"abcdefgh"[:room]})
+                self.expect_files(unfinished(b"abcdefgh"[: 4 * lines]))
+
+    def test_a_wrong_piece_does_not_make_up_for_a_missing_one(self):
+        for piece in [b"0 4\nabcd", b"1 3\nefg", b"1 5\nefghi", b"2 0\n", b"-1 4\nefgh"]:
+            self.start_with({"out": b"precious"})
+            with self.subTest(piece), self.stand_in() as (client, connection, _):
+                connection.sendall(b"ACCEPTED a 8 2 4\nPIECE a 0 4\nabcdPIECE a " + piece + DONE)
+                self.expect_failure(client, names_part=True)
+                self.expect_files(unfinished(b"abcd"))
 
     def test_a_folder_is_in_the_way(self):
         for folder, before, after in [
-            ("out", {}, {"out.part": b"abcdefghij"}),
+            ("out", {}, unfinished(b"abcdefghij", {})),
             ("out.part", {"out": b"precious"}, {"out": b"precious"}),
         ]:
             self.start_with(before)
@@ -256,7 +288,7 @@ class ClientTest(unittest.TestCase):
             with self.subTest(link.__name__), self.stand_in() as (client, connection, _):
                 connection.sendall(ALL_BUT_DONE + b"BYE shutdown\n")
                 self.expect_failure(client, names_part=True)
-                self.expect_files({"out": b"precious", "out.part": b"abcdefghij"})
+                self.expect_files(unfinished(b"abcdefghij"))
 
     def test_a_client_does_not_finish_with_another_clients_part(self):
         self.start_with({"out": b"precious"})
@@ -267,7 +299,7 @@ class ClientTest(unittest.TestCase):
                 self.assertEqual(from_second.readline(), b"ACK a 0\n")
                 to_first.sendall(DONE)
                 self.expect_failure(first, names_part=True)
-                self.expect_files({"out": b"precious", "out.part": b"ABCD"})
+                self.expect_files(unfinished(b"ABCD"))
                 to_second.sendall(b"PIECE a 1 4\nEFGH" + DONE)
                 self.expect_success(second)
         self.expect_files({"out": b"ABCDEFGH"})
