@@ -1,19 +1,36 @@
-"""Downloads one file: python3 fetch.py HOST:PORT NAME OUTPUT
+"""Downloads one file: python3 fetch.py [--resume] HOST:PORT NAME OUTPUT
 
 The pieces go into OUTPUT.part, which becomes OUTPUT only once it's whole. OUTPUT.part.pieces
-records which have arrived.
+records which have arrived, so that --resume can ask for just the others.
 """
 import contextlib
 import hashlib
 import os
-import shutil
+import re
 import socket
+import stat
 import sys
 from typing import NamedTuple
+
+USAGE = "usage: fetch.py [--resume] HOST:PORT NAME OUTPUT"
+
+# The server's limits.
+MAX_RANGES = 16
+MAX_LINE_SIZE = 512
+NAME = re.compile("[!-~]{1,200}")
+
+# A piece's line is searched for, since it may follow one that was left half written.
+FILE_LINE = re.compile(rb"file ([!-~]+) (\d+) (\d+) (\d+) \w+\n")
+PIECE_LINE = re.compile(rb"piece (\d+) \w+\n")
 
 
 class Unfinished(Exception):
     """The download can't go on."""
+
+
+class CannotResume(Unfinished):
+    def __init__(self, reason="the server's file has another size or piece size"):
+        super().__init__(f"{reason}, so run without --resume")
 
 
 class File(NamedTuple):
@@ -27,6 +44,11 @@ class File(NamedTuple):
     def size_of(self, number):
         return min(self.piece_size, self.size - number * self.piece_size)
 
+    def fits_another_piece_size(self):
+        """Whether another piece size would give the same number of pieces."""
+        others = [other for other in [self.piece_size - 1, self.piece_size + 1] if other > 0]
+        return any((self.size + other - 1) // other == self.piece_count for other in others)
+
 
 def record_line(words, contents=b""):
     """The hash covers the words too, so a line that's torn or changed vouches for nothing."""
@@ -36,9 +58,27 @@ def record_line(words, contents=b""):
     return b"%s %s\n" % (text, digest.hexdigest().encode())
 
 
+def recorded_file(line):
+    """Returns None unless the line is a record's first, as it was written."""
+    found = FILE_LINE.fullmatch(line)
+    if not found:
+        return None
+    file = File(found[1].decode(), *map(int, found.groups()[1:]))
+    return file if line == record_line(["file", *file]) else None
+
+
 def remove(path):
     with contextlib.suppress(FileNotFoundError):
         os.remove(path)
+
+
+def is_plain_file(path):
+    """A link isn't, since writing to it would harm whatever it's linked to."""
+    try:
+        status = os.lstat(path)
+    except FileNotFoundError:
+        return False
+    return stat.S_ISREG(status.st_mode) and status.st_nlink == 1
 
 
 class Part(contextlib.ExitStack):
@@ -57,15 +97,57 @@ class Part(contextlib.ExitStack):
         # Emptying an older part would harm whatever it's linked to, or mix two clients' pieces.
         remove(self.record_path)
         remove(self.path)
-        self.data = self.create(self.path)
-        self.record = self.create(self.record_path)
+        self.data = self.create(self.path, "wb")
+        self.record = self.create(self.record_path, "ab")
         self.add_to_record(["file", *file])
 
-    def create(self, path):
-        created = self.enter_context(open(path, "xb"))
-        with contextlib.suppress(FileNotFoundError):
-            shutil.copymode(self.output, path)
+    def create(self, path, mode):
+        def exclusively(name, flags):
+            return os.open(name, flags | os.O_EXCL, 0o666)
+
+        created = self.enter_context(open(path, mode, opener=exclusively))
+        # A resume has to open it again, even if OUTPUT is read-only.
+        self.copy_permissions(path, plus=stat.S_IRUSR | stat.S_IWUSR)
         return created
+
+    def copy_permissions(self, path, plus=0):
+        with contextlib.suppress(FileNotFoundError):
+            os.chmod(path, stat.S_IMODE(os.stat(self.output).st_mode) | plus)
+
+    def reopen(self, name):
+        """Takes up an earlier download, if there's one to use. It changes no file."""
+        if not (is_plain_file(self.path) and is_plain_file(self.record_path)):
+            return
+        # This is opened first, so that another client's new part can't meet the old record.
+        self.data = self.enter_context(open(self.path, "r+b"))
+        with open(self.record_path, "rb") as lines:
+            self.file = recorded_file(lines.readline())
+            if self.file is None:
+                self.close()
+                return
+            if self.file.name != name:
+                raise CannotResume(f"it has pieces of {self.file.name}")
+            for line in lines:
+                self.check_piece(line)
+        self.record = self.enter_context(open(self.record_path, "ab"))
+        return True
+
+    def check_piece(self, line):
+        """Counts the line's piece if it still has the bytes that were recorded."""
+        found = PIECE_LINE.search(line)
+        if found and (number := int(found[1])) < self.file.piece_count:
+            self.data.seek(number * self.file.piece_size)
+            contents = self.data.read(self.file.size_of(number))
+            if found[0] == record_line(["piece", number], contents):
+                self.pieces.add(number)
+
+    def gaps(self):
+        """Yields the missing pieces as ranges, lowest first."""
+        start = 0
+        for end in [*sorted(self.pieces), self.file.piece_count]:
+            if start < end:
+                yield range(start, end)
+            start = end + 1
 
     def add_to_record(self, words, contents=b""):
         self.record.write(record_line(words, contents))
@@ -81,12 +163,15 @@ class Part(contextlib.ExitStack):
     def replace_output(self):
         if len(self.pieces) != self.file.piece_count:
             raise Unfinished(f"it has {len(self.pieces)} of {self.file.piece_count} pieces")
+        # The hashes don't cover bytes that were added to the part between two runs.
+        self.data.truncate(self.file.size)
         # Without the sync, a power cut could leave neither the old file nor the new one.
         os.fsync(self.data.fileno())
         if not os.path.samestat(os.fstat(self.data.fileno()), os.stat(self.path)):
             raise Unfinished("another download has started it afresh")
         if os.path.exists(self.output) and not os.path.isfile(self.output):
             raise Unfinished(f"{self.output} isn't an ordinary file")
+        self.copy_permissions(self.path)
         self.close()
         os.replace(self.path, self.output)
         remove(self.record_path)
@@ -100,11 +185,15 @@ class Server:
     def send(self, command):
         self.connection.sendall(f"{command}\n".encode())
 
-    def read_reply(self):
-        """Prints the server's next line, and returns its words."""
+    def read_line(self):
         line = self.replies.readline()
         if not line.endswith(b"\n"):
             raise Unfinished("the connection closed")
+        return line
+
+    def read_reply(self):
+        """Prints the server's next line, and returns its words."""
+        line = self.read_line()
         words = line.decode().split()
         # This isn't buffered, so that a log on a full disk fails here and not as Python exits.
         os.write(sys.stdout.fileno(), line)
@@ -116,6 +205,20 @@ class Server:
             raise Unfinished(f"the connection closed during piece {number}")
         return contents
 
+    def look_up(self, name):
+        """Returns a file's size and number of pieces, or None if it isn't listed."""
+        self.send("LIST")
+        listed = None
+        while True:
+            match self.read_line().decode().split():
+                case ["FILE", each, size, piece_count]:
+                    if each == name:
+                        listed = int(size), int(piece_count)
+                case ["END"]:
+                    return listed
+                case words:
+                    raise Unfinished(" ".join(words))
+
 
 def accepted_file(reply):
     match reply:
@@ -124,8 +227,39 @@ def accepted_file(reply):
     raise Unfinished(" ".join(reply))
 
 
+def expect_same_file(reply, file):
+    if reply == ["REFUSED", file.name, "no-such-piece"] or accepted_file(reply) != file:
+        raise CannotResume()
+
+
+def check_without_fetching(server, file):
+    """Fails if the server's file has another size or piece size."""
+    listed = server.look_up(file.name)
+    if listed not in [None, (file.size, file.piece_count)]:
+        raise CannotResume()
+    # Only ACCEPTED gives the piece size. That's a last resort, since a request may begin a mount.
+    if listed is None or file.fits_another_piece_size():
+        ranges = " 0" if file.piece_count > 0 else ""
+        server.send(f"GET {file.name}{ranges}\nCANCEL {file.name}")
+        expect_same_file(server.read_reply(), file)
+
+
+def requests_for(name, gaps):
+    """Yields the commands that ask for those pieces, each within the server's limits."""
+    command, range_count = "", 0
+    for gap in gaps:
+        text = f"{gap[0]}" if len(gap) == 1 else f"{gap[0]}-{gap[-1]}"
+        if range_count == MAX_RANGES or len(f"{command},{text}") > MAX_LINE_SIZE:
+            yield command
+            command, range_count = "", 0
+        command = f"{command},{text}" if command else f"GET {name} {text}"
+        range_count += 1
+    if command:
+        yield command
+
+
 def receive_pieces(server, part):
-    """Returns at DONE."""
+    """Returns when the request ends, with the number of pieces that were lost."""
     while True:
         match server.read_reply():
             case ["PIECE", name, number, size]:
@@ -137,24 +271,62 @@ def receive_pieces(server, part):
             case ["WAIT" | "LOST", *_]:
                 pass
             case ["DONE", _]:
-                return
+                return 0
+            case ["INCOMPLETE", _, lost_count]:
+                return int(lost_count)
             case words:
                 raise Unfinished(" ".join(words))
 
 
 def download(server, part, name):
-    server.send(f"GET {name}")
-    part.start_afresh(accepted_file(server.read_reply()))
-    receive_pieces(server, part)
+    lost_count = 0
+    if part.file is None:
+        server.send(f"GET {name}")
+        part.start_afresh(accepted_file(server.read_reply()))
+        lost_count += receive_pieces(server, part)
+        gaps = []
+    elif not (gaps := list(part.gaps())):
+        check_without_fetching(server, part.file)
+
+    for command in requests_for(name, gaps):
+        server.send(command)
+        expect_same_file(server.read_reply(), part.file)
+        lost_count += receive_pieces(server, part)
+    if lost_count > 0:
+        raise Unfinished(f"INCOMPLETE {name} {lost_count}")
 
 
-def main(address, name, output):
-    part = Part(output)
+class Arguments(NamedTuple):
+    resume: bool
+    address: tuple[str, int]
+    name: str
+    output: str
+
+
+def parse_arguments(words):
+    resume = False
+    while True:
+        match words:
+            case ["--resume", *words]:
+                resume = True
+            case [address, name, output] if NAME.fullmatch(name) and output:
+                found = re.fullmatch("(.*):([0-9]{1,5})", address)
+                if not found or int(found[2]) > 65535:
+                    sys.exit(USAGE)
+                return Arguments(resume, (found[1], int(found[2])), name, output)
+            case _:
+                sys.exit(USAGE)
+
+
+def main(arguments):
+    part = Part(arguments.output)
     try:
         with part:
-            host, port = address.rsplit(":", 1)
-            with socket.create_connection((host, int(port))) as connection:
-                download(Server(connection), part, name)
+            # Checking a large part can take longer than the server lets a connection be silent.
+            if arguments.resume:
+                part.reopen(arguments.name)
+            with socket.create_connection(arguments.address) as connection:
+                download(Server(connection), part, arguments.name)
             part.replace_output()
     except (Unfinished, OSError, ValueError, KeyboardInterrupt) as error:
         reason = "interrupted" if isinstance(error, KeyboardInterrupt) else error
@@ -163,4 +335,4 @@ def main(address, name, output):
         sys.exit(f"the download into {part.path} is unfinished: {reason}")
 
 
-main(*sys.argv[1:])
+main(parse_arguments(sys.argv[1:]))

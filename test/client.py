@@ -3,6 +3,7 @@
 import contextlib
 import json
 import os
+import re
 import resource
 import signal
 import socket
@@ -59,6 +60,33 @@ def real_server(catalog):
         yield address
 
 
+def two_tapes(size=38, piece_size=4, bad=()):
+    """File `a` has five pieces on tape 1, where those positions are bad, and the rest on tape 2."""
+    lengths = [5, -(-size // piece_size) - 5]
+    first_copy = [{"tape": 1 + i, "start": 0, "pieces": n} for i, n in enumerate(lengths)]
+    return {
+        "piece_size": piece_size,
+        "files": [
+            {"name": "a", "size": size, "first_copy": first_copy},
+            {"name": "e", "size": 0, "first_copy": []},
+        ],
+        "bad_spots": [{"tape": 1, "position": position} for position in bad],
+    }
+
+
+def contents_of(name, size, piece_size=4):
+    lines = (f"{name} {number}\n".encode() for number in range(size // piece_size + 1))
+    return b"".join((line * piece_size)[:piece_size] for line in lines)[:size]
+
+
+def pieces_by_request(printed):
+    """The pieces that each request was sent, or told were lost. They may come in any order."""
+    return [
+        sorted(map(int, re.findall(r"^(?:PIECE|LOST) \S+ (\d+)", request, re.M)))
+        for request in printed.split("ACCEPTED")[1:]
+    ]
+
+
 def unfinished(part, before={"out": b"precious"}):
     """The files that a download leaves if it fails."""
     return before | {"out.part": part, "out.part.pieces": ANY}
@@ -79,35 +107,42 @@ class ClientTest(unittest.TestCase):
         for name, contents in files.items():
             (self.folder / name).write_bytes(contents)
 
-    def expect_files(self, files):
-        self.assertEqual({path.name: path.read_bytes() for path in self.folder.iterdir()}, files)
+    def files(self):
+        return {path.name: path.read_bytes() for path in self.folder.iterdir()}
 
-    def client(self, address, name, **options):
-        command = [sys.executable, EXAMPLES / "fetch.py", address, name, "out"]
+    def expect_files(self, files):
+        self.assertEqual(self.files(), files)
+
+    def client(self, address, name, flags="", **options):
+        command = [sys.executable, EXAMPLES / "fetch.py", *flags.split(), address, name, "out"]
         return running(command, cwd=self.folder, stderr=PIPE, **options)
 
     @contextlib.contextmanager
-    def stand_in(self, **options):
-        """Yields a client that has asked for `a`, its connection, and what it says next."""
+    def stand_in(self, name="a", request=b"GET a\n", **options):
+        """Yields a client that has made that request, its connection, and what it says next."""
         with socket.create_server(("127.0.0.1", 0)) as listener:
             listener.settimeout(TIMEOUT)
-            with self.client(f"127.0.0.1:{listener.getsockname()[1]}", "a", **options) as client:
+            address = f"127.0.0.1:{listener.getsockname()[1]}"
+            with self.client(address, name, **options) as client:
                 connection, _ = listener.accept()
                 connection.settimeout(TIMEOUT)
                 with connection, connection.makefile("rb") as commands:
-                    self.assertEqual(commands.readline(), b"GET a\n")
+                    self.assertEqual(commands.readline(), request)
                     yield client, connection, commands
 
     def expect_success(self, client):
-        _, error = client.communicate(timeout=TIMEOUT)
+        """Returns what the client printed."""
+        printed, error = client.communicate(timeout=TIMEOUT)
         self.assertEqual((client.returncode, error), (0, ""))
+        return printed
 
-    def expect_failure(self, client, names_part):
+    def expect_failure(self, client, names_part, saying=""):
         """Returns what the client printed."""
         printed, error = client.communicate(timeout=TIMEOUT)
         self.assertEqual(client.returncode, 1, error)
         self.assertRegex(error, r"\A.+\n\Z")
         self.assertEqual("out.part" in error, names_part, error)
+        self.assertIn(saying, error)
         return printed
 
     def test_a_refusal_touches_no_file(self):
@@ -314,6 +349,87 @@ class ClientTest(unittest.TestCase):
             self.assertEqual(old_file.read(), b"precious")
         self.expect_files({"out": b"abcdefghij"})
         self.assertEqual(out.stat().st_mode & 0o777, 0o600)
+
+    # Resuming
+
+    def fetch(self, address, flags, name="a", contents=contents_of("a", 38)):
+        """Expects a whole download, and returns the pieces of each request."""
+        with self.client(address, name, flags) as client:
+            printed = self.expect_success(client)
+        self.expect_files({"out": contents})
+        return pieces_by_request(printed)
+
+    def lose_piece_3(self):
+        """Returns the files that are left."""
+        self.start_with({"out": b"precious"})
+        with real_server(two_tapes(bad=[3])) as address, self.client(address, "a") as client:
+            self.expect_failure(client, names_part=True)
+        return self.files()
+
+    def fail_with_every_piece(self, catalog, name="a"):
+        self.start_with({})
+        (self.folder / "out").mkdir()
+        with real_server(catalog) as address, self.client(address, name) as client:
+            self.expect_failure(client, names_part=True)
+        (self.folder / "out").rmdir()
+
+    def expect_no_resume(self, catalog, name="a"):
+        before = self.files()
+        with real_server(catalog) as address, self.client(address, name, "--resume") as client:
+            self.expect_failure(client, names_part=True, saying="run without --resume")
+        self.expect_files(before)
+
+    def test_a_resume_asks_for_what_is_missing_changed_or_gone(self):
+        left = self.lose_piece_3()
+        part = left["out.part"]
+        with real_server(two_tapes()) as address:
+            for changed, pieces in [
+                (part, [3]),
+                (part[:25] + b"!" + part[26:], [3, 6]),
+                (part[:35], [3, 8, 9]),
+                (b"", list(range(10))),
+                (part + b"more", [3]),
+            ]:
+                self.start_with(left | {"out.part": changed})
+                self.assertEqual(self.fetch(address, "--resume"), [pieces])
+
+    def test_a_resume_of_another_file_changes_nothing(self):
+        left = self.lose_piece_3()
+        self.expect_no_resume(two_tapes(), "e")
+        self.expect_no_resume(two_tapes(piece_size=5))
+        self.expect_no_resume(two_tapes(size=40))
+        with real_server(two_tapes(size=40)) as address:
+            self.assertEqual(self.fetch(address, "", "a", contents_of("a", 40)), [[*range(10)]])
+
+        # The file no longer has the pieces that are missing.
+        self.start_with(left | {"out.part": left["out.part"][:30]})
+        self.expect_no_resume(two_tapes(size=24))
+
+    def test_a_resume_with_every_piece_fetches_none_but_checks_the_file(self):
+        for name, size, piece_size, requests, changed in [
+            ("a", 38, 4, [], two_tapes(size=40)),
+            ("a", 120, 20, [[]], two_tapes(120, piece_size=21)),
+            ("e", 0, 4, [[]], two_tapes(piece_size=5)),
+        ]:
+            catalog = two_tapes(size or 38, piece_size)
+            self.fail_with_every_piece(catalog, name)
+            self.expect_no_resume(changed, name)
+            with real_server(catalog) as address:
+                contents = contents_of(name, size, piece_size)
+                self.assertEqual(self.fetch(address, "--resume", name, contents), requests)
+
+    def test_fifty_gaps_take_four_requests(self):
+        odd = list(range(1, 100, 2))
+        file = {"name": "b", "size": 400, "first_copy": [{"tape": 4, "start": 0, "pieces": 100}]}
+        catalog = {"piece_size": 4, "files": [file]}
+        damaged = catalog | {"bad_spots": [{"tape": 4, "position": each} for each in odd]}
+        self.start_with({"out": b"precious"})
+        with real_server(damaged) as address, self.client(address, "b") as client:
+            printed = self.expect_failure(client, names_part=True)
+        self.assertEqual(printed.splitlines()[-1], "INCOMPLETE b 50")
+        with real_server(catalog) as address:
+            requests = self.fetch(address, "--resume", "b", contents_of("b", 400))
+        self.assertEqual(requests, [odd[:16], odd[16:32], odd[32:48], odd[48:]])
 
 
 unittest.main()
