@@ -1,6 +1,7 @@
 #!/usr/bin/env python3
 """Tries examples/fetch.py against the built server, and against a stand-in that can misbehave."""
 import contextlib
+import itertools
 import json
 import os
 import re
@@ -38,6 +39,23 @@ DOWNLOAD = [
 ]
 ALL_BUT_DONE = b"".join(message for message, _, _ in DOWNLOAD)
 DONE = b"DONE a\n"
+
+# Runs the script that's named second, and kills it just before its nth call that changes a file or
+# sends a command.
+KILLER = """
+import os, runpy, signal, sys
+left = int(sys.argv[1])
+calls = {"open", "chmod", "write", "flush", "truncate", "remove", "replace", "sendall"}
+def count(frame, event, function):
+    global left
+    if event == "c_call" and frame.f_code.co_filename == sys.argv[0] and function.__name__ in calls:
+        left -= 1
+        if left == 0:
+            os.kill(os.getpid(), signal.SIGKILL)
+del sys.argv[:2]
+sys.setprofile(count)
+runpy.run_path(sys.argv[0], run_name="__main__")
+"""
 
 
 @contextlib.contextmanager
@@ -113,8 +131,10 @@ class ClientTest(unittest.TestCase):
     def expect_files(self, files):
         self.assertEqual(self.files(), files)
 
-    def client(self, address, name, flags="", **options):
-        command = [sys.executable, EXAMPLES / "fetch.py", *flags.split(), address, name, "out"]
+    def client(self, address, name, flags="", killed_at=None, **options):
+        killer = ["-c", KILLER, str(killed_at)] if killed_at else []
+        arguments = [*flags.split(), address, name, "out"]
+        command = [sys.executable, *killer, EXAMPLES / "fetch.py", *arguments]
         return running(command, cwd=self.folder, stderr=PIPE, **options)
 
     @contextlib.contextmanager
@@ -430,6 +450,103 @@ class ClientTest(unittest.TestCase):
         with real_server(catalog) as address:
             requests = self.fetch(address, "--resume", "b", contents_of("b", 400))
         self.assertEqual(requests, [odd[:16], odd[16:32], odd[32:48], odd[48:]])
+
+    def test_a_client_may_be_killed_at_any_moment(self):
+        left, whole = self.lose_piece_3(), contents_of("a", 38)
+        with real_server(two_tapes()) as address:
+            for flags in ["", "--resume"]:
+                for moment in itertools.count(1):
+                    self.start_with(left | {"out.part": left["out.part"][:30]})
+                    with self.client(address, "a", flags, killed_at=moment) as client:
+                        printed, _ = client.communicate(timeout=TIMEOUT)
+                    if client.returncode != -signal.SIGKILL:
+                        break
+                    out = self.files()["out"]
+                    self.assertIn(out, [b"precious", whole])
+                    fetched = sum(self.fetch(address, "--resume"), [])
+                    # Only the last piece may have come too late to be kept.
+                    kept = set(map(int, re.findall(r"PIECE a (\d+)", printed)[:-1]))
+                    self.assertTrue(out == whole or kept.isdisjoint(fetched), (flags, moment))
+                self.assertGreater(moment, 20)
+                self.expect_files({"out": whole})
+
+    def test_a_record_may_be_cut_or_changed(self):
+        left = self.lose_piece_3()
+        first, second = left["out.part.pieces"].splitlines(keepends=True)[:2]
+        record = first + second
+        with real_server(two_tapes()) as address:
+            # These are each line's words and both ends of its hash.
+            for at in [*range(16), *range(len(first) - 2, len(first) + 10), len(record) - 1]:
+                byte = record[at]
+                for damaged in [record[:at], record[:at] + bytes([byte ^ 1]) + record[at + 1 :]]:
+                    self.start_with(left | {"out.part.pieces": damaged})
+                    self.assertEqual(self.fetch(address, "--resume"), [[*range(10)]], damaged)
+
+    def test_half_a_line_does_not_spoil_the_next(self):
+        left = self.lose_piece_3()
+        self.start_with(left | {"out.part.pieces": left["out.part.pieces"] + b"piece 3 ab"})
+        with self.stand_in(request=b"GET a 3\n", flags="--resume") as (client, connection, _):
+            connection.sendall(b"ACCEPTED a 38 10 4\nPIECE a 3 4\na 3\nSTALLED a\n")
+            self.expect_failure(client, names_part=True)
+        with real_server(two_tapes()) as address:
+            self.assertEqual(self.fetch(address, "--resume"), [])
+
+    def test_a_resume_starts_afresh_unless_it_has_both_files(self):
+        left = self.lose_piece_3()
+        with real_server(two_tapes()) as address:
+            for names in [[], ["out.part"], ["out.part.pieces"]]:
+                self.start_with({name: left[name] for name in names})
+                self.assertEqual(self.fetch(address, "--resume"), [[*range(10)]])
+
+    def test_a_resume_does_not_write_through_a_link_to_the_file(self):
+        left = self.lose_piece_3()
+        for link, name in itertools.product([os.link, os.symlink], ["out.part", "out.part.pieces"]):
+            self.start_with(left)
+            (self.folder / name).replace(self.folder / "out")
+            link(self.folder.resolve() / "out", self.folder / name)
+            with self.stand_in(flags="--resume") as (client, connection, _):
+                connection.sendall(ALL_BUT_DONE + b"BYE shutdown\n")
+                self.expect_failure(client, names_part=True)
+            self.expect_files(unfinished(b"abcdefghij", {"out": left[name]}))
+
+    def test_two_clients_may_resume_at_once(self):
+        self.lose_piece_3()
+        piece_3 = b"ACCEPTED a 38 10 4\nPIECE a 3 4\na 3\n" + DONE
+        with self.stand_in(request=b"GET a 3\n", flags="--resume") as (first, to_first, _):
+            with self.stand_in(request=b"GET a 3\n", flags="--resume") as (second, to_second, _):
+                to_second.sendall(piece_3)
+                self.expect_success(second)
+            to_first.sendall(piece_3)
+            self.expect_failure(first, names_part=True)
+        self.expect_files({"out": contents_of("a", 38)})
+
+    def test_the_part_of_a_read_only_file_can_be_reopened(self):
+        self.start_with({"out": b"precious"})
+        (self.folder / "out").chmod(0o400)
+        with real_server(two_tapes(bad=[3])) as address, self.client(address, "a") as client:
+            self.expect_failure(client, names_part=True)
+        for name in ["out.part", "out.part.pieces"]:
+            self.assertEqual((self.folder / name).stat().st_mode & 0o777, 0o600)
+        with real_server(two_tapes()) as address:
+            self.assertEqual(self.fetch(address, "--resume"), [[3]])
+        self.assertEqual((self.folder / "out").stat().st_mode & 0o777, 0o400)
+
+    def test_a_request_fits_in_a_line(self):
+        name, size = "n" * 200, 10**9
+        numbers = [10**8 + 10 * i for i in range(20)]
+        accepted = f"ACCEPTED {name} {size} {size} 1\n"
+        self.start_with({})
+        with self.stand_in(name, f"GET {name}\n".encode()) as (client, connection, _):
+            pieces = "".join(f"PIECE {name} {number} 1\nx" for number in numbers)
+            connection.sendall(f"{accepted}{pieces}BYE shutdown\n".encode())
+            self.expect_failure(client, names_part=True)
+
+        # A sixteenth range would make 515 bytes.
+        gaps = [f"{a + 1}-{b - 1}" for a, b in itertools.pairwise([-1, *numbers, size])]
+        first, second = (f"GET {name} {','.join(g)}\n".encode() for g in [gaps[:15], gaps[15:]])
+        with self.stand_in(name, first, flags="--resume") as (_, connection, commands):
+            connection.sendall(f"{accepted}INCOMPLETE {name} 1\n".encode())
+            self.assertEqual(commands.readline(), second)
 
 
 unittest.main()
