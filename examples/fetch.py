@@ -1,8 +1,10 @@
-"""Downloads one file: python3 fetch.py [--resume] HOST:PORT NAME OUTPUT
+"""Downloads one file: python3 fetch.py [--resume] [--batch N] HOST:PORT NAME OUTPUT
 
 The pieces go into OUTPUT.part, which becomes OUTPUT only once it's whole. OUTPUT.part.pieces
-records which have arrived, so that --resume can ask for just the others.
+records which have arrived, so that --resume can ask for just the others. With --batch, no request
+is for more than N pieces.
 """
+import collections
 import contextlib
 import hashlib
 import os
@@ -12,11 +14,12 @@ import stat
 import sys
 from typing import NamedTuple
 
-USAGE = "usage: fetch.py [--resume] HOST:PORT NAME OUTPUT"
+USAGE = "usage: fetch.py [--resume] [--batch N] HOST:PORT NAME OUTPUT"
 
 # The server's limits.
 MAX_RANGES = 16
 MAX_LINE_SIZE = 512
+MAX_PIECE_COUNT = 1 << 56
 NAME = re.compile("[!-~]{1,200}")
 
 # A piece's line is searched for, since it may follow one that was left half written.
@@ -244,18 +247,36 @@ def check_without_fetching(server, file):
         expect_same_file(server.read_reply(), file)
 
 
-def requests_for(name, gaps):
-    """Yields the commands that ask for those pieces, each within the server's limits."""
-    command, range_count = "", 0
-    for gap in gaps:
-        text = f"{gap[0]}" if len(gap) == 1 else f"{gap[0]}-{gap[-1]}"
-        if range_count == MAX_RANGES or len(f"{command},{text}") > MAX_LINE_SIZE:
-            yield command
-            command, range_count = "", 0
-        command = f"{command},{text}" if command else f"GET {name} {text}"
-        range_count += 1
-    if command:
-        yield command
+def range_text(pieces):
+    return f"{pieces[0]}" if len(pieces) == 1 else f"{pieces[0]}-{pieces[-1]}"
+
+
+def first_request(server, name, batch):
+    """Asks for the first pieces of a file whose size isn't known yet, and returns the reply."""
+    if batch < MAX_PIECE_COUNT:
+        server.send(f"GET {name} {range_text(range(batch))}")
+        reply = server.read_reply()
+        if reply != ["REFUSED", name, "no-such-piece"]:
+            return reply
+    # The whole file fits in one batch.
+    server.send(f"GET {name}")
+    return server.read_reply()
+
+
+def next_request(name, gaps, batch):
+    """Takes as many pieces off the front of the gaps as fit in a request, and returns its line."""
+    ranges, room = [], batch
+    while gaps and room > 0 and len(ranges) < MAX_RANGES:
+        pieces, rest = gaps[0][:room], gaps[0][room:]
+        ranges.append(range_text(pieces))
+        longer = f"GET {name} {','.join(ranges)}"
+        if len(longer) > MAX_LINE_SIZE:
+            break
+        line, room = longer, room - len(pieces)
+        gaps.popleft()
+        if rest:
+            gaps.appendleft(rest)
+    return line
 
 
 def receive_pieces(server, part):
@@ -278,18 +299,21 @@ def receive_pieces(server, part):
                 raise Unfinished(" ".join(words))
 
 
-def download(server, part, name):
-    lost_count = 0
+def download(server, part, name, batch):
+    """No piece is asked for twice, even if it's lost."""
+    gaps, lost_count = collections.deque(), 0
     if part.file is None:
-        server.send(f"GET {name}")
-        part.start_afresh(accepted_file(server.read_reply()))
+        part.start_afresh(accepted_file(first_request(server, name, batch)))
         lost_count += receive_pieces(server, part)
-        gaps = []
-    elif not (gaps := list(part.gaps())):
-        check_without_fetching(server, part.file)
+        if batch < part.file.piece_count:
+            gaps.append(range(batch, part.file.piece_count))
+    else:
+        gaps.extend(part.gaps())
+        if not gaps:
+            check_without_fetching(server, part.file)
 
-    for command in requests_for(name, gaps):
-        server.send(command)
+    while gaps:
+        server.send(next_request(name, gaps, batch))
         expect_same_file(server.read_reply(), part.file)
         lost_count += receive_pieces(server, part)
     if lost_count > 0:
@@ -298,22 +322,26 @@ def download(server, part, name):
 
 class Arguments(NamedTuple):
     resume: bool
+    batch: int
     address: tuple[str, int]
     name: str
     output: str
 
 
 def parse_arguments(words):
-    resume = False
+    resume, batch = False, MAX_PIECE_COUNT
     while True:
         match words:
             case ["--resume", *words]:
                 resume = True
+            case ["--batch", number, *words] if re.fullmatch("0*[1-9][0-9]*", number):
+                # Twenty digits are more than any file has pieces, and int refuses thousands.
+                batch = int(number.lstrip("0")[:20])
             case [address, name, output] if NAME.fullmatch(name) and output:
                 found = re.fullmatch("(.*):([0-9]{1,5})", address)
                 if not found or int(found[2]) > 65535:
                     sys.exit(USAGE)
-                return Arguments(resume, (found[1], int(found[2])), name, output)
+                return Arguments(resume, batch, (found[1], int(found[2])), name, output)
             case _:
                 sys.exit(USAGE)
 
@@ -326,7 +354,7 @@ def main(arguments):
             if arguments.resume:
                 part.reopen(arguments.name)
             with socket.create_connection(arguments.address) as connection:
-                download(Server(connection), part, arguments.name)
+                download(Server(connection), part, arguments.name, arguments.batch)
             part.replace_output()
     except (Unfinished, OSError, ValueError, KeyboardInterrupt) as error:
         reason = "interrupted" if isinstance(error, KeyboardInterrupt) else error

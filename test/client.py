@@ -548,5 +548,67 @@ class ClientTest(unittest.TestCase):
             connection.sendall(f"{accepted}INCOMPLETE {name} 1\n".encode())
             self.assertEqual(commands.readline(), second)
 
+    # Batches
+
+    def test_batches_go_on_after_a_lost_piece_and_then_fail(self):
+        self.start_with({"out": b"precious"})
+        with real_server(two_tapes(bad=[3])) as address:
+            with self.client(address, "a", "--batch 4") as client:
+                printed = self.expect_failure(client, names_part=True)
+        self.assertEqual(pieces_by_request(printed), [[0, 1, 2, 3], [4, 5, 6, 7], [8, 9]])
+        self.assertEqual(printed.splitlines()[-1], "DONE a")
+        part = contents_of("a", 38).replace(b"a 3\n", bytes(4))
+        self.expect_files(unfinished(part))
+
+        left = self.files()
+        with real_server(two_tapes()) as address:
+            self.assertEqual(self.fetch(address, "--resume"), [[3]])
+            self.start_with(left | {"out.part": part.replace(b"6", b"!")})
+            self.assertEqual(self.fetch(address, "--resume"), [[3, 6]])
+
+    def test_a_batch_may_be_of_any_size(self):
+        pieces = list(range(10))
+        with real_server(two_tapes()) as address:
+            for size in [1, 3, 9, 10, 11, 2**56 - 1, 10**600]:
+                self.start_with({"out": b"precious"})
+                batches = [pieces[at : at + size] for at in range(0, 10, size)]
+                self.assertEqual(self.fetch(address, f"--batch {size}"), batches)
+                self.assertEqual(self.fetch(address, f"--batch {size}", "e", b""), [[]])
+
+    def test_a_resume_keeps_to_the_batch(self):
+        left = self.lose_piece_3()
+        with real_server(two_tapes()) as address:
+            for flags in ["--resume --batch 2", "--batch 2 --resume"]:
+                self.start_with(left | {"out.part": left["out.part"][:24]})
+                self.assertEqual(self.fetch(address, flags), [[3, 6], [7, 8], [9]])
+
+    def test_a_stall_ends_the_run_with_batches_left(self):
+        self.start_with({"out": b"precious"})
+        stand_in = self.stand_in(request=b"GET a 0-1\n", flags="--batch 2")
+        with stand_in as (client, connection, commands):
+            connection.sendall(b"ACCEPTED a 38 10 4\nPIECE a 0 4\nabcdSTALLED a\n")
+            self.assertEqual(commands.read(), b"ACK a 0\n")
+            self.expect_failure(client, names_part=True)
+        self.expect_files(unfinished(b"abcd"))
+
+    def test_bad_arguments_touch_no_file(self):
+        self.start_with({"out": b"precious"})
+        good = ["127.0.0.1:1", "a", "out"]
+        for arguments in [
+            *(["--batch", size, *good] for size in ["0", "-1", "1.5", "x", "", "1_0"]),
+            *(["127.0.0.1:1", name, "out"] for name in ["", "a 0-", "a\nLIST"]),
+            *([address, "a", "out"] for address in ["127.0.0.1", "127.0.0.1:65536"]),
+            [],
+            good[:2],
+            ["--batch"],
+            ["--batch", *good],
+            ["--fast", *good],
+            [*good, "--resume"],
+        ]:
+            command = [sys.executable, EXAMPLES / "fetch.py", *arguments]
+            with self.subTest(arguments), running(command, cwd=self.folder, stderr=PIPE) as client:
+                self.expect_failure(client, names_part=False, saying="usage")
+                self.expect_files({"out": b"precious"})
+
 
 unittest.main()
