@@ -18,6 +18,14 @@ fn main() {
     _ = tasks.map_index(1000, _ => download(port, many))
   })
 
+  // Each request has as many ranges as it may, in a file of a million pieces.
+  long = many[..4].map(file => File { ..file, size: 1_000_000 * 1024 })
+  with_server("a crowd with ranges", 1024, long, "--drives 4 --mount-time 20ms", port => {
+    ranges = List.filled_by(16, i => "{2 * i}").join(",")
+    chosen = long.map(file => File { ..file, size: 16 * 1024 })
+    _ = tasks.map_index(1000, _ => download(port, chosen, ranges: ranges))
+  })
+
   with_server("one caller too many", 1024, [], "", port => {
     var sockets = List<net.Conn>()
     for count in 1..=1001 {
@@ -101,11 +109,12 @@ fn catalog_json(piece_size: Int, files: [File]) -> Text {
   json.encode(Listing { piece_size, files: listed })
 }
 
-// Panics unless every piece arrives once, with the right bytes. It pauses after each.
-fn download(port: net.Port, files: [File], pause: Duration = 0s) {
+// Panics unless every piece arrives once, with the right bytes. It pauses after each. With
+// `ranges`, each file's size is that of its chosen pieces.
+fn download(port: net.Port, files: [File], pause: Duration = 0s, ranges: Str = "") {
   socket = net.connect("127.0.0.1", port)
   var connection = listener.wrap_outgoing(socket.id(), 60s)
-  connection.send(files.map(file => "GET {file.name}\n").join(""))
+  connection.send(files.map(file => "GET {file.name} {ranges}".trim_end() + "\n").join(""))
 
   var seen = Set<(Text, Int)>(), byte_count = 0, done_count = 0
   while done_count < files.size {
