@@ -133,7 +133,6 @@ class Part(contextlib.ExitStack):
             for line in lines:
                 self.check_piece(line)
         self.record = self.enter_context(open(self.record_path, "ab"))
-        return True
 
     def check_piece(self, line):
         """Counts the line's piece if it still has the bytes that were recorded."""
