@@ -1,7 +1,9 @@
 # Notes
 
 ## Open questions
-None.
+- Should the protocol give a file's version or checksum? `--resume` can't tell if the server's file
+  was replaced by one with the same name, size and piece size, and would mix the two. That can't
+  happen while the contents are made up from the name.
 
 ## Rules that must always hold
 1. I get every piece that I chose exactly once, with the right bytes, or I'm told that it's lost.
@@ -55,3 +57,10 @@ None.
   link that's replaced.
 - The example client fails after its last request if a piece is missing, if another client has since
   started the same `.part` file afresh or finished it, or if OUTPUT is a folder, a pipe or a device.
+- The client's `.part` file and record have OUTPUT's permissions, but their owner can always read and
+  write them. `--resume` starts afresh if either is a symbolic link or has another hard link.
+- `--resume` needs the server even if no piece is missing, to check the file by `LIST`. If another
+  piece size would give the same number of pieces, it also asks for piece 0 and cancels at once,
+  which may begin a mount or a read.
+- With `--batch N`, a new download of a file with fewer than N pieces is first refused with
+  `no-such-piece`. The client prints that, and then asks for the whole file.

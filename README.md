@@ -22,9 +22,13 @@ Then, in another terminal:
 Piece 1 comes last because it's on a bad spot, so a second tape is mounted for it. The later `WAIT`
 lines differ from run to run.
 
-The client collects the pieces in OUTPUT.part, here tmp/ice-cores.csv.part, which it starts afresh at
-`ACCEPTED` and renames to OUTPUT at `DONE`. A refusal or a failure gives one line on standard error
-and exit code 1. It leaves OUTPUT as it was, and any pieces that arrived in the `.part` file.
+The client collects the pieces in OUTPUT.part, here tmp/ice-cores.csv.part, and records them in
+OUTPUT.part.pieces. It starts both afresh at `ACCEPTED`. Once the whole file is there, it renames the
+`.part` file to OUTPUT and removes the record. Bad arguments, a refusal or a failure give one line on
+standard error and exit code 1. That leaves OUTPUT as it was, and keeps the other two files so that
+you can [resume](#resuming-a-download).
+
+These are the server's options:
 
 | Option | Default | Meaning |
 |-|-|-|
@@ -45,6 +49,34 @@ and exit code 1. It leaves OUTPUT as it was, and any pieces that arrived in the 
   1 MiB pieces, the defaults and both drives, that's 1 MiB × 8 × 2 ÷ 30 s, or about 4.5 Mbit/s.
 - **A large `--staging` slows the server when many callers leave together.** When 990 left with 16
   requests each, on four drives, a reply took up to 0.2 s with 8 slots and 6.8 s with 256.
+- **Separate ranges cost as much as separate stretches of tape,** however long they are. When 999
+  callers made 16 requests each at once, accepting them took 1.5 s with one range of a million pieces,
+  as with whole files, and 18 s with 16 ranges to a request.
+
+## Resuming a download
+Had the download above broken before piece 1 came, this would finish it:
+
+    $ python3 examples/fetch.py --resume 127.0.0.1:9000 ice-cores.csv tmp/ice-cores.csv
+    ACCEPTED ice-cores.csv 10000 3 4096
+    WAIT ice-cores.csv 6
+    PIECE ice-cores.csv 1 4096
+    DONE ice-cores.csv
+
+`--resume` asks only for the pieces that never came, or whose bytes have since changed or gone. With
+no `.part` file or no usable record, it starts afresh. If the record is for another name, or the
+server's file now has another size or piece size, it fails and changes nothing.
+
+## On a slow link
+`--batch N` asks for at most N pieces in each request, lowest first, with or without `--resume`. The
+link then has to carry only N pieces in one `--ack-timeout`. So **choose N below the link's speed ×
+`--ack-timeout` ÷ piece size**, and halve that to be safe. At 2 Mbit/s, with 1 MiB pieces and the
+default timeout, that's 250 kB/s × 30 s ÷ 1 MiB, or 7 pieces, so use 3:
+
+    $ python3 examples/fetch.py --resume --batch 3 HOST:PORT NAME OUTPUT
+
+Don't go much lower than you need. Each batch is a new request, and waits its turn again if its tape
+has gone to the shelf in between. After a lost piece, the client fetches the other batches and then
+fails. A stall or a broken connection ends the run at once.
 
 ## The catalog
 A tape is a row of positions, each of which holds one piece of up to 1 MiB. The catalog, such as
@@ -62,20 +94,26 @@ requests open, for different files, and 1,000 callers may connect. There's no si
 |-|-|
 | `LIST` | The reply is `FILE name size pieces` for each file, and then `END` |
 | `GET name` | Requests a file |
+| `GET name ranges` | Requests chosen pieces of a file, as in `GET ice 7,3-9,290-` |
 | `ACK name n` | Acknowledges piece n. There's no reply |
 | `CANCEL name` | Ends a request. Closing the connection ends them all |
 
+A range is one piece (`7`), has both its ends (`3-9`), or goes through the last piece (`290-`). A
+request may have 16, separated by commas. They may overlap and come in any order, and each piece
+still comes once. A malformed list or a backward range gets `BYE bad-command`. A plain `GET` chooses
+every piece.
+
 | The server sends | Meaning |
 |-|-|
-| `ACCEPTED name size pieces piece-size` | The request is open. Piece n, counted from 0, begins at byte n × piece-size |
-| `WAIT name seconds` | An estimate of how long it will be until the last piece has been read |
+| `ACCEPTED name size pieces piece-size` | The request is open. The numbers are the whole file's. Piece n, counted from 0, begins at byte n × piece-size |
+| `WAIT name seconds` | An estimate of how long it will be until the last chosen piece has been read |
 | `PIECE name n size` | That many bytes follow the line. Pieces come in any order |
 | `LOST name n` | Every copy of piece n is bad. The other pieces still come |
-| `DONE name` | The request has ended, with every piece acknowledged |
+| `DONE name` | The request has ended, with every chosen piece acknowledged |
 | `INCOMPLETE name count` | The same, but for that many lost pieces |
 | `CANCELED name` | The request has ended at the caller's wish |
 | `STALLED name` | The request has ended, because the caller left a piece of any file unacknowledged for too long |
-| `REFUSED name reason` | A command did nothing: `no-such-file`, `already-requested`, `too-many-requests`, `not-requested` or `not-offered` |
+| `REFUSED name reason` | A command did nothing. The reason is the first that applies of `no-such-file`, `already-requested`, `too-many-requests`, `too-many-ranges`, `no-such-piece`, `not-requested` or `not-offered` |
 | `BYE reason` | The connection is closing: `bad-command`, `idle`, `full` or `shutdown` |
 
 ## How it chooses
@@ -90,11 +128,14 @@ requests open, for different files, and 1,000 callers may connect. There's no si
 ## What's proved
 These hold for the state that the server runs on, whatever callers send and in whatever order the
 drives finish. The proofs stop where a message is queued for a caller, or a job is set for a drive.
-- **Every piece once.** A `GET` for a file in the catalog is accepted, unless it's a repeat or a 17th
-  request, and is then owed just that file's pieces. Each stays on the backlog until it's queued or
-  reported lost, and that happens once. `DONE` is queued just when all are acknowledged, or else
-  `INCOMPLETE`, with the number lost. A request ends sooner only if its own caller cancels it, leaves
-  or stalls.
+- **Every chosen piece once.** A `GET` for a file in the catalog is accepted, unless it's a repeat or
+  a 17th request, or has over 16 ranges or a number beyond the last piece. It's then owed just the
+  pieces that it chose, once each, however its ranges overlap. Each stays on the backlog until it's
+  queued or reported lost, and that happens once. `DONE` is queued just when all are acknowledged, or
+  else `INCOMPLETE`, with the number lost. A request ends sooner only if its own caller cancels it,
+  leaves or stalls.
+- **No other piece.** A piece that a request didn't choose is never queued, reported lost, held or on
+  the backlog for it. A mount or a read begins only for a piece that's on the backlog.
 - **Bad spots.** Pieces are read only where the catalog's listing puts them, and a second copy only
   after the first has failed. A piece is reported lost only after a read of every copy has failed. A
   simulated drive's read fails exactly at its bad spots.
@@ -129,13 +170,14 @@ drives finish. The proofs stop where a message is queued for a caller, or a job 
   runs on time, and every download finishes. Nothing proves that a call returns without a panic.
 - That a drive does the job that it's set, in the time that it should take, and reports what it read.
 - That a piece has the right bytes, and that a new request is given the pieces that are still staged.
-- Reading and writing the protocol's lines, the limits on connections, and all messages but `PIECE`,
-  `LOST`, `DONE` and `INCOMPLETE`.
+- Reading and writing the protocol's lines, ranges included, the limits on connections, which reason a
+  refusal gives, and all messages but `PIECE`, `LOST`, `DONE` and `INCOMPLETE`.
 - That the options and the listed bad spots reach the library, and which catalogs are refused.
 - The choice among tapes, and estimates.
-- The example client, and that a download that fails leaves the old file alone.
+- The example client, and that a broken or resumed download leaves the old file or the whole new one.
 
 src/rules.tests plays random callers against the rules in NOTES.md, src/main.tests runs the server on
 a simulated network, with callers who overlap at random, and test/run.stet runs the built one with
-1,000 callers and one too many, 1 MiB pieces, and slow and stalled readers. test/client.py runs
-the example client, with a connection that closes and a disk that fills at every byte.
+1,000 callers and one too many, 16 ranges to a request, 1 MiB pieces, and slow and stalled readers.
+test/client.py runs the example client, with a connection that closes and a disk that fills at every
+byte, and resumes it after a kill before each change to a file.
