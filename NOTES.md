@@ -1,9 +1,7 @@
 # Notes
 
 ## Open questions
-- Should the protocol give a file's version or checksum? `--resume` can't tell if the server's file
-  was replaced by one with the same name, size and piece size, and would mix the two. That can't
-  happen while the contents are made up from the name.
+None.
 
 ## Rules that must always hold
 1. I get every piece that I chose exactly once, with the right bytes, or I'm told that it's lost.

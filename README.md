@@ -66,6 +66,10 @@ Had the download above broken before piece 1 came, this would finish it:
 no `.part` file or no usable record, it starts afresh. If the record is for another name, or the
 server's file now has another size or piece size, it fails and changes nothing.
 
+**`--resume` can't notice a file that was replaced by one with the same name, size and piece size,**
+and would mix the two, since the protocol has no version or checksum. If the file may have been
+replaced, download it without `--resume`.
+
 ## On a slow link
 `--batch N` asks for at most N pieces in each request, lowest first, with or without `--resume`. The
 link then has to carry only N pieces in one `--ack-timeout`. So **choose N below the link's speed ×
