@@ -19,6 +19,11 @@ None.
 9. No piece is read or held, and no tape is mounted, on my behalf unless I chose a piece that needs
    it.
 10. Sharing, stalls and the waiting limit (2 to 4) hold for chosen pieces as they do for whole files.
+11. With `--linger TIME`, a drive that has nothing to read keeps its tape while a piece that it has
+    read since that mount is staged, and for TIME after the last one leaves. Only an overdue request
+    takes it sooner. Once the time is up, it's as free as any other. With `0s`, no drive lingers.
+12. Lingering itself reads nothing, mounts nothing and holds no piece, and it never delays my `DONE`
+    once I've acknowledged everything.
 
 ## Other rules that a user would notice
 - Drives stand idle for an overdue request. While the oldest request is overdue and has pieces
@@ -36,6 +41,12 @@ None.
   request has become overdue.
 - If the only drive to spare has full slots, it mounts the next tape anyway. The tape then waits
   for a slot, for up to twice `--ack-timeout`, even if another drive comes free first.
+- The oldest overdue request takes a lingering drive as soon as it's overdue, unless a free drive has
+  room, or neither has. It takes that drive before one that's in mid-sweep.
+- A drive lingers however its last piece leaves the staging area, even if the caller has stalled or
+  hung up. It also does so when it's that same caller who is waiting for the next tape.
+- A read that stages nothing, because the spot is bad or its callers have gone, neither lengthens nor
+  shortens the lingering.
 - A tape that's being changed stays in its drive until the new one is mounted, and no other drive
   can mount it before then.
 - A new request is given its chosen pieces that are still staged, if they were read less than
