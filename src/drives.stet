@@ -132,7 +132,10 @@ fn Library.deliver(
   proved require drive < @drives.size and @drives[drive].job is none, @staging.has_room(drive)
 
   tickets = @backlog.edit_value(backlog => backlog.take_piece(piece))
-  if not tickets.is_empty() { @staging.stage(drive, piece, contents, tickets, now) }
+  if not tickets.is_empty() {
+    @staging.stage(drive, @drives[drive].mount_number, piece, contents, tickets, now)
+  }
+
   @callers.offer_to_all(edit tx, tickets, piece, contents)
 }
 
@@ -158,6 +161,7 @@ fn Library.dispatch(edit self, edit tx: Tx, now: MonotonicTime) {
   claim identical(self, Library { ..old self, drives: @drives })
   claim @has_dispatched(old @drives, now)
 
+  @update_lingering(now)
   @start_mounts(edit tx, now)
   @start_reads(edit tx, now)
 }
@@ -267,6 +271,7 @@ fn Library.start_mounts(edit self, edit tx: Tx, now: MonotonicTime) {
       head: 0,
       job: :mount(mount.tape),
       busy_until: now + @speeds.time_to_mount(before.head),
+      mount_number: before.mount_number + 1,
     }
 
     tx.wake_all(job_assigned.derive(mount.drive))
@@ -300,5 +305,19 @@ fn Library.start_reads(edit self, edit tx: Tx, now: MonotonicTime) {
     drive.head = spot.position + 1
     drive.job = :read(spot)
     tx.wake_all(job_assigned.derive(id))
+  }
+}
+
+// ## Lingering
+
+// A drive's time begins to run out once its last piece has left the staging area.
+fn Library.update_lingering(edit self, now: MonotonicTime) {
+  if @linger == 0s { return }
+  for id, edit drive in @drives {
+    if @staging.has_piece_from(id, drive.mount_number) {
+      drive.linger = :while_staged
+    } else if drive.linger is some(:while_staged) {
+      drive.linger = :until(now + @linger)
+    }
   }
 }

@@ -32,6 +32,7 @@ pub data Policy {
   slots_per_drive: Size,
   ack_timeout: AckTimeout,
   wait_limit: Duration,
+  linger: Duration,
   estimate_every: Duration,
 }
 
@@ -40,6 +41,7 @@ pub type Library {
   catalog: Frozen<Catalog>,
   speeds: Speeds,
   wait_limit: Duration,
+  linger: Duration,
   backlog: Frozen<Backlog> = Frozen.of(Backlog()),
   staging: Staging,
   drives: List<Drive>,
@@ -109,6 +111,7 @@ pub fn Library.new(take catalog: Frozen<Catalog>, policy: Policy, speeds: Speeds
     catalog,
     speeds,
     wait_limit: policy.wait_limit,
+    linger: policy.linger,
     staging: Staging(policy.slots_per_drive, policy.ack_timeout),
     drives: List.filled(policy.drive_count, Drive {}),
     callers: Callers(catalog),

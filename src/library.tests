@@ -15,7 +15,12 @@ fn extent(tape: catalog.Tape, start: catalog.Position, pieces: catalog.Length) -
 }
 
 // Callers 1, 2 and 3 are connected.
-fn Bench.new(drive_count: Size = 1, slots_per_drive: Size = 8, bad: [(Size, Size)] = []) -> Bench {
+fn Bench.new(
+  drive_count: Size = 1,
+  slots_per_drive: Size = 8,
+  bad: [(Size, Size)] = [],
+  linger: Duration = 0s,
+) -> Bench {
   files: List<ListedFile> = [
     ListedFile {
       name: "ice",
@@ -39,6 +44,7 @@ fn Bench.new(drive_count: Size = 1, slots_per_drive: Size = 8, bad: [(Size, Size
     slots_per_drive,
     ack_timeout: 30s,
     wait_limit: 10m,
+    linger,
     estimate_every: 5s,
   }
 
@@ -380,4 +386,95 @@ test "an overdue request holds up mounts for its chosen pieces, and no others" {
   bench.wait(11m)
   for caller in [2, 3] { bench.get(caller, "ice") }
   expect bench.run() == "mount 3, 3:0, mount 6, 6:49, mount 1, 1:10, 1:11, 1:12"
+}
+
+// ## Lingering
+
+// The drive has just staged piece 0 of ice for caller 1, and caller 2 is waiting for tape 3.
+fn lingering_bench(linger: Duration = 5s, bad: [(Size, Size)] = []) -> Bench {
+  var bench = Bench(bad: bad, linger: linger)
+  bench.get_range(1, "ice", 0, 0)
+  bench.get(2, "sea")
+  expect bench.run() == "mount 1, 1:10"
+  bench
+}
+
+fn Bench.expect_mount_after(edit self, time: Duration) {
+  @wait(time - 1us)
+  expect @run() == ""
+  @wait(1us)
+  expect @run() == "mount 3, 3:0"
+}
+
+test "a drive lingers while its piece is staged, and for the whole time after, however it leaves" {
+  var bench = lingering_bench()
+  bench.wait(20s)
+  match each(0..4) {
+    0 => bench.acknowledge(1, "ice", 0)
+    1 => bench.library.cancel(edit bench.tx, 1, "ice", bench.now)
+    2 => bench.library.disconnect(edit bench.tx, 1, bench.now)
+    else => bench.wait(10s)  // The caller stalls.
+  }
+
+  bench.expect_mount_after(5s)
+}
+
+test "anyone's request for the tape needs no mount, and makes the drive linger afresh" {
+  var bench = lingering_bench()
+  bench.acknowledge(1, "ice", 0)
+  expect bench.heard(1) == "ACCEPTED ice 3 3 1, PIECE ice 0 1, DONE ice"
+  bench.wait(4s)
+  bench.get_range(3, "sky", 2, 2)
+  expect bench.run() == "1:0"
+  bench.acknowledge(3, "sky", 2)
+  bench.expect_mount_after(5s)
+}
+
+test "a shared piece keeps the drive until the last caller has acknowledged it" {
+  var bench = lingering_bench()
+  bench.get_range(3, "ice", 0, 0)
+  bench.acknowledge(1, "ice", 0)
+  bench.wait(20s)
+  bench.acknowledge(3, "ice", 0)
+  bench.expect_mount_after(5s)
+}
+
+test "a read that stages nothing leaves the drive's time as it was" {
+  is_bad = each(true, false)
+  var bench = lingering_bench(bad: if is_bad { [(1, 0)] } else { [] })
+  bench.acknowledge(1, "ice", 0)
+  bench.wait(3s)
+  bench.get_range(3, "sky", 2, 2)
+  if not is_bad { bench.library.cancel(edit bench.tx, 3, "sky", bench.now) }
+  expect bench.run() == "1:0"
+  bench.expect_mount_after(2s)
+}
+
+test "a caller who stalls again and again keeps the drive only until another is overdue" {
+  var bench = lingering_bench(linger: 1h)
+  for _ in 0..19 {
+    bench.wait(30s)
+    bench.get_range(1, "ice", 0, 0)
+    expect bench.run() == "1:10"
+  }
+
+  bench.expect_mount_after(30s + 1us)
+}
+
+test "a piece from an earlier mount of the same tape doesn't make the drive linger" {
+  var bench = lingering_bench(linger: 1h)
+  bench.wait(10m)
+  bench.get_range(1, "ice", 0, 0)
+  expect bench.run() == "1:10"
+  bench.wait(1s)
+
+  // Tape 3 and then tape 1 are mounted for requests that are canceled. Piece 0 is still staged.
+  bench.library.cancel(edit bench.tx, 2, "sea", bench.now)
+  bench.get_range(3, "sky", 2, 2)
+  expect bench.step() == "mount 3"
+  bench.library.cancel(edit bench.tx, 3, "sky", bench.now)
+  expect bench.run() == "mount 1"
+  if each(true, false) { bench.acknowledge(1, "ice", 0) }
+  bench.get(2, "sea")
+  expect bench.run() == "mount 3, 3:0"
 }

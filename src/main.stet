@@ -48,6 +48,7 @@ fn main() {
     slots_per_drive: options.staging,
     ack_timeout: options.ack_timeout,
     wait_limit: options.wait_limit,
+    linger: 0s,
     estimate_every: options.estimate_every,
   }
 

@@ -6,14 +6,27 @@ import ./catalog { Piece, Spot, Tape }
 pub type DriveId = Size
 pub type Job = mount(Tape) | read(Spot)
 
+// How long a drive keeps its tape if it has nothing to read.
+pub type Linger = while_staged | until(MonotonicTime)
+
 // While a drive has a job, `tape` and `head` say where it will be once that's done, and
 // `busy_until` when that should be. During a mount, the old tape is still in it, as `unloading`.
+// `mount_number` counts the drive's mounts, to tell this one's staged pieces from earlier ones'.
 pub data Drive {
   tape: Tape? = none,
   unloading: Tape? = none,
   head: Size = 0,
   job: Job? = none,
   busy_until: MonotonicTime = MonotonicTime.distant_past(),
+  mount_number: Int = 0,
+  linger: Linger? = none,
+}
+
+pub fn Drive.lingers(self, now: MonotonicTime) -> Bool {
+  match @linger else return false {
+    :while_staged => true
+    :until(end) => now < end
+  }
 }
 
 pub data Mount { drive: DriveId, tape: Tape }
@@ -126,12 +139,15 @@ pub fn next_mount(
 
   overdue = needs.filter(need => is_overdue(need.ticket, now, wait_limit))
   oldest = overdue.min_by(need => need.ticket.number) else {
-    drive = try spare_drive(needs, drives, full)
+    free = idle_drives(drives).filter(id => not drives[id].lingers(now))
+    drive = try spare_drive(free, needs, drives, full, now)
     return Mount { drive, tape: try best_tape(needs, needs, drives) }
   }
 
+  // An overdue request can interrupt a sweep, so it doesn't wait for a lingering drive either.
   urgent = overdue.filter(need => need.ticket.number == oldest.ticket.number)
-  drive = spare_drive(needs, drives, full) else drive_to_take_over(urgent, overdue, drives)
+  drive = spare_drive(idle_drives(drives), needs, drives, full, now)
+    else drive_to_take_over(urgent, overdue, drives)
   Mount { drive: try drive, tape: try best_tape(urgent, needs, drives) }
 }
 
@@ -245,11 +261,17 @@ pub fn is_overdue(ticket: Ticket, now: MonotonicTime, wait_limit: Duration) -> B
   now - ticket.made_at > wait_limit
 }
 
-// Prefers a drive with room, and then an empty one, since a tape that's left mounted may be wanted
-// again.
-fn spare_drive(needs: [Need], drives: [Drive], full: [DriveId]) -> DriveId? {
-  idle_drives(drives)
-    .sorted_by(id => (full.has(id), drives[id].tape is not none))
+// Prefers a candidate with room, then one that isn't lingering, and then an empty one, since a tape
+// that's left mounted may be wanted again.
+fn spare_drive(
+  candidates: [DriveId],
+  needs: [Need],
+  drives: [Drive],
+  full: [DriveId],
+  now: MonotonicTime,
+) -> DriveId? {
+  candidates
+    .sorted_by(id => (full.has(id), drives[id].lingers(now), drives[id].tape is not none))
     .first_where(id => not is_wanted(needs, drives[id].tape))
 }
 

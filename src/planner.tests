@@ -77,3 +77,20 @@ test "a sweep for another overdue request is finished, but isn't begun again" {
 test "an overdue request's own tape isn't unloaded for another of its tapes" {
   expect mount_at(1h, [need(1, 7), need(1, 8)], [Drive { tape: 8, head: 50 }]) is none
 }
+
+const lingering = Drive { tape: 9, linger: :while_staged }
+
+test "a lingering drive is passed over until its time is up" {
+  drive = Drive { tape: 9, linger: :until(MonotonicTime.distant_past() + 5m) }
+  expect mount_at(5m - 1us, [need(1, 7)], [lingering, drive]) is none
+  expect mount_at(5m, [need(1, 7)], [lingering, drive]) == Mount { drive: 1, tape: 7 }
+  expect mount_at(5m, [need(1, 7)], [lingering, drive], full: [1]) == Mount { drive: 1, tape: 7 }
+}
+
+test "an overdue request takes a free drive, then a lingering one, and then one in mid-sweep" {
+  needs = [need(1, 7), need(5, 8)]
+  drives = [Drive { tape: 8 }, lingering, Drive { tape: 6 }]
+  expect mount_at(12m, needs, drives) == Mount { drive: 2, tape: 7 }
+  expect mount_at(12m, needs, drives, full: [2]) == Mount { drive: 1, tape: 7 }
+  expect mount_at(12m, needs, drives[..2]) == Mount { drive: 1, tape: 7 }
+}

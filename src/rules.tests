@@ -105,6 +105,7 @@ fn World.new(setup: Setup) -> World {
       slots_per_drive: setup.slots,
       ack_timeout,
       wait_limit,
+      linger: 0s,
       estimate_every: 5s,
     },
     Speeds { mount: 5s, wind: 1s, read: 1s },

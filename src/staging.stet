@@ -16,6 +16,7 @@ pub data Slot {
   piece: Piece,
   contents: Contents,
   drive: DriveId,
+  mount_number: Int,
   read_at: MonotonicTime,
   holds: Frozen<List<Hold>>,
 }
@@ -83,10 +84,15 @@ pub fn Staging.has_room(self, drive: DriveId) -> Bool {
   @slots.count(slot => slot.drive == drive) < @slots_per_drive
 }
 
+pub fn Staging.has_piece_from(self, drive: DriveId, mount_number: Int) -> Bool {
+  @slots.any(slot => slot.drive == drive and slot.mount_number == mount_number)
+}
+
 // Holds a piece that a drive has just read, for the requests that were waiting for it.
 pub fn Staging.stage(
   edit self,
   drive: DriveId,
+  mount_number: Int,
   piece: Piece,
   take contents: Contents,
   tickets: [Ticket],
@@ -110,11 +116,18 @@ pub fn Staging.stage(
   // No piece is pushed out to make room.
   claim @slots[..(old @slots).size] == old @slots
   claim every slot in @slots[(old @slots).size..] {
-    slot == Slot { piece, contents: old contents, drive, read_at: now, holds: slot.holds }
+    slot == Slot {
+      piece,
+      contents: old contents,
+      drive,
+      mount_number,
+      read_at: now,
+      holds: slot.holds,
+    }
   }
 
   holds = Frozen.of(tickets.map(ticket => Hold { ticket, offered_at: now }))
-  @slots.push(Slot { piece, contents, drive, read_at: now, holds })
+  @slots.push(Slot { piece, contents, drive, mount_number, read_at: now, holds })
 }
 
 // Each request that joins a slot gets the whole timeout. So a slot has to stop taking them, or one

@@ -7,7 +7,7 @@ fn piece(number: Size) -> Piece { Piece { file: 0, number } }
 // Drive 0 has one slot, which holds piece 0 for requests 1 and 2.
 fn full_staging() -> Staging {
   var staging = Staging(1, 30s)
-  staging.stage(0, piece(0), Frozen.of(List<u8>()), [ticket(1), ticket(2)], start)
+  staging.stage(0, 1, piece(0), Frozen.of(List<u8>()), [ticket(1), ticket(2)], start)
   staging
 }
 
