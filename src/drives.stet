@@ -41,8 +41,8 @@ pub fn Library.job_of(self, drive: DriveId) -> Job? { @drives[drive].job }
 pub fn Library.finish_mount(edit self, edit tx: Tx, drive: DriveId, now: MonotonicTime) {
   claim @has_dispatched(after_job(old @drives, drive), now)
 
-  // A mount changes nothing but the drives.
-  claim identical(self, Library { ..old self, drives: @drives })
+  // A mount changes nothing but the drives and their alarm.
+  claim identical(self, Library { ..old self, drives: @drives, alarm: @alarm })
 
   @drives[drive].job = none
   @drives[drive].unloading = none
@@ -156,14 +156,15 @@ fn Library.fall_back(edit self, edit tx: Tx, piece: Piece, failed: Spot) {
 // ## Starting jobs
 
 // Gives a job to every drive that can take one. Call it after anything that the planner looks at
-// has changed, or a slot has been freed.
-fn Library.dispatch(edit self, edit tx: Tx, now: MonotonicTime) {
-  claim identical(self, Library { ..old self, drives: @drives })
+// has changed or a slot has been freed, and at the alarm.
+pub fn Library.dispatch(edit self, edit tx: Tx, now: MonotonicTime) {
+  claim identical(self, Library { ..old self, drives: @drives, alarm: @alarm })
   claim @has_dispatched(old @drives, now)
 
   @update_lingering(now)
   @start_mounts(edit tx, now)
   @start_reads(edit tx, now)
+  @set_alarm(edit tx, now)
 }
 
 // The drives were as in `before`, and have been given just the jobs that they should have.
@@ -320,4 +321,10 @@ fn Library.update_lingering(edit self, now: MonotonicTime) {
       drive.linger = :until(now + @linger)
     }
   }
+}
+
+fn Library.set_alarm(edit self, edit tx: Tx, now: MonotonicTime) {
+  alarm = planner.next_alarm(@backlog.needs, @drives, now, @wait_limit)
+  if alarm != @alarm { tx.wake_all(alarm_changed) }
+  @alarm = alarm
 }

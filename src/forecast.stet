@@ -175,7 +175,7 @@ fn Forecast.next_pause(self, oldest: Ticket) -> Pause {
 fn Forecast.interruption(self, end: Pause, oldest: Ticket) -> Pause? {
   if @speeds.read == 0s { return none }
   from = max(
-    oldest.made_at + @wait_limit + 1us,
+    planner.overdue_at(oldest, @wait_limit),
     if end.drive < @last_paused { @now + 1us } else { @now },
   )
   lane = @lanes[end.drive]

@@ -17,6 +17,7 @@ import ./staging { AckTimeout, Contents, Staging, is_held }
 // Derive the first by the drive's id.
 pub const job_assigned = tasks.Notify.new()
 pub const request_made = tasks.Notify.new()
+pub const alarm_changed = tasks.Notify.new()
 
 pub shared port Shared = SharedState<Library>
 
@@ -45,6 +46,8 @@ pub type Library {
   backlog: Frozen<Backlog> = Frozen.of(Backlog()),
   staging: Staging,
   drives: List<Drive>,
+  // When to dispatch again for a lingering drive, even if nothing else has happened.
+  pub readonly alarm: MonotonicTime? = none,
   callers: Callers,
   // Requests from this number on have yet to get an estimate.
   first_unestimated: Int = 1,
@@ -93,6 +96,7 @@ pub type Library {
     drop_stalled_callers,
     finish_mount,
     finish_read,
+    dispatch,
   ] {
     @drives == old @drives
       and @backlog.needs == old @backlog.needs

@@ -478,3 +478,17 @@ test "a piece from an earlier mount of the same tape doesn't make the drive ling
   bench.get(2, "sea")
   expect bench.run() == "mount 3, 3:0"
 }
+
+test "three batches and another caller's file take two mounts, or three without lingering" {
+  (linger, mounts) = each((5s, 2), (0s, 3))
+  var bench = Bench(linger: linger), jobs = ""
+  for number in 0..3 {
+    bench.get_range(1, "ice", number, number)
+    if number == 0 { bench.get(2, "sea") }
+    jobs.add(bench.run())
+    bench.acknowledge(1, "ice", number)
+  }
+
+  bench.wait(linger)
+  expect (jobs + bench.run()).count("mount") == mounts
+}

@@ -17,6 +17,7 @@ type DriveCount = Int where 1 <= it <= 64
 type SlotCount = Int where 1 <= it <= 256
 type Interval = Duration where it >= 1s, "has to be at least 1s"
 type Delay = Duration where it >= 0s, "can't be negative"
+type LingerTime = Duration where 0s <= it <= 1h, "has to be from 0s to 1h"
 
 // Delivers files from a simulated tape library.
 data Options is cli.Cli {
@@ -26,6 +27,7 @@ data Options is cli.Cli {
   staging: SlotCount = 8,         // how many unacknowledged pieces are held for each drive
   ack_timeout: AckTimeout = 30s,  // how long a caller has to acknowledge a piece
   wait_limit: Delay = 10m,        // how long a request waits before it comes first
+  linger: LingerTime = 0s,        // how long a drive keeps its tape for a caller's next request
   estimate_every: Interval = 5s,  // how often callers are told how long they have to wait
   mount_time: Delay = 5s,         // how long it takes to change tapes
   wind_time: Delay = 1ms,         // how long it takes to wind past one piece
@@ -48,7 +50,7 @@ fn main() {
     slots_per_drive: options.staging,
     ack_timeout: options.ack_timeout,
     wait_limit: options.wait_limit,
-    linger: 0s,
+    linger: options.linger,
     estimate_every: options.estimate_every,
   }
 

@@ -1,5 +1,7 @@
 // These tests run the real main on a simulated network and clock.
+import net
 import tasks
+import server/listener
 import server/scenarios { checkpoint, close, run_command, send_sigterm, wait, write_bytes }
 
 const catalog_json = """
@@ -154,8 +156,10 @@ test "callers who overlap each get every piece once" (
   drives: OneToThree,
   slots: OneToThree,
   wait_limit: Seconds,
+  linger: Seconds?,
 ) with scenarios {
-  with_server("--drives {drives} --staging {slots} --wait-limit {wait_limit}s", () => {
+  flags = "--drives {drives} --staging {slots} --wait-limit {wait_limit}s --linger {linger else 0}s"
+  with_server(flags, () => {
     heard = simulate(only: [], () => tasks.map_index(arrivals.size, i => {
       (delay, file) = arrivals[i]
       wait(1s * delay)
@@ -428,5 +432,160 @@ test "only those who chose a piece wait for its second copy" with scenarios {
     expect send("first", "ACK a 2\nACK a 4\n") == pieces_of_a([2, 4])
     expect receive_after(5s, "first") == pieces_of_a([3])
     expect send("first", "ACK a 3\n") == "DONE a\n"
+  })
+}
+
+// ## Lingering
+
+fn three_tapes(bad_spots: Str = "") -> Text {
+  """
+    \{"piece_size": 4, "bad_spots": [{bad_spots}], "files": [
+      \{"name": "a", "size": 40, "first_copy": [\{"tape": 1, "start": 0, "pieces": 10}]},
+      \{"name": "b", "size": 4, "first_copy": [\{"tape": 2, "start": 0, "pieces": 1}]},
+      \{"name": "c", "size": 4, "first_copy": [\{"tape": 3, "start": 0, "pieces": 1}]}
+    ]}
+    """
+}
+
+// A caller who makes each request when the one before has ended. It acknowledges pieces at once,
+// unless it has a line to send `later` instead.
+data Visit { at: Duration, requests: List<Text>, later: (Duration, Text)? = none }
+
+fn visit(at: Duration, request: Str) -> Visit { Visit { at, requests: [request] } }
+
+fn Visit.play(self, start: MonotonicTime) -> List<Text> {
+  _ = tasks.sleep(start + @at - Clock.monotonic())
+  socket = net.connect("127.0.0.1", scenarios.port)
+  (heard, _) = tasks.all(
+    () => @talk(socket, start),
+    () => if @later is some((time, line)) {
+      _ = tasks.sleep(start + time - Clock.monotonic())
+      socket.add("{line}\n".bytes)
+    },
+  )
+
+  heard
+}
+
+// Returns what the caller hears, with each line's time to the nearest tenth of a second.
+fn Visit.talk(self, socket: net.Conn, start: MonotonicTime) -> List<Text> {
+  var connection = listener.wrap_outgoing(socket.id(), 2h), heard = List<Text>()
+  for request in @requests {
+    connection.send("GET {request}\n")
+    loop {
+      line = connection.read_line(512).utf8_lossy()
+      heard.push("{(Clock.monotonic() - start).float_seconds().to_fixed(1)} {line}")
+      match line.words().list() {
+        ["PIECE", name, number, _] => {
+          _ = connection.read_exact(4)
+          if @later is none { connection.send("ACK {name} {number}\n") }
+        }
+        ["DONE" | "INCOMPLETE" | "CANCELED" | "STALLED", ..] => break
+        else => {}
+      }
+    }
+  }
+
+  heard
+}
+
+// Returns the lines with any of the words that each caller hears.
+fn play_visits(
+  flags: Str,
+  visits: [Visit],
+  words: Str = "PIECE",
+  bad_spots: Str = "",
+) -> List<Text> {
+  var heard = List<List<Text>>()
+  with_server(
+    "--mount-time 1s --read-time 100ms --wind-time 0s {flags}",
+    three_tapes(bad_spots),
+    () => {
+      start = Clock.monotonic()
+      heard = tasks.map(visits, each => each.play(start)) catch e { panic("{e}") }
+    },
+  )
+
+  heard.map(
+    lines => lines.filter(line => words.words().any(word => line.contains(word))).join(", ")
+  )
+}
+
+test "a caller's batches follow one another if the drive lingers, and else wait their turn"
+    with scenarios {
+  (flags, times, other_time) = each(
+    ("--linger 2s", "1.1 1.2 1.3 1.4 1.5 1.6 1.7 1.8 1.9 2.0", "5.1"),
+    ("--linger 0s", "1.1 1.2 1.3 3.5 3.6 3.7 3.8 3.9 4.0 4.1", "2.4"),
+    ("", "1.1 1.2 1.3 3.5 3.6 3.7 3.8 3.9 4.0 4.1", "2.4"),
+  )
+  batches = Visit { at: 0s, requests: ["a 0-2", "a 3-5", "a 6-9"] }
+  expect play_visits("--drives 1 {flags}", [batches, visit(0.5s, "b")]) == [
+    List.filled_by(10, n => "{times.words().list()[n]} PIECE a {n} 4").join(", "),
+    "{other_time} PIECE b 0 4",
+  ]
+}
+
+test "a drive's time counts from a late acknowledgment or cancellation" with scenarios {
+  (command, reply) = each(("ACK a 0", "DONE a"), ("CANCEL a", "CANCELED a"))
+  (linger, time) = each(("2s", "7.2"), ("0s", "2.2"))
+  visits = [Visit { at: 0s, requests: ["a 0"], later: (4.1s, command) }, visit(0.5s, "b")]
+  expect play_visits("--drives 1 --linger {linger}", visits, "PIECE DONE CANCELED")
+    == ["1.1 PIECE a 0 4, 4.1 {reply}", "{time} PIECE b 0 4, {time} DONE b"]
+}
+
+test "a drive doesn't linger if its caller cancels during the mount" with scenarios {
+  visits = [Visit { at: 0s, requests: ["a 0"], later: (0.7s, "CANCEL a") }, visit(0.5s, "b")]
+  expect play_visits("--drives 1 --linger 2s", visits) == ["", "2.1 PIECE b 0 4"]
+}
+
+test "a drive doesn't linger if its only read is bad" with scenarios {
+  visits = [visit(0s, "a 0"), visit(0.5s, "b")]
+  expect play_visits("--drives 1 --linger 2s", visits, "PIECE LOST", `{"tape": 1, "position": 0}`)
+    == ["1.1 LOST a 0", "2.2 PIECE b 0 4"]
+}
+
+// The last caller shows that tape 2 is still mounted.
+test "the drive whose time is up first takes the next tape" with scenarios {
+  visits = [visit(0s, "a 0"), visit(1.5s, "b"), visit(2.7s, "c"), visit(6s, "b")]
+  expect play_visits("--drives 2 --linger 2s", visits)
+    == ["1.1 PIECE a 0 4", "2.6 PIECE b 0 4", "4.2 PIECE c 0 4", "6.1 PIECE b 0 4"]
+}
+
+test "a request takes a lingering drive as soon as it's overdue" with scenarios {
+  first = each(visit(0s, "a 0"), Visit { at: 0s, requests: ["a 0"], later: (20s, "ACK a 0") })
+  (at, time) = each((0.5s, "11.6"), (3s, "14.1"))
+  expect play_visits("--drives 1 --linger 1h --wait-limit 10s", [first, visit(at, "b")])
+    == ["1.1 PIECE a 0 4", "{time} PIECE b 0 4"]
+}
+
+test "a stalled caller keeps the drive for its timeout and the lingering, and no longer"
+    with scenarios {
+  visits = [Visit { at: 0s, requests: ["a 0"], later: (40s, "ACK a 0") }, visit(0.5s, "b")]
+  expect play_visits("--drives 1 --linger 2s", visits, "PIECE STALLED")
+    == ["1.1 PIECE a 0 4, 31.1 STALLED a", "34.2 PIECE b 0 4"]
+}
+
+test "a drive can linger for an hour" with scenarios {
+  expect play_visits("--drives 1 --linger 1h --wait-limit 2h", [visit(0s, "a 0"), visit(0.5s, "b")])
+    == ["1.1 PIECE a 0 4", "3602.2 PIECE b 0 4"]
+}
+
+test "a shutdown doesn't wait for a lingering drive" with scenarios {
+  with_server("--drives 1 --linger 1h", () => {
+    _ = download("a", "ice")
+    _ = send("b", "GET sea\n")
+    since = checkpoint()
+    send_sigterm()
+    expect since.exit_codes() == [0]
+    expect checkpoint().at - since.at < 1000
+  })
+}
+
+test "the server won't start with a bad time to linger" with scenarios {
+  time = each("soon", "-1s", "61m", "3600001ms", "2", "forever")
+  scenarios.run(main, autostart: false, files: [("catalog.json", catalog_json)], () => {
+    result = run_command("--listen 127.0.0.1:8090 --catalog catalog.json --linger {time}")
+    expect result.exit_code == 2
+    expect result.stderr.lines()[0].contains("--linger")
   })
 }

@@ -261,6 +261,10 @@ pub fn is_overdue(ticket: Ticket, now: MonotonicTime, wait_limit: Duration) -> B
   now - ticket.made_at > wait_limit
 }
 
+pub fn overdue_at(ticket: Ticket, wait_limit: Duration) -> MonotonicTime {
+  ticket.made_at + wait_limit + 1us
+}
+
 // Prefers a candidate with room, then one that isn't lingering, and then an empty one, since a tape
 // that's left mounted may be wanted again.
 fn spare_drive(
@@ -323,4 +327,30 @@ fn requests_by_tape(needs: [Need]) -> Map<Tape, Int> {
   }
 
   demand
+}
+
+// ## Lingering
+
+// Returns when time alone may next give up a lingering drive to a waiting request: either the
+// drive's time is up, or the oldest request becomes overdue.
+pub fn next_alarm(
+  needs: [Need],
+  drives: [Drive],
+  now: MonotonicTime,
+  wait_limit: Duration,
+) -> MonotonicTime? {
+  lingering = drives.filter(drive => drive.job is none and drive.lingers(now))
+  if lingering.is_empty() { return none }
+  oldest = try needs.min_by(need => need.ticket.made_at)
+
+  var times = List<MonotonicTime>()
+  for drive in lingering {
+    if drive.linger is some(:until(end)) { times.push(end) }
+  }
+
+  if not is_overdue(oldest.ticket, now, wait_limit) {
+    times.push(overdue_at(oldest.ticket, wait_limit))
+  }
+
+  times.min()
 }

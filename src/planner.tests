@@ -94,3 +94,14 @@ test "an overdue request takes a free drive, then a lingering one, and then one 
   expect mount_at(12m, needs, drives, full: [2]) == Mount { drive: 1, tape: 7 }
   expect mount_at(12m, needs, drives[..2]) == Mount { drive: 1, tape: 7 }
 }
+
+test "the alarm is for the end of a drive's time or the waiting limit, whichever is next" {
+  start = MonotonicTime.distant_past()
+  drives = [lingering, Drive { tape: 8, linger: :until(start + 5m) }]
+  needs = [need(2, 7), need(1, 7)]
+  expect next_alarm(needs, drives, start + 4m, 10m) == start + 5m
+  expect next_alarm(needs, drives, start + each(5m, 11m), 10m) == start + 11m + 1us
+  expect next_alarm(needs, drives, start + 11m + 1us, 10m) is none
+  expect next_alarm([], drives, start + 4m, 10m) is none
+  expect next_alarm(needs, [Drive { tape: 7 }], start + 4m, 10m) is none
+}

@@ -3,7 +3,7 @@ import shared_state
 import tasks
 import ./catalog { Catalog }
 import ./hardware { Speeds, TapeDrive }
-import ./library { Policy, Shared, job_assigned, request_made }
+import ./library { Policy, Shared, alarm_changed, job_assigned, request_made }
 import ./planner { DriveId }
 
 // A burst of requests shares one forecast, since each looks at the whole backlog.
@@ -14,6 +14,7 @@ pub fn run(catalog: Catalog, policy: Policy, speeds: Speeds) {
   _ = tasks.all(
     () => run_drives(catalog, policy.drive_count, speeds),
     watch_for_stalls,
+    dispatch_at_alarms,
     () => send_estimates(policy.estimate_every),
   )
 }
@@ -52,6 +53,17 @@ fn watch_for_stalls() {
     library.change((state, tx, now) => state.drop_stalled_callers(edit tx, now))
   }
 }
+
+fn dispatch_at_alarms() {
+  while not tasks.is_canceled() {
+    alarm = current_alarm()
+    pause = if alarm is some(time) { time - Clock.monotonic() } else { forever }
+    if alarm_changed.wait_until(pause, () => current_alarm() != alarm) { continue }
+    library.change((state, tx, now) => state.dispatch(edit tx, now))
+  }
+}
+
+fn current_alarm() -> MonotonicTime? { shared_state.read(Shared, state => state.alarm) }
 
 // Sends an estimate for each request soon after it's made, and then for all of them at intervals.
 fn send_estimates(interval: Duration) {
