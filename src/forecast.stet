@@ -10,7 +10,8 @@ import ./hardware { Speeds }
 import ./planner { Drive, DriveId, Mount }
 import ./sweep { Stretch, Sweep }
 
-// One drive. While it's busy, `head` is where it will be after the job's `read_count` reads.
+// One drive. While it's busy, `head` is where it will be after the job's `read_count` reads. A
+// read that nobody is waiting for isn't counted, since it stages nothing.
 type Lane {
   tape: Tape?,
   unloading: Tape?,
@@ -18,7 +19,10 @@ type Lane {
   sweep: Sweep,
   busy_until: MonotonicTime?,
   read_count: Size = 0,
+  lingers_until: MonotonicTime = MonotonicTime.distant_past(),
 }
+
+fn Lane.is_spare(self) -> Bool { @busy_until is none and @sweep.is_finished() }
 
 // When a drive will next be between jobs, and where its head will be.
 data Pause { time: MonotonicTime, drive: DriveId, head: Size }
@@ -29,6 +33,7 @@ type Rank = (Int, Int, Size)
 type Forecast {
   speeds: Speeds,
   wait_limit: Duration,
+  linger: Duration,
   now: MonotonicTime,
   // Drives that pause at the same time do so in order, and this one has just done so.
   last_paused: DriveId = 0,
@@ -51,14 +56,15 @@ pub fn finish_times(
   drives: [Drive],
   speeds: Speeds,
   wait_limit: Duration,
+  linger: Duration,
   now: MonotonicTime,
 ) -> Map<Ticket, MonotonicTime> {
-  var forecast = Forecast { speeds, wait_limit, now }
+  var forecast = Forecast { speeds, wait_limit, linger, now }
   forecast.load(needs, drives)
   while forecast.queue.last() is some(oldest) {
     while forecast.next_mount(oldest) is some(mount) { forecast.start_mount(mount) }
     forecast.start_reads()
-    forecast.finish_job(forecast.next_pause(oldest))
+    forecast.advance(oldest)
   }
 
   forecast.finish
@@ -80,13 +86,21 @@ fn Forecast.load(edit self, needs: [Need], drives: [Drive]) {
 
   @queue = @unread.keys().sorted_by(ticket => -ticket.number)
   for drive in drives {
-    stretches = if drive.tape is some(tape) { @unmounted.swap_remove(tape) } else { none }
+    stretches = if drive.tape is some(tape) { @unmounted.swap_remove(tape) else [] } else { [] }
+    is_read_wanted =
+      drive.job is some(:read(spot)) and stretches.any(each => each.start == spot.position)
     @lanes.push(Lane {
       tape: drive.tape,
       unloading: drive.unloading,
       head: drive.head,
-      sweep: Sweep(stretches else [], first_unread(drive)),
+      sweep: Sweep(stretches, first_unread(drive)),
       busy_until: drive.job.map(_ => max(@now, drive.busy_until)),
+      read_count: Int(is_read_wanted),
+      lingers_until: match drive.linger {
+        some(:while_staged) => @now + @linger
+        some(:until(end)) => end
+        none => @now
+      },
     })
   }
 
@@ -115,12 +129,13 @@ fn Forecast.shelve(edit self, tape: Tape) {
 // As in the planner. If any request is overdue, the oldest is.
 fn Forecast.next_mount(self, oldest: Ticket) -> Mount? {
   spare = @lanes.find_where(lane => lane.tape is none)
-    else @lanes.find_where(lane => lane.busy_until is none and lane.sweep.is_finished())
+    else @lanes.find_where(lane => lane.is_spare() and lane.lingers_until <= @now)
   if not planner.is_overdue(oldest, @now, @wait_limit) {
     return Mount { drive: try spare, tape: try @shelf.first()?.value }
   }
 
   drive = try (spare
+    else @lanes.find_where(lane => lane.is_spare())
     else @lanes.find_where(lane => lane.busy_until is none and @may_take_over(lane, oldest, @now)))
   best = try @unread[oldest].filter_map((tape, _) => @ranks.get(tape)).min()
   Mount { drive, tape: try @shelf.get(best) }
@@ -158,8 +173,32 @@ fn Forecast.start_reads(edit self) {
 
 // ## Finishing jobs
 
+// Goes on to the next pause, or to the alarm if that's no later.
+fn Forecast.advance(edit self, oldest: Ticket) {
+  pause = @next_pause(oldest)
+  if @next_alarm(oldest) is some(alarm) and not (pause is some(next) and next.time < alarm) {
+    @now = alarm
+    @last_paused = 0
+  } else {
+    @finish_job(pause else panic("a drive is busy or lingering while a request is unfinished"))
+  }
+}
+
+// As in the planner.
+fn Forecast.next_alarm(self, oldest: Ticket) -> MonotonicTime? {
+  end = try @lanes
+    .filter_map(lane => if lane.is_spare() and @now < lane.lingers_until {
+      some(lane.lingers_until)
+    } else {
+      none
+    })
+    .min()
+  overdue_at = planner.overdue_at(oldest, @wait_limit)
+  if @now < overdue_at { min(end, overdue_at) } else { end }
+}
+
 // A job ends with its last read, unless it's interrupted for the oldest request.
-fn Forecast.next_pause(self, oldest: Ticket) -> Pause {
+fn Forecast.next_pause(self, oldest: Ticket) -> Pause? {
   wants_a_drive = @unread[oldest].any((tape, _) => @ranks.has(tape))
   var next: Pause? = none
   for drive, lane in @lanes {
@@ -168,7 +207,7 @@ fn Forecast.next_pause(self, oldest: Ticket) -> Pause {
     if not (next is some(other) and other.time <= pause.time) { next = pause }
   }
 
-  next else panic("a drive is busy while a request is unfinished")
+  next
 }
 
 // Returns the first gap between a job's reads at which the oldest request would take its drive.
@@ -193,6 +232,7 @@ fn Forecast.finish_job(edit self, pause: Pause) {
   edit lane = @lanes[pause.drive]
   lane.busy_until = none
   lane.head = pause.head
+  if lane.read_count > 0 { lane.lingers_until = @now + @linger }
   tape = lane.tape else panic("a busy drive has a tape")
   while lane.sweep.take_passed(lane.head) is some(ticket) {
     @finish[ticket] = @now

@@ -13,8 +13,8 @@ fn need(request: Int, tape: Tape, start: Size, count: Size, age: Duration = 0s) 
 }
 
 // Returns each request's wait in seconds, oldest first. The waiting limit is 1,000 s.
-fn waits(needs: [Need], drives: [Drive]) -> List<Int> {
-  times = finish_times(needs, drives, speeds, 1_000s, now).into_list()
+fn waits(needs: [Need], drives: [Drive], linger: Duration = 0s) -> List<Int> {
+  times = finish_times(needs, drives, speeds, 1_000s, linger, now).into_list()
   times.sorted_by(((ticket, _)) => ticket.number).map(((_, time)) => (time - now).seconds())
 }
 
@@ -70,10 +70,31 @@ test "an overdue request doesn't wait for the rest of a sweep that it has had it
   expect waits(needs, [Drive {}]) == [242, 1_734]
 }
 
-// Runs the planner a piece at a time. Each tape holds one file.
+test "a wait includes lingering, and staged pieces are taken to be acknowledged now" {
+  expect waits([need(1, 7, 5, 2), need(2, 8, 0, 1)], [Drive {}], linger: 30s) == [125, 272]
+  expect waits([need(1, 8, 0, 1)], [Drive { tape: 7, linger: :while_staged }], linger: 30s) == [140]
+  expect waits([need(1, 8, 0, 1)], [Drive { tape: 7, linger: :until(now + 4s) }], linger: 30s)
+    == [114]
+}
+
+test "a job in progress leads to lingering only if it stages a piece" {
+  job = each(planner.Job.mount(7), :read(Spot { tape: 7, position: 0 }))
+  drive = Drive { tape: 7, head: Int(job is :read(_)), job, busy_until: now + 4s }
+  expect waits([need(2, 8, 0, 1)], [drive], linger: 30s) == [114 + drive.head]
+  expect waits([need(1, 7, 0, 1), need(2, 8, 0, 1)], [drive], linger: 30s)
+    == if job is :read(_) { [4, 145] } else { [14, 155] }
+}
+
+test "a request waits for a lingering drive only until it's overdue" {
+  drive = Drive { tape: 7, linger: :while_staged }
+  expect waits([need(1, 8, 0, 1, age: 600s)], [drive], linger: 1h) == [510]
+}
+
+// Runs the planner a piece at a time, with each acknowledged at once. Each tape holds one file.
 type Trial {
   drives: List<Drive>,
   wait_limit: Duration,
+  linger: Duration,
   backlog: Backlog = Backlog(),
   time: MonotonicTime = now,
 }
@@ -97,7 +118,7 @@ fn Trial.start_jobs(edit self) {
   for edit drive in @drives {
     if drive.job is none and planner.next_read(@backlog.needs, drive) is some(spot) {
       busy_until = @time + speeds.time_to_wind(drive.head, spot.position) + speeds.read
-      drive = Drive { tape: spot.tape, head: spot.position + 1, job: :read(spot), busy_until }
+      drive = Drive { ..drive, head: spot.position + 1, job: :read(spot), busy_until }
     }
   }
 }
@@ -107,6 +128,13 @@ fn Trial.run_until(edit self, end: MonotonicTime) -> Map<Ticket, MonotonicTime> 
   var times = Map<Ticket, MonotonicTime>()
   loop {
     @start_jobs()
+    if planner.next_alarm(@backlog.needs, @drives, @time, @wait_limit) is some(alarm)
+        and alarm <= end
+        and @drives.all(drive => drive.job is none or alarm <= drive.busy_until) {
+      @time = alarm
+      continue
+    }
+
     edit next =
       @drives.min_by(drive => (drive.job is none, drive.busy_until)) else panic("no drives")
     if next.job is none or next.busy_until > end { break }
@@ -116,6 +144,7 @@ fn Trial.run_until(edit self, end: MonotonicTime) -> Map<Ticket, MonotonicTime> 
     if next.job.take() is some(:read(spot)) {
       for ticket in @backlog.take_piece(Piece { file: spot.tape, number: spot.position }) {
         times[ticket] = @time
+        next.linger = :until(@time + @linger)
       }
     }
   }
@@ -126,7 +155,7 @@ fn Trial.run_until(edit self, end: MonotonicTime) -> Map<Ticket, MonotonicTime> 
 
 fn Trial.check_forecast(self) {
   var rest = copy self
-  expect finish_times(@backlog.needs, @drives, speeds, @wait_limit, @time)
+  expect finish_times(@backlog.needs, @drives, speeds, @wait_limit, @linger, @time)
     == rest.run_until(MonotonicTime.distant_future())
 }
 
@@ -136,7 +165,8 @@ test "the forecast is exact while nobody is overdue" (
   wants: List<(Few, Few, Few, Few)>,
   drive_count: Few,
 ) {
-  var trial = Trial { drives: List.filled(drive_count, Drive {}), wait_limit: forever }
+  linger = each(0s, 30s, 1h)
+  var trial = Trial { drives: List.filled(drive_count, Drive {}), wait_limit: forever, linger }
   for (request, tape, start, count) in wants { trial.add(request, tape, start, count) }
   trial.check_forecast()
 }
@@ -147,6 +177,7 @@ test "the forecast is exact at any point, whoever is or becomes overdue" {
   var trial = Trial {
     drives: List.filled(rng.between(1, 4), Drive {}),
     wait_limit: speeds.read * rng.below(100),
+    linger: if each(false, true) { speeds.read * rng.between(1, 60) } else { 0s },
   }
 
   for request in 0..12 {

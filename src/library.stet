@@ -386,7 +386,8 @@ pub fn Library.has_new_requests(self) -> Bool { @first_unestimated < @callers.ne
 
 // A request whose pieces have all been read gets none.
 pub fn Library.send_estimates(edit self, edit tx: Tx, audience: Audience, now: MonotonicTime) {
-  for ticket, finish in forecast.finish_times(@backlog.needs, @drives, @speeds, @wait_limit, now) {
+  finishes = forecast.finish_times(@backlog.needs, @drives, @speeds, @wait_limit, @linger, now)
+  for ticket, finish in finishes {
     if audience is :new_requests and ticket.number < @first_unestimated { continue }
     seconds = (finish - now).round_up(1s).seconds()
     @callers.tell(edit tx, ticket.caller, :estimate(@callers.name_of(ticket), seconds))

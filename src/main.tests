@@ -589,3 +589,11 @@ test "the server won't start with a bad time to linger" with scenarios {
     expect result.stderr.lines()[0].contains("--linger")
   })
 }
+
+test "the first estimate allows for lingering" with scenarios {
+  (at, estimate, time) =
+    each((0.5s, "0.5 WAIT b 4", "4.2"), (1.5s, "1.5 WAIT b 3", "4.2"), (4s, "4.0 WAIT b 2", "5.1"))
+  visits = [visit(0s, "a 0"), visit(at, "b")]
+  expect play_visits("--drives 1 --linger 2s --estimate-every 1m", visits, "WAIT PIECE")[1]
+    == "{estimate}, {time} PIECE b 0 4"
+}
