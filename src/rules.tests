@@ -24,7 +24,9 @@ const layout: List<(Text, List<List<(Size, Size)>>)> = [
 type OneToThree = Int where 1 <= it <= 3
 type Small = Int where 0 <= it <= 3
 type Place = Int where 0 <= it <= 7
-data Setup { drives: OneToThree, slots: OneToThree, bad: List<(Small, Place)> }
+data Setup { drives: OneToThree, slots: OneToThree, bad: List<(Small, Place)>, linger_steps: Small }
+
+fn Setup.linger(self) -> Duration { 15s * @linger_steps }
 
 // These are taken modulo the file's number of pieces, and the lower end comes first.
 type Ends = List<(Place, Place?)> where 1 <= it.size <= 16
@@ -41,17 +43,27 @@ type Step =
   | wait(tens_of_seconds: Small)
 
 // `unread` has the copy that each piece is to be read from, and `offered` when each was offered.
+// `sources` has the number of the read that each came from.
 data Download {
   caller: Int,
   name: Text,
   made_at: MonotonicTime,
   unread: Map<Size, Size>,
   offered: Map<Size, MonotonicTime> = Map(),
+  sources: Map<Size, Int> = Map(),
   lost: Size = 0,
 }
 
-// A drive keeps its previous tape until the new one is mounted.
-data SeenDrive { tape: Size? = none, previous: Size? = none, head: Size = 0, job: Job? = none }
+// A drive keeps its previous tape until the new one is mounted. `reads` are the good ones since.
+data SeenDrive {
+  tape: Size? = none,
+  previous: Size? = none,
+  head: Size = 0,
+  job: Job? = none,
+  reads: List<Int> = [],
+  has_staged_piece: Bool = false,
+  emptied_at: MonotonicTime? = none,
+}
 
 type World {
   library: Library,
@@ -60,6 +72,7 @@ type World {
   drives: List<SeenDrive>,
   downloads: List<Download> = [],  // oldest first
   chosen: List<Size> = [],         // by the latest GET
+  read_count: Int = 0,
   tx: Tx = Tx.for_test(),
   now: MonotonicTime = MonotonicTime.distant_past(),
 }
@@ -105,7 +118,7 @@ fn World.new(setup: Setup) -> World {
       slots_per_drive: setup.slots,
       ack_timeout,
       wait_limit,
-      linger: 0s,
+      linger: setup.linger(),
       estimate_every: 5s,
     },
     Speeds { mount: 5s, wind: 1s, read: 1s },
@@ -138,7 +151,7 @@ fn World.apply(edit self, step: Step) {
     :finish_job(drive) => @finish_job(drive % @drives.size)
     :finish_jobs => for drive in 0..@drives.size { @finish_job(drive) }
     :wait(tens) => {
-      @now += 10s * tens
+      @wait_until(@now + 10s * tens)
       @library.drop_stalled_callers(edit @tx, @now)
       @observe()
 
@@ -146,6 +159,21 @@ fn World.apply(edit self, step: Step) {
       expect not @downloads.any(download => @has_stalled(download))
     }
   }
+}
+
+// Until it's time for the alarm, the drives must be right as they are.
+fn World.wait_until(edit self, end: MonotonicTime) {
+  while @library.alarm is some(alarm) and alarm <= end {
+    expect @now < alarm
+    @now = alarm - 1us
+    @check_idle_drives()
+    @now = alarm
+    @library.dispatch(edit @tx, @now)
+    @observe()
+  }
+
+  @now = end
+  @check_idle_drives()
 }
 
 fn ranges_in(name: Str, ends: Ends) -> Choice {
@@ -195,7 +223,9 @@ fn World.finish_job(edit self, drive: Size) {
 
       @library.finish_read(edit @tx, drive, none, @now)
     } else {
-      @library.finish_read(edit @tx, drive, Frozen.of(copy "{spot}".bytes), @now)
+      @read_count += 1
+      @drives[drive].reads.push(@read_count)
+      @library.finish_read(edit @tx, drive, Frozen.of(copy "{spot}#{@read_count}".bytes), @now)
       @hear_notices()
 
       // Rule 2: this read served everyone who was waiting for the piece.
@@ -227,10 +257,20 @@ fn World.has_stalled(self, download: Download) -> Bool {
 
 fn World.observe(edit self) {
   @hear_notices()
+  for edit drive in @drives {
+    is_staged = @downloads.any(
+      download => download.offered.any((number, _) => drive.reads.has(download.sources[number]))
+    )
+    if drive.has_staged_piece and not is_staged { drive.emptied_at = @now }
+    drive.has_staged_piece = is_staged
+  }
+
   for id in 0..@drives.size {
     if @drives[id].job is none and @library.job_of(id) is some(job) { @check_new_job(id, job) }
     expect @library.job_of(id) == @drives[id].job
   }
+
+  @check_idle_drives()
 
   // Everyone who's waiting has an estimate, and nobody else.
   var copied = copy @library
@@ -266,7 +306,9 @@ fn World.hear(edit self, caller: Int, notice: protocol.Notice) {
     :piece(name, number, contents) => {
       edit download = @downloads[@find(caller, name) else panic("no request")]
       expect download.unread.swap_remove(number) is not none
-      expect copies_of(name).any(spots => "{spots[number]}" == contents.utf8_lossy())
+      (spot, read_number) = contents.cut('#')
+      expect copies_of(name).any(spots => "{spots[number]}" == spot.utf8_lossy())
+      download.sources[number] = read_number?.to_int() else panic("no read's number")
       download.offered[number] = @now
     }
     :lost(name, number) => {
@@ -297,6 +339,9 @@ fn World.check_new_job(edit self, id: Size, job: Job) {
       expect @downloads[..first].all(
         older => older.unread.is_empty() or @now - older.made_at <= wait_limit
       )
+
+      // Rule 11: only an overdue request takes a lingering drive.
+      expect not @is_lingering(@drives[id]) or @now - @downloads[first].made_at > wait_limit
       @drives[id] = SeenDrive { tape, previous: @drives[id].tape, job }
     }
     :read(spot) => {
@@ -308,7 +353,31 @@ fn World.check_new_job(edit self, id: Size, job: Job) {
       expect @drives[id].tape == spot.tape
       expect (wanted.filter(position => position >= @drives[id].head).min() else wanted.min())
         == spot.position
-      @drives[id] = SeenDrive { tape: spot.tape, head: spot.position + 1, job }
+      @drives[id] = SeenDrive { ..@drives[id], head: spot.position + 1, job }
+    }
+  }
+}
+
+fn World.is_lingering(self, drive: SeenDrive) -> Bool {
+  @setup.linger() > 0s
+    and (drive.has_staged_piece
+      or (drive.emptied_at is some(time) and @now - time < @setup.linger()))
+}
+
+// Rule 11: a drive with nothing to read keeps no tape waiting once its time is up, and never keeps
+// the oldest request's waiting once that's overdue.
+fn World.check_idle_drives(self) {
+  oldest = @downloads.first_where(download => not download.unread.is_empty()) else return
+  is_overdue = @now - oldest.made_at > wait_limit
+  wanted = @downloads.flat_map(download => download.wanted())
+  due = if is_overdue { oldest.wanted() } else { wanted }
+  if due.all(spot => @drives.any(drive => drive.tape == spot.tape or drive.previous == spot.tape)) {
+    return
+  }
+
+  for drive in @drives {
+    if drive.job is none and wanted.all(spot => drive.tape != spot.tape) {
+      expect @is_lingering(drive) and not is_overdue
     }
   }
 }
@@ -329,6 +398,7 @@ fn play(setup: Setup, steps: [Step], falls_silent: Bool) {
     if world.downloads.is_empty() { return }
     world.apply(:finish_jobs)
     world.apply(if falls_silent { :wait(3) } else { :acknowledge_all })
+    if world.library.alarm is some(alarm) { world.wait_until(alarm) }
   }
 
   expect world.downloads.is_empty()
@@ -353,7 +423,13 @@ test "the rules hold in a long, busy run" {
   has_ranges = each(false, true)
   bad: List<(Small, Place)> =
     List.filled_by(rng.below(12), _ => (Small(rng.below(4)), Place(rng.below(8))))
-  setup = Setup { drives: rng.between(1, 3), slots: rng.between(1, 3), bad }
+  setup = Setup {
+    drives: rng.between(1, 3),
+    slots: rng.between(1, 3),
+    bad,
+    linger_steps: each(0, 1, 3),
+  }
+
   steps: List<Step> = List.filled_by(300, _ => match rng.below(20) {
     0..=3 if has_ranges => :get_ranges(rng.below(4), rng.below(4), random_ends(edit rng))
     0..=4 => :get(rng.below(4), rng.below(4))
