@@ -18,6 +18,17 @@ fn main() {
     _ = tasks.map_index(1000, _ => download(port, many))
   })
 
+  // Tapes are changed only when a drive's time is up, or else only for overdue requests.
+  for flags in ["--linger 100ms", "--linger 1h --wait-limit 1s"] {
+    with_server(
+      "a crowd with {flags}",
+      1024,
+      many,
+      "--drives 4 --mount-time 20ms {flags}",
+      port => { _ = tasks.map_index(1000, _ => download(port, many)) },
+    )
+  }
+
   // Each request has as many ranges as it may, in a file of a million pieces.
   long = many[..4].map(file => File { ..file, size: 1_000_000 * 1024 })
   with_server("a crowd with ranges", 1024, long, "--drives 4 --mount-time 20ms", port => {
