@@ -34,6 +34,14 @@ spec fn can_finish_reads(drives: [Drive], staging: Staging) -> Bool {
   }
 }
 
+spec fn are_from_past_mounts(staging: Staging, drives: [Drive]) -> Bool {
+  every id, drive in drives {
+    every number: Int {
+      if is_staged_from(staging.slots, id, number) { number <= drive.mount_number }
+    }
+  }
+}
+
 // ## Finishing jobs
 
 pub fn Library.job_of(self, drive: DriveId) -> Job? { @drives[drive].job }
@@ -100,6 +108,17 @@ pub fn Library.finish_read(
       or @callers.pending(ticket, piece) == (old @callers).pending(ticket, piece)
   }
 
+  // **Lingering.** The read counts for this drive's mount just if it's good and somebody is owed
+  // it.
+  claim (old self).piece_being_read(drive) is some(piece) and every id: DriveId, number: Int {
+    is_staged_from(@staging.slots, id, number)
+      == (is_staged_from(old @staging.slots, id, number)
+        or (id == drive
+          and number == (old @drives)[drive].mount_number
+          and contents is not none
+          and any ticket: Ticket { (old @callers).pending(ticket, piece) == :owed }))
+  }
+
   // **Once.** However many share the read, each hears of it once, and nobody hears anything else.
   claim (old self).piece_being_read(drive) is some(piece)
     and @callers.has_told_of_read(old @callers, piece, contents)
@@ -133,6 +152,7 @@ fn Library.deliver(
 
   tickets = @backlog.edit_value(backlog => backlog.take_piece(piece))
   if not tickets.is_empty() {
+    prove @callers.pending(tickets[0], piece) == :owed
     @staging.stage(drive, @drives[drive].mount_number, piece, contents, tickets, now)
   }
 
@@ -171,24 +191,27 @@ pub fn Library.dispatch(edit self, edit tx: Tx, now: MonotonicTime) {
 spec fn Library.has_dispatched(self, before: [Drive], now: MonotonicTime) -> Bool {
   @drives.size == before.size
     and (every id, drive in @drives {
-      drive == before[id]
-        or begins_mount(@backlog.needs, before[id], drive, now, @wait_limit)
-        or begins_read(@backlog.needs, before[id], drive)
+      was = @with_lingering(id, before[id], now)
+      drive == was
+        or begins_mount(@backlog.needs, was, drive, now, @wait_limit)
+        or begins_read(@backlog.needs, was, drive)
     })
     and planner.leaves_no_mount(@backlog.needs, @drives, now, @wait_limit)
     and (every id, drive in @drives {
       not (@staging.has_room(id) and could_read(@backlog.needs, drive))
     })
-    and @has_wasted_no_room(before)
+    and @has_wasted_no_room(before, now)
+    and planner.is_soon_enough(@alarm, @backlog.needs, @drives, now, @wait_limit)
 }
 
 // **Slow callers.** No tape has been sent to wait in a drive whose slots are full, while a drive
-// with room is left to spare.
-spec fn Library.has_wasted_no_room(self, before: [Drive]) -> Bool {
+// with room is left available.
+spec fn Library.has_wasted_no_room(self, before: [Drive], now: MonotonicTime) -> Bool {
   every id, drive in @drives {
-    if drive != before.get(id) and not @staging.has_room(id) {
+    if drive.job != before.get(id)?.job and not @staging.has_room(id) {
       every other_id, other in @drives {
-        not (@staging.has_room(other_id) and planner.is_spare(@backlog.needs, other))
+        not (@staging.has_room(other_id)
+          and planner.is_available(@backlog.needs, other, now, @wait_limit))
       }
     }
   }
@@ -198,6 +221,8 @@ spec fn Library.has_wasted_no_room(self, before: [Drive]) -> Bool {
 spec fn Library.has_kept_drives_going(self, before: Library, now: MonotonicTime) -> Bool {
   @has_dispatched(before.drives, now)
     or (@drives == before.drives
+      and @alarm == before.alarm
+      and @staging.has_same_sources(before.staging)
       and @backlog.needs == before.backlog.needs
       and every drive: DriveId { @staging.has_room(drive) == before.staging.has_room(drive) })
 }
@@ -221,6 +246,9 @@ spec fn begins_mount(
     and drive.tape == tape
     and drive.unloading == before.tape
     and drive.head == 0
+    and drive.mount_number == before.mount_number + 1
+    and drive.linger is none
+    and planner.respects_lingering(needs, before, tape, now, wait_limit)
     and planner.may_unload(needs, before, tape, now, wait_limit)
     and (any need in needs { need.run.tape == tape })
     and every late in needs {
@@ -240,6 +268,8 @@ spec fn begins_read(needs: [Need], before: Drive, drive: Drive) -> Bool {
     and drive.tape == before.tape
     and drive.unloading == before.unloading
     and drive.head == spot.position + 1
+    and drive.mount_number == before.mount_number
+    and drive.linger == before.linger
     and planner.is_next_in_sweep(needs, before, spot)
 }
 
@@ -254,7 +284,7 @@ fn Library.start_mounts(edit self, edit tx: Tx, now: MonotonicTime) {
   }
 
   claim planner.leaves_no_mount(@backlog.needs, @drives, now, @wait_limit)
-  claim @has_wasted_no_room(old @drives)
+  claim @has_wasted_no_room(old @drives, now)
 
   proof needs_are_in_order(self)
   full = planner.idle_drives(@drives).filter(id => not @staging.has_room(id))
@@ -311,8 +341,25 @@ fn Library.start_reads(edit self, edit tx: Tx, now: MonotonicTime) {
 
 // ## Lingering
 
+// A drive lingers while a piece from this mount is staged, and for the whole time from the change
+// in which the last one leaves.
+spec fn Library.with_lingering(self, id: DriveId, drive: Drive, now: MonotonicTime) -> Drive {
+  if @linger != 0s and is_staged_from(@staging.slots, id, drive.mount_number) {
+    return Drive { ..drive, linger: :while_staged }
+  }
+
+  if drive.linger is some(:while_staged) {
+    Drive { ..drive, linger: :until(now + @linger) }
+  } else {
+    drive
+  }
+}
+
 // A drive's time begins to run out once its last piece has left the staging area.
 fn Library.update_lingering(edit self, now: MonotonicTime) {
+  claim @drives.size == old @drives.size
+    and every id, drive in @drives { drive == @with_lingering(id, (old @drives)[id], now) }
+
   if @linger == 0s { return }
   for id, edit drive in @drives {
     if @staging.has_piece_from(id, drive.mount_number) {

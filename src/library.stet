@@ -12,7 +12,7 @@ import ./forecast
 import ./hardware { Speeds }
 import ./planner { Drive, DriveId, Job }
 import ./protocol { Notice, Refusal }
-import ./staging { AckTimeout, Contents, Staging, is_held }
+import ./staging { AckTimeout, Contents, Staging, is_held, is_staged_from }
 
 // Derive the first by the drive's id.
 pub const job_assigned = tasks.Notify.new()
@@ -77,9 +77,13 @@ pub type Library {
   // A drive reads from the tape that it has, and has room for the piece.
   claim can_finish_reads(@drives, @staging)
 
+  // **Lingering.** 0s turns it off, and no staged piece can be mistaken for a later mount's.
+  claim @linger != 0s or every drive in @drives { drive.linger is none }
+  claim are_from_past_mounts(@staging, @drives)
+
   claim identical(@callers.catalog, @catalog)
   claim every method {
-    identical(@catalog, old @catalog) and @wait_limit == old @wait_limit
+    identical(@catalog, old @catalog) and @wait_limit == old @wait_limit and @linger == old @linger
   }
 
   // A notice stays in its outbox until it's taken, or its request ends early.
@@ -99,6 +103,7 @@ pub type Library {
     dispatch,
   ] {
     @drives == old @drives
+      and @alarm == old @alarm
       and @backlog.needs == old @backlog.needs
       and identical(@staging, old @staging)
       and @callers.has_same_requests(old @callers)

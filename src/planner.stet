@@ -123,14 +123,20 @@ pub fn next_mount(
     may_unload(needs, drives[mount.drive], mount.tape, now, wait_limit)
   }
 
+  claim if result is some(mount) {
+    respects_lingering(needs, drives[mount.drive], mount.tape, now, wait_limit)
+  }
+
   // No wanted tape is unloaded while another drive is to spare.
   claim if result is some(mount) and (any drive in drives { is_spare(needs, drive) }) {
     is_spare(needs, drives[mount.drive])
   }
 
-  // A full drive couldn't read the tape, so it gets one only if no drive with room is to spare.
+  // A full drive couldn't read the tape, so it gets one only if no drive with room is available.
   claim if result is some(mount) and full.has(mount.drive) {
-    every id, drive in drives { full.has(id) or not is_spare(needs, drive) }
+    every id, drive in drives {
+      full.has(id) or not is_available(needs, drive, now, wait_limit)
+    }
   }
 
   claim if result is none { leaves_no_mount(needs, drives, now, wait_limit) }
@@ -194,6 +200,19 @@ pub spec fn may_unload(
   }
 }
 
+// **Lingering.** A lingering drive gives up its tape only for one that an overdue request wants.
+pub spec fn respects_lingering(
+  needs: [Need],
+  drive: Drive,
+  for_tape: Tape,
+  now: MonotonicTime,
+  wait_limit: Duration,
+) -> Bool {
+  not is_lingering(drive, now) or any late in needs {
+    late.run.tape == for_tape and now - late.ticket.made_at > wait_limit
+  }
+}
+
 pub spec fn leaves_no_mount(
   needs: [Need],
   drives: [Drive],
@@ -207,9 +226,9 @@ pub spec fn leaves_no_mount(
   }
 }
 
-// Until some request is overdue, no drive stands unused while a wanted tape is on the shelf. After
-// that, the oldest is never kept from a drive that's between jobs, unless that drive has another of
-// its tapes, or a piece ahead for an overdue request.
+// Until some request is overdue, only a lingering drive stands unused while a wanted tape is on the
+// shelf. After that, the oldest is never kept from a drive that's between jobs, unless that drive
+// has another of its tapes, or a piece ahead for an overdue request.
 spec fn should_mount(
   needs: [Need],
   waiting: Need,
@@ -218,7 +237,7 @@ spec fn should_mount(
   wait_limit: Duration,
 ) -> Bool {
   if (every need in needs { now - need.ticket.made_at <= wait_limit }) {
-    return is_spare(needs, drive)
+    return is_spare(needs, drive) and not is_lingering(drive, now)
   }
 
   now - waiting.ticket.made_at > wait_limit
@@ -243,6 +262,21 @@ spec fn has_overdue_ahead(
 
 pub spec fn is_spare(needs: [Need], drive: Drive) -> Bool {
   drive.job is none and every need in needs { drive.tape != need.run.tape }
+}
+
+spec fn is_lingering(drive: Drive, now: MonotonicTime) -> Bool {
+  drive.linger is some(:while_staged) or (drive.linger is some(:until(end)) and now < end)
+}
+
+pub spec fn is_available(
+  needs: [Need],
+  drive: Drive,
+  now: MonotonicTime,
+  wait_limit: Duration,
+) -> Bool {
+  is_spare(needs, drive)
+    and (not is_lingering(drive, now)
+      or any late in needs { now - late.ticket.made_at > wait_limit })
 }
 
 spec fn is_oldest(needs: [Need], need: Need) -> Bool {
@@ -331,6 +365,24 @@ fn requests_by_tape(needs: [Need]) -> Map<Tape, Int> {
 
 // ## Lingering
 
+// While anyone is waiting, time alone makes no drive available before the alarm.
+pub spec fn is_soon_enough(
+  alarm: MonotonicTime?,
+  needs: [Need],
+  drives: [Drive],
+  now: MonotonicTime,
+  wait_limit: Duration,
+) -> Bool {
+  needs.size == 0 or every drive in drives {
+    every later: MonotonicTime {
+      if is_available(needs, drive, later, wait_limit)
+          and not is_available(needs, drive, now, wait_limit) {
+        alarm is some(time) and time <= later
+      }
+    }
+  }
+}
+
 // Returns when time alone may next give up a lingering drive to a waiting request: either the
 // drive's time is up, or the oldest request becomes overdue.
 pub fn next_alarm(
@@ -339,18 +391,16 @@ pub fn next_alarm(
   now: MonotonicTime,
   wait_limit: Duration,
 ) -> MonotonicTime? {
+  claim is_soon_enough(result, needs, drives, now, wait_limit)
+
   lingering = drives.filter(drive => drive.job is none and drive.lingers(now))
   if lingering.is_empty() { return none }
   oldest = try needs.min_by(need => need.ticket.made_at)
 
-  var times = List<MonotonicTime>()
-  for drive in lingering {
-    if drive.linger is some(:until(end)) { times.push(end) }
-  }
-
-  if not is_overdue(oldest.ticket, now, wait_limit) {
-    times.push(overdue_at(oldest.ticket, wait_limit))
-  }
-
-  times.min()
+  first_end = lingering
+    .filter_map(drive => if drive.linger is some(:until(end)) { some(end) } else { none })
+    .min()
+  if is_overdue(oldest.ticket, now, wait_limit) { return first_end }
+  limit = overdue_at(oldest.ticket, wait_limit)
+  if first_end is some(end) { min(end, limit) } else { limit }
 }

@@ -63,6 +63,16 @@ pub spec fn is_held(slots: [Slot], ticket: Ticket, piece: Piece) -> Bool {
   any slot in slots { slot.piece == piece and slot.is_held_for(ticket) }
 }
 
+pub spec fn is_staged_from(slots: [Slot], drive: DriveId, mount_number: Int) -> Bool {
+  any slot in slots { slot.drive == drive and slot.mount_number == mount_number }
+}
+
+pub spec fn Staging.has_same_sources(self, before: Staging) -> Bool {
+  every drive: DriveId, number: Int {
+    is_staged_from(@slots, drive, number) == is_staged_from(before.slots, drive, number)
+  }
+}
+
 pub spec fn Staging.has_stalled(self, ticket: Ticket, now: MonotonicTime) -> Bool {
   any hold: Hold {
     has_hold(@slots, hold) and hold.ticket == ticket and now - hold.offered_at >= @ack_timeout
@@ -166,6 +176,7 @@ pub fn Staging.acknowledge(edit self, ticket: Ticket, piece: Piece) -> Bool {
     every drive: DriveId { @has_room(drive) == (old self).has_room(drive) }
   }
 
+  claim if @slots.size >= old @slots.size { @has_same_sources(old self) }
   claim result or @slots.size == old @slots.size
 
   was_held = @slots.any(slot => slot.piece == piece and slot.is_held_for(ticket))
