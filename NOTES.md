@@ -40,9 +40,11 @@ None.
 - A drive that's paused for a slow caller can take up to one `--ack-timeout` to notice that another
   request has become overdue.
 - If the only drive to spare has full slots, it mounts the next tape anyway. The tape then waits
-  for a slot, for up to twice `--ack-timeout`, even if another drive comes free first.
-- The oldest overdue request takes a lingering drive as soon as it's overdue, unless a free drive has
-  room, or neither has. It takes that drive before one that's in mid-sweep.
+  for a slot, for up to twice `--ack-timeout`, even if another drive comes free first. A lingering
+  drive isn't to spare until a request is overdue.
+- The oldest request can take a lingering drive the moment that it's overdue. Of the drives with
+  nothing to read, it prefers one with room, and then one that isn't lingering. It takes any of them
+  before one that's in mid-sweep.
 - A drive lingers however its last piece leaves the staging area, even if the caller has stalled or
   hung up. It also does so when it's that same caller who is waiting for the next tape.
 - A read that stages nothing, because the spot is bad or its callers have gone, neither lengthens nor

@@ -36,6 +36,7 @@ These are the server's options:
 | `--staging` | 8 | How many unacknowledged pieces are held for each drive, up to 256 |
 | `--ack-timeout` | 30s | How long a caller has to acknowledge a piece |
 | `--wait-limit` | 10m | How old a request is when it becomes overdue |
+| `--linger` | 0s | How long a drive [keeps its tape](#keeping-a-tape-mounted) for a caller's next request, up to 1h. 0s turns that off |
 | `--estimate-every` | 5s | How often waiting estimates are sent |
 | `--mount-time` | 5s | Changing tapes, once the old one is rewound |
 | `--wind-time` | 1ms | Winding past one piece |
@@ -52,6 +53,21 @@ These are the server's options:
 - **Separate ranges cost as much as separate stretches of tape,** however long they are. When 999
   callers made 16 requests each at once, accepting them took 1.5 s with one range of a million pieces,
   as with whole files, and 18 s with 16 ranges to a request.
+
+## Keeping a tape mounted
+**Set `--linger` if callers use `--batch` and more tapes are wanted than there are drives.** Without
+it, a tape can go to the shelf just before its caller asks for the next batch. With `--linger TIME`,
+a drive that has nothing to read keeps its tape while any piece that it has read since that mount is
+staged, and for TIME after the last one leaves. Choose a little more than a caller's round trip, such
+as `2s`. In one trial, with one drive and three other callers, 90 pieces took 0.4 s in one request,
+4.2 s with `--batch 3`, and 0.7 s with `--batch 3` and lingering.
+
+It has these costs:
+- **Each change of tape comes later,** by TIME and by however long the last pieces take to be
+  acknowledged, even if nobody asks for more. A caller who stalls adds its whole `--ack-timeout`.
+  Unless another drive is free, that also delays the next tape of a large file, and a second copy.
+- **A caller who keeps asking keeps the drive,** so others can wait until `--wait-limit`. Then the
+  oldest request takes the drive, lingering or not.
 
 ## Resuming a download
 Had the download above broken before piece 1 came, this would finish it:
@@ -79,8 +95,9 @@ default timeout, that's 250 kB/s × 30 s ÷ 1 MiB, or 7 pieces, so use 3:
     $ python3 examples/fetch.py --resume --batch 3 HOST:PORT NAME OUTPUT
 
 Don't go much lower than you need. Each batch is a new request, and waits its turn again if its tape
-has gone to the shelf in between. After a lost piece, the client fetches the other batches and then
-fails. A stall or a broken connection ends the run at once.
+has gone to the shelf in between, which the server's `--linger` is there to prevent. After a lost
+piece, the client fetches the other batches and then fails. A stall or a broken connection ends the
+run at once.
 
 ## The catalog
 A tape is a row of positions, each of which holds one piece of up to 1 MiB. The catalog, such as
@@ -123,11 +140,12 @@ every piece.
 ## How it chooses
 - A drive sweeps its tape forward, and starts again if pieces behind the head are wanted. It pauses
   while its staging slots are full.
-- A drive with nothing left to read mounts the tape that the most requests want. A tie goes to the
-  oldest request. A drive whose slots are full does so only if none with room is to spare.
+- A drive with nothing left to read, once it has finished lingering, mounts the tape that the most
+  requests want. A tie goes to the oldest request. A drive whose slots are full does so only if none
+  with room is to spare.
 - While the oldest request with unread pieces is overdue, only its tapes are mounted. It takes over
-  a drive in mid-sweep, unless that sweep has a piece ahead for another overdue request, or is of a
-  tape that it wants itself.
+  a lingering drive, or else one in mid-sweep, unless that sweep has a piece ahead for another
+  overdue request, or is of a tape that it wants itself.
 
 ## What's proved
 These hold for the state that the server runs on, whatever callers send and in whatever order the
@@ -154,10 +172,17 @@ drives finish. The proofs stop where a message is queued for a caller, or a job 
   than all who want it, and never on its way to an overdue request's piece. After each change to the
   backlog, the drives or their room, and each check for stalls:
   - No drive is idle if it has room and a wanted tape.
-  - While nobody is overdue, no drive is without work if a wanted tape is on the shelf.
+  - While nobody is overdue, only a lingering drive is without work if a wanted tape is on the shelf.
   - The oldest overdue request's shelved tape isn't kept from an idle drive, unless that drive has
     another of its tapes, or a piece ahead for an overdue request.
-  - No mount has just begun in a drive whose slots are full, if one with room is left without work.
+  - No mount has just begun in a drive whose slots are full, if one with room is left without work,
+    unless that one is lingering and nobody is overdue.
+- **Lingering.** A drive lingers just while a piece from its present mount is staged, and for
+  `--linger` after the last one leaves. With `0s`, none does. A lingering drive's tape is unloaded only
+  for one that an overdue request wants. While anyone is waiting for a lingering drive, an alarm is
+  set for no later than when its time is up or a request becomes overdue. The other rules here hold
+  whatever `--linger` is, so lingering causes no read or mount, holds no piece and holds back no `DONE`
+  after the last acknowledgment.
 - **No endless changing of tapes.** While the backlog stays the same, the planner unloads a tape that
   it has just mounted only if the first request has become overdue in between.
 - **Sweeps.** A tape is in one drive at a time, even while it's being unloaded. A drive begins a read
@@ -171,7 +196,8 @@ drives finish. The proofs stop where a message is queued for a caller, or a job 
 
 ## What's only tested
 - That things happen in the end: a drive or a connection is woken for its work, the check for stalls
-  runs on time, and every download finishes. Nothing proves that a call returns without a panic.
+  and the alarm run on time, and every download finishes. Nothing proves that a call returns without
+  a panic.
 - That a drive does the job that it's set, in the time that it should take, and reports what it read.
 - That a piece has the right bytes, and that a new request is given the pieces that are still staged.
 - Reading and writing the protocol's lines, ranges included, the limits on connections, which reason a
@@ -182,6 +208,6 @@ drives finish. The proofs stop where a message is queued for a caller, or a job 
 
 src/rules.tests plays random callers against the rules in NOTES.md, src/main.tests runs the server on
 a simulated network, with callers who overlap at random, and test/run.stet runs the built one with
-1,000 callers and one too many, 16 ranges to a request, 1 MiB pieces, and slow and stalled readers.
-test/client.py runs the example client, with a connection that closes and a disk that fills at every
-byte, and resumes it after a kill before each change to a file.
+1,000 callers and one too many, 16 ranges to a request, 1 MiB pieces, lingering drives, and slow and
+stalled readers. test/client.py runs the example client, with a connection that closes and a disk that
+fills at every byte, and resumes it after a kill before each change to a file.
