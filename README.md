@@ -149,7 +149,11 @@ every piece.
 
 ## What's proved
 These hold for the state that the server runs on, whatever callers send and in whatever order the
-drives finish. The proofs stop where a message is queued for a caller, or a job is set for a drive.
+drives finish. The proofs begin once the server has read a command, and stop where a message is queued
+for a caller, or a job is set for a drive. They don't say how long anyone waits.
+
+The *backlog* is the pieces that requests are waiting for the drives to read. A request is *overdue*
+while it's past the waiting limit and has pieces on the backlog.
 - **Every chosen piece once.** A `GET` for a file in the catalog is accepted, unless it's a repeat or
   a 17th request, or has over 16 ranges or a number beyond the last piece. It's then owed just the
   pieces that it chose, once each, however its ranges overlap. Each stays on the backlog until it's
@@ -165,18 +169,18 @@ drives finish. The proofs stop where a message is queued for a caller, or a job 
   nobody is left waiting for it. However many share a read, it queues one `PIECE` for each, or one
   `LOST`, followed by `INCOMPLETE` if that ends the request. It queues nothing else for anyone, and
   nothing at all if it has failed and there's a second copy to try.
-- **The waiting limit.** While a request with unread pieces is past the limit, every mount that
-  begins is for a request that was made no later. Jobs are chosen by a reading of the clock from
-  within that same change.
+- **The waiting limit.** While a request is overdue, every mount that begins is for that request or an
+  older one. That's judged by the clock at the moment when the mount is chosen.
 - **Keeping the drives going.** A wanted tape is unloaded only for an overdue request that's older
   than all who want it, and never on its way to an overdue request's piece. After each change to the
   backlog, the drives or their room, and each check for stalls:
-  - No drive is idle if it has room and a wanted tape.
-  - While nobody is overdue, only a lingering drive is without work if a wanted tape is on the shelf.
+  - No drive is idle if it has room and its tape is wanted.
+  - While nobody is overdue and a wanted tape is on the shelf, a drive is idle only if it's lingering,
+    or is waiting for room to read more of its own tape.
   - The oldest overdue request's shelved tape isn't kept from an idle drive, unless that drive has
     another of its tapes, or a piece ahead for an overdue request.
-  - No mount has just begun in a drive whose slots are full, if one with room is left without work,
-    unless that one is lingering and nobody is overdue.
+  - A tape doesn't go into a drive whose slots are full while a drive with room is to spare. A
+    lingering drive isn't to spare until a request is overdue.
 - **Lingering.** A drive lingers just while a piece from its present mount is staged, and for
   `--linger` after the last one leaves. With `0s`, none does. A lingering drive's tape is unloaded only
   for one that an overdue request wants. While anyone is waiting for a lingering drive, an alarm is
@@ -190,9 +194,11 @@ drives finish. The proofs stop where a message is queued for a caller, or a job 
 - **Staging.** A piece is held for a request from when it's queued until it's acknowledged or the
   request ends. A drive has room for each piece that it reads, and never has more staged than it has
   slots.
-- **Stalls.** A check for stalls drops only callers who have had a piece for the whole timeout, and
-  leaves none who have. After it, no piece has been staged for twice the timeout, however callers
-  come and go.
+- **Stalls.** A check for stalls drops a caller just if a piece was queued for it a whole timeout ago,
+  and the server hasn't yet read its acknowledgment. After the check, no piece has been staged for
+  twice the timeout, however callers come and go. It isn't proved that the server sends the piece or
+  reads the acknowledgment in time, and [REVIEWS.md](REVIEWS.md) has cases where a prompt caller is
+  dropped.
 
 ## What's only tested
 - That things happen in the end: a drive or a connection is woken for its work, the check for stalls
