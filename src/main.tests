@@ -447,9 +447,14 @@ fn three_tapes(bad_spots: Str = "") -> Text {
     """
 }
 
-// A caller who makes each request when the one before has ended. It acknowledges pieces at once,
-// unless it has a line to send `later` instead.
-data Visit { at: Duration, requests: List<Text>, later: (Duration, Text)? = none }
+// A caller who makes each request when the one before has ended. It acknowledges each piece
+// `ack_delay` after it arrives, unless it has a line to send `later` instead.
+data Visit {
+  at: Duration,
+  requests: List<Text>,
+  later: (Duration, Text)? = none,
+  ack_delay: Duration = 0s,
+}
 
 fn visit(at: Duration, request: Str) -> Visit { Visit { at, requests: [request] } }
 
@@ -470,15 +475,24 @@ fn Visit.play(self, start: MonotonicTime) -> List<Text> {
 // Returns what the caller hears, with each line's time to the nearest tenth of a second.
 fn Visit.talk(self, socket: net.Conn, start: MonotonicTime) -> List<Text> {
   var connection = listener.wrap_outgoing(socket.id(), 2h), heard = List<Text>()
+  var acks = Deque<(MonotonicTime, Text)>()
   for request in @requests {
     connection.send("GET {request}\n")
     loop {
+      while acks.first() is some((due, ack))
+          and (due <= Clock.monotonic() or is_quiet_until(edit connection, due)) {
+        connection.send(ack)
+        acks.pop_front()
+      }
+
       line = connection.read_line(512).utf8_lossy()
       heard.push("{(Clock.monotonic() - start).float_seconds().to_fixed(1)} {line}")
       match line.words().list() {
         ["PIECE", name, number, _] => {
           _ = connection.read_exact(4)
-          if @later is none { connection.send("ACK {name} {number}\n") }
+          if @later is none {
+            acks.push_back((Clock.monotonic() + @ack_delay, "ACK {name} {number}\n"))
+          }
         }
         ["DONE" | "INCOMPLETE" | "CANCELED" | "STALLED", ..] => break
         else => {}
@@ -489,22 +503,28 @@ fn Visit.talk(self, socket: net.Conn, start: MonotonicTime) -> List<Text> {
   heard
 }
 
-// Returns the lines with any of the words that each caller hears.
+fn is_quiet_until(edit connection: listener.Connection, time: MonotonicTime) -> Bool {
+  connection.wait_for_input_or(tasks.Notify.new(), time - Clock.monotonic(), () => false)
+    is :timed_out
+}
+
 fn play_visits(
   flags: Str,
   visits: [Visit],
   words: Str = "PIECE",
   bad_spots: Str = "",
 ) -> List<Text> {
+  speeds = "--mount-time 1s --read-time 100ms --wind-time 0s"
+  play_visits_to("{speeds} {flags}", three_tapes(bad_spots), visits, words)
+}
+
+// Returns the lines with any of the words that each caller hears.
+fn play_visits_to(flags: Str, listing: Str, visits: [Visit], words: Str = "PIECE") -> List<Text> {
   var heard = List<List<Text>>()
-  with_server(
-    "--mount-time 1s --read-time 100ms --wind-time 0s {flags}",
-    three_tapes(bad_spots),
-    () => {
-      start = Clock.monotonic()
-      heard = tasks.map(visits, each => each.play(start)) catch e { panic("{e}") }
-    },
-  )
+  with_server(flags, listing, () => {
+    start = Clock.monotonic()
+    heard = tasks.map(visits, each => each.play(start)) catch e { panic("{e}") }
+  })
 
   heard.map(
     lines => lines.filter(line => words.words().any(word => line.contains(word))).join(", ")
@@ -596,4 +616,29 @@ test "the first estimate allows for lingering" with scenarios {
   visits = [visit(0s, "a 0"), visit(at, "b")]
   expect play_visits("--drives 1 --linger 2s --estimate-every 1m", visits, "WAIT PIECE")[1]
     == "{estimate}, {time} PIECE b 0 4"
+}
+
+// ## Overdue requests
+
+// Each file has a name, a tape, a position and a number of pieces.
+fn catalog_of(files: [(Str, Int, Int, Int)], piece_size: Int = 4) -> Text {
+  listed = files.map(((name, tape, start, pieces)) => """
+    \{"name": "{name}", "size": {pieces * piece_size},
+      "first_copy": [\{"tape": {tape}, "start": {start}, "pieces": {pieces}}]}
+    """)
+  "\{\"piece_size\": {piece_size}, \"files\": [{listed.join(", ")}]}"
+}
+
+test "the oldest request takes a paused drive as soon as it's overdue" with scenarios {
+  heard = play_visits_to(
+    "--drives 1 --mount-time 1s --read-time 10ms --wind-time 0s --wait-limit 2s",
+    catalog_of([("a", 1, 0, 400), ("b", 2, 0, 1)]),
+    [visit(0s, "a 0"), visit(0.1s, "b"), Visit { at: 0.4s, requests: ["a"], ack_delay: 0.8s }],
+    "PIECE DONE",
+  )
+  expect heard[1] == "3.1 PIECE b 0 4, 3.1 DONE b"
+  expect List
+    .filled_by(400, number => number)
+    .all(number => heard[2].count("PIECE a {number} ") == 1)
+  expect heard[2].ends_with("DONE a")
 }
