@@ -310,11 +310,7 @@ fn Library.start_mounts(edit self, edit tx: Tx, now: MonotonicTime) {
 }
 
 proof fn needs_are_in_order(library: Library) {
-  claim every a in library.backlog.needs {
-    every b in library.backlog.needs {
-      if a.ticket.number <= b.ticket.number { a.ticket.made_at <= b.ticket.made_at }
-    }
-  }
+  claim planner.are_in_order(library.backlog.needs)
 
   prove every need in library.backlog.needs {
     library.callers.pending(need.ticket, Piece { file: need.run.file, number: need.run.first })
@@ -371,6 +367,7 @@ fn Library.update_lingering(edit self, now: MonotonicTime) {
 }
 
 fn Library.set_alarm(edit self, edit tx: Tx, now: MonotonicTime) {
+  proof needs_are_in_order(self)
   alarm = planner.next_alarm(@backlog.needs, @drives, now, @wait_limit)
   if alarm != @alarm { tx.wake_all(alarm_changed) }
   @alarm = alarm

@@ -363,9 +363,18 @@ fn requests_by_tape(needs: [Need]) -> Map<Tape, Int> {
   demand
 }
 
-// ## Lingering
+// ## The alarm
 
-// While anyone is waiting, time alone makes no drive available before the alarm.
+// A request with a lower number was made no later.
+pub spec fn are_in_order(needs: [Need]) -> Bool {
+  every a in needs {
+    every b in needs {
+      if a.ticket.number <= b.ticket.number { a.ticket.made_at <= b.ticket.made_at }
+    }
+  }
+}
+
+// While anyone is waiting, time alone makes no drive available, and no mount due, before the alarm.
 pub spec fn is_soon_enough(
   alarm: MonotonicTime?,
   needs: [Need],
@@ -373,12 +382,15 @@ pub spec fn is_soon_enough(
   now: MonotonicTime,
   wait_limit: Duration,
 ) -> Bool {
-  needs.size == 0 or every drive in drives {
-    every later: MonotonicTime {
-      if is_available(needs, drive, later, wait_limit)
-          and not is_available(needs, drive, now, wait_limit) {
-        alarm is some(time) and time <= later
-      }
+  needs.size == 0 or every later: MonotonicTime {
+    if now <= later and not (alarm is some(time) and time <= later) {
+      (every drive in drives {
+        is_available(needs, drive, now, wait_limit)
+          or not is_available(needs, drive, later, wait_limit)
+      })
+        and if leaves_no_mount(needs, drives, now, wait_limit) {
+          leaves_no_mount(needs, drives, later, wait_limit)
+        }
     }
   }
 }
@@ -391,7 +403,7 @@ pub fn next_alarm(
   now: MonotonicTime,
   wait_limit: Duration,
 ) -> MonotonicTime? {
-  claim is_soon_enough(result, needs, drives, now, wait_limit)
+  claim if are_in_order(needs) { is_soon_enough(result, needs, drives, now, wait_limit) }
 
   lingering = drives.filter(drive => drive.job is none and drive.lingers(now))
   if lingering.is_empty() { return none }

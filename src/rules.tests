@@ -365,7 +365,8 @@ fn World.is_lingering(self, drive: SeenDrive) -> Bool {
 }
 
 // Rule 11: a drive with nothing to read keeps no tape waiting once its time is up, and never keeps
-// the oldest request's waiting once that's overdue.
+// the oldest request's waiting once that's overdue. Nor does a paused drive then, unless it has one
+// of that request's tapes, or a piece ahead for an overdue request.
 fn World.check_idle_drives(self) {
   oldest = @downloads.first_where(download => not download.unread.is_empty()) else return
   is_overdue = @now - oldest.made_at > wait_limit
@@ -376,10 +377,20 @@ fn World.check_idle_drives(self) {
   }
 
   for drive in @drives {
-    if drive.job is none and wanted.all(spot => drive.tape != spot.tape) {
+    if drive.job is not none { continue }
+    if wanted.all(spot => drive.tape != spot.tape) {
       expect @is_lingering(drive) and not is_overdue
+    } else if is_overdue {
+      expect due.any(spot => drive.tape == spot.tape)
+        or @overdue_spots().any(spot => drive.tape == spot.tape and spot.position >= drive.head)
     }
   }
+}
+
+fn World.overdue_spots(self) -> List<Spot> {
+  @downloads
+    .filter(download => @now - download.made_at > wait_limit)
+    .flat_map(download => download.wanted())
 }
 
 // ## Tests
