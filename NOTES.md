@@ -37,8 +37,8 @@ None.
 - The contents are made up from the file's name and the piece's number.
 - Anyone who can connect may download.
 - A request's age counts from its GET. It stops holding up mounts once its pieces have all been read.
-- A drive that's paused for a slow caller can take up to one `--ack-timeout` to notice that another
-  request has become overdue.
+- The oldest request takes a paused drive the moment that it's overdue, on the same terms as any other
+  drive in mid-sweep, even if nobody speaks.
 - If the only drive to spare has full slots, it mounts the next tape anyway. The tape then waits
   for a slot, for up to twice `--ack-timeout`, even if another drive comes free first. A lingering
   drive isn't to spare until a request is overdue.

@@ -144,8 +144,8 @@ every piece.
   requests want. A tie goes to the oldest request. A drive whose slots are full does so only if none
   with room is to spare.
 - While the oldest request with unread pieces is overdue, only its tapes are mounted. It takes over
-  a lingering drive, or else one in mid-sweep, unless that sweep has a piece ahead for another
-  overdue request, or is of a tape that it wants itself.
+  a lingering drive, or else one in mid-sweep, paused or not, unless that sweep has a piece ahead for
+  another overdue request, or is of a tape that it wants itself.
 
 ## What's proved
 These hold for the state that the server runs on, whatever callers send and in whatever order the
@@ -183,10 +183,11 @@ while it's past the waiting limit and has pieces on the backlog.
     lingering drive isn't to spare until a request is overdue.
 - **Lingering.** A drive lingers just while a piece from its present mount is staged, and for
   `--linger` after the last one leaves. With `0s`, none does. A lingering drive's tape is unloaded only
-  for one that an overdue request wants. While anyone is waiting for a lingering drive, an alarm is
-  set for no later than when its time is up or a request becomes overdue. The other rules here hold
-  whatever `--linger` is, so lingering causes no read or mount, holds no piece and holds back no `DONE`
-  after the last acknowledgment.
+  for one that an overdue request wants. The other rules here hold whatever `--linger` is, so
+  lingering causes no read or mount, holds no piece and holds back no `DONE` after the last
+  acknowledgment.
+- **The alarm.** If time alone would give a lingering or paused drive to a waiting request, an alarm is
+  set for no later than that.
 - **No endless changing of tapes.** While the backlog stays the same, the planner unloads a tape that
   it has just mounted only if the first request has become overdue in between.
 - **Sweeps.** A tape is in one drive at a time, even while it's being unloaded. A drive begins a read

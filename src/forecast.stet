@@ -184,7 +184,7 @@ fn Forecast.advance(edit self, oldest: Ticket) {
   }
 }
 
-// As in the planner.
+// As in the planner, but only a lingering drive can be waiting for it here, since none is paused.
 fn Forecast.next_alarm(self, oldest: Ticket) -> MonotonicTime? {
   end = try @lanes
     .filter_map(lane => if lane.is_spare() and @now < lane.lingers_until {

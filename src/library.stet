@@ -46,7 +46,7 @@ pub type Library {
   backlog: Frozen<Backlog> = Frozen.of(Backlog()),
   staging: Staging,
   drives: List<Drive>,
-  // When to dispatch again for a lingering drive, even if nothing else has happened.
+  // When to dispatch again for an idle drive, even if nothing else has happened.
   pub readonly alarm: MonotonicTime? = none,
   callers: Callers,
   // Requests from this number on have yet to get an estimate.

@@ -395,8 +395,8 @@ pub spec fn is_soon_enough(
   }
 }
 
-// Returns when time alone may next give up a lingering drive to a waiting request: either the
-// drive's time is up, or the oldest request becomes overdue.
+// Returns when time alone may next give up an idle drive to a waiting request: either the drive has
+// finished lingering, or the oldest request becomes overdue.
 pub fn next_alarm(
   needs: [Need],
   drives: [Drive],
@@ -405,10 +405,10 @@ pub fn next_alarm(
 ) -> MonotonicTime? {
   claim if are_in_order(needs) { is_soon_enough(result, needs, drives, now, wait_limit) }
 
-  lingering = drives.filter(drive => drive.job is none and drive.lingers(now))
-  if lingering.is_empty() { return none }
+  if drives.all(drive => drive.job is not none) { return none }
   oldest = try needs.min_by(need => need.ticket.made_at)
 
+  lingering = drives.filter(drive => drive.job is none and drive.lingers(now))
   first_end = lingering
     .filter_map(drive => if drive.linger is some(:until(end)) { some(end) } else { none })
     .min()

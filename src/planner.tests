@@ -103,5 +103,11 @@ test "the alarm is for the end of a drive's time or the waiting limit, whichever
   expect next_alarm(needs, drives, start + each(5m, 11m), 10m) == start + 11m + 1us
   expect next_alarm(needs, drives, start + 11m + 1us, 10m) is none
   expect next_alarm([], drives, start + 4m, 10m) is none
-  expect next_alarm(needs, [Drive { tape: 7 }], start + 4m, 10m) is none
+}
+
+test "a paused drive has an alarm for the waiting limit, and a busy one needs none" {
+  start = MonotonicTime.distant_past()
+  needs = [need(2, 7), need(1, 8)]
+  expect next_alarm(needs, [Drive { tape: 7 }], start + 4m, 10m) == start + 11m + 1us
+  expect next_alarm(needs, [Drive { tape: 7, job: :mount(7) }], start + 4m, 10m) is none
 }
