@@ -448,12 +448,14 @@ fn three_tapes(bad_spots: Str = "") -> Text {
 }
 
 // A caller who makes each request when the one before has ended. It acknowledges each piece
-// `ack_delay` after it arrives, unless it has a line to send `later` instead.
+// `ack_delay` after it arrives, unless it has a line to send `later` instead. It hangs up after
+// its `stay` at the latest.
 data Visit {
   at: Duration,
   requests: List<Text>,
   later: (Duration, Text)? = none,
   ack_delay: Duration = 0s,
+  stay: Duration = 24h,
 }
 
 fn visit(at: Duration, request: Str) -> Visit { Visit { at, requests: [request] } }
@@ -476,15 +478,18 @@ fn Visit.play(self, start: MonotonicTime) -> List<Text> {
 fn Visit.talk(self, socket: net.Conn, start: MonotonicTime) -> List<Text> {
   var connection = listener.wrap_outgoing(socket.id(), 2h), heard = List<Text>()
   var acks = Deque<(MonotonicTime, Text)>()
+  end = start + @at + @stay
   for request in @requests {
     connection.send("GET {request}\n")
     loop {
       while acks.first() is some((due, ack))
-          and (due <= Clock.monotonic() or is_quiet_until(edit connection, due)) {
+          and due < end
+          and is_quiet_until(edit connection, due) {
         connection.send(ack)
         acks.pop_front()
       }
 
+      if is_quiet_until(edit connection, end) { return heard }
       line = connection.read_line(512).utf8_lossy()
       heard.push("{(Clock.monotonic() - start).float_seconds().to_fixed(1)} {line}")
       match line.words().list() {
@@ -504,8 +509,9 @@ fn Visit.talk(self, socket: net.Conn, start: MonotonicTime) -> List<Text> {
 }
 
 fn is_quiet_until(edit connection: listener.Connection, time: MonotonicTime) -> Bool {
-  connection.wait_for_input_or(tasks.Notify.new(), time - Clock.monotonic(), () => false)
-    is :timed_out
+  time <= Clock.monotonic()
+    or connection.wait_for_input_or(tasks.Notify.new(), time - Clock.monotonic(), () => false)
+      is :timed_out
 }
 
 fn play_visits(
@@ -641,4 +647,56 @@ test "the oldest request takes a paused drive as soon as it's overdue" with scen
     .filled_by(400, number => number)
     .all(number => heard[2].count("PIECE a {number} ") == 1)
   expect heard[2].ends_with("DONE a")
+}
+
+test "a caller who stalls again and again can't keep a drive from an overdue request"
+    with scenarios {
+  (a_start, v_start) = each((0, 16_000), (1, 0))
+  stalls: List<Visit> = if each(true, false) {
+    [0s, 0.6s].map(at => Visit { at, requests: List.filled(10, Text("a")), ack_delay: 1h })
+  } else {
+    List.filled_by(20, i => Visit { at: 0.45s * i, requests: ["a"], ack_delay: 1h, stay: 0.9s })
+  }
+
+  heard = play_visits_to(
+    "--ack-timeout 1s --wait-limit 2s --mount-time 100ms --read-time 10ms --wind-time 0s",
+    catalog_of([("a", 1, a_start, 16_000), ("v", 1, v_start, 1), ("w", 2, 0, 1)]),
+    [visit(0.3s, "v"), visit(2.5s, "w")] + stalls,
+  )
+  for line in heard[..2] {
+    expect line.cut(' ').0.to_float() is some(time) and time < 5.0
+  }
+}
+
+fn play_visits_to_one_tape(visits: [Visit], words: Str = "PIECE") -> List<Text> {
+  play_visits_to(
+    "--drives 1 --mount-time 1s --read-time 400ms --wind-time 0s --wait-limit 2s "
+      + "--estimate-every 1s",
+    catalog_of([("a", 1, 0, 10), ("v", 1, 10, 1)]),
+    visits,
+    words,
+  )
+}
+
+fn pieces_of_a_at(first: Int, times: Str) -> Text {
+  words = times.words().list()
+  List.filled_by(words.size, i => "{words[i]} PIECE a {first + i} 4").join(", ")
+}
+
+// The times leave no room for a second mount.
+test "a drive passes over newer pieces for an overdue one, as the estimates say" with scenarios {
+  visits = [visit(0s, "v"), visit(0.9s, "a")]
+  expect play_visits_to_one_tape(visits)
+    == ["2.6 PIECE v 0 4", pieces_of_a_at(0, "1.4 1.8 2.2 3.0 3.4 3.8 4.2 4.6 5.0 5.4")]
+  expect play_visits_to_one_tape(visits, "WAIT")[0] == "0.1 WAIT v 2, 1.0 WAIT v 2, 2.0 WAIT v 1"
+}
+
+test "a drive winds back for an overdue piece once no other lies ahead" with scenarios {
+  (at, time_of_0, times_from_4) =
+    each((2s, "3.8", "2.6 3.0 3.4 4.2 4.6 5.0"), (1.2s, "5.0", "2.6 3.0 3.4 3.8 4.2 4.6"))
+  expect play_visits_to_one_tape([visit(0s, "a 1-3"), visit(1.1s, "a 0"), visit(at, "a 4-")]) == [
+    pieces_of_a_at(1, "1.4 1.8 2.2"),
+    pieces_of_a_at(0, time_of_0),
+    pieces_of_a_at(4, times_from_4),
+  ]
 }
