@@ -24,12 +24,15 @@ None.
     takes it sooner. Once the time is up, it's as free as any other. With `0s`, no drive lingers.
 12. Lingering itself reads nothing, mounts nothing and holds no piece, and it never delays my `DONE`
     once I've acknowledged everything.
+13. While my request is overdue, a drive that has a tape that I'm waiting for begins no read solely
+    for requests that aren't overdue.
 
 ## Other rules that a user would notice
 - Drives stand idle for an overdue request. While the oldest request is overdue and has pieces
   unread, only its tapes are mounted, even if they're all in drives already and another is free.
-- A drive doesn't wind back in mid-sweep for an overdue request. A piece behind the head waits for
-  the rest of the sweep, even one that's only for newer requests.
+- While overdue requests want pieces of a mounted tape, its drive reads just those, in position order,
+  and winds back once none lies ahead. A read under way finishes, and every read serves all who want
+  the piece. The sweep then goes on from where the head is, and what it passed over comes later.
 - A caller who acknowledges every piece in time isn't stalled, however slow. It can slow its drive
   to `--staging` pieces for each `--ack-timeout`.
 - A piece's timeout starts when it's queued, so it includes the time to send the pieces before it.

@@ -194,7 +194,7 @@ spec fn Library.has_dispatched(self, before: [Drive], now: MonotonicTime) -> Boo
       was = @with_lingering(id, before[id], now)
       drive == was
         or begins_mount(@backlog.needs, was, drive, now, @wait_limit)
-        or begins_read(@backlog.needs, was, drive)
+        or begins_read(@backlog.needs, was, drive, now, @wait_limit)
     })
     and planner.leaves_no_mount(@backlog.needs, @drives, now, @wait_limit)
     and (every id, drive in @drives {
@@ -262,7 +262,13 @@ spec fn begins_mount(
     }
 }
 
-spec fn begins_read(needs: [Need], before: Drive, drive: Drive) -> Bool {
+spec fn begins_read(
+  needs: [Need],
+  before: Drive,
+  drive: Drive,
+  now: MonotonicTime,
+  wait_limit: Duration,
+) -> Bool {
   before.job is none
     and drive.job is some(:read(spot))
     and drive.tape == before.tape
@@ -271,6 +277,7 @@ spec fn begins_read(needs: [Need], before: Drive, drive: Drive) -> Bool {
     and drive.mount_number == before.mount_number
     and drive.linger == before.linger
     and planner.is_next_in_sweep(needs, before, spot)
+    and planner.serves_overdue(needs, spot, now, wait_limit)
 }
 
 spec fn could_read(needs: [Need], drive: Drive) -> Bool {
@@ -320,7 +327,8 @@ proof fn needs_are_in_order(library: Library) {
 
 fn Library.start_reads(edit self, edit tx: Tx, now: MonotonicTime) {
   claim @drives.size == old @drives.size and every id, drive in @drives {
-    (drive == (old @drives)[id] or begins_read(@backlog.needs, (old @drives)[id], drive))
+    (drive == (old @drives)[id]
+        or begins_read(@backlog.needs, (old @drives)[id], drive, now, @wait_limit))
       and not (@staging.has_room(id) and could_read(@backlog.needs, drive))
   }
 

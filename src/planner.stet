@@ -65,6 +65,25 @@ pub spec fn is_next_in_sweep(needs: [Need], drive: Drive, spot: Spot) -> Bool {
   }
 }
 
+// **The waiting limit.** While an overdue request wants a piece of the tape, the read isn't solely
+// for requests that aren't overdue.
+pub spec fn serves_overdue(
+  needs: [Need],
+  spot: Spot,
+  now: MonotonicTime,
+  wait_limit: Duration,
+) -> Bool {
+  every late in needs {
+    if late.run.tape == spot.tape and now - late.ticket.made_at > wait_limit {
+      any need in needs {
+        need.run.tape == spot.tape
+          and need.run.start <= spot.position < need.run.start + need.run.count
+          and now - need.ticket.made_at > wait_limit
+      }
+    }
+  }
+}
+
 // Returns the next spot in the drive's sweep, or none if nobody wants anything from its tape.
 pub fn next_read(needs: [Need], drive: Drive) -> Spot? {
   claim if result is some(spot) { is_next_in_sweep(needs, drive, spot) }

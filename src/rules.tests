@@ -345,11 +345,16 @@ fn World.check_new_job(edit self, id: Size, job: Job) {
       @drives[id] = SeenDrive { tape, previous: @drives[id].tape, job }
     }
     :read(spot) => {
-      // Rule 6: the nearest wanted piece ahead, or the first if there's none.
-      wanted = @downloads
-        .flat_map(download => download.wanted())
-        .filter(each => @drives[id].tape == each.tape)
-        .map(each => each.position)
+      // Rule 13: only overdue requests' pieces count, if the tape has any.
+      overdue = @overdue_spots().filter(each => each.tape == spot.tape)
+      spots = if overdue.is_empty() {
+        @downloads.flat_map(download => download.wanted())
+      } else {
+        overdue
+      }
+
+      // Rule 6: the nearest of them ahead, or the first if there's none.
+      wanted = spots.filter(each => each.tape == spot.tape).map(each => each.position)
       expect @drives[id].tape == spot.tape
       expect (wanted.filter(position => position >= @drives[id].head).min() else wanted.min())
         == spot.position
