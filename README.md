@@ -140,6 +140,10 @@ every piece.
 ## How it chooses
 - A drive sweeps its tape forward, and starts again if pieces behind the head are wanted. It pauses
   while its staging slots are full.
+- While overdue requests want pieces of its tape, a drive reads only those. It passes over the others,
+  which come later, and winds back once no such piece lies ahead. That's what frees a drive from a
+  caller who stalls and asks again. **Such a caller still slows those who share its pieces, and keeps
+  its place in the sweep if it's overdue itself.**
 - A drive with nothing left to read, once it has finished lingering, mounts the tape that the most
   requests want. A tie goes to the oldest request. A drive whose slots are full does so only if none
   with room is to spare.
@@ -170,7 +174,8 @@ while it's past the waiting limit and has pieces on the backlog.
   `LOST`, followed by `INCOMPLETE` if that ends the request. It queues nothing else for anyone, and
   nothing at all if it has failed and there's a second copy to try.
 - **The waiting limit.** While a request is overdue, every mount that begins is for that request or an
-  older one. That's judged by the clock at the moment when the mount is chosen.
+  older one, and a drive with a tape that it wants begins reads only for pieces that overdue requests
+  want. That's judged by the clock at the moment when the job is chosen.
 - **Keeping the drives going.** A wanted tape is unloaded only for an overdue request that's older
   than all who want it, and never on its way to an overdue request's piece. After each change to the
   backlog, the drives or their room, and each check for stalls:
@@ -191,7 +196,8 @@ while it's past the waiting limit and has pieces on the backlog.
 - **No endless changing of tapes.** While the backlog stays the same, the planner unloads a tape that
   it has just mounted only if the first request has become overdue in between.
 - **Sweeps.** A tape is in one drive at a time, even while it's being unloaded. A drive begins a read
-  only for a wanted piece, passes no wanted piece, and winds back only when there's none ahead.
+  only for a wanted piece, passes no wanted piece, and winds back only when there's none ahead. While
+  overdue requests want any of the tape, only their pieces count as wanted here.
 - **Staging.** A piece is held for a request from when it's queued until it's acknowledged or the
   request ends. A drive has room for each piece that it reads, and never has more staged than it has
   slots.

@@ -276,7 +276,7 @@ spec fn begins_read(
     and drive.head == spot.position + 1
     and drive.mount_number == before.mount_number
     and drive.linger == before.linger
-    and planner.is_next_in_sweep(needs, before, spot)
+    and planner.is_next_in_sweep(needs, before, spot, now, wait_limit)
     and planner.serves_overdue(needs, spot, now, wait_limit)
 }
 
@@ -334,7 +334,7 @@ fn Library.start_reads(edit self, edit tx: Tx, now: MonotonicTime) {
 
   for id, edit drive in @drives {
     if drive.job is not none or not @staging.has_room(id) { continue }
-    spot = planner.next_read(@backlog.needs, drive) else continue
+    spot = planner.next_read(@backlog.needs, drive, now, @wait_limit) else continue
     proof planner.someone_waits_at(@backlog.needs, spot)
     drive.busy_until = now + @speeds.time_to_wind(drive.head, spot.position) + @speeds.read
     drive.head = spot.position + 1

@@ -8,7 +8,7 @@ import ./backlog { Need, Ticket }
 import ./catalog { Tape }
 import ./hardware { Speeds }
 import ./planner { Drive, DriveId, Mount }
-import ./sweep { Stretch, Sweep }
+import ./sweep { Segment, Stretch, Sweep }
 
 // One drive. While it's busy, `head` is where it will be after the job's `read_count` reads. A
 // read that nobody is waiting for isn't counted, since it stages nothing.
@@ -38,16 +38,16 @@ type Forecast {
   // Drives that pause at the same time do so in order, and this one has just done so.
   last_paused: DriveId = 0,
   lanes: List<Lane> = [],
-  // What's wanted from the tapes that are on the shelf or being unloaded.
-  unmounted: Map<Tape, List<Stretch>> = Map(),
+  // The tapes that are on the shelf or being unloaded.
+  unmounted: Map<Tape, Sweep> = Map(),
   // The wanted tapes that are on the shelf, looked up either way.
   shelf: SortedMap<Rank, Tape> = SortedMap(),
   ranks: Map<Tape, Rank> = Map(),
-  // How many stretches each request has left on each tape.
+  // How many unread segments of each tape a request is the oldest to want. For the oldest request
+  // that's unfinished, that's all that it has left.
   unread: Map<Ticket, Map<Tape, Int>> = Map(),
   // The last is the oldest that's unfinished.
   queue: List<Ticket> = [],
-  finish: Map<Ticket, MonotonicTime> = Map(),
 }
 
 // Returns a time for each request that has needs.
@@ -67,33 +67,34 @@ pub fn finish_times(
     forecast.advance(oldest)
   }
 
-  forecast.finish
+  forecast.finish_times(needs)
 }
 
-// A need that lies on both sides of a drive's head becomes two stretches.
 fn Forecast.load(edit self, needs: [Need], drives: [Drive]) {
-  heads = Map.of(drives, drive => (drive.tape, first_unread(drive)))
+  var wanted = Map<Tape, List<Stretch>>()
   for order, need in needs {
-    (first, last) = (need.run.start, need.run.start + need.run.count)
-    head = (heads.get(need.run.tape) else 0).clamp(first, last)
-    for (start, end) in [(first, head), (head, last)] {
-      if start == end { continue }
-      @unmounted.get_or_insert(need.run.tape, [])
-        .push(Stretch { ticket: need.ticket, start, end, order })
-      @unread.get_or_insert(need.ticket, Map()).increment(need.run.tape)
-    }
+    (start, end) = (need.run.start, need.run.start + need.run.count)
+    wanted.get_or_insert(need.run.tape, []).push(Stretch { ticket: need.ticket, start, end, order })
+  }
+
+  heads = Map.of(drives, drive => (drive.tape, first_unread(drive)))
+  for tape, stretches in wanted {
+    sweep = Sweep(stretches, heads.get(tape) else 0)
+    for segment in sweep.segments { @unread.get_or_insert(segment.oldest, Map()).increment(tape) }
+    @unmounted[tape] = sweep
   }
 
   @queue = @unread.keys().sorted_by(ticket => -ticket.number)
   for drive in drives {
-    stretches = if drive.tape is some(tape) { @unmounted.swap_remove(tape) else [] } else { [] }
-    is_read_wanted =
-      drive.job is some(:read(spot)) and stretches.any(each => each.start == spot.position)
+    var sweep = Sweep.empty()
+    if drive.tape is some(tape) { sweep = @unmounted.swap_remove(tape) else Sweep.empty() }
+    sweep.mark_overdue(@now, @wait_limit)
+    is_read_wanted = drive.job is some(:read(spot)) and sweep.is_wanted(spot.position)
     @lanes.push(Lane {
       tape: drive.tape,
       unloading: drive.unloading,
       head: drive.head,
-      sweep: Sweep(stretches, first_unread(drive)),
+      sweep,
       busy_until: drive.job.map(_ => max(@now, drive.busy_until)),
       read_count: Int(is_read_wanted),
       lingers_until: match drive.linger {
@@ -116,12 +117,24 @@ fn first_unread(drive: Drive) -> Size {
 }
 
 fn Forecast.shelve(edit self, tape: Tape) {
-  stretches = @unmounted.get(tape) else return
+  stretches = (@unmounted.get(tape) else return).unfinished()
   first = stretches.min_by(each => (each.ticket.number, each.order)) else return
   demand = Set.of(stretches.map(each => each.ticket.number)).size
   rank: Rank = (-demand, first.ticket.number, first.order)
   @ranks[tape] = rank
   _ = @shelf.put(rank, tape)
+}
+
+fn Forecast.finish_times(self, needs: [Need]) -> Map<Ticket, MonotonicTime> {
+  ends = @lanes.flat_map(lane => lane.sweep.finish_times())
+    + @unmounted.map((_, sweep) => sweep.finish_times()).join([])
+  var times = Map<Ticket, MonotonicTime>()
+  for (order, end) in ends {
+    edit time = times.get_or_insert(needs[order].ticket, end)
+    time = max(time, end)
+  }
+
+  times
 }
 
 // ## Starting jobs
@@ -136,27 +149,29 @@ fn Forecast.next_mount(self, oldest: Ticket) -> Mount? {
 
   drive = try (spare
     else @lanes.find_where(lane => lane.is_spare())
-    else @lanes.find_where(lane => lane.busy_until is none and @may_take_over(lane, oldest, @now)))
+    else @lanes.find_where(
+      lane => lane.busy_until is none and @may_take_over(lane, lane.head, oldest)
+    ))
   best = try @unread[oldest].filter_map((tape, _) => @ranks.get(tape)).min()
   Mount { drive, tape: try @shelf.get(best) }
 }
 
-fn Forecast.may_take_over(self, lane: Lane, oldest: Ticket, time: MonotonicTime) -> Bool {
-  not (lane.sweep.oldest_ahead() is some(ticket) and planner.is_overdue(ticket, time, @wait_limit))
+fn Forecast.may_take_over(self, lane: Lane, head: Size, oldest: Ticket) -> Bool {
+  not lane.sweep.has_overdue_ahead(head)
     and not (lane.tape is some(tape) and @unread[oldest].has(tape))
 }
 
 fn Forecast.start_mount(edit self, mount: Mount) {
   rank = @ranks.swap_remove(mount.tape) else panic("the tape is on the shelf")
   _ = @shelf.remove(rank)
-  stretches = @unmounted.swap_remove(mount.tape) else panic("the tape is wanted")
+  sweep = @unmounted.swap_remove(mount.tape) else panic("the tape is wanted")
   edit lane = @lanes[mount.drive]
-  if lane.tape is some(tape) { @unmounted[tape] = lane.sweep.unread(lane.head) }
+  if lane.tape is some(tape) { @unmounted[tape] = replace(edit lane.sweep, Sweep.empty()) }
   lane = Lane {
     tape: mount.tape,
     unloading: lane.tape,
     head: 0,
-    sweep: Sweep(stretches, 0),
+    sweep,
     busy_until: @now + @speeds.time_to_mount(lane.head),
   }
 }
@@ -164,7 +179,7 @@ fn Forecast.start_mount(edit self, mount: Mount) {
 fn Forecast.start_reads(edit self) {
   for edit lane in @lanes {
     if lane.busy_until is not none { continue }
-    (start, end) = lane.sweep.next_reads(lane.head) else continue
+    Segment { start, end, .. } = lane.sweep.next_reads(lane.head) else continue
     lane.read_count = end - start
     lane.busy_until = @now + @speeds.time_to_wind(lane.head, start) + @speeds.read * lane.read_count
     lane.head = end
@@ -197,31 +212,41 @@ fn Forecast.next_alarm(self, oldest: Ticket) -> MonotonicTime? {
   if @now < overdue_at { min(end, overdue_at) } else { end }
 }
 
-// A job ends with its last read, unless it's interrupted for the oldest request.
+// A job ends with its last read, unless an overdue request may change what the drive does next. If
+// it then turns out not to, the drive just goes on.
 fn Forecast.next_pause(self, oldest: Ticket) -> Pause? {
   wants_a_drive = @unread[oldest].any((tape, _) => @ranks.has(tape))
   var next: Pause? = none
   for drive, lane in @lanes {
     end = Pause { time: lane.busy_until else continue, drive, head: lane.head }
-    pause = if wants_a_drive { @interruption(end, oldest) else end } else { end }
+    pause = if wants_a_drive
+        and @interruption(end, oldest) is some(gap)
+        and @may_take_over(lane, gap.head, oldest) {
+      gap
+    } else if lane.sweep.first_to_be_overdue() is some(ticket) {
+      @interruption(end, ticket) else end
+    } else {
+      end
+    }
+
     if not (next is some(other) and other.time <= pause.time) { next = pause }
   }
 
   next
 }
 
-// Returns the first gap between a job's reads at which the oldest request would take its drive.
-fn Forecast.interruption(self, end: Pause, oldest: Ticket) -> Pause? {
-  if @speeds.read == 0s { return none }
+// Returns the first gap between a job's reads at which a request is overdue.
+fn Forecast.interruption(self, end: Pause, ticket: Ticket) -> Pause? {
+  gaps = @lanes[end.drive].read_count - 1
+  if gaps <= 0 { return none }
   from = max(
-    planner.overdue_at(oldest, @wait_limit),
+    planner.overdue_at(ticket, @wait_limit),
     if end.drive < @last_paused { @now + 1us } else { @now },
   )
-  lane = @lanes[end.drive]
-  skipped = min((end.time - from) / @speeds.read, lane.read_count - 1)
-  if skipped <= 0 { return none }
-  pause = Pause { ..end, time: end.time - @speeds.read * skipped, head: end.head - skipped }
-  if @may_take_over(lane, oldest, pause.time) { pause } else { none }
+  if end.time < from { return none }
+  skipped = if @speeds.read == 0s { gaps } else { min((end.time - from) / @speeds.read, gaps) }
+  if skipped == 0 { return none }
+  Pause { ..end, time: end.time - @speeds.read * skipped, head: end.head - skipped }
 }
 
 fn Forecast.finish_job(edit self, pause: Pause) {
@@ -233,13 +258,13 @@ fn Forecast.finish_job(edit self, pause: Pause) {
   lane.busy_until = none
   lane.head = pause.head
   if lane.read_count > 0 { lane.lingers_until = @now + @linger }
-  tape = lane.tape else panic("a busy drive has a tape")
-  while lane.sweep.take_passed(lane.head) is some(ticket) {
-    @finish[ticket] = @now
+  if lane.read_count > 0 and lane.sweep.finish_reads(lane.head, @now) is some(ticket) {
+    tape = lane.tape else panic("a busy drive has a tape")
     edit tapes = @unread[ticket]
     tapes[tape] -= 1
     if tapes[tape] == 0 { _ = tapes.swap_remove(tape) }
   }
 
+  lane.sweep.mark_overdue(@now, @wait_limit)
   while @queue.last() is some(ticket) and @unread[ticket].is_empty() { _ = @queue.pop() }
 }

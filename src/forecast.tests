@@ -70,6 +70,12 @@ test "an overdue request doesn't wait for the rest of a sweep that it has had it
   expect waits(needs, [Drive {}]) == [242, 1_734]
 }
 
+test "an overdue request's piece comes before the rest of a sweep, ahead of the head or behind" {
+  (start, expected) = each((500, [599, 1_989]), (0, [121, 1_031]))
+  needs = [need(1, 7, start, 1, age: 905s), need(2, 7, 1, 100)]
+  expect waits(needs, [Drive { tape: 7, head: 1 }]) == expected
+}
+
 test "a wait includes lingering, and staged pieces are taken to be acknowledged now" {
   expect waits([need(1, 7, 5, 2), need(2, 8, 0, 1)], [Drive {}], linger: 30s) == [125, 272]
   expect waits([need(1, 8, 0, 1)], [Drive { tape: 7, linger: :while_staged }], linger: 30s) == [140]
@@ -116,7 +122,8 @@ fn Trial.start_jobs(edit self) {
   }
 
   for edit drive in @drives {
-    if drive.job is none and planner.next_read(@backlog.needs, drive) is some(spot) {
+    if drive.job is none
+        and planner.next_read(@backlog.needs, drive, @time, @wait_limit) is some(spot) {
       busy_until = @time + speeds.time_to_wind(drive.head, spot.position) + speeds.read
       drive = Drive { ..drive, head: spot.position + 1, job: :read(spot), busy_until }
     }

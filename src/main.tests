@@ -688,7 +688,7 @@ test "a drive passes over newer pieces for an overdue one, as the estimates say"
   visits = [visit(0s, "v"), visit(0.9s, "a")]
   expect play_visits_to_one_tape(visits)
     == ["2.6 PIECE v 0 4", pieces_of_a_at(0, "1.4 1.8 2.2 3.0 3.4 3.8 4.2 4.6 5.0 5.4")]
-  expect play_visits_to_one_tape(visits, "WAIT")[0] == "0.1 WAIT v 2, 1.0 WAIT v 2, 2.0 WAIT v 1"
+  expect play_visits_to_one_tape(visits, "WAIT")[0] == "0.0 WAIT v 2, 0.9 WAIT v 2, 1.9 WAIT v 1"
 }
 
 test "a drive winds back for an overdue piece once no other lies ahead" with scenarios {

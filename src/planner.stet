@@ -51,18 +51,43 @@ pub proof fn someone_waits_at(needs: [Need], spot: Spot) {
   }
 }
 
-// **Position order.** The spot is wanted, and the drive passes no wanted piece to reach it. It
-// winds back only when there's none ahead, and then to the first.
-pub spec fn is_next_in_sweep(needs: [Need], drive: Drive, spot: Spot) -> Bool {
-  drive.tape == spot.tape and is_needed(needs, spot.tape, spot.position) and every position: Int {
-    if is_needed(needs, drive.tape, position) {
-      if position >= drive.head {
-        drive.head <= spot.position <= position
-      } else {
-        spot.position >= drive.head or spot.position <= position
+// Once an overdue request wants a piece of the tape, the sweep is for just such pieces.
+spec fn is_due(
+  needs: [Need],
+  tape: Tape?,
+  position: Int,
+  now: MonotonicTime,
+  wait_limit: Duration,
+) -> Bool {
+  any need in needs {
+    tape == need.run.tape
+      and need.run.start <= position < need.run.start + need.run.count
+      and (now - need.ticket.made_at > wait_limit or every other in needs {
+        tape != other.run.tape or now - other.ticket.made_at <= wait_limit
+      })
+  }
+}
+
+// **Position order.** The spot is due, and the drive passes no such piece to reach it. It winds
+// back only when there's none ahead, and then to the first.
+pub spec fn is_next_in_sweep(
+  needs: [Need],
+  drive: Drive,
+  spot: Spot,
+  now: MonotonicTime,
+  wait_limit: Duration,
+) -> Bool {
+  drive.tape == spot.tape
+    and is_due(needs, spot.tape, spot.position, now, wait_limit)
+    and every position: Int {
+      if is_due(needs, drive.tape, position, now, wait_limit) {
+        if position >= drive.head {
+          drive.head <= spot.position <= position
+        } else {
+          spot.position >= drive.head or spot.position <= position
+        }
       }
     }
-  }
 }
 
 // **The waiting limit.** While an overdue request wants a piece of the tape, the read isn't solely
@@ -85,14 +110,17 @@ pub spec fn serves_overdue(
 }
 
 // Returns the next spot in the drive's sweep, or none if nobody wants anything from its tape.
-pub fn next_read(needs: [Need], drive: Drive) -> Spot? {
-  claim if result is some(spot) { is_next_in_sweep(needs, drive, spot) }
+pub fn next_read(needs: [Need], drive: Drive, now: MonotonicTime, wait_limit: Duration) -> Spot? {
+  claim if result is some(spot) { is_next_in_sweep(needs, drive, spot, now, wait_limit) }
+  claim if result is some(spot) { serves_overdue(needs, spot, now, wait_limit) }
   claim if result is none {
     every need in needs { drive.tape != need.run.tape }
   }
 
   tape = try drive.tape
-  position = first_needed(needs, tape, drive.head) else first_needed(needs, tape, 0)
+  overdue = needs.filter(need => need.run.tape == tape and is_overdue(need.ticket, now, wait_limit))
+  due: [Need] = if overdue.is_empty() { needs } else { overdue }
+  position = first_needed(due, tape, drive.head) else first_needed(due, tape, 0)
   Spot { tape, position: try position }
 }
 

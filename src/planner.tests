@@ -15,12 +15,35 @@ fn mount_at(time: Duration, needs: [Need], drives: [Drive], full: [DriveId] = []
   next_mount(needs, drives, full, MonotonicTime.distant_past() + time, 10m)
 }
 
+fn read_at(time: Duration, needs: [Need], drive: Drive) -> Spot? {
+  next_read(needs, drive, MonotonicTime.distant_past() + time, 10m)
+}
+
 test "a sweep goes forward from the head, and then starts again" {
   needs = [need(1, 7, start: 50), need(2, 7, start: 10, count: 5), need(3, 8, start: 20)]
   (head, position) = each((0, 10), (12, 12), (15, 50), (50, 50), (51, 10))
-  expect next_read(needs, Drive { tape: 7, head }) == Spot { tape: 7, position }
-  expect next_read(needs, Drive { tape: 9, head }) is none
-  expect next_read(needs, Drive {}) is none
+  expect read_at(9m, needs, Drive { tape: 7, head }) == Spot { tape: 7, position }
+  expect read_at(9m, needs, Drive { tape: 9, head }) is none
+  expect read_at(9m, needs, Drive {}) is none
+}
+
+test "a sweep is for overdue requests' pieces alone, from just after the limit" {
+  needs = [
+    need(1, 7, start: 50),
+    need(2, 7, start: 10),
+    need(9, 7, count: 99),
+    need(9, 8, count: 9),
+  ]
+  (time, head, position) = each(
+    (11m, 5, 5),
+    (11m + 1us, 5, 50),
+    (11m + 1us, 51, 50),
+    (13m, 5, 10),
+    (13m, 51, 10),
+    (24h * 36_500, 51, 51),
+  )
+  expect read_at(time, needs, Drive { tape: 7, head }) == Spot { tape: 7, position }
+  expect read_at(time, needs, Drive { tape: 8, head: 3 }) == Spot { tape: 8, position: 3 }
 }
 
 test "the tape that most requests want is mounted first" {
