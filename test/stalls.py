@@ -1,0 +1,74 @@
+#!/usr/bin/env python3
+"""Tries who is dropped as stalled, and who isn't, with real sockets and their buffers."""
+import contextlib
+import socket
+import threading
+import time
+import unittest
+
+from wire import Caller, file_at, serving
+
+MIB = 1 << 20
+
+
+class Stalls(unittest.TestCase):
+    def test_requests_in_mid_download_hold_up_no_acknowledgment(self):
+        big = file_at("big", 1, 0, 40, MIB)
+        big["size"] *= 2
+        big["first_copy"].append({"tape": 2, "start": 0, "pieces": 40})
+        small = [file_at(f"s{i}", 1, 40 + i, 1, 10) for i in range(8)]
+        flags = "--ack-timeout 3s --mount-time 500ms --read-time 5ms"
+        with serving(flags, [big] + small, MIB) as server, Caller(server, 7.5e6) as caller:
+            caller.send("GET big\n")
+            pieces, endings = [], []
+            while len(endings) < 9:
+                match caller.hear():
+                    case ["PIECE", name, number, _]:
+                        pieces.append((name, number))
+                        caller.send(f"ACK {name} {number}\n")
+                        if len(pieces) == 20:
+                            caller.send("".join(f"GET s{i}\n" for i in range(8)))
+                    case ["ACCEPTED", *_]:
+                        pass
+                    case words:
+                        self.assertEqual(words[0], "DONE")
+                        endings.append(words[1])
+        self.assertEqual(sorted(endings), ["big"] + [f"s{i}" for i in range(8)])
+        self.assertEqual((len(pieces), len(set(pieces))), (88, 88))
+
+    def test_other_lines_buy_no_time(self):
+        # The second caller sends them as fast as the server will take them.
+        for count, pause, latest in [(1, 0.001, 1.5), (1000, 0, 3)]:
+            with self.subTest(count=count):
+                self.assertTrue(0.9 < time_to_stall(count, pause) < latest)
+
+
+def time_to_stall(count, pause):
+    """Returns how long after its first piece a caller who sends other lines hears STALLED."""
+    files = [file_at("a", 1, 0, 10), file_at("v", 1, 10, 1)]
+    with serving("--ack-timeout 1s --mount-time 0s", files) as server, Caller(server) as caller:
+
+        def flood():
+            with contextlib.suppress(OSError):
+                while True:
+                    caller.send("LIST\nGET a\nACK a 9\n" * count)
+                    time.sleep(pause)
+
+        caller.send("GET a\n")
+        while caller.hear()[0] != "PIECE":
+            pass
+        start = time.monotonic()
+        flooder = threading.Thread(target=flood)
+        flooder.start()
+        heard = b""
+        while b"STALLED a\n" not in heard and time.monotonic() - start < 10:
+            heard = heard[-10:] + caller.input.read1(MIB)
+        elapsed = time.monotonic() - start
+        caller.socket.shutdown(socket.SHUT_RDWR)
+        server.kill()
+        flooder.join()
+        return elapsed
+
+
+if __name__ == "__main__":
+    unittest.main()
