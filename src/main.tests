@@ -700,3 +700,87 @@ test "a drive winds back for an overdue piece once no other lies ahead" with sce
     pieces_of_a_at(4, times_from_4),
   ]
 }
+
+// ## Acknowledging in time
+
+// File a has three pieces, and f0 to f3 are too far along their tape ever to come. The listing is
+// more than the network holds, so a caller who doesn't read it keeps the server waiting.
+fn long_catalog() -> Text {
+  names = ["f0", "f1", "f2", "f3"].map(name => Text(name))
+    + List.filled_by(400, i => "{i}".pad_start(200, 'x'))
+  var files: List<(Str, Int, Int, Int)> = [("a", 1, 0, 3)]
+  for i, name in names { files.push((name, 2, 100_000_000 + i, 1)) }
+  catalog_of(files)
+}
+
+// Leaves out estimates, and all of a listing but its END.
+fn next_line(edit connection: listener.Connection) -> Text {
+  loop {
+    line = connection.read_line(512).utf8_lossy()
+    match line.words().list() {
+      ["WAIT" | "FILE", ..] => continue
+      ["PIECE", _, _, size] => _ = connection.read_exact(size.to_int() else panic("not a size"))
+      else => {}
+    }
+
+    return line
+  }
+}
+
+fn with_caller<E>(flags: Str, listing: Str, talk: fn(edit listener.Connection) fails E) {
+  with_server(flags, listing, () => {
+    {
+      socket = net.connect("127.0.0.1", scenarios.port)
+      var connection = listener.wrap_outgoing(socket.id(), 5m)
+      talk(edit connection)
+    } catch _ {
+      panic("the connection broke")
+    }
+  })
+}
+
+type FarFile = Int where 0 <= it <= 3
+type Chatter = list | get_again | typo | bad_ack | get(FarFile) | cancel(FarFile)
+type Chatters = List<Chatter> where it.size <= 12
+
+// Returns the line, and the reply that it has if every line is dealt with in its turn.
+fn Chatter.exchange(self, edit open: Set<Int>) -> (Text, Text) {
+  match self {
+    :list => ("LIST", "END")
+    :get_again => ("GET a", "REFUSED a already-requested")
+    :typo => ("GET typo", "REFUSED typo no-such-file")
+    :bad_ack => ("ACK a 9", "REFUSED a not-offered")
+    :get(n) => (
+      "GET f{n}",
+      if open.add(n) { "ACCEPTED f{n} 4 1 4" } else { "REFUSED f{n} already-requested" },
+    )
+    :cancel(n) => (
+      "CANCEL f{n}",
+      if open.swap_remove(n) { "CANCELED f{n}" } else { "REFUSED f{n} not-requested" },
+    )
+  }
+}
+
+test "an acknowledgment counts whatever came before it, while the server waits to write" (
+  before: Chatters,
+  between: Chatters,
+  cancels: Bool,
+) with scenarios {
+  (last, ending) = if cancels { ("CANCEL a", "CANCELED a") } else { ("ACK a 2", "DONE a") }
+  var open = Set<Int>(), exchanges = List<(Text, Text)>()
+  for chatter in [Chatter.list] + before { exchanges.push(chatter.exchange(edit open)) }
+  exchanges.push(("ACK a 1\nACK a 0", ""))
+  for chatter in between { exchanges.push(chatter.exchange(edit open)) }
+
+  exchanges.push((last, ending))
+  with_caller("", long_catalog(), connection => {
+    connection.send("GET a\n")
+    while next_line(edit connection) != "PIECE a 2 4" {}
+    connection.send(exchanges.map(((line, _)) => "{line}\n").join(""))
+    connection.flush()
+    wait(45s)
+    for (_, reply) in exchanges {
+      if reply != "" { expect next_line(edit connection) == reply }
+    }
+  })
+}
