@@ -1,0 +1,115 @@
+// What a connection has yet to write. It's turned into bytes a little at a time, so that a piece or
+// a listing is never copied whole.
+import ./catalog { Catalog }
+import ./protocol { Notice }
+import ./staging { Contents }
+
+const buffer_size = 64 << 10
+const max_replies = 256
+
+type Message = line(Text) | piece(name: Text, number: Size, contents: Contents) | listing
+
+// What's left of the message that has been begun.
+type Rest = contents(Contents, from: Size) | files(from: Size)
+
+pub type Outgoing {
+  catalog: Frozen<Catalog>,
+  messages: Deque<Message> = Deque(),
+  line_count: Size = 0,
+  has_listing: Bool = false,
+  rest: Rest? = none,
+  buffer: List<u8> = [],
+  written: Size = 0,
+}
+
+pub fn Outgoing.new(take catalog: Frozen<Catalog>) -> Outgoing { Outgoing { catalog } }
+
+pub fn Outgoing.is_empty(self) -> Bool {
+  @buffer.is_empty() and @rest is none and @messages.is_empty()
+}
+
+// Commands wait for this. So a piece is never behind more than one listing, and a request that
+// follows a long listing gets no piece that would time out behind it.
+pub fn Outgoing.has_room_for_reply(self) -> Bool { not @has_listing and @line_count < max_replies }
+
+// ## Queuing
+
+pub fn Outgoing.add_line(edit self, take line: Text) {
+  @messages.push_back(:line(line))
+  @line_count += 1
+}
+
+pub fn Outgoing.add_notice(edit self, take notice: Notice) {
+  match take notice {
+    :piece(name, number, contents) => @messages.push_back(:piece(name, number, contents))
+    other => @add_line(other.line())
+  }
+}
+
+pub fn Outgoing.add_listing(edit self) {
+  require @has_room_for_reply()
+
+  @messages.push_back(:listing)
+  @has_listing = true
+}
+
+// This method and the next two leave out a piece that has been begun.
+pub fn Outgoing.has_piece(self, name: Str, number: Size) -> Bool {
+  @messages.any(message => message is :piece(of, n, _) and n == number and of == name)
+}
+
+pub fn Outgoing.drop_pieces_of(edit self, name: Str) {
+  @messages.retain(message => not (message is :piece(of, _, _) and of == name))
+}
+
+pub fn Outgoing.drop_pieces(edit self) { @messages.retain(message => message is not :piece(..)) }
+
+// ## Writing
+
+// Adds a little to the bytes that are to be written. Returns false if there's nothing to add, or
+// they have to be written first.
+pub fn Outgoing.prepare(edit self) -> Bool {
+  if @written > 0 or @buffer.size >= buffer_size { return false }
+  match @rest.take() {
+    some(:contents(contents, from)) => {
+      end = min(from + buffer_size, contents.size)
+      @buffer.extend(contents.value[from..end])
+      if end < contents.size { @rest = :contents(contents, end) }
+    }
+    some(:files(from)) => if @catalog.files.get(from) is some(file) {
+      @buffer.extend("FILE {file.name} {file.size} {file.piece_count}\n")
+      @rest = :files(from + 1)
+    } else {
+      @buffer.extend("END\n")
+      @has_listing = false
+    }
+    none => @begin(@messages.pop_front() else return false)
+  }
+
+  true
+}
+
+fn Outgoing.begin(edit self, take message: Message) {
+  match take message {
+    :line(line) => {
+      @buffer.extend("{line}\n")
+      @line_count -= 1
+    }
+    :piece(name, number, contents) => {
+      @buffer.extend("{Notice.piece(name, number, contents).line()}\n")
+      @rest = :contents(contents, 0)
+    }
+    :listing => @rest = :files(0)
+  }
+}
+
+pub fn Outgoing.unwritten(self) -> [u8] { @buffer[@written..] }
+
+pub fn Outgoing.mark_written(edit self, count: Size) {
+  require count <= @buffer.size - @written
+
+  @written += count
+  if @written < @buffer.size { return }
+  @buffer.clear()
+  @written = 0
+}
