@@ -1,7 +1,10 @@
 # Notes
 
 ## Open questions
-None.
+- **May a caller have any number of commands unanswered?** The ticket says that an acknowledgment counts
+  whatever commands came before it, and gives no limit. With none, a caller who sent commands and read
+  no replies could use up the server's memory. So a connection reads ahead by up to 4 MiB of lines,
+  such as 700,000 `LIST`s. An acknowledgment that's behind more than that hasn't yet reached the server.
 
 ## Rules that must always hold
 1. I get every piece that I chose exactly once, with the right bytes, or I'm told that it's lost.
@@ -35,6 +38,10 @@ None.
   the piece. The sweep then goes on from where the head is, and what it passed over comes later.
 - A caller who acknowledges every piece in time isn't stalled, however slow. It can slow its drive
   to `--staging` pieces for each `--ack-timeout`.
+- Replies come in the order of their commands, apart from those that the drives or a stall cause. A
+  command after a `LIST` waits for the listing to be sent, unless it's for a file that's requested
+  already. Then it takes effect at once, and only its reply waits.
+- An `ACK` for a piece that's queued and hasn't begun to be sent takes effect once it has.
 - A piece's timeout starts when it's queued, so it includes the time to send the pieces before it.
   A slow overdue download holds up everyone's mounts, so there has to be a least speed.
 - The contents are made up from the file's name and the piece's number.

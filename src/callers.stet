@@ -245,22 +245,17 @@ pub fn Callers.has_notices(self, caller: CallerId) -> Bool {
   not @rows.at(caller).outbox.is_empty()
 }
 
-// Stops after one piece, so that a connection has no more than that outside the staging area.
 pub fn Callers.take_notices(edit self, caller: CallerId) -> List<Notice> {
   // Each notice comes out once, in its turn.
-  claim result + @outbox(caller) == (old self).outbox(caller)
-  claim result.size > 0 or @outbox(caller).size == 0
+  claim result == (old self).outbox(caller) and @outbox(caller).size == 0
   claim @has_same_requests(old self), @has_told_only(old self, caller)
 
-  edit outbox = @rows.at_to_edit(caller).outbox
-  last = outbox.find_where(notice => notice is :piece(..)) else outbox.size - 1
-  later = outbox.split_off(last + 1)
-  replace(edit outbox, later)
+  replace(edit @rows.at_to_edit(caller).outbox, [])
 }
 
 // The other kinds of notice come only from the methods below, which keep count of them.
 pub fn Callers.tell(edit self, edit tx: Tx, caller: CallerId, take notice: Notice) {
-  proved require notice is :estimate(..) | :canceled(_) | :stalled(_) | :refused(..)
+  proved require notice is :estimate(..) | :canceled(_) | :stalled(_)
   claim @has_same_requests(old self), @has_told(old self, caller, [old notice])
 
   @queue(edit tx, caller, notice)

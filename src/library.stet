@@ -151,14 +151,14 @@ pub fn Library.has_requests(self, caller: CallerId) -> Bool {
   not @callers.requests(caller).is_empty()
 }
 
+pub fn Library.has_request_for(self, caller: CallerId, name: Str) -> Bool {
+  @catalog.find(name) is some(file) and @callers.find_request(caller, file) is not none
+}
+
 pub fn Library.has_notices(self, caller: CallerId) -> Bool { @callers.has_notices(caller) }
 
 pub fn Library.take_notices(edit self, caller: CallerId) -> List<Notice> {
   @callers.take_notices(caller)
-}
-
-pub fn Library.refuse(edit self, edit tx: Tx, caller: CallerId, name: Str, reason: Refusal) {
-  @callers.tell(edit tx, caller, :refused(name, reason))
 }
 
 // ## Requests

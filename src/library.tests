@@ -99,9 +99,7 @@ fn Bench.run(edit self, drive: DriveId = 0) -> Text {
 }
 
 fn Bench.heard(edit self, caller: CallerId) -> Text {
-  var notices = List<Notice>()
-  while @library.has_notices(caller) { notices.append(@library.take_notices(caller)) }
-  notices.map(notice => notice.line()).join(", ")
+  @library.take_notices(caller).map(notice => notice.line()).join(", ")
 }
 
 test "pieces come in the tapes' order, and a request ends at its last acknowledgment" {
@@ -324,11 +322,11 @@ test "an estimate counts the rest of a read, and the rewinding in a mount" {
   expect bench.heard(2) == "ACCEPTED sea 1 1 1, WAIT sea {seconds}"
 }
 
-test "a connection takes one piece at a time" {
+test "a connection takes all its notices at once" {
   var bench = Bench()
   bench.get(1, "ice")
   _ = bench.run()
-  for size in [2, 1, 1, 0] { expect bench.library.take_notices(1).size == size }
+  for size in [4, 0] { expect bench.library.take_notices(1).size == size }
 }
 
 test "a caller can be disconnected twice" {

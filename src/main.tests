@@ -784,3 +784,88 @@ test "an acknowledgment counts whatever came before it, while the server waits t
     }
   })
 }
+
+test "the commands before a bad line or the end of the input are still answered" with scenarios {
+  is_bad = each(true, false)
+  with_caller("", long_catalog(), connection => {
+    connection.send("LIST\nLIST\nGET f0\n" + if is_bad { "what\nLIST\n" } else { "" })
+    connection.flush()
+    if not is_bad { Net.shutdown(connection.socket) }
+    wait(5s)
+    for line in ["END", "END", "ACCEPTED f0 4 1 4"] { expect next_line(edit connection) == line }
+    if is_bad { expect next_line(edit connection) == "BYE bad-command" }
+    expect next_line(edit connection) fails :closed
+  })
+}
+
+test "a request that follows a listing gets no piece that would time out behind it" with scenarios {
+  with_caller("", long_catalog(), connection => {
+    connection.send("LIST\nGET a 0\n")
+    connection.flush()
+    wait(50s)
+    for line in ["END", "ACCEPTED a 12 3 4", "PIECE a 0 4"] {
+      expect next_line(edit connection) == line
+    }
+
+    connection.send("ACK a 0\n")
+    expect next_line(edit connection) == "DONE a"
+  })
+}
+
+test "a caller who reads nothing for a minute is cut off" with scenarios {
+  with_caller("", long_catalog(), connection => {
+    connection.send("LIST\n")
+    connection.flush()
+    wait(61s)
+    expect next_line(edit connection) fails :aborted
+  })
+}
+
+// The network holds less than one of these pieces.
+const large_pieces = catalog_of([("a", 1, 0, 20)], piece_size: 200_000)
+
+test "a caller who acknowledges pieces that it hasn't read frees no slots" with scenarios {
+  with_caller("--staging 4", large_pieces, connection => {
+    connection.send("GET a\n")
+    for number in 0..20 {
+      connection.flush()
+      wait(if number == 0 { 6s } else { 1s })
+      connection.send("ACK a {number}\n")
+    }
+
+    // Only piece 0 had been begun, so piece 4 was the last to be read.
+    var heard = List<Text>()
+    while heard.last() != "REFUSED a not-offered" { heard.push(next_line(edit connection)) }
+    expect heard.count(line => line.starts_with("PIECE")) == 5
+  })
+}
+
+test "a canceled request's unsent pieces are taken back" with scenarios {
+  with_caller("", large_pieces, connection => {
+    connection.send("GET a\n")
+    connection.flush()
+    wait(10s)
+    connection.send("CANCEL a\n")
+    connection.flush()
+    wait(1s)
+    for line in ["ACCEPTED a 4000000 20 200000", "PIECE a 0 200000", "CANCELED a"] {
+      expect next_line(edit connection) == line
+    }
+  })
+}
+
+test "a shutdown lets a piece that has been begun finish" with scenarios {
+  with_caller("", large_pieces, connection => {
+    connection.send("GET a\n")
+    connection.flush()
+    wait(10s)
+    heard = tasks.all(
+      () => {
+        _ = tasks.sleep(1s)
+        List.filled_by(3, _ => next_line(edit connection))
+      },
+      () => send_sigterm(),
+    ).0
+    expect heard == ["ACCEPTED a 4000000 20 200000", "PIECE a 0 200000", "BYE shutdown"]
+  })
+}

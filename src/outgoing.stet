@@ -1,5 +1,5 @@
-// What a connection has yet to write. It's turned into bytes a little at a time, so that a piece or
-// a listing is never copied whole.
+// What a connection has yet to write. It's turned into bytes a little at a time, so that a listing
+// is never held whole, and a large piece is written without a copy.
 import ./catalog { Catalog }
 import ./protocol { Notice }
 import ./staging { Contents }
@@ -47,7 +47,7 @@ pub fn Outgoing.add_notice(edit self, take notice: Notice) {
 }
 
 pub fn Outgoing.add_listing(edit self) {
-  require @has_room_for_reply()
+  require not @has_listing
 
   @messages.push_back(:listing)
   @has_listing = true
@@ -72,9 +72,12 @@ pub fn Outgoing.prepare(edit self) -> Bool {
   if @written > 0 or @buffer.size >= buffer_size { return false }
   match @rest.take() {
     some(:contents(contents, from)) => {
-      end = min(from + buffer_size, contents.size)
-      @buffer.extend(contents.value[from..end])
-      if end < contents.size { @rest = :contents(contents, end) }
+      if contents.size > buffer_size {
+        @rest = :contents(contents, from)
+        return false
+      }
+
+      @buffer.extend(contents.value[from..])
     }
     some(:files(from)) => if @catalog.files.get(from) is some(file) {
       @buffer.extend("FILE {file.name} {file.size} {file.piece_count}\n")
@@ -103,13 +106,24 @@ fn Outgoing.begin(edit self, take message: Message) {
   }
 }
 
-pub fn Outgoing.unwritten(self) -> [u8] { @buffer[@written..] }
+pub fn Outgoing.unwritten(self) -> [u8] {
+  if @buffer.is_empty() and @rest is some(:contents(contents, from)) {
+    contents.value[from..]
+  } else {
+    @buffer[@written..]
+  }
+}
 
 pub fn Outgoing.mark_written(edit self, count: Size) {
-  require count <= @buffer.size - @written
+  require count <= @unwritten().size
 
-  @written += count
-  if @written < @buffer.size { return }
-  @buffer.clear()
-  @written = 0
+  if @buffer.is_empty() and edit @rest is some(:contents(contents, from)) {
+    from += count
+    if from == contents.size { @rest = none }
+  } else if count < @buffer.size - @written {
+    @written += count
+  } else {
+    @buffer.clear()
+    @written = 0
+  }
 }

@@ -285,11 +285,9 @@ fn World.observe(edit self) {
 fn World.hear_notices(edit self) {
   for caller in copy @callers {
     had_stalled = @downloads.any(download => download.caller == caller and @has_stalled(download))
-    while @library.has_notices(caller) {
-      for notice in @library.take_notices(caller) {
-        if notice is :stalled(_) { expect had_stalled }
-        @hear(caller, notice)
-      }
+    for notice in @library.take_notices(caller) {
+      if notice is :stalled(_) { expect had_stalled }
+      @hear(caller, notice)
     }
   }
 }

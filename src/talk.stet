@@ -1,15 +1,28 @@
 // Handles one caller's connection.
+//
+// It never waits to write without reading too, and it deals with all the lines that have arrived.
+// So an acknowledgment counts at once, whatever came before it and whatever is being sent.
 import net
 import shared_state
+import tasks
 import server/listener
 import ./backlog { CallerId }
 import ./callers { notice_queued }
 import ./catalog { Catalog }
 import ./library { Shared }
-import ./protocol { Action }
+import ./outgoing { Outgoing }
+import ./protocol { Action, Command, Notice }
+import ./turns { Turns }
 
 const max_line_size = 512
 const idle_timeout = 60s
+const write_timeout = 60s
+
+// How long a connection may spend on waiting commands before it reads and writes again.
+const time_for_turns = 5ms
+
+// How often a connection that's waiting to write looks at how its caller is getting on.
+const poll_interval = 100ms
 
 pub fn options(catalog: Catalog) -> listener.Options {
   listener.Options {
@@ -23,71 +36,229 @@ pub fn options(catalog: Catalog) -> listener.Options {
 }
 
 // However the connection ends, dropping this withdraws the caller's requests.
-unique type Session { caller: CallerId } cleanup disconnect(caller)
+unique type Presence { caller: CallerId } cleanup disconnect(caller)
 
 fn disconnect(caller: CallerId) {
   library.change((state, tx, now) => state.disconnect(edit tx, caller, now))
 }
 
-pub fn handle_connection(edit connection: listener.Connection, catalog: Catalog) {
-  session = Session { caller: library.change((state, _, _) => state.connect()) }
+// Why no more lines are read.
+type Ending = bad_command | failed(listener.EndReason)
+
+// The network has had no room since then, and was holding that many bytes for the caller.
+data Blockage { since: MonotonicTime, bytes: Int }
+
+type Session {
+  caller: CallerId,
+  outgoing: Outgoing,
+  turns: Turns,
+  turns_end: MonotonicTime = MonotonicTime.distant_past(),
+  blockage: Blockage? = none,
+  ending: Ending? = none,
+}
+
+pub fn handle_connection(edit connection: listener.Connection, catalog: Frozen<Catalog>) {
+  presence = Presence { caller: library.change((state, _, _) => state.connect()) }
+  var session = Session {
+    caller: presence.caller,
+    outgoing: Outgoing(catalog),
+    turns: Turns(catalog),
+  }
+
   loop {
-    send_notices(edit connection, session.caller)
-    line = read_line_or_notice(edit connection, session.caller) else continue
+    session.receive(edit connection)
+    session.send(connection.socket)
+
+    // The commands that came before the end are still answered, and no message is cut short.
+    if session.ending is some(ending) and session.turns.is_empty() {
+      session.outgoing.drop_pieces()
+      if session.outgoing.is_empty() {
+        :failed(reason) = ending else return connection.send("BYE bad-command\n")
+        fail reason
+      }
+    }
+
+    session.wait(edit connection)
+  }
+}
+
+fn Session.wait(self, edit connection: listener.Connection) {
+  if not tasks.yield_now() { fail listener.EndReason.aborted }
+  if @blockage is not none {
+    to_read: List<net.ConnId> = if @is_reading() { [connection.socket] } else { [] }
+    _ = tasks.limit_waits(poll_interval, () => Net.wait_for_any(to_read, [connection.socket]))
+    return
+  }
+
+  if not @outgoing.is_empty() or not @turns.is_empty() { return }
+
+  // A caller who's waiting for a tape has nothing to say, so only the silence after its last
+  // request counts. The listener's own timeout would count from its last line.
+  caller = @caller
+  has_requests = shared_state.read(Shared, state => state.has_requests(caller))
+  timeout = if has_requests { forever } else { idle_timeout }
+  connection.mark_idle()
+  queued = notice_queued.derive(caller)
+  if connection.wait_for_more_input_or(queued, timeout, () => has_notices(caller)) is :timed_out {
+    fail listener.EndReason.idle
+  }
+}
+
+// ## Reading
+
+fn Session.is_reading(self) -> Bool { @ending is none and not @turns.is_full() }
+
+// Deals with every line that has arrived, unless too many are waiting their turn already.
+fn Session.receive(edit self, edit connection: listener.Connection) {
+  @turns_end = Clock.monotonic() + time_for_turns
+  while @is_reading() {
+    {
+      @hear_buffered_lines(edit connection)
+      if not @is_reading() or Net.peek(connection.socket) is :quiet { break }
+      connection.fill_buffer()
+    } catch reason {
+      if reason is :aborted { fail reason }
+      @ending = :failed(reason)
+    }
+  }
+
+  if @ending is none and listener.is_draining() { @ending = :failed(:draining) }
+}
+
+fn Session.hear_buffered_lines(edit self, edit connection: listener.Connection) {
+  while @is_reading() and connection.buffered().has('\n') {
+    line = connection.read_line(max_line_size)
 
     // A bad line closes the connection, since the caller may be speaking some other protocol.
-    command = protocol.parse_command(line) else return connection.send("BYE bad-command\n")
-    match command {
-      :list => send_listing(edit connection, catalog)
-      :about_file(name, action) => act(session.caller, name, action)
+    command = protocol.parse_command(line) else {
+      @ending = :bad_command
+      return
+    }
+
+    if command is :about_file(name, action) and (action is :acknowledge(_) or @is_next(name)) {
+      @act_out_of_turn(line, name, action)
+    } else {
+      @turns.add_command(line, command)
+    }
+
+    @take_turns()
+  }
+
+  part = connection.buffered()
+  if @is_reading() and (part.strip_suffix("\r") else part).size > max_line_size {
+    @ending = :bad_command
+  }
+}
+
+// The file has a request open, and no other command for it is waiting. So a command can be dealt
+// with now and have the answer that it would have in its turn, and a CANCEL is never late.
+fn Session.is_next(self, name: Str) -> Bool {
+  shared_state.read(Shared, state => state.has_request_for(@caller, name))
+    and not @turns.has_command_about(name)
+}
+
+// ## Acting
+
+// Its reply waits its turn. So does the command itself if it can't be answered yet.
+fn Session.act_out_of_turn(edit self, line: [u8], name: Str, action: Action) {
+  @collect_notices()
+  if is_ready(name, action, @outgoing) {
+    notices = act(@caller, name, action)
+    if not (notices is [:refused(..)] and @turns.has_command_about(name)) {
+      for notice in notices {
+        @take_back_pieces(notice)
+        @turns.add_reply(notice.line())
+      }
+
+      return
+    }
+  }
+
+  @turns.add_command(line, :about_file(name, action))
+}
+
+fn Session.take_turns(edit self) {
+  while not @turns.is_empty()
+      and @outgoing.has_room_for_reply()
+      and Clock.monotonic() < @turns_end {
+    @collect_notices()
+    turn = @turns.take_next(
+      command => command is not :about_file(name, action) or is_ready(name, action, @outgoing)
+    )
+    match take turn else return {
+      :reply(line) => @outgoing.add_line(line)
+      :command(:list) => @outgoing.add_listing()
+      :command(:about_file(name, action)) => @queue(act(@caller, name, action))
     }
   }
 }
 
-fn send_notices(edit connection: listener.Connection, caller: CallerId) {
-  if not has_notices(caller) { return }
-  for notice in library.change((state, _, _) => state.take_notices(caller)) {
-    connection.send("{notice.line()}\n")
-    if notice is :piece(_, _, contents) { connection.send(contents) }
+// An acknowledgment waits until its piece has begun to be sent. Otherwise a caller who read nothing
+// could free slot after slot, and have the connection hold any number of pieces.
+fn is_ready(name: Str, action: Action, outgoing: Outgoing) -> Bool {
+  not (action is :acknowledge(number) and outgoing.has_piece(name, number))
+}
+
+// Returns what the caller is to be told.
+fn act(caller: CallerId, name: Str, action: Action) -> List<Notice> {
+  library.change((state, tx, now) => {
+    match action {
+      :get(choice) => state.get(edit tx, caller, name, choice, now)
+      :acknowledge(number) => state.acknowledge(edit tx, caller, name, number, now)
+      :cancel => state.cancel(edit tx, caller, name, now)
+    }
+
+    state.take_notices(caller)
+  }) catch reason {
+    [:refused(name, reason)]
   }
 }
+
+// ## Writing
 
 fn has_notices(caller: CallerId) -> Bool {
   shared_state.read(Shared, state => state.has_notices(caller))
 }
 
-// Returns none if there's a notice to send first.
-fn read_line_or_notice(edit connection: listener.Connection, caller: CallerId) -> List<u8>? {
-  connection.mark_idle()
-  queued = notice_queued.derive(caller)
-
-  // A caller who's waiting for a tape has nothing to say, so only the silence after its last
-  // request counts. The listener's own timeout would count from its last line.
-  if not shared_state.read(Shared, state => state.has_requests(caller))
-      and connection.wait_for_input_or(queued, idle_timeout, () => has_notices(caller))
-        is :timed_out {
-    fail listener.EndReason.idle
-  }
-
-  connection.read_line_or(max_line_size, queued, () => has_notices(caller))
-}
-
-fn act(caller: CallerId, name: Str, action: Action) {
-  library.change((state, tx, now) => match action {
-    :get(choice) => state.get(edit tx, caller, name, choice, now)
-    :acknowledge(number) => state.acknowledge(edit tx, caller, name, number, now)
-    :cancel => state.cancel(edit tx, caller, name, now)
-  }) catch reason {
-    library.change((state, tx, _) => state.refuse(edit tx, caller, name, reason))
+fn Session.collect_notices(edit self) {
+  if has_notices(@caller) {
+    @queue(library.change((state, _, _) => state.take_notices(@caller)))
   }
 }
 
-fn send_listing(edit connection: listener.Connection, catalog: Catalog) {
-  for file in catalog.files {
-    connection.send("FILE {file.name} {file.size} {file.piece_count}\n")
+fn Session.queue(edit self, take notices: List<Notice>) {
+  for notice in take notices {
+    @take_back_pieces(notice)
+    @outgoing.add_notice(notice)
+  }
+}
+
+// A request that has ended early holds no slots, so its unsent pieces mustn't be kept.
+fn Session.take_back_pieces(edit self, notice: Notice) {
+  if notice is :canceled(name) | :stalled(name) { @outgoing.drop_pieces_of(name) }
+}
+
+// Writes as much of one buffer as the network has room for.
+fn Session.send(edit self, socket: net.ConnId) {
+  @collect_notices()
+  @turns_end = Clock.monotonic() + time_for_turns
+  @take_turns()
+  while @outgoing.prepare() { @take_turns() }
+  if @outgoing.unwritten().is_empty() { return }
+
+  :sent(count) = Net.write_some(socket, @outgoing.unwritten()) else fail listener.EndReason.aborted
+  @outgoing.mark_written(count)
+  if @outgoing.unwritten().is_empty() {
+    @blockage = none
+    return
   }
 
-  connection.send("END\n")
+  latest = Blockage { since: Clock.monotonic(), bytes: Net.unacked_bytes(socket) }
+  if count == 0 and @blockage is some(before) and before.bytes <= latest.bytes {
+    if latest.since - before.since >= write_timeout { fail listener.EndReason.aborted }
+  } else {
+    @blockage = latest
+  }
 }
 
 pub fn send_goodbye(socket: net.Conn, reason: listener.EndReason) {
