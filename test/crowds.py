@@ -1,0 +1,85 @@
+#!/usr/bin/env python3
+"""Has crowds of prompt callers download at once. slow/crowds.py does so at the ticket's sizes."""
+import collections
+import selectors
+import socket
+import time
+import unittest
+
+from wire import contents_of, file_at, serving
+
+
+class Member:
+    """A caller who asks for each of the files, and acknowledges every piece on arrival."""
+
+    def __init__(self, server, files):
+        self.socket = socket.create_connection(server.address)
+        self.socket.setsockopt(socket.IPPROTO_TCP, socket.TCP_NODELAY, 1)
+        self.socket.sendall("".join(f"GET {file['name']}\n" for file in files).encode())
+        self.unread = b""
+        self.missing = {file["name"].encode(): (1 << file["size"] // 4) - 1 for file in files}
+
+    def receive(self, pieces, endings):
+        """`pieces` has each piece's file, bit, bytes and acknowledgment, by its line."""
+        arrived = self.socket.recv(1 << 20)
+        assert arrived, "the server closed the connection"
+        data, at, acks = self.unread + arrived, 0, []
+        while end := data.find(b"\n", at) + 1:
+            if piece := pieces.get(data[at:end]):
+                if len(data) < end + 4:
+                    break
+                name, bit, contents, ack = piece
+                assert self.missing[name] & bit and data[end : end + 4] == contents
+                self.missing[name] ^= bit
+                acks.append(ack)
+                end += 4
+            elif (words := data[at:end].split())[0] not in (b"ACCEPTED", b"WAIT"):
+                endings[words[0].decode()] += 1
+                assert words[0] != b"DONE" or not self.missing[words[1]]
+            at = end
+        self.unread = data[at:]
+        self.socket.sendall(b"".join(acks))
+
+
+def download(flags, files, count, limit):
+    """Returns how long the crowd took. Fails unless each request is done within the limit."""
+    pieces = {
+        f"PIECE {name} {n} 4\n".encode(): (
+            name.encode(), 1 << n, contents_of(name, n, 4), f"ACK {name} {n}\n".encode()
+        )
+        for name, size in ((file["name"], file["size"]) for file in files)
+        for n in range(size // 4)
+    }
+    endings = collections.Counter()
+    with serving(flags, files) as server, selectors.DefaultSelector() as selector:
+        start = time.monotonic()
+        crowd = [Member(server, files) for _ in range(count)]
+        for member in crowd:
+            selector.register(member.socket, selectors.EVENT_READ, member)
+        try:
+            while endings.total() < count * len(files) and time.monotonic() - start < limit:
+                for key, _ in selector.select(1):
+                    key.data.receive(pieces, endings)
+        finally:
+            for member in crowd:
+                member.socket.close()
+        elapsed = time.monotonic() - start
+    print(f"{count} callers with '{flags}' took {elapsed:.1f} s", flush=True)
+    assert endings == {"DONE": count * len(files)}, endings
+    return elapsed
+
+
+def compare_staging(flags, pieces, count, slack):
+    files = [file_at(f"f{tape}", tape, 0, pieces) for tape in range(16)]
+    usual = download(f"--drives 16 --staging 8 {flags}", files, count, 300)
+    download(f"--drives 16 --staging 256 {flags}", files, count, 2 * usual + slack)
+
+
+# The slack is for other scripts that start or stop between the two runs.
+class Crowds(unittest.TestCase):
+    def test_a_large_staging_area_is_about_as_fast(self):
+        compare_staging("--mount-time 1s --read-time 2ms --ack-timeout 10s", 300, 100, slack=5)
+
+
+if __name__ == "__main__":
+    unittest.main()
