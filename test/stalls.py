@@ -1,6 +1,7 @@
 #!/usr/bin/env python3
 """Tries who is dropped as stalled, and who isn't, with real sockets and their buffers."""
 import contextlib
+import signal
 import socket
 import threading
 import time
@@ -36,11 +37,36 @@ class Stalls(unittest.TestCase):
         self.assertEqual(sorted(endings), ["big"] + [f"s{i}" for i in range(8)])
         self.assertEqual((len(pieces), len(set(pieces))), (88, 88))
 
+    def test_the_time_that_the_server_is_stopped_is_not_the_callers(self):
+        # It's stopped with acknowledgments to read, and with more pieces than the network holds.
+        flags = "--ack-timeout 2s --mount-time 0s --read-time 0s --staging 64"
+        with serving(flags, [file_at("a", 1, 0, 100, MIB)], MIB) as server, Caller(server) as caller:
+            caller.send("GET a\n")
+            time.sleep(0.3)
+            server.send_signal(signal.SIGSTOP)
+            threading.Timer(3, server.send_signal, [signal.SIGCONT]).start()
+            self.assertEqual(download(caller), ["DONE", "a"])
+
+    def test_a_caller_below_the_least_speed_is_still_dropped(self):
+        flags = "--ack-timeout 2s --mount-time 0s --read-time 0s --staging 64"
+        files = [file_at("a", 1, 0, 64, MIB)]
+        with serving(flags, files, MIB) as server, Caller(server, 20e6) as caller:
+            caller.send("GET a\n")
+            self.assertEqual(download(caller), ["STALLED", "a"])
+
     def test_other_lines_buy_no_time(self):
         # The second caller sends them as fast as the server will take them.
         for count, pause, latest in [(1, 0.001, 1.5), (1000, 0, 3)]:
             with self.subTest(count=count):
                 self.assertTrue(0.9 < time_to_stall(count, pause) < latest)
+
+
+def download(caller):
+    """Acknowledges each piece on arrival, and returns the words that end the request."""
+    while (words := caller.hear())[0] in ("ACCEPTED", "PIECE"):
+        if words[0] == "PIECE":
+            caller.send(f"ACK {words[1]} {words[2]}\n")
+    return words
 
 
 def time_to_stall(count, pause):
