@@ -869,3 +869,68 @@ test "a shutdown lets a piece that has been begun finish" with scenarios {
     expect heard == ["ACCEPTED a 4000000 20 200000", "PIECE a 0 200000", "BYE shutdown"]
   })
 }
+
+type Millis = Int where 0 <= it <= 3_000
+type Holdups = List<(Millis, Millis)> where it.size <= 4
+
+// Acknowledges each piece but one, a moment after it arrives. Returns the line that ends the
+// request.
+fn download_all_but(skipped: Int?, at: Duration) -> Text {
+  _ = tasks.sleep(at)
+  socket = net.connect("127.0.0.1", scenarios.port)
+  var connection = listener.wrap_outgoing(socket.id(), 5m)
+  connection.send("GET a\n")
+  loop {
+    line = next_line(edit connection)
+    match line.words().list() {
+      ["ACCEPTED", ..] => {}
+      ["PIECE", _, number, _] => if number.to_int() != skipped {
+        _ = tasks.sleep(50ms)
+        connection.send("ACK a {number}\n")
+        connection.flush()
+      }
+      else => return line
+    }
+  }
+}
+
+test "however the server is held up, it drops just the callers who are late" (
+  holdups: Holdups,
+  has_large_pieces: Bool,
+) with scenarios {
+  listing = catalog_of([("a", 1, 0, 20)], piece_size: if has_large_pieces { 100_000 } else { 4 })
+  with_server("--ack-timeout 1s --mount-time 0s --read-time 10ms", listing, () => {
+    (endings, _) = tasks.all(
+      () => tasks.map_index(3, i => download_all_but(if i == 2 { 9 } else { none }, 100ms * i)),
+      () => for (gap, length) in holdups {
+        _ = tasks.sleep(100us * gap)
+        scenarios.main_host().pause(1s + 1ms * length)
+        _ = tasks.sleep(1s + 1ms * length)
+      },
+    ) catch e {
+      panic("{e}")
+    }
+
+    expect endings == ["DONE a", "DONE a", "STALLED a"]
+  })
+}
+
+test "a piece's timeout runs while the caller is slow to read what's before it" with scenarios {
+  with_caller("", long_catalog(), connection => {
+    connection.send("GET a\nLIST\n")
+    connection.flush()
+    wait(each(36s, 50s))
+    for line in ["ACCEPTED a 12 3 4", "END", "STALLED a"] {
+      expect next_line(edit connection) == line
+    }
+  })
+}
+
+test "half a line doesn't put off a stall" with scenarios {
+  with_server(() => {
+    _ = send("a", "GET ice\n")
+    expect receive_after(20s, "a") == ice_pieces
+    _ = send("a", "ACK ice")
+    expect receive_after(15s, "a") == "STALLED ice\n"
+  })
+}
