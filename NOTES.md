@@ -29,6 +29,8 @@
     once I've acknowledged everything.
 13. While my request is overdue, a drive that has a tape that I'm waiting for begins no read solely
     for requests that aren't overdue.
+14. If I acknowledge every piece in time, I'm never dropped, however busy the server is. If I don't, I
+    still am, and sending other lines buys me no time.
 
 ## Other rules that a user would notice
 - Drives stand idle for an overdue request. While the oldest request is overdue and has pieces
@@ -42,8 +44,11 @@
   command after a `LIST` waits for the listing to be sent, unless it's for a file that's requested
   already. Then it takes effect at once, and only its reply waits.
 - An `ACK` for a piece that's queued and hasn't begun to be sent takes effect once it has.
-- A piece's timeout starts when it's queued, so it includes the time to send the pieces before it.
-  A slow overdue download holds up everyone's mounts, so there has to be a least speed.
+- A piece's timeout starts when it's queued, so it includes the caller's time to read the pieces or the
+  listing before it. A slow overdue download holds up everyone's mounts, so there has to be a least
+  speed. It leaves out any time for which the piece was unsent while the caller had read all that it
+  had been sent. If the server can't tell, the time is left out.
+- An acknowledgment that's late still counts if it arrives before a busy server has looked.
 - The contents are made up from the file's name and the piece's number.
 - Anyone who can connect may download.
 - A request's age counts from its GET. It stops holding up mounts once its pieces have all been read.

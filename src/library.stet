@@ -87,7 +87,7 @@ pub type Library {
   }
 
   // A notice stays in its outbox until it's taken, or its request ends early.
-  claim every pub method except [take_notices, cancel, disconnect, drop_stalled_callers] {
+  claim every pub method except [take_notices, cancel, disconnect, drop_if_stalled] {
     @callers.has_kept_notices(old @callers)
   }
 
@@ -97,7 +97,7 @@ pub type Library {
     acknowledge,
     cancel,
     disconnect,
-    drop_stalled_callers,
+    drop_if_stalled,
     finish_mount,
     finish_read,
     dispatch,
@@ -313,23 +313,35 @@ pub fn Library.cancel(edit self, edit tx: Tx, caller: CallerId, name: Str, now: 
 }
 
 // Ends all of a stalled caller's requests, or each in its turn would hold a drive for the timeout.
-pub fn Library.drop_stalled_callers(edit self, edit tx: Tx, now: MonotonicTime) {
+// `as_of` is the caller's own time: it leaves out the server's delay, and every acknowledgment that
+// had arrived by then has been dealt with.
+pub fn Library.drop_if_stalled(
+  edit self,
+  edit tx: Tx,
+  caller: CallerId,
+  as_of: MonotonicTime,
+  now: MonotonicTime,
+) {
   claim @has_dispatched(old @drives, now)
 
-  // Afterward, every piece that has been staged for twice the timeout is gone.
-  claim every slot in @staging.slots { now - slot.read_at < @staging.ack_timeout * 2 }
+  // **Stalls.** The caller is left with no piece that's past the timeout. It loses its requests
+  // only if it had one, and nobody else loses any.
+  claim every ticket: Ticket {
+    ticket.caller != caller or not @staging.has_stalled(ticket, as_of)
+  }
 
-  // **Stalls.** Nobody is left with a piece that's past the timeout, and only callers who had one
-  // lose a request.
-  claim every ticket: Ticket { not @staging.has_stalled(ticket, now) }
-  claim has_dropped_only_stalled(@callers, old @callers, old @staging, now)
+  claim @staging.has_no_new_holds(old @staging)
+  claim has_dropped_only_stalled(@callers, old @callers, old @staging, as_of)
+  claim every ticket: Ticket {
+    ticket.caller == caller or identical(@callers.request(ticket), (old @callers).request(ticket))
+  }
 
-  while @staging.find_stalled(now) is some(ticket) {
+  while @staging.find_stalled(caller, as_of) is some(ticket) {
     invariant @staging.has_no_new_holds(old @staging)
-    invariant has_dropped_only_stalled(@callers, old @callers, old @staging, now)
+    invariant has_dropped_only_stalled(@callers, old @callers, old @staging, as_of)
 
     for request in @withdraw_all(ticket.caller) {
-      @callers.tell(edit tx, ticket.caller, :stalled(@catalog.files[request.file].name))
+      @callers.tell(edit tx, caller, :stalled(@catalog.files[request.file].name))
     }
   }
 
@@ -350,8 +362,12 @@ spec fn has_dropped_only_stalled(
   }
 }
 
-pub fn Library.time_to_next_stall(self, now: MonotonicTime) -> Duration {
-  @staging.time_to_next_stall(now)
+pub fn Library.oldest_offer(self, caller: CallerId) -> MonotonicTime? {
+  @staging.oldest_offer(caller)
+}
+
+pub fn Library.offered_at(self, caller: CallerId, name: Str, number: Size) -> MonotonicTime? {
+  @staging.offered_at(caller, Piece { file: try @catalog.find(name), number })
 }
 
 // Ends all of a caller's requests in one pass over the backlog, and returns them.

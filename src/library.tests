@@ -68,7 +68,7 @@ fn Bench.acknowledge(edit self, caller: CallerId, name: Str, number: Size) {
 
 fn Bench.wait(edit self, time: Duration) {
   @now += time
-  @library.drop_stalled_callers(edit @tx, @now)
+  for caller in 1..=3 { @library.drop_if_stalled(edit @tx, caller, @now, @now) }
 }
 
 // Finishes the drive's job, and returns "mount TAPE" or "TAPE:POSITION".
@@ -188,6 +188,19 @@ test "a stalled caller loses all its requests, and those who share its reads car
   bench.wait(1s)
   expect bench.run() == "1:11"
   expect bench.heard(1) == "ACCEPTED ice 3 3 1, ACCEPTED sea 1 1 1, STALLED ice, STALLED sea"
+}
+
+test "a caller is judged alone, and by its own time" {
+  var bench = Bench()
+  for caller in [1, 2] { bench.get(caller, "sea") }
+  _ = bench.run()
+  read_at = bench.now
+  bench.now += 1h
+  bench.library.drop_if_stalled(edit bench.tx, 1, read_at + 30s - 1us, bench.now)
+  bench.library.drop_if_stalled(edit bench.tx, 2, read_at + 30s, bench.now)
+  bench.acknowledge(1, "sea", 0)
+  expect bench.heard(1) == "ACCEPTED sea 1 1 1, PIECE sea 0 1, DONE sea"
+  expect bench.heard(2) == "ACCEPTED sea 1 1 1, STALLED sea"
 }
 
 test "a stalled caller doesn't hold up a tape that another drive could read" {

@@ -63,7 +63,7 @@ fn main() {
       address.port,
       talk.options(catalog),
       port => Console.line("listening on {address.line_with_port(port)}"),
-      connection => talk.handle_connection(edit connection, catalog),
+      connection => talk.handle_connection(edit connection, catalog, policy.ack_timeout),
       talk.send_goodbye,
       background: () => workers.run(catalog, policy, speeds),
     )

@@ -7,7 +7,10 @@ import ./staging { Contents }
 const buffer_size = 64 << 10
 const max_replies = 256
 
-type Message = line(Text) | piece(name: Text, number: Size, contents: Contents) | listing
+// `queued_at` may be that of an earlier piece that came with it.
+pub data Parcel { name: Text, number: Size, contents: Contents, queued_at: MonotonicTime }
+
+type Message = line(Text) | piece(Parcel) | listing
 
 // What's left of the message that has been begun.
 type Rest = contents(Contents, from: Size) | files(from: Size)
@@ -20,6 +23,8 @@ pub type Outgoing {
   rest: Rest? = none,
   buffer: List<u8> = [],
   written: Size = 0,
+  // When the first piece that has been begun, and not all written, was queued.
+  begun_queued_at: MonotonicTime? = none,
 }
 
 pub fn Outgoing.new(take catalog: Frozen<Catalog>) -> Outgoing { Outgoing { catalog } }
@@ -32,6 +37,16 @@ pub fn Outgoing.is_empty(self) -> Bool {
 // follows a long listing gets no piece that would time out behind it.
 pub fn Outgoing.has_room_for_reply(self) -> Bool { not @has_listing and @line_count < max_replies }
 
+// Returns when the first piece that hasn't been written in full was queued.
+pub fn Outgoing.first_unsent(self) -> MonotonicTime? {
+  if @begun_queued_at is some(time) { return time }
+  for message in @messages {
+    if message is :piece(parcel) { return parcel.queued_at }
+  }
+
+  none
+}
+
 // ## Queuing
 
 pub fn Outgoing.add_line(edit self, take line: Text) {
@@ -39,12 +54,7 @@ pub fn Outgoing.add_line(edit self, take line: Text) {
   @line_count += 1
 }
 
-pub fn Outgoing.add_notice(edit self, take notice: Notice) {
-  match take notice {
-    :piece(name, number, contents) => @messages.push_back(:piece(name, number, contents))
-    other => @add_line(other.line())
-  }
-}
+pub fn Outgoing.add_piece(edit self, take parcel: Parcel) { @messages.push_back(:piece(parcel)) }
 
 pub fn Outgoing.add_listing(edit self) {
   require not @has_listing
@@ -55,11 +65,13 @@ pub fn Outgoing.add_listing(edit self) {
 
 // This method and the next two leave out a piece that has been begun.
 pub fn Outgoing.has_piece(self, name: Str, number: Size) -> Bool {
-  @messages.any(message => message is :piece(of, n, _) and n == number and of == name)
+  @messages.any(
+    message => message is :piece(parcel) and parcel.number == number and parcel.name == name
+  )
 }
 
 pub fn Outgoing.drop_pieces_of(edit self, name: Str) {
-  @messages.retain(message => not (message is :piece(of, _, _) and of == name))
+  @messages.retain(message => not (message is :piece(parcel) and parcel.name == name))
 }
 
 pub fn Outgoing.drop_pieces(edit self) { @messages.retain(message => message is not :piece(..)) }
@@ -98,9 +110,10 @@ fn Outgoing.begin(edit self, take message: Message) {
       @buffer.extend("{line}\n")
       @line_count -= 1
     }
-    :piece(name, number, contents) => {
-      @buffer.extend("{Notice.piece(name, number, contents).line()}\n")
-      @rest = :contents(contents, 0)
+    :piece(parcel) => {
+      @buffer.extend("{Notice.piece(parcel.name, parcel.number, parcel.contents).line()}\n")
+      @rest = :contents(parcel.contents, 0)
+      @begun_queued_at = @begun_queued_at else parcel.queued_at
     }
     :listing => @rest = :files(0)
   }
@@ -126,4 +139,6 @@ pub fn Outgoing.mark_written(edit self, count: Size) {
     @buffer.clear()
     @written = 0
   }
+
+  if @buffer.is_empty() and @rest is not some(:contents(..)) { @begun_queued_at = none }
 }

@@ -5,8 +5,11 @@ fn new_outgoing() -> Outgoing {
   Outgoing(Frozen.of(Catalog(Listing { piece_size: 1, files })))
 }
 
-fn Outgoing.add_piece(edit self, name: Str, number: Size, contents: Str) {
-  @add_notice(:piece(name, number, Frozen.of(copy contents.bytes)))
+const start = MonotonicTime.distant_past()
+
+// Piece n is queued n seconds after the start.
+fn parcel_of(name: Str, number: Size, text: Str) -> Parcel {
+  Parcel { name, number, contents: Frozen.of(copy text.bytes), queued_at: start + 1s * number }
 }
 
 fn Outgoing.write(edit self, at_most: Size) -> Text {
@@ -26,18 +29,18 @@ const long = List.filled_by(40_000, i => "{i}").join(" ")
 
 test "messages come out whole and in order, however little is written at a time" {
   var outgoing = new_outgoing()
-  outgoing.add_piece("a", 7, long)
+  outgoing.add_piece(parcel_of("a", 7, long))
   outgoing.add_listing()
-  outgoing.add_notice(:done("a"))
+  outgoing.add_line("DONE a")
   expect outgoing.write_all(each(7, 65_536, 1 << 20))
     == "PIECE a 7 {long.size}\n{long}FILE a 0 0\nFILE b 0 0\nEND\nDONE a\n"
 }
 
 test "a piece can be taken back until it has been begun" {
   var outgoing = new_outgoing()
-  outgoing.add_piece("a", 0, long)
-  outgoing.add_piece("a", 1, "x")
-  outgoing.add_piece("b", 1, "y")
+  outgoing.add_piece(parcel_of("a", 0, long))
+  outgoing.add_piece(parcel_of("a", 1, "x"))
+  outgoing.add_piece(parcel_of("b", 1, "y"))
   expect outgoing.write(5) == "PIECE"
   expect outgoing.has_piece("a", 1) and not outgoing.has_piece("a", 0)
   outgoing.drop_pieces_of("a")
@@ -46,7 +49,7 @@ test "a piece can be taken back until it has been begun" {
 
 test "a listing or many lines leave no room for a reply, and pieces do" {
   var outgoing = new_outgoing()
-  for number in 0..300 { outgoing.add_piece("a", number, "x") }
+  for number in 0..300 { outgoing.add_piece(parcel_of("a", number, "x")) }
   expect outgoing.has_room_for_reply()
   if each(true, false) {
     outgoing.add_listing()
@@ -57,4 +60,20 @@ test "a listing or many lines leave no room for a reply, and pieces do" {
   expect not outgoing.has_room_for_reply()
   _ = outgoing.write_all()
   expect outgoing.has_room_for_reply()
+}
+
+test "a piece is unsent until its last byte has been written" {
+  var outgoing = new_outgoing()
+  outgoing.add_piece(parcel_of("a", 1, long))
+  outgoing.add_listing()
+  outgoing.add_piece(parcel_of("a", 2, "xy"))
+  var text = ""
+  for (ending, number) in [(" 39999", 1), ("xy", 2)] {
+    while not text.ends_with(ending) {
+      expect outgoing.first_unsent() == start + 1s * number
+      text.add(outgoing.write(1))
+    }
+  }
+
+  expect outgoing.first_unsent() is none
 }

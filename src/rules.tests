@@ -152,8 +152,10 @@ fn World.apply(edit self, step: Step) {
     :finish_jobs => for drive in 0..@drives.size { @finish_job(drive) }
     :wait(tens) => {
       @wait_until(@now + 10s * tens)
-      @library.drop_stalled_callers(edit @tx, @now)
-      @observe()
+      for caller in copy @callers {
+        @library.drop_if_stalled(edit @tx, caller, @now, @now)
+        @observe()
+      }
 
       // Rule 3: whoever has run out of time has been dropped.
       expect not @downloads.any(download => @has_stalled(download))

@@ -1,7 +1,7 @@
 // Holds the pieces that have been read until their callers acknowledge them.
 //
 // Each drive has slots of its own, so a slow caller holds up only the drives that read for it.
-import ./backlog { Ticket }
+import ./backlog { CallerId, Ticket }
 import ./catalog { Piece }
 import ./planner { DriveId }
 
@@ -204,38 +204,64 @@ pub fn Staging.release_request(edit self, ticket: Ticket) {
   @slots.retain(slot => slot.holds.size > 0)
 }
 
-// Returns a request that has left a piece unacknowledged for the whole timeout.
-pub fn Staging.find_stalled(self, now: MonotonicTime) -> Ticket? {
+// Returns a request of the caller's that has left a piece unacknowledged for the whole timeout.
+pub fn Staging.find_stalled(self, caller: CallerId, now: MonotonicTime) -> Ticket? {
   // **Stalls.** A request has stalled exactly when it has used up the timeout on some piece.
-  claim if result is some(ticket) { @has_stalled(ticket, now) }
+  claim if result is some(ticket) { ticket.caller == caller and @has_stalled(ticket, now) }
   claim if result is none {
-    every ticket: Ticket { not @has_stalled(ticket, now) }
-  }
-
-  // However callers come and go, they can't keep a slot for twice the timeout without stalling.
-  claim if result is none {
-    every slot in @slots { now - slot.read_at < @ack_timeout * 2 }
+    every ticket: Ticket { ticket.caller != caller or not @has_stalled(ticket, now) }
   }
 
   for slot in @slots {
     for hold in slot.holds {
-      if now - hold.offered_at >= @ack_timeout { return hold.ticket }
+      if hold.ticket.caller == caller and now - hold.offered_at >= @ack_timeout {
+        return hold.ticket
+      }
     }
   }
 
   none
 }
 
-// Nobody can stall sooner than this, even over a piece that has yet to be offered.
-pub fn Staging.time_to_next_stall(self, now: MonotonicTime) -> Duration {
-  claim every ticket: Ticket, later: MonotonicTime {
-    if @has_stalled(ticket, later) { later - now >= result }
+// Returns when the caller was offered the oldest of the pieces that it has yet to acknowledge.
+pub fn Staging.oldest_offer(self, caller: CallerId) -> MonotonicTime? {
+  claim if result is some(time) {
+    any hold: Hold {
+      has_hold(@slots, hold) and hold.ticket.caller == caller and hold.offered_at == time
+    }
   }
 
-  claim if @slots.is_empty() { result <= @ack_timeout }
+  claim every hold: Hold {
+    if has_hold(@slots, hold) and hold.ticket.caller == caller {
+      result is some(time) and time <= hold.offered_at
+    }
+  }
 
-  earliest = @slots.flat_map(slot => slot.holds.map(hold => hold.offered_at)).min() else now
-  earliest + @ack_timeout - now
+  @slots
+    .flat_map(slot => slot.holds.filter(hold => hold.ticket.caller == caller))
+    .min_by(hold => hold.offered_at)?.offered_at
+}
+
+// Returns when the caller was offered the piece, if it has yet to acknowledge it.
+pub fn Staging.offered_at(self, caller: CallerId, piece: Piece) -> MonotonicTime? {
+  for slot in @slots {
+    if slot.piece == piece
+        and slot.holds.first_where(hold => hold.ticket.caller == caller) is some(hold) {
+      return hold.offered_at
+    }
+  }
+
+  none
+}
+
+// However callers come and go, they can't keep a slot for twice the timeout without stalling.
+pub proof fn no_slot_is_kept(staging: Staging, time: MonotonicTime) {
+  require every ticket: Ticket { not staging.has_stalled(ticket, time) }
+  claim every slot in staging.slots { time - slot.read_at < staging.ack_timeout * 2 }
+
+  prove every slot in staging.slots {
+    has_hold(staging.slots, slot.holds[0]) and not staging.has_stalled(slot.holds[0].ticket, time)
+  }
 }
 
 fn Slot.is_held_for(self, ticket: Ticket) -> Bool { @holds.any(hold => hold.ticket == ticket) }

@@ -44,11 +44,15 @@ test "each request has the whole timeout, from when it was offered the piece" {
   var staging = full_staging()
   staging.join(0, ticket(3), start + 20s)
   expect staging.acknowledge(ticket(1), piece(0))
-  expect staging.time_to_next_stall(start + 20s) == 10s
-  expect staging.find_stalled(start + 30s - 1us) is none
-  expect staging.find_stalled(start + 30s) == ticket(2)
+  expect [1, 2, 3].map(caller => staging.oldest_offer(caller)) == [none, start, start + 20s]
+  expect staging.offered_at(3, piece(0)) == start + 20s
+  expect staging.offered_at(3, piece(1)) is none
 
-  staging.release_request(ticket(2))
-  expect staging.find_stalled(start + 50s - 1us) is none
-  expect staging.find_stalled(start + 50s) == ticket(3)
+  expect staging.find_stalled(2, start + 30s - 1us) is none
+  expect staging.find_stalled(2, start + 30s) == ticket(2)
+  expect staging.find_stalled(3, start + 50s - 1us) is none
+  expect staging.find_stalled(3, start + 50s) == ticket(3)
+
+  staging.stage(1, 1, piece(1), Frozen.of(List<u8>()), [ticket(3)], start + 10s)
+  expect staging.oldest_offer(3) == start + 10s
 }

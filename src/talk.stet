@@ -1,7 +1,9 @@
 // Handles one caller's connection.
 //
 // It never waits to write without reading too, and it deals with all the lines that have arrived.
-// So an acknowledgment counts at once, whatever came before it and whatever is being sent.
+// So an acknowledgment counts at once, whatever came before it and whatever is being sent. It's
+// also the connection that judges whether its caller has stalled, since only it knows whose a delay
+// was.
 import net
 import shared_state
 import tasks
@@ -10,8 +12,9 @@ import ./backlog { CallerId }
 import ./callers { notice_queued }
 import ./catalog { Catalog }
 import ./library { Shared }
-import ./outgoing { Outgoing }
+import ./outgoing { Outgoing, Parcel }
 import ./protocol { Action, Command, Notice }
+import ./stopwatch { Stopwatch }
 import ./turns { Turns }
 
 const max_line_size = 512
@@ -50,23 +53,35 @@ data Blockage { since: MonotonicTime, bytes: Int }
 
 type Session {
   caller: CallerId,
+  ack_timeout: Duration,
   outgoing: Outgoing,
   turns: Turns,
   turns_end: MonotonicTime = MonotonicTime.distant_past(),
   blockage: Blockage? = none,
   ending: Ending? = none,
+  stopwatch: Stopwatch = Stopwatch(),
+  // The caller can't have stalled before this. It's none only if no piece is unacknowledged.
+  next_check: MonotonicTime? = none,
 }
 
-pub fn handle_connection(edit connection: listener.Connection, catalog: Frozen<Catalog>) {
+pub fn handle_connection(
+  edit connection: listener.Connection,
+  catalog: Frozen<Catalog>,
+  ack_timeout: Duration,
+) {
   presence = Presence { caller: library.change((state, _, _) => state.connect()) }
   var session = Session {
     caller: presence.caller,
+    ack_timeout,
     outgoing: Outgoing(catalog),
     turns: Turns(catalog),
   }
 
   loop {
+    // Whatever had arrived by the time of a check is dealt with before the caller is judged.
+    check_time = session.begin_check(connection.socket)
     session.receive(edit connection)
+    if check_time is some(time) { session.check_for_stall(time) }
     session.send(connection.socket)
 
     // The commands that came before the end are still answered, and no message is cut short.
@@ -84,9 +99,12 @@ pub fn handle_connection(edit connection: listener.Connection, catalog: Frozen<C
 
 fn Session.wait(self, edit connection: listener.Connection) {
   if not tasks.yield_now() { fail listener.EndReason.aborted }
+  until_check = if @next_check is some(time) { time - Clock.monotonic() } else { forever }
   if @blockage is not none {
     to_read: List<net.ConnId> = if @is_reading() { [connection.socket] } else { [] }
-    _ = tasks.limit_waits(poll_interval, () => Net.wait_for_any(to_read, [connection.socket]))
+    _ = tasks.limit_waits(min(until_check, poll_interval), () => Net.wait_for_any(to_read, [
+      connection.socket,
+    ]))
     return
   }
 
@@ -96,10 +114,11 @@ fn Session.wait(self, edit connection: listener.Connection) {
   // request counts. The listener's own timeout would count from its last line.
   caller = @caller
   has_requests = shared_state.read(Shared, state => state.has_requests(caller))
-  timeout = if has_requests { forever } else { idle_timeout }
+  timeout = if has_requests { until_check } else { idle_timeout }
   connection.mark_idle()
   queued = notice_queued.derive(caller)
-  if connection.wait_for_more_input_or(queued, timeout, () => has_notices(caller)) is :timed_out {
+  if connection.wait_for_more_input_or(queued, timeout, () => has_notices(caller)) is :timed_out
+      and not has_requests {
     fail listener.EndReason.idle
   }
 }
@@ -227,10 +246,24 @@ fn Session.collect_notices(edit self) {
 }
 
 fn Session.queue(edit self, take notices: List<Notice>) {
+  var first_queued_at: MonotonicTime? = none
   for notice in take notices {
     @take_back_pieces(notice)
-    @outgoing.add_notice(notice)
+    match take notice {
+      :piece(name, number, contents) => {
+        queued_at = first_queued_at else @offered_at(name, number)
+        first_queued_at = queued_at
+        @next_check = @next_check else (queued_at + @ack_timeout)
+        @outgoing.add_piece(Parcel { name, number, contents, queued_at })
+      }
+      other => @outgoing.add_line(other.line())
+    }
   }
+}
+
+fn Session.offered_at(self, name: Str, number: Size) -> MonotonicTime {
+  shared_state.read(Shared, state => state.offered_at(@caller, name, number))
+    else panic("no piece is acknowledged before it has been collected")
 }
 
 // A request that has ended early holds no slots, so its unsent pieces mustn't be kept.
@@ -246,7 +279,9 @@ fn Session.send(edit self, socket: net.ConnId) {
   while @outgoing.prepare() { @take_turns() }
   if @outgoing.unwritten().is_empty() { return }
 
+  _ = @keep_time(socket)
   :sent(count) = Net.write_some(socket, @outgoing.unwritten()) else fail listener.EndReason.aborted
+  @stopwatch.advance(Clock.monotonic(), @outgoing.first_unsent())
   @outgoing.mark_written(count)
   if @outgoing.unwritten().is_empty() {
     @blockage = none
@@ -258,6 +293,44 @@ fn Session.send(edit self, socket: net.ConnId) {
     if latest.since - before.since >= write_timeout { fail listener.EndReason.aborted }
   } else {
     @blockage = latest
+  }
+}
+
+// ## Stalls
+
+// Brings the stopwatch up to the present, and returns that. If the network had no room at the last
+// write and still holds some of it, the caller has had something to read all along. Otherwise it
+// may have been waiting for the server.
+fn Session.keep_time(edit self, socket: net.ConnId) -> MonotonicTime {
+  now = Clock.monotonic()
+  @collect_notices()
+  is_behind = @blockage is not none and Net.unacked_bytes(socket) > 0
+  @stopwatch.advance(now, if is_behind { none } else { @outgoing.first_unsent() })
+  now
+}
+
+// Returns the present, if a check is due.
+fn Session.begin_check(edit self, socket: net.ConnId) -> MonotonicTime? {
+  due = try @next_check
+  if due <= Clock.monotonic() or @stopwatch.has_much_to_forget() {
+    @keep_time(socket)
+  } else {
+    none
+  }
+}
+
+// No piece has used more of its timeout than the oldest, so that's the one to look at.
+fn Session.check_for_stall(edit self, time: MonotonicTime) {
+  oldest = shared_state.read(Shared, state => state.oldest_offer(@caller))
+  @stopwatch.forget_before(oldest else time)
+  @next_check = none
+  queued_at = oldest else return
+  delay = @stopwatch.delay_of(queued_at)
+  due = queued_at + delay + @ack_timeout
+  if time < due {
+    @next_check = due
+  } else {
+    library.change((state, tx, now) => state.drop_if_stalled(edit tx, @caller, time - delay, now))
   }
 }
 

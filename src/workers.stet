@@ -13,7 +13,6 @@ const min_forecast_gap = 50ms
 pub fn run(catalog: Catalog, policy: Policy, speeds: Speeds) {
   _ = tasks.all(
     () => run_drives(catalog, policy.drive_count, speeds),
-    watch_for_stalls,
     dispatch_at_alarms,
     () => send_estimates(policy.estimate_every),
   )
@@ -43,14 +42,6 @@ fn run_drive(id: DriveId, catalog: Catalog, speeds: Speeds) {
         library.change((state, tx, now) => state.finish_read(edit tx, id, contents, now))
       }
     }
-  }
-}
-
-fn watch_for_stalls() {
-  loop {
-    pause = shared_state.read(Shared, state => state.time_to_next_stall(Clock.monotonic()))
-    if tasks.sleep(pause) is not :woke { return }
-    library.change((state, tx, now) => state.drop_stalled_callers(edit tx, now))
   }
 }
 
