@@ -21,6 +21,9 @@ const max_line_size = 512
 const idle_timeout = 60s
 const write_timeout = 60s
 
+// Enough to share the cost of a change, and few enough not to hold up other tasks for long.
+const max_acks_at_once = 256
+
 // How long a connection may spend on waiting commands before it reads and writes again.
 const time_for_turns = 5ms
 
@@ -45,6 +48,9 @@ fn disconnect(caller: CallerId) {
   library.change((state, tx, now) => state.disconnect(edit tx, caller, now))
 }
 
+// An acknowledgment, with the line that it came in.
+data Ack { line: List<u8>, name: Text, number: Size }
+
 // Why no more lines are read.
 type Ending = bad_command | failed(listener.EndReason)
 
@@ -56,6 +62,7 @@ type Session {
   ack_timeout: Duration,
   outgoing: Outgoing,
   turns: Turns,
+  acks: List<Ack> = [],
   turns_end: MonotonicTime = MonotonicTime.distant_past(),
   blockage: Blockage? = none,
   ending: Ending? = none,
@@ -141,6 +148,7 @@ fn Session.receive(edit self, edit connection: listener.Connection) {
     }
   }
 
+  @act_on_acks()
   if @ending is none and listener.is_draining() { @ending = :failed(:draining) }
 }
 
@@ -154,8 +162,16 @@ fn Session.hear_buffered_lines(edit self, edit connection: listener.Connection) 
       return
     }
 
-    if command is :about_file(name, action) and (action is :acknowledge(_) or @is_next(name)) {
-      @act_out_of_turn(line, name, action)
+    if command is :about_file(name, :acknowledge(number)) {
+      @acks.push(Ack { line, name, number })
+      if @acks.size == max_acks_at_once { @act_on_acks() }
+      continue
+    }
+
+    @act_on_acks()
+    if command is :about_file(name, action) and @is_next(name) {
+      @collect_notices()
+      @postpone(act(@caller, name, action))
     } else {
       @turns.add_command(line, command)
     }
@@ -178,22 +194,49 @@ fn Session.is_next(self, name: Str) -> Bool {
 
 // ## Acting
 
-// Its reply waits its turn. So does the command itself if it can't be answered yet.
-fn Session.act_out_of_turn(edit self, line: [u8], name: Str, action: Action) {
+// One change deals with them all, since each change copies the list of slots. An acknowledgment
+// that can't be answered yet waits its turn.
+fn Session.act_on_acks(edit self) {
+  if @acks.is_empty() { return }
   @collect_notices()
-  if is_ready(name, action, @outgoing) {
-    notices = act(@caller, name, action)
-    if not (notices is [:refused(..)] and @turns.has_command_about(name)) {
-      for notice in notices {
-        @take_back_pieces(notice)
-        @turns.add_reply(notice.line())
+  acks = replace(edit @acks, [])
+  answers = library.change((state, tx, now) => {
+    var all = List<List<Notice>?>()
+    for ack in acks {
+      if @outgoing.has_piece(ack.name, ack.number) {
+        all.push(none)
+        continue
       }
 
-      return
+      state.acknowledge(edit tx, @caller, ack.name, ack.number, now) catch reason {
+        all.push(
+          if @turns.has_command_about(ack.name) { none } else { [Notice.refused(ack.name, reason)] }
+        )
+        continue
+      }
+
+      all.push(state.take_notices(@caller))
+    }
+
+    all
+  })
+
+  for i, ack in acks {
+    match answers[i] {
+      some(notices) => @postpone(notices)
+      none => @turns.add_command(ack.line, :about_file(ack.name, :acknowledge(ack.number)))
     }
   }
 
-  @turns.add_command(line, :about_file(name, action))
+  @take_turns()
+}
+
+// The reply to a command that was dealt with at once still waits its turn.
+fn Session.postpone(edit self, notices: [Notice]) {
+  for notice in notices {
+    @take_back_pieces(notice)
+    @turns.add_reply(notice.line())
+  }
 }
 
 fn Session.take_turns(edit self) {

@@ -78,7 +78,8 @@ def compare_staging(flags, pieces, count, slack):
 # The slack is for other scripts that start or stop between the two runs.
 class Crowds(unittest.TestCase):
     def test_a_large_staging_area_is_about_as_fast(self):
-        compare_staging("--mount-time 1s --read-time 2ms --ack-timeout 10s", 300, 100, slack=5)
+        # With no time to read, the drives fill every slot.
+        compare_staging("--mount-time 1s --read-time 0s --ack-timeout 10s", 300, 150, slack=5)
 
 
 if __name__ == "__main__":
