@@ -75,11 +75,29 @@ def compare_staging(flags, pieces, count, slack):
     download(f"--drives 16 --staging 256 {flags}", files, count, 2 * usual + slack)
 
 
+def striped(pieces, tapes, width):
+    """Returns a file whose stretches of that width go to each tape in turn."""
+    stretches = [
+        {"tape": n % tapes, "start": n // tapes * width, "pieces": width}
+        for n in range(pieces // width)
+    ]
+    return {"name": "a", "size": pieces * 4, "first_copy": stretches}
+
+
+def compare_layouts(flags, file, count, slack):
+    pieces = file["size"] // 4
+    usual = download(flags, [striped(pieces, 2, pieces // 2)], count, 300)
+    download(flags, [file], count, 2 * usual + slack)
+
+
 # The slack is for other scripts that start or stop between the two runs.
 class Crowds(unittest.TestCase):
     def test_a_large_staging_area_is_about_as_fast(self):
         # With no time to read, the drives fill every slot.
         compare_staging("--mount-time 1s --read-time 0s --ack-timeout 10s", 300, 150, slack=5)
+
+    def test_a_striped_file_is_about_as_fast(self):
+        compare_layouts("--mount-time 1s --read-time 2ms", striped(2000, 2, 1), 200, slack=5)
 
 
 if __name__ == "__main__":
