@@ -934,3 +934,15 @@ test "half a line doesn't put off a stall" with scenarios {
     expect receive_after(15s, "a") == "STALLED ice\n"
   })
 }
+
+test "a caller whose lines always come in halves is never taken to be idle" with scenarios {
+  with_server("--mount-time 10m", () => {
+    _ = send("a", "GET ice\nGET fi")
+    for _ in 0..8 {
+      wait(20s)
+      expect send("a", "re\nGET fi") == "REFUSED fire no-such-file\n"
+    }
+
+    expect receive_after(60s, "a") == "BYE idle\n"
+  })
+}
