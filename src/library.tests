@@ -503,3 +503,38 @@ test "three batches and another caller's file take two mounts, or three without 
   bench.wait(linger)
   expect (jobs + bench.run()).count("mount") == mounts
 }
+
+// ## Crowds
+
+type Few = Int where 1 <= it <= 4
+type Layout = List<(Few, Few)> where 1 <= it.size <= 40
+
+// Each read and each GET goes through the whole backlog, so its size is what they cost. A caller
+// who comes in mid-sweep may want other parts of the stretches that are being read or are staged.
+test "a crowd's backlog grows with its file or its callers, and not with both" (
+  layout: Layout,
+  gaps: List<Few>,
+  is_together: Bool,
+) {
+  var first_copy = List<Extent>()
+  for i, (tape, pieces) in layout { first_copy.push(extent(tape, 10 * i, pieces)) }
+  size = first_copy.sum(each => each.pieces)
+  files: List<ListedFile> = [ListedFile { name: "a", size, first_copy }]
+  var bench = Bench(slots_per_drive: 1)
+  bench.library.catalog = Frozen.of(Catalog(Listing { piece_size: 1, files }))
+  bench.library.callers = Callers(bench.library.catalog)
+  for count, gap in gaps {
+    bench.get(bench.library.connect(), "a")
+    expect bench.library.backlog.needs.size <= layout.size + if is_together { 0 } else { 2 * count }
+    if is_together { continue }
+    for _ in 0..gap {
+      for slot in copy bench.library.staging.slots {
+        for hold in slot.holds {
+          bench.acknowledge(hold.ticket.caller, "a", slot.piece.number)
+        }
+      }
+
+      _ = bench.step()
+    }
+  }
+}
