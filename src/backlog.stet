@@ -1,48 +1,72 @@
 // The pieces that requests are waiting for the drives to read.
 import ./catalog { Piece, Run, Spot }
+import ./party { Joiner, Leaver, Party, Ticket }
 
-pub type CallerId = Int
-
-// Stands for one request. An older request has a lower number.
-pub data Ticket { number: Int, caller: CallerId, made_at: MonotonicTime }
-
-// Pieces that one request is waiting for. Keeping them in runs makes a large file as cheap to
-// schedule as a small one.
-pub data Need { ticket: Ticket, run: Run }
+// Pieces that some requests are waiting for. Keeping them in runs makes a large file as cheap to
+// schedule as a small one, and keeping the requests in parties does the same for a crowd.
+pub data Need { party: Party, run: Run }
 
 pub type Backlog { pub readonly needs: List<Need> = [] }
 
 pub fn Backlog.new() -> Backlog { Backlog {} }
 
 pub spec fn waits_for(needs: [Need], ticket: Ticket, piece: Piece) -> Bool {
-  any need in needs { need.ticket == ticket and need.run.has(piece) }
+  any need in needs { need.party.has(ticket) and need.run.has(piece) }
 }
 
 // The request is waiting for the piece to be read from that spot.
 pub spec fn waits_at(needs: [Need], ticket: Ticket, piece: Piece, spot: Spot) -> Bool {
-  any need in needs { need.ticket == ticket and need.run.puts(piece, spot) }
+  any need in needs { need.party.has(ticket) and need.run.puts(piece, spot) }
 }
 
 // How many times a read of the piece would serve the request.
 pub spec fn times_wanted(needs: [Need], ticket: Ticket, piece: Piece) -> Int {
-  needs.count(need => need.ticket == ticket and need.run.has(piece))
+  needs.count(need => need.party.has(ticket) and need.run.has(piece))
 }
 
-pub fn Backlog.add(edit self, ticket: Ticket, runs: [Run]) {
-  // The request now waits for the runs' pieces too, where they lie, and nothing else changes.
-  claim every other: Ticket, piece: Piece, spot: Spot {
-    waits_at(@needs, other, piece, spot)
-      == (waits_at(old @needs, other, piece, spot)
+// The request now waits for the runs' pieces too, where they lie, and nothing else has changed.
+pub spec fn has_added(needs: [Need], before: [Need], ticket: Ticket, runs: [Run]) -> Bool {
+  (every other: Ticket, piece: Piece, spot: Spot {
+    waits_at(needs, other, piece, spot)
+      == (waits_at(before, other, piece, spot)
         or (other == ticket and any run in runs { run.puts(piece, spot) }))
+  })
+    and every other: Ticket, piece: Piece {
+      times_wanted(needs, other, piece)
+        == times_wanted(before, other, piece)
+          + if other == ticket { runs.count(run => run.has(piece)) } else { 0 }
+    }
+}
+
+// The request joins the party for each run that's wanted already.
+pub fn Backlog.add(edit self, ticket: Ticket, runs: [Run]) {
+  claim has_added(@needs, old @needs, ticket, runs)
+
+  places = places_of(runs, @needs)
+  var joiner = Joiner(ticket)
+  alone = Party(ticket)
+  for at, run in runs {
+    invariant joiner.ticket == ticket and has_added(@needs, old @needs, ticket, runs[..at])
+
+    if places.get(run) is some(index)
+        and index < @needs.size
+        and @needs[index].run == run
+        and joiner.join(@needs[index].party) is some(larger) {
+      @needs[index].party = larger
+    } else {
+      @needs.push(Need { party: alone, run })
+    }
+  }
+}
+
+// Finds where the runs might be among the needs.
+fn places_of(runs: [Run], needs: [Need]) -> Map<Run, Size> {
+  var places = Map<Run, Size>()
+  for index, need in needs {
+    if runs.first()?.file == need.run.file { places[need.run] = index }
   }
 
-  claim every other: Ticket, piece: Piece {
-    times_wanted(@needs, other, piece)
-      == times_wanted(old @needs, other, piece)
-        + if other == ticket { runs.count(run => run.has(piece)) } else { 0 }
-  }
-
-  for run in runs { @needs.push(Need { ticket, run }) }
+  places
 }
 
 pub fn Backlog.runs_for(self, ticket: Ticket) -> List<Run> {
@@ -54,37 +78,27 @@ pub fn Backlog.runs_for(self, ticket: Ticket) -> List<Run> {
     result.any(run => run.puts(piece, spot)) == waits_at(@needs, ticket, piece, spot)
   }
 
-  @needs.filter(need => need.ticket == ticket).map(need => need.run)
+  @needs.filter(need => need.party.has(ticket)).map(need => need.run)
 }
 
-pub fn Backlog.remove_request(edit self, ticket: Ticket) {
-  // The request waits for nothing more, and the others wait just as they did.
-  claim every other: Ticket, piece: Piece, spot: Spot {
-    waits_at(@needs, other, piece, spot)
-      == (other != ticket and waits_at(old @needs, other, piece, spot))
-  }
-
-  claim every other: Ticket, piece: Piece {
-    times_wanted(@needs, other, piece)
-      == if other == ticket { 0 } else { times_wanted(old @needs, other, piece) }
-  }
-
-  @needs.retain(need => need.ticket != ticket)
-}
-
-pub fn Backlog.remove_caller(edit self, caller: CallerId) {
-  // The caller waits for nothing more, and the others wait just as they did.
+pub fn Backlog.remove(edit self, leaver: Leaver) {
+  // The request or the caller waits for nothing more, and the others wait just as they did.
   claim every ticket: Ticket, piece: Piece, spot: Spot {
     waits_at(@needs, ticket, piece, spot)
-      == (ticket.caller != caller and waits_at(old @needs, ticket, piece, spot))
+      == (not leaver.has(ticket) and waits_at(old @needs, ticket, piece, spot))
   }
 
   claim every ticket: Ticket, piece: Piece {
     times_wanted(@needs, ticket, piece)
-      == if ticket.caller == caller { 0 } else { times_wanted(old @needs, ticket, piece) }
+      == if leaver.has(ticket) { 0 } else { times_wanted(old @needs, ticket, piece) }
   }
 
-  @needs.retain(need => need.ticket.caller != caller)
+  var left = List<Need>()
+  for need in @needs {
+    if need.party.without(leaver) is some(party) { left.push(Need { ..need, party }) }
+  }
+
+  @needs = left
 }
 
 // Takes a piece off the backlog, and returns the requests that were waiting for it.
@@ -120,7 +134,7 @@ pub fn Backlog.take_piece(edit self, piece: Piece) -> List<Ticket> {
       continue
     }
 
-    served.push(need.ticket)
+    served.extend(need.party.tickets)
     if part_before(need.run, piece) is some(run) { left.push(Need { ..need, run }) }
     if part_after(need.run, piece) is some(run) { left.push(Need { ..need, run }) }
   }
@@ -142,31 +156,20 @@ pub fn Backlog.redirect(edit self, piece: Piece, run: Run) {
     }
   }
 
-  tickets = @take_piece(piece)
-  for at, ticket in tickets {
-    invariant every each: Ticket, other: Piece {
-      times_wanted(@needs, each, other)
-        == if other == piece {
-          tickets[..at].count_of(each)
-        } else {
-          times_wanted(old @needs, each, other)
-        }
-    }
-
-    @add(ticket, [run])
-  }
-
+  moved = @needs.filter(need => need.run.has(piece)).map(need => Need { ..need, run })
+  _ = @take_piece(piece)
+  @needs.append(moved)
   @join_around(run)
 }
 
-// Makes one need of a request's pieces in `run` and those on either side. Otherwise a damaged
+// Makes one need of a party's pieces in `run` and those on either side. Otherwise a damaged
 // stretch of tape would add a need for each piece, and each read goes through them all.
 fn Backlog.join_around(edit self, run: Run) {
   claim are_alike(@needs, old @needs)
 
   near = @needs
     .filter(need => is_near(need.run, run))
-    .sorted_by(need => (need.ticket.number, need.run.first))
+    .sorted_by(need => (need.party.oldest.number, need.run.first))
   @needs.retain(need => not is_near(need.run, run))
   @needs.append(joined(near))
 }
@@ -189,7 +192,7 @@ fn joined(needs: [Need]) -> List<Need> {
     invariant are_alike(longer, needs[..at])
 
     if edit longer.last() is some(last)
-        and last.ticket == need.ticket
+        and last.party == need.party
         and leads_to(last.run, need.run) {
       last.run.count += need.run.count
     } else {

@@ -15,9 +15,18 @@ test "a piece is taken for everyone who waits for it, and the rest stay where th
   expect backlog.take_piece(Piece { file: 0, number: 2 }) == [ticket(1), ticket(2)]
   expect backlog.take_piece(Piece { file: 0, number: 2 }) == []
 
-  backlog.remove_request(ticket(3))
-  expect backlog.needs.map(need => (need.ticket.number, need.run))
+  backlog.remove(:request(ticket(3)))
+  expect backlog.needs.map(need => (need.party.oldest.number, need.run))
     == [(1, run(0, 2)), (1, run(3, 2)), (2, run(4, 1))]
+}
+
+test "requests for the same run share a need, which is as old as the oldest that's left" {
+  var backlog = Backlog()
+  for number in [2, 1, 3] { backlog.add(ticket(number), [run(0, 2), run(5, 1)]) }
+  expect backlog.needs.map(need => need.party.oldest.number) == [1, 1]
+  backlog.remove(each(Leaver.request(ticket(1)), :caller(1)))
+  expect backlog.needs.map(need => need.party.oldest.number) == [2, 2]
+  expect backlog.take_piece(Piece { file: 0, number: 5 }) == [ticket(2), ticket(3)]
 }
 
 test "a run is used up whatever order its pieces are taken in" {
@@ -44,7 +53,8 @@ test "a request's pieces that follow each other on a tape are always one need" (
         backlog.redirect(Piece { file: 0, number }, Run { ..run(number, 1), tape: 8 })
     }
 
-    ends = backlog.needs.map(need => (need.ticket, need.run.tape, need.run.start + need.run.count))
-    expect not backlog.needs.any(need => ends.has((need.ticket, need.run.tape, need.run.start)))
+    own = backlog.needs.flat_map(need => need.party.tickets.map(each => (each, need.run)))
+    ends = own.map(((each, part)) => (each, part.tape, part.start + part.count))
+    expect not own.any(((each, part)) => ends.has((each, part.tape, part.start)))
   }
 }

@@ -1,7 +1,7 @@
 // The connected callers, with each one's open requests and what it has yet to be told.
 import shared_state { Table, Tx, Visitor }
 import tasks
-import ./backlog { CallerId, Ticket }
+import ./party { CallerId, Ticket }
 import ./catalog { Catalog, File, FileId, Piece }
 import ./choice { Choice }
 import ./protocol { Notice, Refusal }

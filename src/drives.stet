@@ -252,11 +252,11 @@ spec fn begins_mount(
     and planner.may_unload(needs, before, tape, now, wait_limit)
     and (any need in needs { need.run.tape == tape })
     and every late in needs {
-      if now - late.ticket.made_at > wait_limit {
+      if now - late.party.oldest.made_at > wait_limit {
         any need in needs {
           need.run.tape == tape
-            and need.ticket.number <= late.ticket.number
-            and need.ticket.made_at <= late.ticket.made_at
+            and need.party.oldest.number <= late.party.oldest.number
+            and need.party.oldest.made_at <= late.party.oldest.made_at
         }
       }
     }
@@ -320,9 +320,24 @@ proof fn needs_are_in_order(library: Library) {
   claim planner.are_in_order(library.backlog.needs)
 
   prove every need in library.backlog.needs {
-    library.callers.pending(need.ticket, Piece { file: need.run.file, number: need.run.first })
-      == :owed
+    library.callers.pending(need.party.oldest, Piece {
+      file: need.run.file,
+      number: need.run.first,
+    }) == :owed
   }
+}
+
+// The claims on the waiting limit name a need's oldest request. They hold for the rest of its party
+// too, since none of those is overdue before that one is.
+pub proof fn oldest_stands_for_party(library: Library, need: Need, ticket: Ticket) {
+  require library.backlog.needs.has(need), need.party.has(ticket)
+  claim need.party.has(need.party.oldest)
+    and need.party.oldest.number <= ticket.number
+    and need.party.oldest.made_at <= ticket.made_at
+
+  piece = Piece { file: need.run.file, number: need.run.first }
+  prove library.callers.pending(ticket, piece) == :owed
+  prove library.callers.pending(need.party.oldest, piece) == :owed
 }
 
 fn Library.start_reads(edit self, edit tx: Tx, now: MonotonicTime) {

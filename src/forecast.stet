@@ -4,7 +4,8 @@
 // for each piece would take too long. It assumes that no more requests come, no spot is bad and
 // every piece is acknowledged at once.
 import sorted { SortedMap }
-import ./backlog { Need, Ticket }
+import ./backlog { Need }
+import ./party { Party, Ticket }
 import ./catalog { Tape }
 import ./hardware { Speeds }
 import ./planner { Drive, DriveId, Mount }
@@ -31,6 +32,7 @@ data Pause { time: MonotonicTime, drive: DriveId, head: Size }
 type Rank = (Int, Int, Size)
 
 type Forecast {
+  needs: [Need],
   speeds: Speeds,
   wait_limit: Duration,
   linger: Duration,
@@ -59,22 +61,23 @@ pub fn finish_times(
   linger: Duration,
   now: MonotonicTime,
 ) -> Map<Ticket, MonotonicTime> {
-  var forecast = Forecast { speeds, wait_limit, linger, now }
-  forecast.load(needs, drives)
+  var forecast = Forecast { needs, speeds, wait_limit, linger, now }
+  forecast.load(drives)
   while forecast.queue.last() is some(oldest) {
     while forecast.next_mount(oldest) is some(mount) { forecast.start_mount(mount) }
     forecast.start_reads()
     forecast.advance(oldest)
   }
 
-  forecast.finish_times(needs)
+  forecast.finish_times()
 }
 
-fn Forecast.load(edit self, needs: [Need], drives: [Drive]) {
+fn Forecast.load(edit self, drives: [Drive]) {
   var wanted = Map<Tape, List<Stretch>>()
-  for order, need in needs {
+  for order, need in @needs {
     (start, end) = (need.run.start, need.run.start + need.run.count)
-    wanted.get_or_insert(need.run.tape, []).push(Stretch { ticket: need.ticket, start, end, order })
+    wanted.get_or_insert(need.run.tape, [])
+      .push(Stretch { ticket: need.party.oldest, start, end, order })
   }
 
   heads = Map.of(drives, drive => (drive.tape, first_unread(drive)))
@@ -119,19 +122,32 @@ fn first_unread(drive: Drive) -> Size {
 fn Forecast.shelve(edit self, tape: Tape) {
   stretches = (@unmounted.get(tape) else return).unfinished()
   first = stretches.min_by(each => (each.ticket.number, each.order)) else return
-  demand = Set.of(stretches.map(each => each.ticket.number)).size
+  demand = party.count_requests(stretches.map(each => @needs[each.order].party))
   rank: Rank = (-demand, first.ticket.number, first.order)
   @ranks[tape] = rank
   _ = @shelf.put(rank, tape)
 }
 
-fn Forecast.finish_times(self, needs: [Need]) -> Map<Ticket, MonotonicTime> {
+fn Forecast.finish_times(self) -> Map<Ticket, MonotonicTime> {
   ends = @lanes.flat_map(lane => lane.sweep.finish_times())
     + @unmounted.map((_, sweep) => sweep.finish_times()).join([])
-  var times = Map<Ticket, MonotonicTime>()
+
+  // Neighboring needs mostly have the same party, which is then gone through just once.
+  var by_party = List<(Party, MonotonicTime)>()
   for (order, end) in ends {
-    edit time = times.get_or_insert(needs[order].ticket, end)
-    time = max(time, end)
+    if edit by_party.last() is some(last) and last.0 == @needs[order].party {
+      last.1 = max(last.1, end)
+    } else {
+      by_party.push((@needs[order].party, end))
+    }
+  }
+
+  var times = Map<Ticket, MonotonicTime>()
+  for (each, end) in by_party {
+    for ticket in each.tickets {
+      edit time = times.get_or_insert(ticket, end)
+      time = max(time, end)
+    }
   }
 
   times

@@ -7,7 +7,7 @@ const speeds = Speeds { mount: 100s, wind: 1s, read: 10s }
 
 fn need(request: Int, tape: Tape, start: Size, count: Size, age: Duration = 0s) -> Need {
   Need {
-    ticket: Ticket { number: request, caller: request, made_at: now - age },
+    party: Party(Ticket { number: request, caller: request, made_at: now - age }),
     run: Run { file: 0, first: 0, count, tape, start },
   }
 }
@@ -187,14 +187,17 @@ test "the forecast is exact at any point, whoever is or becomes overdue" {
     linger: if each(false, true) { speeds.read * rng.between(1, 60) } else { 0s },
   }
 
+  // With few lengths, requests often want the same run, and so share a need.
+  has_few_lengths = each(false, true)
   for request in 0..12 {
     for _ in 0..rng.between(1, 3) {
-      trial.add(request, rng.below(7), 10 * rng.below(4), rng.between(1, 40))
+      count = if has_few_lengths { 20 * rng.between(1, 2) } else { rng.between(1, 40) }
+      trial.add(request, rng.below(7), 10 * rng.below(4), count)
     }
 
     trial.check_forecast()
     _ = trial.run_until(trial.time + speeds.read * rng.below(25))
-    if rng.chance(0.2) { trial.backlog.remove_caller(rng.below(request + 1)) }
+    if rng.chance(0.2) { trial.backlog.remove(:caller(rng.below(request + 1))) }
     trial.check_forecast()
   }
 }

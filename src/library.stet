@@ -4,7 +4,8 @@ part drives
 
 import shared_state { SharedState, Tx, Visitor }
 import tasks
-import ./backlog { Backlog, CallerId, Need, Ticket, times_wanted, waits_at }
+import ./backlog { Backlog, Need, times_wanted, waits_at }
+import ./party { CallerId, Ticket }
 import ./callers { Callers, Request }
 import ./catalog { Catalog, FileId, Piece, Run, Spot, Tape }
 import ./choice { Choice }
@@ -305,7 +306,7 @@ pub fn Library.cancel(edit self, edit tx: Tx, caller: CallerId, name: Str, now: 
   }
 
   ticket = @open_request(caller, name).ticket
-  @backlog.edit_value(backlog => backlog.remove_request(ticket))
+  @backlog.edit_value(backlog => backlog.remove(:request(ticket)))
   @staging.release_request(ticket)
   @callers.withdraw(ticket)
   @callers.tell(edit tx, caller, :canceled(name))
@@ -376,7 +377,7 @@ fn Library.withdraw_all(edit self, caller: CallerId) -> List<Request> {
 
   requests = copy @callers.requests(caller)
   if requests.is_empty() { return [] }
-  @backlog.edit_value(backlog => backlog.remove_caller(caller))
+  @backlog.edit_value(backlog => backlog.remove(:caller(caller)))
   for at, request in requests {
     invariant holds_offers(@staging, @callers)
     invariant every ticket: Ticket {

@@ -238,13 +238,13 @@ test "a bad spot is read once from the second copy, after the rest of the sweep"
 }
 
 // Each read goes through the whole backlog, so its size is what a read costs.
-test "a damaged stretch of tape is one entry in the backlog for each request" {
+test "a damaged stretch of tape is one entry in the backlog" {
   var bench = Bench(bad: List.filled_by(50, position => (Size(5), Size(position))))
   for caller in 1..=3 { bench.get(caller, "big") }
   while bench.step() != "5:49" {}
 
-  // Each request is left with tape 6, and then the second copy of tape 5.
-  expect bench.library.backlog.needs.size == 6
+  // The requests are left with tape 6, and then the second copy of tape 5.
+  expect bench.library.backlog.needs.size == 2
   expect bench.step() == "mount 6"
 }
 

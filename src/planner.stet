@@ -1,6 +1,9 @@
 // Decides what the drives do next: which tape to mount, and which spot to read. forecast.stet
 // follows the same rules, and its tests fail if the two disagree.
-import ./backlog { Need, Ticket, waits_at }
+//
+// A need is as old as the oldest request in its party, and is overdue if that one is.
+import ./backlog { Need, waits_at }
+import ./party { Party, Ticket }
 import ./catalog { Piece, Spot, Tape }
 
 pub type DriveId = Size
@@ -47,7 +50,7 @@ pub proof fn someone_waits_at(needs: [Need], spot: Spot) {
     each => each.run.tape == spot.tape and 0 <= spot.position - each.run.start < each.run.count
   ) is some(need) {
     piece = Piece { file: need.run.file, number: need.run.first + spot.position - need.run.start }
-    prove waits_at(needs, need.ticket, piece, spot)
+    prove waits_at(needs, need.party.oldest, piece, spot)
   }
 }
 
@@ -62,8 +65,8 @@ spec fn is_due(
   any need in needs {
     tape == need.run.tape
       and need.run.start <= position < need.run.start + need.run.count
-      and (now - need.ticket.made_at > wait_limit or every other in needs {
-        tape != other.run.tape or now - other.ticket.made_at <= wait_limit
+      and (now - need.party.oldest.made_at > wait_limit or every other in needs {
+        tape != other.run.tape or now - other.party.oldest.made_at <= wait_limit
       })
   }
 }
@@ -99,11 +102,11 @@ pub spec fn serves_overdue(
   wait_limit: Duration,
 ) -> Bool {
   every late in needs {
-    if late.run.tape == spot.tape and now - late.ticket.made_at > wait_limit {
+    if late.run.tape == spot.tape and now - late.party.oldest.made_at > wait_limit {
       any need in needs {
         need.run.tape == spot.tape
           and need.run.start <= spot.position < need.run.start + need.run.count
-          and now - need.ticket.made_at > wait_limit
+          and now - need.party.oldest.made_at > wait_limit
       }
     }
   }
@@ -118,7 +121,8 @@ pub fn next_read(needs: [Need], drive: Drive, now: MonotonicTime, wait_limit: Du
   }
 
   tape = try drive.tape
-  overdue = needs.filter(need => need.run.tape == tape and is_overdue(need.ticket, now, wait_limit))
+  overdue =
+    needs.filter(need => need.run.tape == tape and is_overdue(need.party.oldest, now, wait_limit))
   due: [Need] = if overdue.is_empty() { needs } else { overdue }
   position = first_needed(due, tape, drive.head) else first_needed(due, tape, 0)
   Spot { tape, position: try position }
@@ -156,11 +160,11 @@ pub fn next_mount(
   // **The waiting limit.** Once a request has passed it, no tape is mounted solely for newer ones.
   claim if result is some(mount) {
     every late in needs {
-      if now - late.ticket.made_at > wait_limit {
+      if now - late.party.oldest.made_at > wait_limit {
         any need in needs {
           need.run.tape == mount.tape
-            and need.ticket.number <= late.ticket.number
-            and now - need.ticket.made_at > wait_limit
+            and need.party.oldest.number <= late.party.oldest.number
+            and now - need.party.oldest.made_at > wait_limit
         }
       }
     }
@@ -190,15 +194,15 @@ pub fn next_mount(
 
   if drives.all(drive => drive.job is not none) { return none }
 
-  overdue = needs.filter(need => is_overdue(need.ticket, now, wait_limit))
-  oldest = overdue.min_by(need => need.ticket.number) else {
+  overdue = needs.filter(need => is_overdue(need.party.oldest, now, wait_limit))
+  first = overdue.min_by(need => need.party.oldest.number) else {
     free = idle_drives(drives).filter(id => not drives[id].lingers(now))
     drive = try spare_drive(free, needs, drives, full, now)
     return Mount { drive, tape: try best_tape(needs, needs, drives) }
   }
 
   // An overdue request can interrupt a sweep, so it doesn't wait for a lingering drive either.
-  urgent = overdue.filter(need => need.ticket.number == oldest.ticket.number)
+  urgent = overdue.filter(need => need.party.oldest.number == first.party.oldest.number)
   drive = spare_drive(idle_drives(drives), needs, drives, full, now)
     else drive_to_take_over(urgent, overdue, drives)
   Mount { drive: try drive, tape: try best_tape(urgent, needs, drives) }
@@ -221,8 +225,8 @@ pub proof fn no_mount_is_wasted(
       and next_mount(needs, later_drives, later_full, later, wait_limit) is some(second)
       and later_drives[second.drive].tape == first.tape
       and later_drives[second.drive].head == 0 {
-    (every need in needs { now - need.ticket.made_at <= wait_limit })
-      and (any need in needs { later - need.ticket.made_at > wait_limit })
+    (every need in needs { now - need.party.oldest.made_at <= wait_limit })
+      and (any need in needs { later - need.party.oldest.made_at > wait_limit })
   }
 }
 
@@ -239,9 +243,9 @@ pub spec fn may_unload(
     if drive.tape == displaced.run.tape {
       not has_overdue_ahead(needs, drive, now, wait_limit) and any late in needs {
         late.run.tape == for_tape
-          and now - late.ticket.made_at > wait_limit
-          and (late.ticket.number < displaced.ticket.number
-            or now - displaced.ticket.made_at <= wait_limit)
+          and now - late.party.oldest.made_at > wait_limit
+          and (late.party.oldest.number < displaced.party.oldest.number
+            or now - displaced.party.oldest.made_at <= wait_limit)
       }
     }
   }
@@ -256,7 +260,7 @@ pub spec fn respects_lingering(
   wait_limit: Duration,
 ) -> Bool {
   not is_lingering(drive, now) or any late in needs {
-    late.run.tape == for_tape and now - late.ticket.made_at > wait_limit
+    late.run.tape == for_tape and now - late.party.oldest.made_at > wait_limit
   }
 }
 
@@ -283,11 +287,11 @@ spec fn should_mount(
   now: MonotonicTime,
   wait_limit: Duration,
 ) -> Bool {
-  if (every need in needs { now - need.ticket.made_at <= wait_limit }) {
+  if (every need in needs { now - need.party.oldest.made_at <= wait_limit }) {
     return is_spare(needs, drive) and not is_lingering(drive, now)
   }
 
-  now - waiting.ticket.made_at > wait_limit
+  now - waiting.party.oldest.made_at > wait_limit
     and is_oldest(needs, waiting)
     and drive.job is none
     and not (any need in needs { drive.tape == need.run.tape and is_oldest(needs, need) })
@@ -303,7 +307,7 @@ spec fn has_overdue_ahead(
   any need in needs {
     drive.tape == need.run.tape
       and drive.head < need.run.start + need.run.count
-      and now - need.ticket.made_at > wait_limit
+      and now - need.party.oldest.made_at > wait_limit
   }
 }
 
@@ -323,11 +327,11 @@ pub spec fn is_available(
 ) -> Bool {
   is_spare(needs, drive)
     and (not is_lingering(drive, now)
-      or any late in needs { now - late.ticket.made_at > wait_limit })
+      or any late in needs { now - late.party.oldest.made_at > wait_limit })
 }
 
 spec fn is_oldest(needs: [Need], need: Need) -> Bool {
-  every other in needs { need.ticket.number <= other.ticket.number }
+  every other in needs { need.party.oldest.number <= other.party.oldest.number }
 }
 
 spec fn is_shelved(drives: [Drive], tape: Tape) -> Bool {
@@ -398,15 +402,13 @@ fn best_tape(candidates: [Need], needs: [Need], drives: [Drive]) -> Tape? {
 
 // The tape that the most requests are waiting for comes first. A tie goes to the oldest request.
 fn rank(need: Need, demand: Map<Tape, Int>) -> (Int, Int) {
-  (-demand[need.run.tape], need.ticket.number)
+  (-demand[need.run.tape], need.party.oldest.number)
 }
 
 fn requests_by_tape(needs: [Need]) -> Map<Tape, Int> {
-  var counted = Set<(Tape, Int)>(), demand = Map<Tape, Int>()
-  for need in needs {
-    if counted.add((need.run.tape, need.ticket.number)) { demand.increment(need.run.tape) }
-  }
-
+  var parties = Map<Tape, List<Party>>(), demand = Map<Tape, Int>()
+  for need in needs { parties.get_or_insert(need.run.tape, []).push(need.party) }
+  for tape, each in parties { demand[tape] = party.count_requests(each) }
   demand
 }
 
@@ -416,7 +418,9 @@ fn requests_by_tape(needs: [Need]) -> Map<Tape, Int> {
 pub spec fn are_in_order(needs: [Need]) -> Bool {
   every a in needs {
     every b in needs {
-      if a.ticket.number <= b.ticket.number { a.ticket.made_at <= b.ticket.made_at }
+      if a.party.oldest.number <= b.party.oldest.number {
+        a.party.oldest.made_at <= b.party.oldest.made_at
+      }
     }
   }
 }
@@ -453,13 +457,13 @@ pub fn next_alarm(
   claim if are_in_order(needs) { is_soon_enough(result, needs, drives, now, wait_limit) }
 
   if drives.all(drive => drive.job is not none) { return none }
-  oldest = try needs.min_by(need => need.ticket.made_at)
+  first = try needs.min_by(need => need.party.oldest.made_at)
 
   lingering = drives.filter(drive => drive.job is none and drive.lingers(now))
   first_end = lingering
     .filter_map(drive => if drive.linger is some(:until(end)) { some(end) } else { none })
     .min()
-  if is_overdue(oldest.ticket, now, wait_limit) { return first_end }
-  limit = overdue_at(oldest.ticket, wait_limit)
+  if is_overdue(first.party.oldest, now, wait_limit) { return first_end }
+  limit = overdue_at(first.party.oldest, wait_limit)
   if first_end is some(end) { min(end, limit) } else { limit }
 }

@@ -1,11 +1,11 @@
-import ./backlog { Ticket }
+import ./party { Party, Ticket }
 import ./catalog { Run }
 
 // Request n is made n minutes after the start.
 fn need(request: Int, tape: Tape, start: Size = 0, count: Size = 1) -> Need {
   made_at = MonotonicTime.distant_past() + 1m * request
   Need {
-    ticket: Ticket { number: request, caller: request, made_at },
+    party: Party(Ticket { number: request, caller: request, made_at }),
     run: Run { file: 0, first: 0, count, tape, start },
   }
 }
@@ -50,6 +50,15 @@ test "the tape that most requests want is mounted first" {
   needs = [need(1, 7, start: 0), need(1, 7, start: 5), need(1, 7, start: 9), need(2, 8), need(3, 8)]
   expect mount_at(9m, needs, [Drive {}]) == Mount { drive: 0, tape: 8 }
   expect mount_at(9m, needs, [Drive { tape: 8 }, Drive {}]) == Mount { drive: 1, tape: 7 }
+}
+
+test "each request in a party counts, once for each tape" {
+  var joiner = party.Joiner(need(3, 8).party.oldest)
+  crowd = joiner.join(need(2, 8).party) else panic("they differ")
+  shared = [0, 5].map(start => Need { ..need(2, 8, start), party: crowd })
+  expect mount_at(9m, [need(1, 7)] + shared, [Drive {}]) == Mount { drive: 0, tape: 8 }
+  expect mount_at(9m, [need(1, 7), need(4, 7)] + shared + [need(3, 8, 9)], [Drive {}])
+    == Mount { drive: 0, tape: 7 }
 }
 
 test "a tie between tapes goes to the oldest request" {

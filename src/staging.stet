@@ -1,7 +1,7 @@
 // Holds the pieces that have been read until their callers acknowledge them.
 //
 // Each drive has slots of its own, so a slow caller holds up only the drives that read for it.
-import ./backlog { CallerId, Ticket }
+import ./party { CallerId, Ticket }
 import ./catalog { Piece }
 import ./planner { DriveId }
 

@@ -1,11 +1,11 @@
 // What's left to read from one tape, for the forecast. It goes a segment at a time, so that a large
 // file is as cheap to forecast as a small one.
 import sorted { SortedMap }
-import ./backlog { Ticket }
+import ./party { Ticket }
 import ./planner
 
-// The positions from `start` up to `end`, which one of the backlog's needs is for. `order` is that
-// need's place in the backlog.
+// The positions from `start` up to `end`, which one of the backlog's needs is for. `ticket` is that
+// need's oldest request, and `order` its place in the backlog.
 pub data Stretch { ticket: Ticket, start: Size, end: Size, order: Size }
 
 // Positions that the same stretches cover. They're always read from the first, so `start` moves on

@@ -8,7 +8,7 @@ import net
 import shared_state
 import tasks
 import server/listener
-import ./backlog { CallerId }
+import ./party { CallerId }
 import ./callers { notice_queued }
 import ./catalog { Catalog }
 import ./library { Shared }

@@ -35,7 +35,7 @@ class Member:
                 end += 4
             elif (words := data[at:end].split())[0] not in (b"ACCEPTED", b"WAIT"):
                 endings[words[0].decode()] += 1
-                assert words[0] != b"DONE" or not self.missing[words[1]]
+                assert words[0] != b"DONE" or not self.missing.pop(words[1])
             at = end
         self.unread = data[at:]
         self.socket.sendall(b"".join(acks))
@@ -60,6 +60,8 @@ def download(flags, files, count, limit):
             while endings.total() < count * len(files) and time.monotonic() - start < limit:
                 for key, _ in selector.select(1):
                     key.data.receive(pieces, endings)
+                    if not key.data.missing:
+                        selector.unregister(key.fileobj)
         finally:
             for member in crowd:
                 member.socket.close()
