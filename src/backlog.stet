@@ -93,9 +93,13 @@ pub fn Backlog.remove(edit self, leaver: Leaver) {
       == if leaver.has(ticket) { 0 } else { times_wanted(old @needs, ticket, piece) }
   }
 
-  var left = List<Need>()
-  for need in @needs {
-    if need.party.without(leaver) is some(party) { left.push(Need { ..need, party }) }
+  // Needs that shared a list of tickets share the shorter one too.
+  var left = List<Need>(), rest: Party? = none
+  for at, need in @needs {
+    invariant at == 0 or leaver.leaves(@needs[at - 1].party, rest)
+
+    if at == 0 or need.party != @needs[at - 1].party { rest = need.party.without(leaver) }
+    if rest is some(party) { left.push(Need { ..need, party }) }
   }
 
   @needs = left

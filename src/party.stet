@@ -53,11 +53,15 @@ pub fn Leaver.has(self, ticket: Ticket) -> Bool {
   }
 }
 
-// Returns none if that leaves nobody.
-pub fn Party.without(self, leaver: Leaver) -> Party? {
-  claim every each: Ticket {
-    (result is some(party) and party.has(each)) == (@has(each) and not leaver.has(each))
+// `rest` has just the others, and is none if there are none.
+pub spec fn Leaver.leaves(self, party: Party, rest: Party?) -> Bool {
+  every each: Ticket {
+    (rest is some(others) and others.has(each)) == (party.has(each) and not @has(each))
   }
+}
+
+pub fn Party.without(self, leaver: Leaver) -> Party? {
+  claim leaver.leaves(self, result)
 
   if not @tickets.any(ticket => leaver.has(ticket)) { return self }
   tickets = @tickets.filter(ticket => not leaver.has(ticket))
