@@ -28,6 +28,11 @@ pub fn Stopwatch.advance(edit self, now: MonotonicTime, kept_back: MonotonicTime
   }
 }
 
+// None of the time up to then is the server's delay, unless it has been accounted for already.
+pub fn Stopwatch.skip_to(edit self, time: MonotonicTime) {
+  @accounted_to = max(@accounted_to, time)
+}
+
 // How long the server has kept back the piece that was queued at that time.
 pub fn Stopwatch.delay_of(self, queued_at: MonotonicTime) -> Duration {
   var total = 0s

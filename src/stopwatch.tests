@@ -10,7 +10,8 @@ test "a piece's delay is just the time for which it was unsent and the caller wa
   for i, step in steps {
     if step is :queue { pieces.push((start + 1s * i, 0s)) }
     is_callers = step is :wait_for_caller
-    stopwatch.advance(start + 1s * (i + 1), if is_callers { none } else { pieces.get(sent)?.0 })
+    if is_callers { stopwatch.skip_to(start + 1s * (i + 1)) }
+    stopwatch.advance(start + 1s * (i + 1), pieces.get(sent)?.0)
     if not is_callers {
       for edit piece in pieces[sent..] { piece.1 += 1s }
     }

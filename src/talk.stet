@@ -8,27 +8,24 @@ import net
 import shared_state
 import tasks
 import server/listener
-import ./party { CallerId }
 import ./callers { notice_queued }
 import ./catalog { Catalog }
 import ./library { Shared }
 import ./outgoing { Outgoing, Parcel }
+import ./party { CallerId }
+import ./pipe { Pipe }
 import ./protocol { Action, Command, Notice }
 import ./stopwatch { Stopwatch }
 import ./turns { Turns }
 
 const max_line_size = 512
 const idle_timeout = 60s
-const write_timeout = 60s
 
 // Enough to share the cost of a change, and few enough not to hold up other tasks for long.
 const max_acks_at_once = 256
 
 // How long a connection may spend on waiting commands before it reads and writes again.
 const time_for_turns = 5ms
-
-// How often a connection that's waiting to write looks at how its caller is getting on.
-const poll_interval = 100ms
 
 pub fn options(catalog: Catalog) -> listener.Options {
   listener.Options {
@@ -54,17 +51,14 @@ data Ack { line: List<u8>, name: Text, number: Size }
 // Why no more lines are read.
 type Ending = bad_command | failed(listener.EndReason)
 
-// The network has had no room since then, and was holding that many bytes for the caller.
-data Blockage { since: MonotonicTime, bytes: Int }
-
 type Session {
   caller: CallerId,
   ack_timeout: Duration,
+  pipe: Pipe,
   outgoing: Outgoing,
   turns: Turns,
   acks: List<Ack> = [],
   turns_end: MonotonicTime = MonotonicTime.distant_past(),
-  blockage: Blockage? = none,
   ending: Ending? = none,
   stopwatch: Stopwatch = Stopwatch(),
   // The caller can't have stalled before this. It's none only if no piece is unacknowledged.
@@ -80,16 +74,17 @@ pub fn handle_connection(
   var session = Session {
     caller: presence.caller,
     ack_timeout,
+    pipe: Pipe(connection.socket),
     outgoing: Outgoing(catalog),
     turns: Turns(catalog),
   }
 
   loop {
     // Whatever had arrived by the time of a check is dealt with before the caller is judged.
-    check_time = session.begin_check(connection.socket)
+    check_time = session.begin_check()
     session.receive(edit connection)
     if check_time is some(time) { session.check_for_stall(time) }
-    session.send(connection.socket)
+    session.send()
 
     // The commands that came before the end are still answered, and no message is cut short.
     if session.ending is some(ending) and session.turns.is_empty() {
@@ -107,14 +102,7 @@ pub fn handle_connection(
 fn Session.wait(self, edit connection: listener.Connection) {
   if not tasks.yield_now() { fail listener.EndReason.aborted }
   until_check = if @next_check is some(time) { time - Clock.monotonic() } else { forever }
-  if @blockage is not none {
-    to_read: List<net.ConnId> = if @is_reading() { [connection.socket] } else { [] }
-    _ = tasks.limit_waits(min(until_check, poll_interval), () => Net.wait_for_any(to_read, [
-      connection.socket,
-    ]))
-    return
-  }
-
+  if @pipe.is_blocked() { return @pipe.wait_for_room(@is_reading(), until_check) }
   if not @outgoing.is_empty() or not @turns.is_empty() { return }
 
   // A caller who's waiting for a tape has nothing to say, so only the silence after its last
@@ -315,51 +303,34 @@ fn Session.take_back_pieces(edit self, notice: Notice) {
 }
 
 // Writes as much of one buffer as the network has room for.
-fn Session.send(edit self, socket: net.ConnId) {
+fn Session.send(edit self) {
   @collect_notices()
   @turns_end = Clock.monotonic() + time_for_turns
   @take_turns()
   while @outgoing.prepare() { @take_turns() }
   if @outgoing.unwritten().is_empty() { return }
 
-  _ = @keep_time(socket)
-  :sent(count) = Net.write_some(socket, @outgoing.unwritten()) else fail listener.EndReason.aborted
+  _ = @keep_time()
+  count = @pipe.write(@outgoing.unwritten())
   @stopwatch.advance(Clock.monotonic(), @outgoing.first_unsent())
   @outgoing.mark_written(count)
-  if @outgoing.unwritten().is_empty() {
-    @blockage = none
-    return
-  }
-
-  latest = Blockage { since: Clock.monotonic(), bytes: Net.unacked_bytes(socket) }
-  if count == 0 and @blockage is some(before) and before.bytes <= latest.bytes {
-    if latest.since - before.since >= write_timeout { fail listener.EndReason.aborted }
-  } else {
-    @blockage = latest
-  }
 }
 
 // ## Stalls
 
-// Brings the stopwatch up to the present, and returns that. If the network had no room at the last
-// write and still holds some of it, the caller has had something to read all along. Otherwise it
-// may have been waiting for the server.
-fn Session.keep_time(edit self, socket: net.ConnId) -> MonotonicTime {
+// Brings the stopwatch up to the present, and returns that.
+fn Session.keep_time(edit self) -> MonotonicTime {
   now = Clock.monotonic()
   @collect_notices()
-  is_behind = @blockage is not none and Net.unacked_bytes(socket) > 0
-  @stopwatch.advance(now, if is_behind { none } else { @outgoing.first_unsent() })
+  if @pipe.behind_until(now) is some(time) { @stopwatch.skip_to(time) }
+  @stopwatch.advance(now, @outgoing.first_unsent())
   now
 }
 
 // Returns the present, if a check is due.
-fn Session.begin_check(edit self, socket: net.ConnId) -> MonotonicTime? {
+fn Session.begin_check(edit self) -> MonotonicTime? {
   due = try @next_check
-  if due <= Clock.monotonic() or @stopwatch.has_much_to_forget() {
-    @keep_time(socket)
-  } else {
-    none
-  }
+  if due <= Clock.monotonic() or @stopwatch.has_much_to_forget() { @keep_time() } else { none }
 }
 
 // No piece has used more of its timeout than the oldest, so that's the one to look at.

@@ -48,9 +48,10 @@ class Stalls(unittest.TestCase):
             self.assertEqual(download(caller), ["DONE", "a"])
 
     def test_a_caller_below_the_least_speed_is_still_dropped(self):
-        flags = "--ack-timeout 2s --mount-time 0s --read-time 0s --staging 64"
-        files = [file_at("a", 1, 0, 64, MIB)]
-        with serving(flags, files, MIB) as server, Caller(server, 20e6) as caller:
+        # The least is 5.6 MB/s.
+        flags = "--ack-timeout 3s --mount-time 0s --read-time 5ms --staging 16"
+        files = [file_at("a", 1, 0, 24, MIB)]
+        with serving(flags, files, MIB) as server, Caller(server, 4.5e6) as caller:
             caller.send("GET a\n")
             self.assertEqual(download(caller), ["STALLED", "a"])
 
