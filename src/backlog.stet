@@ -62,8 +62,10 @@ pub fn Backlog.add(edit self, ticket: Ticket, runs: [Run]) {
 // Finds where the runs might be among the needs.
 fn places_of(runs: [Run], needs: [Need]) -> Map<Run, Size> {
   var places = Map<Run, Size>()
+  file = runs.first()?.file else return places
+  starts = Set.of(runs.map(run => run.first))
   for index, need in needs {
-    if runs.first()?.file == need.run.file { places[need.run] = index }
+    if need.run.file == file and starts.has(need.run.first) { places[need.run] = index }
   }
 
   places
@@ -138,7 +140,7 @@ pub fn Backlog.take_piece(edit self, piece: Piece) -> List<Ticket> {
       continue
     }
 
-    served.extend(need.party.tickets)
+    served.extend(need.party.tickets())
     if part_before(need.run, piece) is some(run) { left.push(Need { ..need, run }) }
     if part_after(need.run, piece) is some(run) { left.push(Need { ..need, run }) }
   }

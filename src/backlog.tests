@@ -53,7 +53,7 @@ test "a request's pieces that follow each other on a tape are always one need" (
         backlog.redirect(Piece { file: 0, number }, Run { ..run(number, 1), tape: 8 })
     }
 
-    own = backlog.needs.flat_map(need => need.party.tickets.map(each => (each, need.run)))
+    own = backlog.needs.flat_map(need => need.party.tickets().map(each => (each, need.run)))
     ends = own.map(((each, part)) => (each, part.tape, part.start + part.count))
     expect not own.any(((each, part)) => ends.has((each, part.tape, part.start)))
   }

@@ -144,7 +144,7 @@ fn Forecast.finish_times(self) -> Map<Ticket, MonotonicTime> {
 
   var times = Map<Ticket, MonotonicTime>()
   for (each, end) in by_party {
-    for ticket in each.tickets {
+    for ticket in each.tickets() {
       edit time = times.get_or_insert(ticket, end)
       time = max(time, end)
     }
