@@ -1,9 +1,9 @@
 // The connected callers, with each one's open requests and what it has yet to be told.
 import shared_state { Table, Tx, Visitor }
 import tasks
-import ./party { CallerId, Ticket }
 import ./catalog { Catalog, File, FileId, Piece }
 import ./choice { Choice }
+import ./party { CallerId, Ticket }
 import ./protocol { Notice, Refusal }
 import ./staging { Contents }
 

@@ -5,9 +5,9 @@
 // every piece is acknowledged at once.
 import sorted { SortedMap }
 import ./backlog { Need }
-import ./party { Party, Ticket }
 import ./catalog { Tape }
 import ./hardware { Speeds }
+import ./party { Party, Ticket }
 import ./planner { Drive, DriveId, Mount }
 import ./sweep { Segment, Stretch, Sweep }
 

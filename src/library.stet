@@ -5,12 +5,12 @@ part drives
 import shared_state { SharedState, Tx, Visitor }
 import tasks
 import ./backlog { Backlog, Need, times_wanted, waits_at }
-import ./party { CallerId, Ticket }
 import ./callers { Callers, Request }
 import ./catalog { Catalog, FileId, Piece, Run, Spot, Tape }
 import ./choice { Choice }
 import ./forecast
 import ./hardware { Speeds }
+import ./party { CallerId, Ticket }
 import ./planner { Drive, DriveId, Job }
 import ./protocol { Notice, Refusal }
 import ./staging { AckTimeout, Contents, Staging, is_held, is_staged_from }

@@ -3,8 +3,8 @@
 //
 // A need is as old as the oldest request in its party, and is overdue if that one is.
 import ./backlog { Need, waits_at }
-import ./party { Party, Ticket }
 import ./catalog { Piece, Spot, Tape }
+import ./party { Party, Ticket }
 
 pub type DriveId = Size
 pub type Job = mount(Tape) | read(Spot)

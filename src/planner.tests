@@ -1,5 +1,5 @@
-import ./party { Party, Ticket }
 import ./catalog { Run }
+import ./party { Party, Ticket }
 
 // Request n is made n minutes after the start.
 fn need(request: Int, tape: Tape, start: Size = 0, count: Size = 1) -> Need {

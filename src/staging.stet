@@ -1,8 +1,8 @@
 // Holds the pieces that have been read until their callers acknowledge them.
 //
 // Each drive has slots of its own, so a slow caller holds up only the drives that read for it.
-import ./party { CallerId, Ticket }
 import ./catalog { Piece }
+import ./party { CallerId, Ticket }
 import ./planner { DriveId }
 
 pub type Contents = Frozen<List<u8>>
