@@ -47,12 +47,16 @@ These are the server's options:
   or slow download stops all other mounts until its pieces have been read, even if drives are free.
 - **A caller needs a least speed** of piece size × `--staging` × the drives reading for it ÷
   `--ack-timeout`, or it can be dropped as stalled though it acknowledges each piece on arrival. With
-  1 MiB pieces, the defaults and both drives, that's 1 MiB × 8 × 2 ÷ 30 s, or about 4.5 Mbit/s.
+  1 MiB pieces, the defaults and both drives, that's 1 MiB × 8 × 2 ÷ 30 s, or about 4.5 Mbit/s. The
+  server's own delay doesn't count against a caller, however busy it is.
 - **A large `--staging` slows the server when many callers leave together.** When 990 left with 16
-  requests each, on four drives, a reply took up to 0.2 s with 8 slots and 6.8 s with 256.
-- **Separate ranges cost as much as separate stretches of tape,** however long they are. When 999
-  callers made 16 requests each at once, accepting them took 1.5 s with one range of a million pieces,
-  as with whole files, and 18 s with 16 ranges to a request.
+  requests each, on four drives, a reply took up to 0.2 s with 8 slots and 6.8 s with 256. It also
+  does once a crowd is more than the server can keep up with. With 16 drives and 16 files each, 300
+  callers took 21 s with either, but 990 took up to 200 s with 256 slots and 51 s with 8.
+- **Separate ranges cost as much as separate stretches of tape,** however long they are, and requests
+  that want the same ones share that cost. When 999 callers made the same 16 requests at once,
+  accepting them took 1.2 s, with whole files or with 16 ranges to a request. With 16 ranges that were
+  different for each caller, it took 8 s for 300 callers, and that grows with the square of the crowd.
 
 ## Keeping a tape mounted
 **Set `--linger` if callers use `--batch` and more tapes are wanted than there are drives.** Without
@@ -116,7 +120,7 @@ requests open, for different files, and 1,000 callers may connect. There's no si
 | `LIST` | The reply is `FILE name size pieces` for each file, and then `END` |
 | `GET name` | Requests a file |
 | `GET name ranges` | Requests chosen pieces of a file, as in `GET ice 7,3-9,290-` |
-| `ACK name n` | Acknowledges piece n. There's no reply |
+| `ACK name n` | Acknowledges piece n. There's no reply. It counts on arrival, even behind commands that have yet to be answered, if those are under 4 MiB |
 | `CANCEL name` | Ends a request. Closing the connection ends them all |
 
 A range is one piece (`7`), has both its ends (`3-9`), or goes through the last piece (`290-`). A
@@ -201,16 +205,21 @@ while it's past the waiting limit and has pieces on the backlog.
 - **Staging.** A piece is held for a request from when it's queued until it's acknowledged or the
   request ends. A drive has room for each piece that it reads, and never has more staged than it has
   slots.
-- **Stalls.** A check for stalls drops a caller just if a piece was queued for it a whole timeout ago,
-  and the server hasn't yet read its acknowledgment. After the check, no piece has been staged for
-  twice the timeout, however callers come and go. It isn't proved that the server sends the piece or
-  reads the acknowledgment in time, and [REVIEWS.md](REVIEWS.md) has cases where a prompt caller is
-  dropped.
+- **Stalls.** A check for a stall is given a caller and a time. It drops that caller just if a piece
+  was queued for it a whole timeout before then, and the server hasn't yet dealt with its
+  acknowledgment. It drops nobody else. If nobody has stalled as of some time, no piece had been staged
+  for twice the timeout by then, however callers come and go. Choosing the time, which leaves out the
+  server's delay, is only tested.
 
 ## What's only tested
-- That things happen in the end: a drive or a connection is woken for its work, the check for stalls
+- That things happen in the end: a drive or a connection is woken for its work, the checks for stalls
   and the alarm run on time, and every download finishes. Nothing proves that a call returns without
   a panic.
+- That a caller who acknowledges in time is never dropped, and that other lines buy no time. That
+  rests on each connection reading all that has arrived before it checks for a stall, and on how it
+  tells the server's delay from its caller's.
+- That a connection sends what's queued for it, with the replies in order, and takes back the unsent
+  pieces of a request that has ended.
 - That a drive does the job that it's set, in the time that it should take, and reports what it read.
 - That a piece has the right bytes, and that a new request is given the pieces that are still staged.
 - Reading and writing the protocol's lines, ranges included, the limits on connections, which reason a
@@ -220,7 +229,10 @@ while it's past the waiting limit and has pieces on the backlog.
 - The example client, and that a broken or resumed download leaves the old file or the whole new one.
 
 src/rules.tests plays random callers against the rules in NOTES.md, src/main.tests runs the server on
-a simulated network, with callers who overlap at random, and test/run.stet runs the built one with
-1,000 callers and one too many, 16 ranges to a request, 1 MiB pieces, lingering drives, and slow and
-stalled readers. test/client.py runs the example client, with a connection that closes and a disk that
-fills at every byte, and resumes it after a kill before each change to a file.
+a simulated network, with callers who overlap at random and with the server frozen at random moments.
+test/run.stet runs the built one with 1,000 callers and one too many, 16 ranges to a request, 1 MiB
+pieces, lingering drives, and slow and stalled readers. test/stalls.py tries who is dropped over real
+sockets. test/crowds.py times crowds with a striped file and a large staging area, and slow/crowds.py,
+which takes four minutes and is run by hand, does so with up to 990 callers. test/client.py runs the
+example client, with a connection that closes and a disk that fills at every byte, and resumes it
+after a kill before each change to a file.
