@@ -42,6 +42,13 @@ class Member:
 
 
 def download(flags, files, count, limit):
+    with serving(flags, files) as server:
+        elapsed = download_from(server, files, count, limit)
+    print(f"{count} callers with '{flags}' took {elapsed:.1f} s", flush=True)
+    return elapsed
+
+
+def download_from(server, files, count, limit):
     """Returns how long the crowd took. Fails unless each request is done within the limit."""
     pieces = {
         f"PIECE {name} {n} 4\n".encode(): (
@@ -51,7 +58,7 @@ def download(flags, files, count, limit):
         for n in range(size // 4)
     }
     endings = collections.Counter()
-    with serving(flags, files) as server, selectors.DefaultSelector() as selector:
+    with selectors.DefaultSelector() as selector:
         start = time.monotonic()
         crowd = [Member(server, files) for _ in range(count)]
         for member in crowd:
@@ -65,10 +72,8 @@ def download(flags, files, count, limit):
         finally:
             for member in crowd:
                 member.socket.close()
-        elapsed = time.monotonic() - start
-    print(f"{count} callers with '{flags}' took {elapsed:.1f} s", flush=True)
     assert endings == {"DONE": count * len(files)}, endings
-    return elapsed
+    return time.monotonic() - start
 
 
 def compare_staging(flags, pieces, count, slack):

@@ -56,10 +56,13 @@ class Stalls(unittest.TestCase):
             self.assertEqual(download(caller), ["STALLED", "a"])
 
     def test_other_lines_buy_no_time(self):
+        flags = "--ack-timeout 1s --mount-time 0s"
+        files = [file_at("a", 1, 0, 10), file_at("v", 1, 10, 1)]
+
         # The second caller sends them as fast as the server will take them.
         for count, pause, latest in [(1, 0.001, 1.5), (1000, 0, 3)]:
-            with self.subTest(count=count):
-                self.assertTrue(0.9 < time_to_stall(count, pause) < latest)
+            with self.subTest(count=count), serving(flags, files) as server:
+                self.assertTrue(0.9 < time_to_stall(server, count, pause) < latest)
 
 
 def download(caller):
@@ -70,10 +73,9 @@ def download(caller):
     return words
 
 
-def time_to_stall(count, pause):
+def time_to_stall(server, count, pause):
     """Returns how long after its first piece a caller who sends other lines hears STALLED."""
-    files = [file_at("a", 1, 0, 10), file_at("v", 1, 10, 1)]
-    with serving("--ack-timeout 1s --mount-time 0s", files) as server, Caller(server) as caller:
+    with Caller(server) as caller:
 
         def flood():
             with contextlib.suppress(OSError):
@@ -92,7 +94,6 @@ def time_to_stall(count, pause):
             heard = heard[-10:] + caller.input.read1(MIB)
         elapsed = time.monotonic() - start
         caller.socket.shutdown(socket.SHUT_RDWR)
-        server.kill()
         flooder.join()
         return elapsed
 
