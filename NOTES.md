@@ -3,8 +3,9 @@
 ## Open questions
 - **May a caller have any number of commands unanswered?** The ticket says that an acknowledgment counts
   whatever commands came before it, and gives no limit. With none, a caller who sent commands and read
-  no replies could use up the server's memory. So a connection reads ahead by up to 4 MiB of lines,
-  such as 700,000 `LIST`s. An acknowledgment that's behind more than that hasn't yet reached the server.
+  no replies could use up the server's memory. So a connection reads ahead by up to 4 MiB of lines
+  and short replies, which is 700,000 `LIST`s or over 100,000 refusals. An acknowledgment that's behind
+  more than that is taken not to have reached the server yet.
 
 ## Rules that must always hold
 1. I get every piece that I chose exactly once, with the right bytes, or I'm told that it's lost.

@@ -120,7 +120,7 @@ requests open, for different files, and 1,000 callers may connect. There's no si
 | `LIST` | The reply is `FILE name size pieces` for each file, and then `END` |
 | `GET name` | Requests a file |
 | `GET name ranges` | Requests chosen pieces of a file, as in `GET ice 7,3-9,290-` |
-| `ACK name n` | Acknowledges piece n. There's no reply. It counts on arrival, even behind commands that have yet to be answered, if those are under 4 MiB |
+| `ACK name n` | Acknowledges piece n. There's no reply. It counts on arrival, even behind commands that have yet to be answered, unless those and their refusals come to 4 MiB |
 | `CANCEL name` | Ends a request. Closing the connection ends them all |
 
 A range is one piece (`7`), has both its ends (`3-9`), or goes through the last piece (`290-`). A
@@ -233,6 +233,6 @@ a simulated network, with callers who overlap at random and with the server froz
 test/run.stet runs the built one with 1,000 callers and one too many, 16 ranges to a request, 1 MiB
 pieces, lingering drives, and slow and stalled readers. test/stalls.py tries who is dropped over real
 sockets. test/crowds.py times crowds with a striped file and a large staging area, and slow/crowds.py,
-which takes four minutes and is run by hand, does so with up to 990 callers. test/client.py runs the
+which takes five minutes and is run by hand, does so with up to 990 callers. test/client.py runs the
 example client, with a connection that closes and a disk that fills at every byte, and resumes it
 after a kill before each change to a file.

@@ -294,6 +294,12 @@ pub fn Library.acknowledge(
   if @staging.slots.size < staged_before { @dispatch(edit tx, now) }
 }
 
+// Fails as `acknowledge` would, and changes nothing.
+pub fn Library.check_offered(self, caller: CallerId, name: Str, number: Size) {
+  piece = Piece { file: @open_request(caller, name).file, number }
+  if @staging.offered_at(caller, piece) is none { fail Refusal.not_offered }
+}
+
 pub fn Library.cancel(edit self, edit tx: Tx, caller: CallerId, name: Str, now: MonotonicTime) {
   claim @has_kept_drives_going(old self, now)
 

@@ -258,6 +258,9 @@ test "a bad line closes the connection" with scenarios {
 
 test "a line may have 512 bytes, and no more" with scenarios {
   with_server(() => {
+    expect send("b", "GET fire".pad_end(512) + "\r") == ""
+    expect send("b", "\n") == "REFUSED fire no-such-file\n"
+    expect send("b", "GET fire".pad_end(513)) == "BYE bad-command\n"
     expect send("a", "GET fire".pad_end(512) + "\n") == "REFUSED fire no-such-file\n"
     expect send("a", "GET fire".pad_end(513) + "\n") == "BYE bad-command\n"
   })

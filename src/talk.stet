@@ -14,7 +14,7 @@ import ./library { Shared }
 import ./outgoing { Outgoing, Parcel }
 import ./party { CallerId }
 import ./pipe { Pipe }
-import ./protocol { Action, Command, Notice }
+import ./protocol { Action, Command, Notice, Refusal }
 import ./stopwatch { Stopwatch }
 import ./turns { Turns }
 
@@ -26,6 +26,10 @@ const max_acks_at_once = 256
 
 // How long a connection may spend on waiting commands before it reads and writes again.
 const time_for_turns = 5ms
+
+// How long it may spend on lines before it lets other tasks run. If that were short, a busy server
+// would take longer over a stream of lines than the caller took to send them.
+const time_for_lines = 20ms
 
 pub fn options(catalog: Catalog) -> listener.Options {
   listener.Options {
@@ -57,6 +61,9 @@ type Session {
   pipe: Pipe,
   outgoing: Outgoing,
   turns: Turns,
+  // What has been read and not yet dealt with, which is usually no more than part of a line.
+  input: List<u8> = [],
+  last_input_at: MonotonicTime = MonotonicTime.distant_past(),
   acks: List<Ack> = [],
   turns_end: MonotonicTime = MonotonicTime.distant_past(),
   ending: Ending? = none,
@@ -79,6 +86,9 @@ pub fn handle_connection(
     turns: Turns(catalog),
   }
 
+  // The listener reads the first line, so that it can turn away a web page, or make room when full.
+  session.wait(edit connection)
+  session.input = connection.read_line(max_line_size) + ['\n']
   loop {
     // Whatever had arrived by the time of a check is dealt with before the caller is judged.
     check_time = session.begin_check()
@@ -109,68 +119,116 @@ fn Session.wait(self, edit connection: listener.Connection) {
   // request counts. The listener's own timeout would count from its last line.
   caller = @caller
   has_requests = shared_state.read(Shared, state => state.has_requests(caller))
-  timeout = if has_requests { until_check } else { idle_timeout }
+  until_idle = if not @input.is_empty() {
+    @last_input_at + idle_timeout - Clock.monotonic()
+  } else if has_requests {
+    forever
+  } else {
+    idle_timeout
+  }
+
   connection.mark_idle()
-  queued = notice_queued.derive(caller)
-  if connection.wait_for_more_input_or(queued, timeout, () => has_notices(caller)) is :timed_out
-      and not has_requests {
+  timeout = if has_requests { min(until_check, until_idle) } else { until_idle }
+  if connection.wait_for_input_or(notice_queued.derive(caller), timeout, () => has_notices(caller))
+        is :timed_out
+      and timeout == until_idle
+      and Net.peek(connection.socket) is :quiet {
     fail listener.EndReason.idle
   }
 }
 
 // ## Reading
 
-fn Session.is_reading(self) -> Bool { @ending is none and not @turns.is_full() }
+fn Session.is_reading(self) -> Bool { @ending is none and @turns.room() > 0 }
 
-// Deals with every line that has arrived, unless too many are waiting their turn already.
+// Deals with every line that has arrived, unless too many are waiting their turn already. It reads
+// first, since a caller might otherwise send lines as fast as they're dealt with and never be
+// judged.
 fn Session.receive(edit self, edit connection: listener.Connection) {
+  if not @is_reading() { return }
+  is_closed = @read_arrivals(edit connection)
   @turns_end = Clock.monotonic() + time_for_turns
-  while @is_reading() {
-    {
-      @hear_buffered_lines(edit connection)
-      if not @is_reading() or Net.peek(connection.socket) is :quiet { break }
-      connection.fill_buffer()
-    } catch reason {
-      if reason is :aborted { fail reason }
-      @ending = :failed(reason)
+  input = replace(edit @input, [])
+  var start = 0, yield_at = Clock.monotonic() + time_for_lines
+  while @is_reading() and input[start..].find('\n') is some(size) {
+    @hear(without_return(input[start..start + size]))
+    start += size + 1
+    if Clock.monotonic() < yield_at { continue }
+    if not tasks.yield_now() { fail listener.EndReason.aborted }
+    yield_at = Clock.monotonic() + time_for_lines
+  }
+
+  @input = copy input[start..]
+  @act_on_acks()
+  if not @is_reading() or @input.has('\n') { return }
+  if without_return(@input).size > max_line_size {
+    @ending = :bad_command
+  } else if is_closed {
+    @ending = :failed(:closed)
+  } else if listener.is_draining() {
+    @ending = :failed(:draining)
+  }
+}
+
+// Takes what has arrived, as far as there's room, and returns whether that's the last. It goes past
+// the listener, whose reads let other tasks run. On a busy server, more would always have arrived.
+fn Session.read_arrivals(edit self, edit connection: listener.Connection) -> Bool {
+  size_before = @input.size
+  @input.extend(connection.buffered())
+  connection.skip(connection.buffered_size())
+  var is_closed = false
+  while @input.size < @turns.room() and not is_closed {
+    match Net.read_some(connection.socket, edit @input, 64 << 10) {
+      :ok(count) => if count == 0 { break }
+      :closed => is_closed = true
+      :broken => fail listener.EndReason.aborted
     }
+  }
+
+  if @input.size > size_before { @last_input_at = Clock.monotonic() }
+  is_closed
+}
+
+fn without_return(line: [u8]) -> [u8] { line.strip_suffix("\r") else line }
+
+// A line that will be refused costs no change, so that a flood of them doesn't put off a check.
+fn Session.hear(edit self, line: [u8]) {
+  // A bad line closes the connection, since the caller may be speaking some other protocol.
+  command = (if line.size <= max_line_size { protocol.parse_command(line) } else { none }) else {
+    @ending = :bad_command
+    return
+  }
+
+  if command is :about_file(name, :acknowledge(number)) {
+    return @hear_ack(Ack { line, name, number })
   }
 
   @act_on_acks()
-  if @ending is none and listener.is_draining() { @ending = :failed(:draining) }
+  match command {
+    :about_file(name, :get(_)) if @is_next(name) => @postpone([:refused(name, :already_requested)])
+    :about_file(name, :cancel) if @is_next(name) => {
+      @collect_notices()
+      @postpone(act(@caller, name, :cancel))
+    }
+    else => @turns.add_command(line, command)
+  }
+
+  @take_turns()
 }
 
-fn Session.hear_buffered_lines(edit self, edit connection: listener.Connection) {
-  while @is_reading() and connection.buffered().has('\n') {
-    line = connection.read_line(max_line_size)
-
-    // A bad line closes the connection, since the caller may be speaking some other protocol.
-    command = protocol.parse_command(line) else {
-      @ending = :bad_command
-      return
+fn Session.hear_ack(edit self, take ack: Ack) {
+  if @acks.is_empty() {
+    shared_state.read(
+      Shared,
+      state => state.check_offered(@caller, ack.name, ack.number),
+    ) catch reason {
+      @answer(ack, @refusal_of(ack, reason))
+      return @take_turns()
     }
-
-    if command is :about_file(name, :acknowledge(number)) {
-      @acks.push(Ack { line, name, number })
-      if @acks.size == max_acks_at_once { @act_on_acks() }
-      continue
-    }
-
-    @act_on_acks()
-    if command is :about_file(name, action) and @is_next(name) {
-      @collect_notices()
-      @postpone(act(@caller, name, action))
-    } else {
-      @turns.add_command(line, command)
-    }
-
-    @take_turns()
   }
 
-  part = connection.buffered()
-  if @is_reading() and (part.strip_suffix("\r") else part).size > max_line_size {
-    @ending = :bad_command
-  }
+  @acks.push(ack)
+  if @acks.size == max_acks_at_once { @act_on_acks() }
 }
 
 // The file has a request open, and no other command for it is waiting. So a command can be dealt
@@ -182,8 +240,7 @@ fn Session.is_next(self, name: Str) -> Bool {
 
 // ## Acting
 
-// One change deals with them all, since each change copies the list of slots. An acknowledgment
-// that can't be answered yet waits its turn.
+// One change deals with them all, since each change copies the list of slots.
 fn Session.act_on_acks(edit self) {
   if @acks.is_empty() { return }
   @collect_notices()
@@ -197,9 +254,7 @@ fn Session.act_on_acks(edit self) {
       }
 
       state.acknowledge(edit tx, @caller, ack.name, ack.number, now) catch reason {
-        all.push(
-          if @turns.has_command_about(ack.name) { none } else { [Notice.refused(ack.name, reason)] }
-        )
+        all.push(@refusal_of(ack, reason))
         continue
       }
 
@@ -209,14 +264,21 @@ fn Session.act_on_acks(edit self) {
     all
   })
 
-  for i, ack in acks {
-    match answers[i] {
-      some(notices) => @postpone(notices)
-      none => @turns.add_command(ack.line, :about_file(ack.name, :acknowledge(ack.number)))
-    }
-  }
-
+  for i, ack in acks { @answer(ack, answers[i]) }
   @take_turns()
+}
+
+// Returns none if a command that's waiting might change the answer.
+fn Session.refusal_of(self, ack: Ack, reason: Refusal) -> List<Notice>? {
+  if @turns.has_command_about(ack.name) { none } else { [Notice.refused(ack.name, reason)] }
+}
+
+// An acknowledgment that has no answer yet waits its turn.
+fn Session.answer(edit self, ack: Ack, answer: List<Notice>?) {
+  match answer {
+    some(notices) => @postpone(notices)
+    none => @turns.add_command(ack.line, :about_file(ack.name, :acknowledge(ack.number)))
+  }
 }
 
 // The reply to a command that was dealt with at once still waits its turn.

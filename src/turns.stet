@@ -24,7 +24,8 @@ pub fn Turns.new(take catalog: Frozen<Catalog>) -> Turns { Turns { catalog } }
 
 pub fn Turns.is_empty(self) -> Bool { @start == @lines.size }
 
-pub fn Turns.is_full(self) -> Bool { @lines.size - @start >= max_size }
+// In bytes. The last line may take it below 0.
+pub fn Turns.room(self) -> Int { max_size - (@lines.size - @start) }
 
 pub fn Turns.has_command_about(self, name: Str) -> Bool {
   @catalog.find(name) is some(file) and @commands_by_file.has(file)

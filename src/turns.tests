@@ -44,11 +44,11 @@ test "a command that isn't ready keeps its place" {
 test "it's full at 4 MiB, until a turn is taken" {
   var turns = new_turns()
   for _ in 0..8192 {
-    expect not turns.is_full()
+    expect turns.room() > 0
     turns.add_reply("x".repeat(510))
   }
 
-  expect turns.is_full()
+  expect turns.room() == 0
   _ = turns.take_next(_ => true)
-  expect not turns.is_full()
+  expect turns.room() > 0
 }
