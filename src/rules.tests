@@ -295,8 +295,8 @@ fn World.hear_notices(edit self) {
 }
 
 // Rule 1: each piece is offered once or is lost, and a request ends when all are settled. Only
-// chosen pieces go on the books, so a notice, a read or a mount for any other fails (rules 8 and
-// 9).
+// chosen pieces go on the books, so a notice, a read or a mount for any other fails (rules 1 and
+// 8).
 fn World.hear(edit self, caller: Int, notice: protocol.Notice) {
   match notice {
     :accepted(name, _, _, _) => {
@@ -340,12 +340,12 @@ fn World.check_new_job(edit self, id: Size, job: Job) {
         older => older.unread.is_empty() or @now - older.made_at <= wait_limit
       )
 
-      // Rule 11: only an overdue request takes a lingering drive.
+      // Rule 9: only an overdue request takes a lingering drive.
       expect not @is_lingering(@drives[id]) or @now - @downloads[first].made_at > wait_limit
       @drives[id] = SeenDrive { tape, previous: @drives[id].tape, job }
     }
     :read(spot) => {
-      // Rule 13: only overdue requests' pieces count, if the tape has any.
+      // Rule 4: only overdue requests' pieces count, if the tape has any.
       overdue = @overdue_spots().filter(each => each.tape == spot.tape)
       spots = if overdue.is_empty() {
         @downloads.flat_map(download => download.wanted())
@@ -369,7 +369,7 @@ fn World.is_lingering(self, drive: SeenDrive) -> Bool {
       or (drive.emptied_at is some(time) and @now - time < @setup.linger()))
 }
 
-// Rule 11: a drive with nothing to read keeps no tape waiting once its time is up, and never keeps
+// Rule 9: a drive with nothing to read keeps no tape waiting once its time is up, and never keeps
 // the oldest request's waiting once that's overdue. Nor does a paused drive then, unless it has one
 // of that request's tapes, or a piece ahead for an overdue request.
 fn World.check_idle_drives(self) {
