@@ -1,5 +1,6 @@
-import ./catalog { Extent, ListedFile, Listing, Spot }
+import ./catalog { Extent, ListedFile }
 import ./choice { Range }
+import ./listings { catalog_of, extent, file_of }
 
 const speeds = Speeds { mount: 100s, wind: 1s, read: 10s }
 
@@ -10,35 +11,22 @@ type Bench {
   now: MonotonicTime = MonotonicTime.distant_past(),
 }
 
-fn extent(tape: catalog.Tape, start: catalog.Position, pieces: catalog.Length) -> Extent {
-  Extent { tape, start, pieces }
-}
+const usual_files: List<ListedFile> = [
+  file_of("ice", 3, [extent(1, 10, 3)], second_copy: [extent(4, 20, 3)]),
+  file_of("sky", 3, [extent(2, 0, 2), extent(1, 0, 1)]),
+  file_of("sea", 1, [extent(3, 0, 1)]),
+  file_of("nil", 0, []),
+  file_of("big", 100, [extent(5, 0, 50), extent(6, 0, 50)], second_copy: [extent(7, 0, 100)]),
+]
 
-// Callers 1, 2 and 3 are connected.
+// A piece has one byte. Callers 1, 2 and 3 are connected.
 fn Bench.new(
   drive_count: Size = 1,
   slots_per_drive: Size = 8,
   bad: [(Size, Size)] = [],
   linger: Duration = 0s,
+  files: [ListedFile] = usual_files,
 ) -> Bench {
-  files: List<ListedFile> = [
-    ListedFile {
-      name: "ice",
-      size: 3,
-      first_copy: [extent(1, 10, 3)],
-      second_copy: [extent(4, 20, 3)],
-    },
-    ListedFile { name: "sky", size: 3, first_copy: [extent(2, 0, 2), extent(1, 0, 1)] },
-    ListedFile { name: "sea", size: 1, first_copy: [extent(3, 0, 1)] },
-    ListedFile { name: "nil", size: 0, first_copy: [] },
-    ListedFile {
-      name: "big",
-      size: 100,
-      first_copy: [extent(5, 0, 50), extent(6, 0, 50)],
-      second_copy: [extent(7, 0, 100)],
-    },
-  ]
-  bad_spots = bad.map(((tape, position)) => Spot { tape, position })
   policy = Policy {
     drive_count,
     slots_per_drive,
@@ -48,8 +36,7 @@ fn Bench.new(
     estimate_every: 5s,
   }
 
-  var library =
-    Library(Frozen.of(Catalog(Listing { piece_size: 1, files, bad_spots })), policy, speeds)
+  var library = Library(Frozen.of(Catalog(catalog_of(1, files, bad))), policy, speeds)
   for _ in 0..3 { _ = library.connect() }
   Bench { library }
 }
@@ -281,12 +268,7 @@ test "a new request gets an estimate, and a round updates everyone's" {
 }
 
 test "a caller may have 16 requests, and another once one ends" {
-  files =
-    List.filled_by(17, i => ListedFile { name: "{i}", size: 1, first_copy: [extent(i, 0, 1)] })
-  var bench = Bench()
-  bench.library.catalog = Frozen.of(Catalog(Listing { piece_size: 1, files }))
-  bench.library.callers = Callers(bench.library.catalog)
-  for _ in 0..2 { _ = bench.library.connect() }
+  var bench = Bench(files: List.filled_by(17, i => file_of("{i}", 1, [extent(i, 0, 1)])))
   for i in 0..16 { bench.get(1, "{i}") }
   expect bench.get(1, "16") fails :too_many_requests
   expect bench.get_range(1, "16", 9, 9) fails :too_many_requests
@@ -519,10 +501,7 @@ test "a crowd's backlog grows with its file or its callers, and not with both" (
   var first_copy = List<Extent>()
   for i, (tape, pieces) in layout { first_copy.push(extent(tape, 10 * i, pieces)) }
   size = first_copy.sum(each => each.pieces)
-  files: List<ListedFile> = [ListedFile { name: "a", size, first_copy }]
-  var bench = Bench(slots_per_drive: 1)
-  bench.library.catalog = Frozen.of(Catalog(Listing { piece_size: 1, files }))
-  bench.library.callers = Callers(bench.library.catalog)
+  var bench = Bench(slots_per_drive: 1, files: [file_of("a", size, first_copy)])
   for count, gap in gaps {
     bench.get(bench.library.connect(), "a")
     expect bench.library.backlog.needs.size <= layout.size + if is_together { 0 } else { 2 * count }

@@ -1,30 +1,42 @@
 // These tests run the real main on a simulated network and clock.
+import json
 import net
 import tasks
 import server/listener
 import server/scenarios { checkpoint, close, run_command, send_sigterm, wait, write_bytes }
+import ./catalog { Extent, ListedFile, Listing, Tape }
+import ./listings { catalog_of, extent, file_of }
 
-const catalog_json = """
-  \{"piece_size": 16, "files": [
-    \{"name": "ice", "size": 20, "first_copy": [\{"tape": 1, "start": 10, "pieces": 2}]},
-    \{"name": "sky", "size": 48, "first_copy": [
-      \{"tape": 2, "start": 0, "pieces": 2}, \{"tape": 1, "start": 0, "pieces": 1}]},
-    \{"name": "sea", "size": 3200, "first_copy": [\{"tape": 3, "start": 0, "pieces": 200}]},
-    \{"name": "old", "size": 20, "first_copy": [\{"tape": 4, "start": 0, "pieces": 2}],
-      "second_copy": [\{"tape": 5, "start": 7, "pieces": 2}]}
-  ], "bad_spots": [
-    \{"tape": 4, "position": 0}, \{"tape": 4, "position": 1}, \{"tape": 5, "position": 8}
-  ]}
-  """
+const usual_catalog = catalog_of(
+  piece_size: 16,
+  files: [
+    file_of("ice", 20, [extent(1, 10, 2)]),
+    file_of("sky", 48, [extent(2, 0, 2), extent(1, 0, 1)]),
+    file_of("sea", 3200, [extent(3, 0, 200)]),
+    file_of("old", 20, [extent(4, 0, 2)], second_copy: [extent(5, 7, 2)]),
+  ],
+  bad: [(4, 0), (4, 1), (5, 8)],
+)
+
+const required_flags = "--listen 127.0.0.1:8090 --catalog catalog.json"
 
 // Unless `flags` say otherwise, a mount takes 5 s and a read 50 ms.
-fn with_server(flags: Str = "", listing: Str = catalog_json, scenario: fn()) {
+fn with_server(flags: Str = "", listing: Listing = usual_catalog, scenario: fn()) {
   scenarios.run(
     main,
-    settings: "--listen 127.0.0.1:8090 --catalog catalog.json {flags}".words().list(),
-    files: [("catalog.json", listing)],
+    settings: "{required_flags} {flags}".words().list(),
+    files: [("catalog.json", json.encode(listing))],
     scenario,
   )
+}
+
+// Expects the server to exit with 2, and to give the reason in its first line.
+fn expect_no_start(flags: Str, listing: Listing, reason: Str) {
+  scenarios.run(main, autostart: false, files: [("catalog.json", json.encode(listing))], () => {
+    result = run_command("{required_flags} {flags}")
+    expect result.exit_code == 2
+    expect result.stderr.lines()[0].contains(reason)
+  })
 }
 
 // Sends text on the named connection, which stays open, and returns what arrives within a second.
@@ -171,11 +183,7 @@ test "callers who overlap each get every piece once" (
 }
 
 test "a crowd that shares a bad read hears of the loss once each" with scenarios {
-  listing = """
-    \{"piece_size": 4, "files": [
-      \{"name": "a", "size": 12, "first_copy": [\{"tape": 1, "start": 0, "pieces": 3}]}
-    ], "bad_spots": [\{"tape": 1, "position": 1}]}
-    """
+  listing = catalog_of(4, [file_of("a", 12, [extent(1, 0, 3)])], bad: [(1, 1)])
   with_server("", listing, () => {
     heard = simulate(only: [], () => tasks.map_index(25, i => download("caller-{i}", "a")))
     for messages in heard {
@@ -301,27 +309,36 @@ test "a shutdown doesn't wait for a caller or a drive" with scenarios {
 }
 
 test "the server won't start with a bad catalog" with scenarios {
-  listing = catalog_json.replace(`"start": 10`, `"start": 0`)
-  scenarios.run(main, autostart: false, files: [("catalog.json", listing)], () => {
-    result = run_command("--listen 127.0.0.1:8090 --catalog catalog.json")
-    expect result.exit_code == 2
-    expect result.stderr.contains("two pieces lie at position 0 of tape 1")
-  })
+  var listing = usual_catalog
+  listing.files[0].first_copy[0].start = 0
+  expect_no_start("", listing, "two pieces lie at position 0 of tape 1")
+}
+
+// The other tests' catalogs are encoded from the server's own types.
+test "a catalog has the fields that README.md gives, and may leave out the optional ones" {
+  text =
+    `{"piece_size": 4, "files": [{"name": "a", "size": 7, "first_copy": [COPY] MORE}] BAD}`.replace(
+      "COPY",
+      `{"tape": 1, "start": 5, "pieces": 2}`,
+    )
+  bare = text
+    .replace("MORE", each("", `, "second_copy": null`))
+    .replace("BAD", each("", `, "bad_spots": []`))
+  expect json.decode<Listing>(bare) == catalog_of(4, [file_of("a", 7, [extent(1, 5, 2)])])
+
+  full = text
+    .replace("MORE", `, "second_copy": [{"tape": 3, "start": 0, "pieces": 2}]`)
+    .replace("BAD", `, "bad_spots": [{"tape": 1, "position": 6}]`)
+  expect json.decode<Listing>(full)
+    == catalog_of(4, [file_of("a", 7, [extent(1, 5, 2)], [extent(3, 0, 2)])], bad: [(1, 6)])
 }
 
 // ## Chosen pieces
 
 // File a has pieces 0 to 4 on tape 1, and 5 to 9 on tape 2. File e is empty.
-fn two_tapes(has_bad_spot: Bool = false, has_second_copy: Bool = false) -> Text {
-  bad_spot = if has_bad_spot { `{"tape": 1, "position": 3}` } else { "" }
-  second_copy = if has_second_copy { `[{"tape": 3, "start": 0, "pieces": 10}]` } else { "null" }
-  """
-    \{"piece_size": 4, "bad_spots": [{bad_spot}], "files": [
-      \{"name": "e", "size": 0, "first_copy": []},
-      \{"name": "a", "size": 38, "second_copy": {second_copy}, "first_copy": [
-        \{"tape": 1, "start": 0, "pieces": 5}, \{"tape": 2, "start": 0, "pieces": 5}]}
-    ]}
-    """
+fn two_tapes(bad: [(Tape, Size)] = [], second_copy: List<Extent>? = none) -> Listing {
+  a = file_of("a", 38, [extent(1, 0, 5), extent(2, 0, 5)], second_copy)
+  catalog_of(4, [file_of("e", 0, []), a], bad)
 }
 
 const accepted_a = "ACCEPTED a 38 10 4\n"
@@ -420,7 +437,7 @@ test "a new request is given only the staged pieces that it chose" with scenario
 }
 
 test "a lost piece counts only for those who chose it" with scenarios {
-  with_server("--drives 1", two_tapes(has_bad_spot: true), () => {
+  with_server("--drives 1", two_tapes(bad: [(1, 3)]), () => {
     expect download_together(["2-4", "2,4"]) == [
       "{accepted_a}{pieces_of_a([2])}LOST a 3\n{pieces_of_a([4])}INCOMPLETE a 1\n",
       download_of_a([2, 4]),
@@ -429,7 +446,7 @@ test "a lost piece counts only for those who chose it" with scenarios {
 }
 
 test "only those who chose a piece wait for its second copy" with scenarios {
-  with_server("--drives 1", two_tapes(has_bad_spot: true, has_second_copy: true), () => {
+  with_server("--drives 1", two_tapes(bad: [(1, 3)], second_copy: [extent(3, 0, 10)]), () => {
     expect send("first", "GET a 2-4\n") == accepted_a
     expect download("second", "a", "2,4").join("") == download_of_a([2, 4])
     expect send("first", "ACK a 2\nACK a 4\n") == pieces_of_a([2, 4])
@@ -440,14 +457,13 @@ test "only those who chose a piece wait for its second copy" with scenarios {
 
 // ## Lingering
 
-fn three_tapes(bad_spots: Str = "") -> Text {
-  """
-    \{"piece_size": 4, "bad_spots": [{bad_spots}], "files": [
-      \{"name": "a", "size": 40, "first_copy": [\{"tape": 1, "start": 0, "pieces": 10}]},
-      \{"name": "b", "size": 4, "first_copy": [\{"tape": 2, "start": 0, "pieces": 1}]},
-      \{"name": "c", "size": 4, "first_copy": [\{"tape": 3, "start": 0, "pieces": 1}]}
-    ]}
-    """
+fn three_tapes(bad: [(Tape, Size)] = []) -> Listing {
+  files: List<ListedFile> = [
+    file_of("a", 40, [extent(1, 0, 10)]),
+    file_of("b", 4, [extent(2, 0, 1)]),
+    file_of("c", 4, [extent(3, 0, 1)]),
+  ]
+  catalog_of(4, files, bad)
 }
 
 // A caller who makes each request when the one before has ended. It acknowledges each piece
@@ -521,14 +537,19 @@ fn play_visits(
   flags: Str,
   visits: [Visit],
   words: Str = "PIECE",
-  bad_spots: Str = "",
+  bad: [(Tape, Size)] = [],
 ) -> List<Text> {
   speeds = "--mount-time 1s --read-time 100ms --wind-time 0s"
-  play_visits_to("{speeds} {flags}", three_tapes(bad_spots), visits, words)
+  play_visits_to("{speeds} {flags}", three_tapes(bad), visits, words)
 }
 
 // Returns the lines with any of the words that each caller hears.
-fn play_visits_to(flags: Str, listing: Str, visits: [Visit], words: Str = "PIECE") -> List<Text> {
+fn play_visits_to(
+  flags: Str,
+  listing: Listing,
+  visits: [Visit],
+  words: Str = "PIECE",
+) -> List<Text> {
   var heard = List<List<Text>>()
   with_server(flags, listing, () => {
     start = Clock.monotonic()
@@ -569,7 +590,7 @@ test "a drive doesn't linger if its caller cancels during the mount" with scenar
 
 test "a drive doesn't linger if its only read is bad" with scenarios {
   visits = [visit(0s, "a 0"), visit(0.5s, "b")]
-  expect play_visits("--drives 1 --linger 2s", visits, "PIECE LOST", `{"tape": 1, "position": 0}`)
+  expect play_visits("--drives 1 --linger 2s", visits, "PIECE LOST", [(1, 0)])
     == ["1.1 LOST a 0", "2.2 PIECE b 0 4"]
 }
 
@@ -612,11 +633,7 @@ test "a shutdown doesn't wait for a lingering drive" with scenarios {
 
 test "the server won't start with a bad time to linger" with scenarios {
   time = each("soon", "-1s", "61m", "3600001ms", "2", "forever")
-  scenarios.run(main, autostart: false, files: [("catalog.json", catalog_json)], () => {
-    result = run_command("--listen 127.0.0.1:8090 --catalog catalog.json --linger {time}")
-    expect result.exit_code == 2
-    expect result.stderr.lines()[0].contains("--linger")
-  })
+  expect_no_start("--linger {time}", usual_catalog, "--linger")
 }
 
 test "the first estimate allows for lingering" with scenarios {
@@ -629,19 +646,10 @@ test "the first estimate allows for lingering" with scenarios {
 
 // ## Overdue requests
 
-// Each file has a name, a tape, a position and a number of pieces.
-fn catalog_of(files: [(Str, Int, Int, Int)], piece_size: Int = 4) -> Text {
-  listed = files.map(((name, tape, start, pieces)) => """
-    \{"name": "{name}", "size": {pieces * piece_size},
-      "first_copy": [\{"tape": {tape}, "start": {start}, "pieces": {pieces}}]}
-    """)
-  "\{\"piece_size\": {piece_size}, \"files\": [{listed.join(", ")}]}"
-}
-
 test "the oldest request takes a paused drive as soon as it's overdue" with scenarios {
   heard = play_visits_to(
     "--drives 1 --mount-time 1s --read-time 10ms --wind-time 0s --wait-limit 2s",
-    catalog_of([("a", 1, 0, 400), ("b", 2, 0, 1)]),
+    catalog_of(4, [file_of("a", 1600, [extent(1, 0, 400)]), file_of("b", 4, [extent(2, 0, 1)])]),
     [visit(0s, "a 0"), visit(0.1s, "b"), Visit { at: 0.4s, requests: ["a"], ack_delay: 0.8s }],
     "PIECE DONE",
   )
@@ -663,7 +671,11 @@ test "a caller who stalls again and again can't keep a drive from an overdue req
 
   heard = play_visits_to(
     "--ack-timeout 1s --wait-limit 2s --mount-time 100ms --read-time 10ms --wind-time 0s",
-    catalog_of([("a", 1, a_start, 16_000), ("v", 1, v_start, 1), ("w", 2, 0, 1)]),
+    catalog_of(4, [
+      file_of("a", 64_000, [extent(1, a_start, 16_000)]),
+      file_of("v", 4, [extent(1, v_start, 1)]),
+      file_of("w", 4, [extent(2, 0, 1)]),
+    ]),
     [visit(0.3s, "v"), visit(2.5s, "w")] + stalls,
   )
   for line in heard[..2] {
@@ -675,7 +687,7 @@ fn play_visits_to_one_tape(visits: [Visit], words: Str = "PIECE") -> List<Text> 
   play_visits_to(
     "--drives 1 --mount-time 1s --read-time 400ms --wind-time 0s --wait-limit 2s "
       + "--estimate-every 1s",
-    catalog_of([("a", 1, 0, 10), ("v", 1, 10, 1)]),
+    catalog_of(4, [file_of("a", 40, [extent(1, 0, 10)]), file_of("v", 4, [extent(1, 10, 1)])]),
     visits,
     words,
   )
@@ -708,12 +720,15 @@ test "a drive winds back for an overdue piece once no other lies ahead" with sce
 
 // File a has three pieces, and f0 to f3 are too far along their tape ever to come. The listing is
 // more than the network holds, so a caller who doesn't read it keeps the server waiting.
-fn long_catalog() -> Text {
+fn long_catalog() -> Listing {
   names = ["f0", "f1", "f2", "f3"].map(name => Text(name))
     + List.filled_by(400, i => "{i}".pad_start(200, 'x'))
-  var files: List<(Str, Int, Int, Int)> = [("a", 1, 0, 3)]
-  for i, name in names { files.push((name, 2, 100_000_000 + i, 1)) }
-  catalog_of(files)
+  var files: List<ListedFile> = [file_of("a", 12, [extent(1, 0, 3)])]
+  for i, name in names {
+    files.push(file_of(name, 4, [extent(2, 100_000_000 + i, 1)]))
+  }
+
+  catalog_of(4, files)
 }
 
 // Leaves out estimates, and all of a listing but its END.
@@ -730,7 +745,7 @@ fn next_line(edit connection: listener.Connection) -> Text {
   }
 }
 
-fn with_caller<E>(flags: Str, listing: Str, talk: fn(edit listener.Connection) fails E) {
+fn with_caller<E>(flags: Str, listing: Listing, talk: fn(edit listener.Connection) fails E) {
   with_server(flags, listing, () => {
     {
       socket = net.connect("127.0.0.1", scenarios.port)
@@ -825,7 +840,7 @@ test "a caller who reads nothing for a minute is cut off" with scenarios {
 }
 
 // The network holds less than one of these pieces.
-const large_pieces = catalog_of([("a", 1, 0, 20)], piece_size: 200_000)
+const large_pieces = catalog_of(200_000, [file_of("a", 4_000_000, [extent(1, 0, 20)])])
 
 test "a caller who acknowledges pieces that it hasn't read frees no slots" with scenarios {
   with_caller("--staging 4", large_pieces, connection => {
@@ -901,7 +916,8 @@ test "however the server is held up, it drops just the callers who are late" (
   holdups: Holdups,
   has_large_pieces: Bool,
 ) with scenarios {
-  listing = catalog_of([("a", 1, 0, 20)], piece_size: if has_large_pieces { 100_000 } else { 4 })
+  piece_size = if has_large_pieces { 100_000 } else { 4 }
+  listing = catalog_of(piece_size, [file_of("a", 20 * piece_size, [extent(1, 0, 20)])])
   with_server("--ack-timeout 1s --mount-time 0s --read-time 10ms", listing, () => {
     (endings, _) = tasks.all(
       () => tasks.map_index(3, i => download_all_but(if i == 2 { 9 } else { none }, 100ms * i)),
