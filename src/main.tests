@@ -6,6 +6,9 @@ import server/listener
 import server/scenarios { checkpoint, close, run_command, send_sigterm, wait, write_bytes }
 import ./catalog { Extent, ListedFile, Listing, Tape }
 import ./listings { catalog_of, extent, file_of }
+import ./visits { Visit, next_line, visit }
+
+// ## Helpers
 
 const usual_catalog = catalog_of(
   piece_size: 16,
@@ -59,6 +62,48 @@ fn receive_after(time: Duration, connection: Str) -> Text {
   wait(time)
   send(connection, "")
 }
+
+// For a caller who chooses when to read, and so can keep the server waiting to write.
+fn with_caller<E>(flags: Str, listing: Listing, talk: fn(edit listener.Connection) fails E) {
+  with_server(flags, listing, () => {
+    {
+      socket = net.connect("127.0.0.1", scenarios.port)
+      var connection = listener.wrap_outgoing(socket.id(), 5m)
+      talk(edit connection)
+    } catch _ {
+      panic("the connection broke")
+    }
+  })
+}
+
+// Returns the messages of those kinds that each caller hears from a new server, with their times to
+// the nearest tenth of a second.
+fn play_visits(flags: Str, listing: Listing, callers: [Visit], kinds: Str = "PIECE") -> List<Text> {
+  var timelines = List<Text>()
+  with_server(flags, listing, () => {
+    start = Clock.monotonic()
+    heard = tasks.map(callers, each => each.play(start)) catch e { panic("{e}") }
+    for messages in heard {
+      lines = messages
+        .filter(message => message.is_any_of(kinds))
+        .map(message => "{(message.at - start).float_seconds().to_fixed(1)} {message.line}")
+      timelines.push(lines.join(", "))
+    }
+  })
+
+  timelines
+}
+
+// Makes one request now. Returns the messages but for estimates, each piece with its contents.
+fn download(request: Str) -> List<Text> {
+  caller = Visit { at: 0s, requests: [request], acks: :at_pauses, stay: 200s }
+  heard = caller.play(Clock.monotonic()) catch e { panic("{e}") }
+  heard
+    .filter(message => not message.is_any_of("WAIT"))
+    .map(message => "{message.line}\n{message.contents}")
+}
+
+// ## Whole files
 
 const ice_pieces = "PIECE ice 0 16\nice 0\nice 0\nice PIECE ice 1 4\nice "
 
@@ -125,29 +170,6 @@ test "two drives work at once, and each goes on as soon as it has room" with sce
   })
 }
 
-// Acknowledges each piece until the request ends. Returns the messages, each piece with its
-// contents.
-fn download(connection: Str, name: Str, ranges: Str = "") -> List<Text> {
-  var messages = List<Text>(), commands = "GET {name} {ranges}".trim_end() + "\n"
-  for _ in 0..200 {
-    var rest = send(connection, replace(edit commands, ""))
-    while rest.find('\n') is some(end) {
-      var size = end + 1
-      if rest[..end].words().list() is ["PIECE", _, number, length] {
-        size += length.to_int() else panic("not a size")
-        commands.add("ACK {name} {number}\n")
-      }
-
-      messages.push(rest[..size])
-      rest = rest[size..]
-    }
-
-    if messages.any(each => each.starts_with("DONE") or each.starts_with("INCOMPLETE")) { break }
-  }
-
-  messages
-}
-
 type SmallFile = ice | sky | old
 
 fn messages_for(file: SmallFile) -> Text {
@@ -175,7 +197,7 @@ test "callers who overlap each get every piece once" (
     heard = simulate(only: [], () => tasks.map_index(arrivals.size, i => {
       (delay, file) = arrivals[i]
       wait(1s * delay)
-      download("caller-{i}", file.name).sorted().join("")
+      download(file.name).sorted().join("")
     }))
 
     expect heard == arrivals.map(((_, file)) => messages_for(file))
@@ -185,7 +207,7 @@ test "callers who overlap each get every piece once" (
 test "a crowd that shares a bad read hears of the loss once each" with scenarios {
   listing = catalog_of(4, [file_of("a", 12, [extent(1, 0, 3)])], bad: [(1, 1)])
   with_server("", listing, () => {
-    heard = simulate(only: [], () => tasks.map_index(25, i => download("caller-{i}", "a")))
+    heard = simulate(only: [], () => tasks.map_index(25, i => download("a")))
     for messages in heard {
       expect messages.join("")
         == "ACCEPTED a 12 3 4\nPIECE a 0 4\na 0\nLOST a 1\nPIECE a 2 4\na 2\nINCOMPLETE a 1\n"
@@ -353,7 +375,7 @@ fn download_of_a(numbers: [Int]) -> Text { "{accepted_a}{pieces_of_a(numbers)}DO
 fn download_together(lists: [Str]) -> List<Text> {
   simulate(only: [], () => tasks.map_index(lists.size, i => {
     wait(1s * i)
-    download("caller-{i}", "a", lists[i]).join("")
+    download("a {lists[i]}".trim_end()).join("")
   }))
 }
 
@@ -448,7 +470,7 @@ test "a lost piece counts only for those who chose it" with scenarios {
 test "only those who chose a piece wait for its second copy" with scenarios {
   with_server("--drives 1", two_tapes(bad: [(1, 3)], second_copy: [extent(3, 0, 10)]), () => {
     expect send("first", "GET a 2-4\n") == accepted_a
-    expect download("second", "a", "2,4").join("") == download_of_a([2, 4])
+    expect download("a 2,4").join("") == download_of_a([2, 4])
     expect send("first", "ACK a 2\nACK a 4\n") == pieces_of_a([2, 4])
     expect receive_after(5s, "first") == pieces_of_a([3])
     expect send("first", "ACK a 3\n") == "DONE a\n"
@@ -466,110 +488,22 @@ fn three_tapes(bad: [(Tape, Size)] = []) -> Listing {
   catalog_of(4, files, bad)
 }
 
-// A caller who makes each request when the one before has ended. It acknowledges each piece
-// `ack_delay` after it arrives, unless it has a line to send `later` instead. It hangs up after
-// its `stay` at the latest.
-data Visit {
-  at: Duration,
-  requests: List<Text>,
-  later: (Duration, Text)? = none,
-  ack_delay: Duration = 0s,
-  stay: Duration = 24h,
-}
+const quick = "--mount-time 1s --read-time 100ms --wind-time 0s"
 
-fn visit(at: Duration, request: Str) -> Visit { Visit { at, requests: [request] } }
-
-fn Visit.play(self, start: MonotonicTime) -> List<Text> {
-  _ = tasks.sleep(start + @at - Clock.monotonic())
-  socket = net.connect("127.0.0.1", scenarios.port)
-  (heard, _) = tasks.all(
-    () => @talk(socket, start),
-    () => if @later is some((time, line)) {
-      _ = tasks.sleep(start + time - Clock.monotonic())
-      socket.add("{line}\n".bytes)
-    },
-  )
-
-  heard
-}
-
-// Returns what the caller hears, with each line's time to the nearest tenth of a second.
-fn Visit.talk(self, socket: net.Conn, start: MonotonicTime) -> List<Text> {
-  var connection = listener.wrap_outgoing(socket.id(), 2h), heard = List<Text>()
-  var acks = Deque<(MonotonicTime, Text)>()
-  end = start + @at + @stay
-  for request in @requests {
-    connection.send("GET {request}\n")
-    loop {
-      while acks.first() is some((due, ack))
-          and due < end
-          and is_quiet_until(edit connection, due) {
-        connection.send(ack)
-        acks.pop_front()
-      }
-
-      if is_quiet_until(edit connection, end) { return heard }
-      line = connection.read_line(512).utf8_lossy()
-      heard.push("{(Clock.monotonic() - start).float_seconds().to_fixed(1)} {line}")
-      match line.words().list() {
-        ["PIECE", name, number, _] => {
-          _ = connection.read_exact(4)
-          if @later is none {
-            acks.push_back((Clock.monotonic() + @ack_delay, "ACK {name} {number}\n"))
-          }
-        }
-        ["DONE" | "INCOMPLETE" | "CANCELED" | "STALLED", ..] => break
-        else => {}
-      }
-    }
-  }
-
-  heard
-}
-
-fn is_quiet_until(edit connection: listener.Connection, time: MonotonicTime) -> Bool {
-  time <= Clock.monotonic()
-    or connection.wait_for_input_or(tasks.Notify.new(), time - Clock.monotonic(), () => false)
-      is :timed_out
-}
-
-fn play_visits(
-  flags: Str,
-  visits: [Visit],
-  words: Str = "PIECE",
-  bad: [(Tape, Size)] = [],
-) -> List<Text> {
-  speeds = "--mount-time 1s --read-time 100ms --wind-time 0s"
-  play_visits_to("{speeds} {flags}", three_tapes(bad), visits, words)
-}
-
-// Returns the lines with any of the words that each caller hears.
-fn play_visits_to(
-  flags: Str,
-  listing: Listing,
-  visits: [Visit],
-  words: Str = "PIECE",
-) -> List<Text> {
-  var heard = List<List<Text>>()
-  with_server(flags, listing, () => {
-    start = Clock.monotonic()
-    heard = tasks.map(visits, each => each.play(start)) catch e { panic("{e}") }
-  })
-
-  heard.map(
-    lines => lines.filter(line => words.words().any(word => line.contains(word))).join(", ")
-  )
+// A caller who asks for piece 0 of a, and then says nothing until it sends the line.
+fn silent_until(time: Duration, line: Str) -> Visit {
+  Visit { at: 0s, requests: ["a 0"], acks: :withheld, extra_line: (time, line) }
 }
 
 test "a caller's batches follow one another if the drive lingers, and else wait their turn"
     with scenarios {
-  (flags, times, other_time) = each(
+  (linger, times, other_time) = each(
     ("--linger 2s", "1.1 1.2 1.3 1.4 1.5 1.6 1.7 1.8 1.9 2.0", "5.1"),
     ("--linger 0s", "1.1 1.2 1.3 3.5 3.6 3.7 3.8 3.9 4.0 4.1", "2.4"),
     ("", "1.1 1.2 1.3 3.5 3.6 3.7 3.8 3.9 4.0 4.1", "2.4"),
   )
   batches = Visit { at: 0s, requests: ["a 0-2", "a 3-5", "a 6-9"] }
-  expect play_visits("--drives 1 {flags}", [batches, visit(0.5s, "b")]) == [
+  expect play_visits("{quick} --drives 1 {linger}", three_tapes(), [batches, visit(0.5s, "b")]) == [
     List.filled_by(10, n => "{times.words().list()[n]} PIECE a {n} 4").join(", "),
     "{other_time} PIECE b 0 4",
   ]
@@ -578,51 +512,56 @@ test "a caller's batches follow one another if the drive lingers, and else wait 
 test "a drive's time counts from a late acknowledgment or cancellation" with scenarios {
   (command, reply) = each(("ACK a 0", "DONE a"), ("CANCEL a", "CANCELED a"))
   (linger, time) = each(("2s", "7.2"), ("0s", "2.2"))
-  visits = [Visit { at: 0s, requests: ["a 0"], later: (4.1s, command) }, visit(0.5s, "b")]
-  expect play_visits("--drives 1 --linger {linger}", visits, "PIECE DONE CANCELED")
+  visits = [silent_until(4.1s, command), visit(0.5s, "b")]
+  flags = "{quick} --drives 1 --linger {linger}"
+  expect play_visits(flags, three_tapes(), visits, "PIECE DONE CANCELED")
     == ["1.1 PIECE a 0 4, 4.1 {reply}", "{time} PIECE b 0 4, {time} DONE b"]
 }
 
 test "a drive doesn't linger if its caller cancels during the mount" with scenarios {
-  visits = [Visit { at: 0s, requests: ["a 0"], later: (0.7s, "CANCEL a") }, visit(0.5s, "b")]
-  expect play_visits("--drives 1 --linger 2s", visits) == ["", "2.1 PIECE b 0 4"]
+  visits = [silent_until(0.7s, "CANCEL a"), visit(0.5s, "b")]
+  flags = "{quick} --drives 1 --linger 2s"
+  expect play_visits(flags, three_tapes(), visits) == ["", "2.1 PIECE b 0 4"]
 }
 
 test "a drive doesn't linger if its only read is bad" with scenarios {
   visits = [visit(0s, "a 0"), visit(0.5s, "b")]
-  expect play_visits("--drives 1 --linger 2s", visits, "PIECE LOST", [(1, 0)])
+  flags = "{quick} --drives 1 --linger 2s"
+  expect play_visits(flags, three_tapes(bad: [(1, 0)]), visits, "PIECE LOST")
     == ["1.1 LOST a 0", "2.2 PIECE b 0 4"]
 }
 
 // The last caller shows that tape 2 is still mounted.
 test "the drive whose time is up first takes the next tape" with scenarios {
   visits = [visit(0s, "a 0"), visit(1.5s, "b"), visit(2.7s, "c"), visit(6s, "b")]
-  expect play_visits("--drives 2 --linger 2s", visits)
+  expect play_visits("{quick} --drives 2 --linger 2s", three_tapes(), visits)
     == ["1.1 PIECE a 0 4", "2.6 PIECE b 0 4", "4.2 PIECE c 0 4", "6.1 PIECE b 0 4"]
 }
 
 test "a request takes a lingering drive as soon as it's overdue" with scenarios {
-  first = each(visit(0s, "a 0"), Visit { at: 0s, requests: ["a 0"], later: (20s, "ACK a 0") })
+  first = each(visit(0s, "a 0"), silent_until(20s, "ACK a 0"))
   (at, time) = each((0.5s, "11.6"), (3s, "14.1"))
-  expect play_visits("--drives 1 --linger 1h --wait-limit 10s", [first, visit(at, "b")])
+  flags = "{quick} --drives 1 --linger 1h --wait-limit 10s"
+  expect play_visits(flags, three_tapes(), [first, visit(at, "b")])
     == ["1.1 PIECE a 0 4", "{time} PIECE b 0 4"]
 }
 
 test "a stalled caller keeps the drive for its timeout and the lingering, and no longer"
     with scenarios {
-  visits = [Visit { at: 0s, requests: ["a 0"], later: (40s, "ACK a 0") }, visit(0.5s, "b")]
-  expect play_visits("--drives 1 --linger 2s", visits, "PIECE STALLED")
+  visits = [silent_until(40s, "ACK a 0"), visit(0.5s, "b")]
+  expect play_visits("{quick} --drives 1 --linger 2s", three_tapes(), visits, "PIECE STALLED")
     == ["1.1 PIECE a 0 4, 31.1 STALLED a", "34.2 PIECE b 0 4"]
 }
 
 test "a drive can linger for an hour" with scenarios {
-  expect play_visits("--drives 1 --linger 1h --wait-limit 2h", [visit(0s, "a 0"), visit(0.5s, "b")])
+  flags = "{quick} --drives 1 --linger 1h --wait-limit 2h"
+  expect play_visits(flags, three_tapes(), [visit(0s, "a 0"), visit(0.5s, "b")])
     == ["1.1 PIECE a 0 4", "3602.2 PIECE b 0 4"]
 }
 
 test "a shutdown doesn't wait for a lingering drive" with scenarios {
   with_server("--drives 1 --linger 1h", () => {
-    _ = download("a", "ice")
+    _ = download("ice")
     _ = send("b", "GET sea\n")
     since = checkpoint()
     send_sigterm()
@@ -640,17 +579,18 @@ test "the first estimate allows for lingering" with scenarios {
   (at, estimate, time) =
     each((0.5s, "0.5 WAIT b 4", "4.2"), (1.5s, "1.5 WAIT b 3", "4.2"), (4s, "4.0 WAIT b 2", "5.1"))
   visits = [visit(0s, "a 0"), visit(at, "b")]
-  expect play_visits("--drives 1 --linger 2s --estimate-every 1m", visits, "WAIT PIECE")[1]
+  flags = "{quick} --drives 1 --linger 2s --estimate-every 1m"
+  expect play_visits(flags, three_tapes(), visits, "WAIT PIECE")[1]
     == "{estimate}, {time} PIECE b 0 4"
 }
 
 // ## Overdue requests
 
 test "the oldest request takes a paused drive as soon as it's overdue" with scenarios {
-  heard = play_visits_to(
+  heard = play_visits(
     "--drives 1 --mount-time 1s --read-time 10ms --wind-time 0s --wait-limit 2s",
     catalog_of(4, [file_of("a", 1600, [extent(1, 0, 400)]), file_of("b", 4, [extent(2, 0, 1)])]),
-    [visit(0s, "a 0"), visit(0.1s, "b"), Visit { at: 0.4s, requests: ["a"], ack_delay: 0.8s }],
+    [visit(0s, "a 0"), visit(0.1s, "b"), Visit { at: 0.4s, requests: ["a"], acks: :after(0.8s) }],
     "PIECE DONE",
   )
   expect heard[1] == "3.1 PIECE b 0 4, 3.1 DONE b"
@@ -664,12 +604,12 @@ test "a caller who stalls again and again can't keep a drive from an overdue req
     with scenarios {
   (a_start, v_start) = each((0, 16_000), (1, 0))
   stalls: List<Visit> = if each(true, false) {
-    [0s, 0.6s].map(at => Visit { at, requests: List.filled(10, Text("a")), ack_delay: 1h })
+    [0s, 0.6s].map(at => Visit { at, requests: List.filled(10, Text("a")), acks: :withheld })
   } else {
-    List.filled_by(20, i => Visit { at: 0.45s * i, requests: ["a"], ack_delay: 1h, stay: 0.9s })
+    List.filled_by(20, i => Visit { at: 0.45s * i, requests: ["a"], acks: :withheld, stay: 0.9s })
   }
 
-  heard = play_visits_to(
+  heard = play_visits(
     "--ack-timeout 1s --wait-limit 2s --mount-time 100ms --read-time 10ms --wind-time 0s",
     catalog_of(4, [
       file_of("a", 64_000, [extent(1, a_start, 16_000)]),
@@ -683,15 +623,10 @@ test "a caller who stalls again and again can't keep a drive from an overdue req
   }
 }
 
-fn play_visits_to_one_tape(visits: [Visit], words: Str = "PIECE") -> List<Text> {
-  play_visits_to(
-    "--drives 1 --mount-time 1s --read-time 400ms --wind-time 0s --wait-limit 2s "
-      + "--estimate-every 1s",
-    catalog_of(4, [file_of("a", 40, [extent(1, 0, 10)]), file_of("v", 4, [extent(1, 10, 1)])]),
-    visits,
-    words,
-  )
-}
+const one_slow_drive = "--drives 1 --mount-time 1s --read-time 400ms --wind-time 0s --wait-limit 2s"
+
+const one_tape =
+  catalog_of(4, [file_of("a", 40, [extent(1, 0, 10)]), file_of("v", 4, [extent(1, 10, 1)])])
 
 fn pieces_of_a_at(first: Int, times: Str) -> Text {
   words = times.words().list()
@@ -701,15 +636,18 @@ fn pieces_of_a_at(first: Int, times: Str) -> Text {
 // The times leave no room for a second mount.
 test "a drive passes over newer pieces for an overdue one, as the estimates say" with scenarios {
   visits = [visit(0s, "v"), visit(0.9s, "a")]
-  expect play_visits_to_one_tape(visits)
+  flags = "{one_slow_drive} --estimate-every 1s"
+  expect play_visits(flags, one_tape, visits)
     == ["2.6 PIECE v 0 4", pieces_of_a_at(0, "1.4 1.8 2.2 3.0 3.4 3.8 4.2 4.6 5.0 5.4")]
-  expect play_visits_to_one_tape(visits, "WAIT")[0] == "0.0 WAIT v 2, 0.9 WAIT v 2, 1.9 WAIT v 1"
+  expect play_visits(flags, one_tape, visits, "WAIT")[0]
+    == "0.0 WAIT v 2, 0.9 WAIT v 2, 1.9 WAIT v 1"
 }
 
 test "a drive winds back for an overdue piece once no other lies ahead" with scenarios {
   (at, time_of_0, times_from_4) =
     each((2s, "3.8", "2.6 3.0 3.4 4.2 4.6 5.0"), (1.2s, "5.0", "2.6 3.0 3.4 3.8 4.2 4.6"))
-  expect play_visits_to_one_tape([visit(0s, "a 1-3"), visit(1.1s, "a 0"), visit(at, "a 4-")]) == [
+  visits = [visit(0s, "a 1-3"), visit(1.1s, "a 0"), visit(at, "a 4-")]
+  expect play_visits(one_slow_drive, one_tape, visits) == [
     pieces_of_a_at(1, "1.4 1.8 2.2"),
     pieces_of_a_at(0, time_of_0),
     pieces_of_a_at(4, times_from_4),
@@ -729,32 +667,6 @@ fn long_catalog() -> Listing {
   }
 
   catalog_of(4, files)
-}
-
-// Leaves out estimates, and all of a listing but its END.
-fn next_line(edit connection: listener.Connection) -> Text {
-  loop {
-    line = connection.read_line(512).utf8_lossy()
-    match line.words().list() {
-      ["WAIT" | "FILE", ..] => continue
-      ["PIECE", _, _, size] => _ = connection.read_exact(size.to_int() else panic("not a size"))
-      else => {}
-    }
-
-    return line
-  }
-}
-
-fn with_caller<E>(flags: Str, listing: Listing, talk: fn(edit listener.Connection) fails E) {
-  with_server(flags, listing, () => {
-    {
-      socket = net.connect("127.0.0.1", scenarios.port)
-      var connection = listener.wrap_outgoing(socket.id(), 5m)
-      talk(edit connection)
-    } catch _ {
-      panic("the connection broke")
-    }
-  })
 }
 
 type FarFile = Int where 0 <= it <= 3
