@@ -336,6 +336,19 @@ test "the server won't start with a bad catalog" with scenarios {
   expect_no_start("", listing, "two pieces lie at position 0 of tape 1")
 }
 
+test "the server won't start with an option that's out of range" with scenarios {
+  flags = each(
+    "--drives 0",
+    "--drives 65",
+    "--staging 0",
+    "--staging 257",
+    "--ack-timeout 0s",
+    "--ack-timeout 25h",
+    "--estimate-every 999ms",
+  )
+  expect_no_start(flags, usual_catalog, flags.cut(' ').0)
+}
+
 // The other tests' catalogs are encoded from the server's own types.
 test "a catalog has the fields that README.md gives, and may leave out the optional ones" {
   text =
@@ -652,6 +665,64 @@ test "a drive winds back for an overdue piece once no other lies ahead" with sce
     pieces_of_a_at(0, time_of_0),
     pieces_of_a_at(4, times_from_4),
   ]
+}
+
+test "a newer request shares an overdue one's read, and doesn't inherit its age" with scenarios {
+  others = [visit(0.9s, "a"), visit(1.2s, "v")]
+  sharing = play_visits(one_slow_drive, one_tape, [visit(0s, "v")] + others)
+  expect sharing[0] == "2.6 PIECE v 0 4" and sharing[2] == "2.6 PIECE v 0 4"
+
+  leaver = Visit { at: 0s, requests: ["v"], stay: 1.6s }
+  alone = play_visits(one_slow_drive, one_tape, [leaver] + others, "PIECE DONE")
+  expect alone[1].ends_with(", 5.0 DONE a")
+  expect alone[2] == "5.4 PIECE v 0 4, 5.4 DONE v"
+}
+
+test "an overdue request's second copy comes before newer pieces on its tape" with scenarios {
+  v = file_of("v", 4, [extent(1, 10, 1)], second_copy: [extent(1, 11, 1)])
+  listing = catalog_of(4, [file_of("a", 40, [extent(1, 0, 10)]), v], bad: [(1, 10)])
+  heard = play_visits(one_slow_drive, listing, [visit(0s, "v"), visit(0.9s, "a")], "PIECE DONE")
+  expect heard[0] == "3.0 PIECE v 0 4, 3.0 DONE v"
+  expect heard[1].ends_with(", 5.8 DONE a")
+}
+
+// ## Commands that come together
+
+test "acknowledgments that come together are each answered as if alone" with scenarios {
+  with_server(one_slow_drive, one_tape, () => {
+    _ = send("a", "GET a 0-1\n")
+    expect receive_after(2s, "a") == pieces_of_a([0, 1])
+    expect send("a", "ACK a 0\nACK a 0\nACK a 1\nACK a 1\nGET a 0\n")
+      == "REFUSED a not-offered\nDONE a\nREFUSED a not-requested\nACCEPTED a 40 10 4\n"
+    expect receive_after(1s, "a") == pieces_of_a([0])
+  })
+}
+
+test "a caller can't acknowledge another's piece" with scenarios {
+  with_server(one_slow_drive, one_tape, () => {
+    _ = send("first", "GET a 0\n")
+    _ = send("second", "GET a 1\n")
+    expect receive_after(2s, "first") == pieces_of_a([0])
+    expect send("second", "") == pieces_of_a([1])
+    expect send("second", "ACK a 0\nACK v 0\nACK typo 0\nCANCEL typo\nACK a 1\n")
+      == "REFUSED a not-offered\nREFUSED v not-requested\n"
+        + "REFUSED typo no-such-file\nREFUSED typo no-such-file\nDONE a\n"
+    expect send("first", "ACK a 0\n") == "DONE a\n"
+  })
+}
+
+test "an empty file's request is never open, but needs room like any other" with scenarios {
+  small = List.filled_by(16, i => file_of("f{i}", 4, [extent(2, i, 1)]))
+  with_server("--drives 1 --mount-time 1m", catalog_of(4, small + [file_of("e", 0, [])]), () => {
+    expect send("a", "GET e\nGET e\nCANCEL e\n")
+      == "ACCEPTED e 0 0 4\nDONE e\n".repeat(2) + "REFUSED e not-requested\n"
+    for file in small {
+      expect send("a", "GET {file.name}\n") == "ACCEPTED {file.name} 4 1 4\n"
+    }
+
+    expect send("a", "GET e\n") == "REFUSED e too-many-requests\n"
+    expect send("a", "GET f0\n") == "REFUSED f0 already-requested\n"
+  })
 }
 
 // ## Acknowledging in time

@@ -370,6 +370,16 @@ class ClientTest(unittest.TestCase):
         self.expect_files({"out": b"abcdefghij"})
         self.assertEqual(out.stat().st_mode & 0o777, 0o600)
 
+    def test_a_link_is_replaced_and_its_target_is_kept(self):
+        self.start_with({"kept": b"precious"})
+        (self.folder / "out").symlink_to("kept")
+        v = {"name": "v", "size": 4, "first_copy": [{"tape": 1, "start": 10, "pieces": 1}]}
+        catalog = {"piece_size": 4, "files": [v]}
+        with real_server(catalog) as address, self.client(address, "v") as client:
+            self.expect_success(client)
+        self.assertFalse((self.folder / "out").is_symlink())
+        self.expect_files({"kept": b"precious", "out": b"v 0\n"})
+
     # Resuming
 
     def fetch(self, address, flags, name="a", contents=contents_of("a", 38)):
