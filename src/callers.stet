@@ -317,6 +317,7 @@ pub fn Callers.accept(
       and id < @catalog.files.size
       and choice.is_allowed(@catalog.files[id].piece_count))
   claim if fails { identical(self, old self) }
+  claim if (old self).find_request(caller, id) is not none { fails :already_requested }
   claim @has_kept_notices(old self)
 
   // The caller is told the file's size, and that it's done only if it's empty.

@@ -182,6 +182,9 @@ pub fn Library.get(
       and choice.is_allowed(@catalog.files[id].piece_count))
   claim if fails { identical(self, old self) }
 
+  // **Shortcuts.** A connection may refuse a repeat without coming here.
+  claim if (old self).has_request_for(caller, name) { fails :already_requested }
+
   // The new request is owed or offered just the chosen pieces, and no other request changes.
   claim if succeeds {
     @catalog.find(name) is some(id) and every ticket: Ticket, piece: Piece {
@@ -285,6 +288,12 @@ pub fn Library.acknowledge(
     }
   }
 
+  // **Shortcuts.** A connection can tell beforehand whether this would be refused, and why.
+  claim match (old self).ack_refusal(caller, name, number) {
+    some(reason) => fails reason
+    none => succeeds
+  }
+
   request = @open_request(caller, name)
   staged_before = @staging.slots.size
   piece = Piece { file: request.file, number }
@@ -294,10 +303,11 @@ pub fn Library.acknowledge(
   if @staging.slots.size < staged_before { @dispatch(edit tx, now) }
 }
 
-// Fails as `acknowledge` would, and changes nothing.
-pub fn Library.check_offered(self, caller: CallerId, name: Str, number: Size) {
-  piece = Piece { file: @open_request(caller, name).file, number }
-  if @staging.offered_at(caller, piece) is none { fail Refusal.not_offered }
+// Returns why `acknowledge` would fail, or none if it would succeed.
+pub fn Library.ack_refusal(self, caller: CallerId, name: Str, number: Size) -> Refusal? {
+  request = @open_request(caller, name) catch reason { return reason }
+  piece = Piece { file: request.file, number }
+  if @staging.offered_at(caller, piece) is none { :not_offered } else { none }
 }
 
 pub fn Library.cancel(edit self, edit tx: Tx, caller: CallerId, name: Str, now: MonotonicTime) {

@@ -244,6 +244,9 @@ pub fn Staging.oldest_offer(self, caller: CallerId) -> MonotonicTime? {
 
 // Returns when the caller was offered the piece, if it has yet to acknowledge it.
 pub fn Staging.offered_at(self, caller: CallerId, piece: Piece) -> MonotonicTime? {
+  claim (result is not none)
+    == any ticket: Ticket { ticket.caller == caller and is_held(@slots, ticket, piece) }
+
   for slot in @slots {
     if slot.piece == piece
         and slot.holds.first_where(hold => hold.ticket.caller == caller) is some(hold) {

@@ -217,14 +217,11 @@ fn Session.hear(edit self, line: [u8]) {
 }
 
 fn Session.hear_ack(edit self, take ack: Ack) {
-  if @acks.is_empty() {
-    shared_state.read(
-      Shared,
-      state => state.check_offered(@caller, ack.name, ack.number),
-    ) catch reason {
-      @answer(ack, @refusal_of(ack, reason))
-      return @take_turns()
-    }
+  if @acks.is_empty()
+      and shared_state.read(Shared, state => state.ack_refusal(@caller, ack.name, ack.number))
+        is some(reason) {
+    @answer(ack, @refusal_of(ack, reason))
+    return @take_turns()
   }
 
   @acks.push(ack)
