@@ -252,7 +252,7 @@ spec fn begins_mount(
     and planner.may_unload(needs, before, tape, now, wait_limit)
     and (any need in needs { need.run.tape == tape })
     and every late in needs {
-      if now - late.party.oldest.made_at > wait_limit {
+      if planner.is_past_limit(late, now, wait_limit) {
         any need in needs {
           need.run.tape == tape
             and need.party.oldest.number <= late.party.oldest.number

@@ -34,6 +34,16 @@ pub fn Drive.lingers(self, now: MonotonicTime) -> Bool {
 
 pub data Mount { drive: DriveId, tape: Tape }
 
+// The claims' word for overdue. It's kept apart from the code's `is_overdue`, so that one slip
+// can't change both.
+pub spec fn is_past_limit(need: Need, now: MonotonicTime, wait_limit: Duration) -> Bool {
+  now - need.party.oldest.made_at > wait_limit
+}
+
+spec fn has_overdue(needs: [Need], now: MonotonicTime, wait_limit: Duration) -> Bool {
+  any need in needs { is_past_limit(need, now, wait_limit) }
+}
+
 // ## Sweeping a tape
 
 spec fn is_needed(needs: [Need], tape: Tape?, position: Int) -> Bool {
@@ -65,8 +75,8 @@ spec fn is_due(
   any need in needs {
     tape == need.run.tape
       and need.run.start <= position < need.run.start + need.run.count
-      and (now - need.party.oldest.made_at > wait_limit or every other in needs {
-        tape != other.run.tape or now - other.party.oldest.made_at <= wait_limit
+      and (is_past_limit(need, now, wait_limit) or every other in needs {
+        tape != other.run.tape or not is_past_limit(other, now, wait_limit)
       })
   }
 }
@@ -102,11 +112,11 @@ pub spec fn serves_overdue(
   wait_limit: Duration,
 ) -> Bool {
   every late in needs {
-    if late.run.tape == spot.tape and now - late.party.oldest.made_at > wait_limit {
+    if late.run.tape == spot.tape and is_past_limit(late, now, wait_limit) {
       any need in needs {
         need.run.tape == spot.tape
           and need.run.start <= spot.position < need.run.start + need.run.count
-          and now - need.party.oldest.made_at > wait_limit
+          and is_past_limit(need, now, wait_limit)
       }
     }
   }
@@ -160,11 +170,11 @@ pub fn next_mount(
   // **The waiting limit.** Once a request has passed it, no tape is mounted solely for newer ones.
   claim if result is some(mount) {
     every late in needs {
-      if now - late.party.oldest.made_at > wait_limit {
+      if is_past_limit(late, now, wait_limit) {
         any need in needs {
           need.run.tape == mount.tape
             and need.party.oldest.number <= late.party.oldest.number
-            and now - need.party.oldest.made_at > wait_limit
+            and is_past_limit(need, now, wait_limit)
         }
       }
     }
@@ -225,8 +235,7 @@ pub proof fn no_mount_is_wasted(
       and next_mount(needs, later_drives, later_full, later, wait_limit) is some(second)
       and later_drives[second.drive].tape == first.tape
       and later_drives[second.drive].head == 0 {
-    (every need in needs { now - need.party.oldest.made_at <= wait_limit })
-      and (any need in needs { later - need.party.oldest.made_at > wait_limit })
+    not has_overdue(needs, now, wait_limit) and has_overdue(needs, later, wait_limit)
   }
 }
 
@@ -243,9 +252,9 @@ pub spec fn may_unload(
     if drive.tape == displaced.run.tape {
       not has_overdue_ahead(needs, drive, now, wait_limit) and any late in needs {
         late.run.tape == for_tape
-          and now - late.party.oldest.made_at > wait_limit
+          and is_past_limit(late, now, wait_limit)
           and (late.party.oldest.number < displaced.party.oldest.number
-            or now - displaced.party.oldest.made_at <= wait_limit)
+            or not is_past_limit(displaced, now, wait_limit))
       }
     }
   }
@@ -260,7 +269,7 @@ pub spec fn respects_lingering(
   wait_limit: Duration,
 ) -> Bool {
   not is_lingering(drive, now) or any late in needs {
-    late.run.tape == for_tape and now - late.party.oldest.made_at > wait_limit
+    late.run.tape == for_tape and is_past_limit(late, now, wait_limit)
   }
 }
 
@@ -287,11 +296,11 @@ spec fn should_mount(
   now: MonotonicTime,
   wait_limit: Duration,
 ) -> Bool {
-  if (every need in needs { now - need.party.oldest.made_at <= wait_limit }) {
+  if not has_overdue(needs, now, wait_limit) {
     return is_spare(needs, drive) and not is_lingering(drive, now)
   }
 
-  now - waiting.party.oldest.made_at > wait_limit
+  is_past_limit(waiting, now, wait_limit)
     and is_oldest(needs, waiting)
     and drive.job is none
     and not (any need in needs { drive.tape == need.run.tape and is_oldest(needs, need) })
@@ -307,7 +316,7 @@ spec fn has_overdue_ahead(
   any need in needs {
     drive.tape == need.run.tape
       and drive.head < need.run.start + need.run.count
-      and now - need.party.oldest.made_at > wait_limit
+      and is_past_limit(need, now, wait_limit)
   }
 }
 
@@ -325,9 +334,7 @@ pub spec fn is_available(
   now: MonotonicTime,
   wait_limit: Duration,
 ) -> Bool {
-  is_spare(needs, drive)
-    and (not is_lingering(drive, now)
-      or any late in needs { now - late.party.oldest.made_at > wait_limit })
+  is_spare(needs, drive) and (not is_lingering(drive, now) or has_overdue(needs, now, wait_limit))
 }
 
 spec fn is_oldest(needs: [Need], need: Need) -> Bool {
