@@ -342,41 +342,28 @@ pub fn Library.drop_if_stalled(
   claim @has_dispatched(old @drives, now)
 
   // **Stalls.** The caller is left with no piece that's past the timeout. It loses its requests
-  // only if it had one, and nobody else loses any.
-  claim every ticket: Ticket {
-    ticket.caller != caller or not @staging.has_stalled(ticket, as_of)
+  // just if it had one, and nobody else loses any.
+  claim not @staging.has_stalled(caller, as_of), @staging.has_no_new_holds(old @staging)
+  claim if (old @staging).has_stalled(caller, as_of) {
+    @callers.has_dropped(old @callers, caller)
+  } else {
+    @callers.has_same_requests(old @callers)
   }
 
-  claim @staging.has_no_new_holds(old @staging)
-  claim has_dropped_only_stalled(@callers, old @callers, old @staging, as_of)
-  claim every ticket: Ticket {
-    ticket.caller == caller or identical(@callers.request(ticket), (old @callers).request(ticket))
-  }
-
-  while @staging.find_stalled(caller, as_of) is some(ticket) {
-    invariant @staging.has_no_new_holds(old @staging)
-    invariant has_dropped_only_stalled(@callers, old @callers, old @staging, as_of)
-
-    for request in @withdraw_all(ticket.caller) {
+  if @staging.has_timed_out(caller, as_of) {
+    for request in @withdraw_all(caller) {
       @callers.tell(edit tx, caller, :stalled(@catalog.files[request.file].name))
+    }
+
+    // Each hold is for an open request, and the caller now has none.
+    prove every slot in @staging.slots {
+      every hold in slot.holds {
+        is_held(@staging.slots, hold.ticket, slot.piece) and hold.ticket.caller != caller
+      }
     }
   }
 
   @dispatch(edit tx, now)
-}
-
-spec fn has_dropped_only_stalled(
-  callers: Callers,
-  before: Callers,
-  staging: Staging,
-  now: MonotonicTime,
-) -> Bool {
-  every ticket: Ticket {
-    identical(callers.request(ticket), before.request(ticket))
-      or (callers.request(ticket) is none and any late: Ticket {
-        late.caller == ticket.caller and staging.has_stalled(late, now)
-      })
-  }
 }
 
 pub fn Library.oldest_offer(self, caller: CallerId) -> MonotonicTime? {

@@ -73,9 +73,13 @@ pub spec fn Staging.has_same_sources(self, before: Staging) -> Bool {
   }
 }
 
-pub spec fn Staging.has_stalled(self, ticket: Ticket, now: MonotonicTime) -> Bool {
+// **Stalls.** A caller has stalled exactly when it has used up the timeout on some piece. `as_of`
+// is the caller's own time, which leaves out the server's delay.
+pub spec fn Staging.has_stalled(self, caller: CallerId, as_of: MonotonicTime) -> Bool {
   any hold: Hold {
-    has_hold(@slots, hold) and hold.ticket == ticket and now - hold.offered_at >= @ack_timeout
+    has_hold(@slots, hold)
+      and hold.ticket.caller == caller
+      and as_of - hold.offered_at >= @ack_timeout
   }
 }
 
@@ -204,23 +208,16 @@ pub fn Staging.release_request(edit self, ticket: Ticket) {
   @slots.retain(slot => slot.holds.size > 0)
 }
 
-// Returns a request of the caller's that has left a piece unacknowledged for the whole timeout.
-pub fn Staging.find_stalled(self, caller: CallerId, now: MonotonicTime) -> Ticket? {
-  // **Stalls.** A request has stalled exactly when it has used up the timeout on some piece.
-  claim if result is some(ticket) { ticket.caller == caller and @has_stalled(ticket, now) }
-  claim if result is none {
-    every ticket: Ticket { ticket.caller != caller or not @has_stalled(ticket, now) }
-  }
+pub fn Staging.has_timed_out(self, caller: CallerId, as_of: MonotonicTime) -> Bool {
+  claim result == @has_stalled(caller, as_of)
 
   for slot in @slots {
     for hold in slot.holds {
-      if hold.ticket.caller == caller and now - hold.offered_at >= @ack_timeout {
-        return hold.ticket
-      }
+      if hold.ticket.caller == caller and as_of - hold.offered_at >= @ack_timeout { return true }
     }
   }
 
-  none
+  false
 }
 
 // Returns when the caller was offered the oldest of the pieces that it has yet to acknowledge.
@@ -259,11 +256,12 @@ pub fn Staging.offered_at(self, caller: CallerId, piece: Piece) -> MonotonicTime
 
 // However callers come and go, they can't keep a slot for twice the timeout without stalling.
 pub proof fn no_slot_is_kept(staging: Staging, time: MonotonicTime) {
-  require every ticket: Ticket { not staging.has_stalled(ticket, time) }
+  require every caller: CallerId { not staging.has_stalled(caller, time) }
   claim every slot in staging.slots { time - slot.read_at < staging.ack_timeout * 2 }
 
   prove every slot in staging.slots {
-    has_hold(staging.slots, slot.holds[0]) and not staging.has_stalled(slot.holds[0].ticket, time)
+    has_hold(staging.slots, slot.holds[0])
+      and not staging.has_stalled(slot.holds[0].ticket.caller, time)
   }
 }
 

@@ -48,10 +48,10 @@ test "each request has the whole timeout, from when it was offered the piece" {
   expect staging.offered_at(3, piece(0)) == start + 20s
   expect staging.offered_at(3, piece(1)) is none
 
-  expect staging.find_stalled(2, start + 30s - 1us) is none
-  expect staging.find_stalled(2, start + 30s) == ticket(2)
-  expect staging.find_stalled(3, start + 50s - 1us) is none
-  expect staging.find_stalled(3, start + 50s) == ticket(3)
+  expect not staging.has_timed_out(2, start + 30s - 1us)
+  expect staging.has_timed_out(2, start + 30s)
+  expect not staging.has_timed_out(3, start + 50s - 1us)
+  expect staging.has_timed_out(3, start + 50s)
 
   staging.stage(1, 1, piece(1), Frozen.of(List<u8>()), [ticket(3)], start + 10s)
   expect staging.oldest_offer(3) == start + 10s
