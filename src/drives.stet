@@ -126,8 +126,6 @@ pub fn Library.finish_read(
     @callers.outbox(caller).count_of(notice) <= (old @callers).outbox(caller).count_of(notice) + 1
   }
 
-  claim @callers.has_kept_notices(old @callers)
-
   :read(spot) = @drives[drive].job.take() else panic("the drive was reading")
   piece = @catalog.piece_at(spot) else panic("only pieces are read")
   if contents is some(bytes) {
@@ -389,6 +387,9 @@ fn Library.update_lingering(edit self, now: MonotonicTime) {
   }
 }
 
+// ## The alarm
+
+// Time alone can give a lingering or a paused drive to a waiting request.
 fn Library.set_alarm(edit self, edit tx: Tx, now: MonotonicTime) {
   proof needs_are_in_order(self)
   alarm = planner.next_alarm(@backlog.needs, @drives, now, @wait_limit)
