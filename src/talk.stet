@@ -10,6 +10,7 @@ import tasks
 import server/listener
 import ./callers { notice_queued }
 import ./catalog { Catalog }
+import ./incoming { Incoming }
 import ./library { Shared }
 import ./outgoing { Outgoing, Parcel }
 import ./party { CallerId }
@@ -61,9 +62,7 @@ type Session {
   pipe: Pipe,
   outgoing: Outgoing,
   turns: Turns,
-  // What has been read and not yet dealt with, which is usually no more than part of a line.
-  input: List<u8> = [],
-  last_input_at: MonotonicTime = MonotonicTime.distant_past(),
+  incoming: Incoming = Incoming(),
   acks: List<Ack> = [],
   turns_end: MonotonicTime = MonotonicTime.distant_past(),
   ending: Ending? = none,
@@ -88,7 +87,7 @@ pub fn handle_connection(
 
   // The listener reads the first line, so that it can turn away a web page, or make room when full.
   session.wait(edit connection)
-  session.input = connection.read_line(max_line_size) + ['\n']
+  session.incoming.add_line(connection.read_line(max_line_size))
   loop {
     // Whatever had arrived by the time of a check is dealt with before the caller is judged.
     check_time = session.begin_check()
@@ -119,8 +118,8 @@ fn Session.wait(self, edit connection: listener.Connection) {
   // request counts. The listener's own timeout would count from its last line.
   caller = @caller
   has_requests = shared_state.read(Shared, state => state.has_requests(caller))
-  until_idle = if not @input.is_empty() {
-    @last_input_at + idle_timeout - Clock.monotonic()
+  until_idle = if not @incoming.is_empty() {
+    @incoming.last_arrival_at + idle_timeout - Clock.monotonic()
   } else if has_requests {
     forever
   } else {
@@ -146,22 +145,21 @@ fn Session.is_reading(self) -> Bool { @ending is none and @turns.room() > 0 }
 // judged.
 fn Session.receive(edit self, edit connection: listener.Connection) {
   if not @is_reading() { return }
-  is_closed = @read_arrivals(edit connection)
+  is_closed = @incoming.read_arrivals(edit connection, @turns.room())
   @turns_end = Clock.monotonic() + time_for_turns
-  input = replace(edit @input, [])
-  var start = 0, yield_at = Clock.monotonic() + time_for_lines
-  while @is_reading() and input[start..].find('\n') is some(size) {
-    @hear(without_return(input[start..start + size]))
-    start += size + 1
+  var yield_at = Clock.monotonic() + time_for_lines
+  while @is_reading() and @incoming.first_line() is some(line) {
+    @hear(copy line)
+    @incoming.skip_line()
     if Clock.monotonic() < yield_at { continue }
     if not tasks.yield_now() { fail listener.EndReason.aborted }
     yield_at = Clock.monotonic() + time_for_lines
   }
 
-  @input = copy input[start..]
+  @incoming.free_skipped_lines()
   @act_on_acks()
-  if not @is_reading() or @input.has('\n') { return }
-  if without_return(@input).size > max_line_size {
+  if not @is_reading() or @incoming.first_line() is not none { return }
+  if @incoming.unfinished_size() > max_line_size {
     @ending = :bad_command
   } else if is_closed {
     @ending = :failed(:closed)
@@ -169,27 +167,6 @@ fn Session.receive(edit self, edit connection: listener.Connection) {
     @ending = :failed(:draining)
   }
 }
-
-// Takes what has arrived, as far as there's room, and returns whether that's the last. It goes past
-// the listener, whose reads let other tasks run. On a busy server, more would always have arrived.
-fn Session.read_arrivals(edit self, edit connection: listener.Connection) -> Bool {
-  size_before = @input.size
-  @input.extend(connection.buffered())
-  connection.skip(connection.buffered_size())
-  var is_closed = false
-  while @input.size < @turns.room() and not is_closed {
-    match Net.read_some(connection.socket, edit @input, 64 << 10) {
-      :ok(count) => if count == 0 { break }
-      :closed => is_closed = true
-      :broken => fail listener.EndReason.aborted
-    }
-  }
-
-  if @input.size > size_before { @last_input_at = Clock.monotonic() }
-  is_closed
-}
-
-fn without_return(line: [u8]) -> [u8] { line.strip_suffix("\r") else line }
 
 // A line that will be refused costs no change, so that a flood of them doesn't put off a check.
 fn Session.hear(edit self, line: [u8]) {
