@@ -1,5 +1,4 @@
-// The sending side of a connection. It never waits to write, and it knows when the caller is
-// behind.
+// Writes to a connection's socket. It never waits to write, and it knows when the caller is behind.
 import net
 import runtime
 import tasks

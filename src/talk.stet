@@ -1,9 +1,7 @@
 // Handles one caller's connection.
 //
 // It never waits to write without reading too, and it deals with all the lines that have arrived.
-// So an acknowledgment counts at once, whatever came before it and whatever is being sent. It's
-// also the connection that judges whether its caller has stalled, since only it knows whose a delay
-// was.
+// So an acknowledgment counts at once, whatever came before it and whatever is being sent.
 import net
 import shared_state
 import tasks
@@ -12,11 +10,10 @@ import ./callers { notice_queued }
 import ./catalog { Catalog }
 import ./incoming { Incoming }
 import ./library { Shared }
-import ./outgoing { Outgoing, Parcel }
+import ./outgoing { Outgoing }
 import ./party { CallerId }
-import ./pipe { Pipe }
 import ./protocol { Action, Command, Notice, Refusal }
-import ./stopwatch { Stopwatch }
+import ./sender { Sender, has_notices }
 import ./turns { Turns }
 
 const max_line_size = 512
@@ -58,17 +55,12 @@ type Ending = bad_command | failed(listener.EndReason)
 
 type Session {
   caller: CallerId,
-  ack_timeout: Duration,
-  pipe: Pipe,
-  outgoing: Outgoing,
+  sender: Sender,
   turns: Turns,
   incoming: Incoming = Incoming(),
   acks: List<Ack> = [],
   turns_end: MonotonicTime = MonotonicTime.distant_past(),
   ending: Ending? = none,
-  stopwatch: Stopwatch = Stopwatch(),
-  // The caller can't have stalled before this. It's none only if no piece is unacknowledged.
-  next_check: MonotonicTime? = none,
 }
 
 pub fn handle_connection(
@@ -79,9 +71,7 @@ pub fn handle_connection(
   presence = Presence { caller: library.change((state, _, _) => state.connect()) }
   var session = Session {
     caller: presence.caller,
-    ack_timeout,
-    pipe: Pipe(connection.socket),
-    outgoing: Outgoing(catalog),
+    sender: Sender(presence.caller, connection.socket, catalog, ack_timeout),
     turns: Turns(catalog),
   }
 
@@ -90,15 +80,15 @@ pub fn handle_connection(
   session.incoming.add_line(connection.read_line(max_line_size))
   loop {
     // Whatever had arrived by the time of a check is dealt with before the caller is judged.
-    check_time = session.begin_check()
+    check_time = session.sender.begin_check()
     session.receive(edit connection)
-    if check_time is some(time) { session.check_for_stall(time) }
+    if check_time is some(time) { session.sender.timer.check(time) }
     session.send()
 
     // The commands that came before the end are still answered, and no message is cut short.
     if session.ending is some(ending) and session.turns.is_empty() {
-      session.outgoing.drop_pieces()
-      if session.outgoing.is_empty() {
+      session.sender.outgoing.drop_pieces()
+      if session.sender.outgoing.is_empty() {
         :failed(reason) = ending else return connection.send("BYE bad-command\n")
         fail reason
       }
@@ -110,9 +100,12 @@ pub fn handle_connection(
 
 fn Session.wait(self, edit connection: listener.Connection) {
   if not tasks.yield_now() { fail listener.EndReason.aborted }
-  until_check = if @next_check is some(time) { time - Clock.monotonic() } else { forever }
-  if @pipe.is_blocked() { return @pipe.wait_for_room(@is_reading(), until_check) }
-  if not @outgoing.is_empty() or not @turns.is_empty() { return }
+  until_check = @sender.timer.time_to_check()
+  if @sender.pipe.is_blocked() {
+    return @sender.pipe.wait_for_room(@is_reading(), until_check)
+  }
+
+  if not @sender.outgoing.is_empty() or not @turns.is_empty() { return }
 
   // A caller who's waiting for a tape has nothing to say, so only the silence after its last
   // request counts. The listener's own timeout would count from its last line.
@@ -184,7 +177,7 @@ fn Session.hear(edit self, line: [u8]) {
   match command {
     :about_file(name, :get(_)) if @is_next(name) => @postpone([:refused(name, :already_requested)])
     :about_file(name, :cancel) if @is_next(name) => {
-      @collect_notices()
+      @sender.collect_notices()
       @postpone(act(@caller, name, :cancel))
     }
     else => @turns.add_command(line, command)
@@ -217,12 +210,12 @@ fn Session.is_next(self, name: Str) -> Bool {
 // One change deals with them all, since each change copies the list of slots.
 fn Session.act_on_acks(edit self) {
   if @acks.is_empty() { return }
-  @collect_notices()
+  @sender.collect_notices()
   acks = replace(edit @acks, [])
   answers = library.change((state, tx, now) => {
     var all = List<List<Notice>?>()
     for ack in acks {
-      if @outgoing.has_piece(ack.name, ack.number) {
+      if @sender.outgoing.has_piece(ack.name, ack.number) {
         all.push(none)
         continue
       }
@@ -258,23 +251,24 @@ fn Session.answer(edit self, ack: Ack, answer: List<Notice>?) {
 // The reply to a command that was dealt with at once still waits its turn.
 fn Session.postpone(edit self, notices: [Notice]) {
   for notice in notices {
-    @take_back_pieces(notice)
+    @sender.take_back_pieces(notice)
     @turns.add_reply(notice.line())
   }
 }
 
 fn Session.take_turns(edit self) {
   while not @turns.is_empty()
-      and @outgoing.has_room_for_reply()
+      and @sender.outgoing.has_room_for_reply()
       and Clock.monotonic() < @turns_end {
-    @collect_notices()
+    @sender.collect_notices()
     turn = @turns.take_next(
-      command => command is not :about_file(name, action) or is_ready(name, action, @outgoing)
+      command => command is not :about_file(name, action)
+        or is_ready(name, action, @sender.outgoing)
     )
     match take turn else return {
-      :reply(line) => @outgoing.add_line(line)
-      :command(:list) => @outgoing.add_listing()
-      :command(:about_file(name, action)) => @queue(act(@caller, name, action))
+      :reply(line) => @sender.outgoing.add_line(line)
+      :command(:list) => @sender.outgoing.add_listing()
+      :command(:about_file(name, action)) => @sender.queue(act(@caller, name, action))
     }
   }
 }
@@ -302,86 +296,13 @@ fn act(caller: CallerId, name: Str, action: Action) -> List<Notice> {
 
 // ## Writing
 
-fn has_notices(caller: CallerId) -> Bool {
-  shared_state.read(Shared, state => state.has_notices(caller))
-}
-
-fn Session.collect_notices(edit self) {
-  if has_notices(@caller) {
-    @queue(library.change((state, _, _) => state.take_notices(@caller)))
-  }
-}
-
-fn Session.queue(edit self, take notices: List<Notice>) {
-  var first_queued_at: MonotonicTime? = none
-  for notice in take notices {
-    @take_back_pieces(notice)
-    match take notice {
-      :piece(name, number, contents) => {
-        queued_at = first_queued_at else @offered_at(name, number)
-        first_queued_at = queued_at
-        @next_check = @next_check else (queued_at + @ack_timeout)
-        @outgoing.add_piece(Parcel { name, number, contents, queued_at })
-      }
-      other => @outgoing.add_line(other.line())
-    }
-  }
-}
-
-fn Session.offered_at(self, name: Str, number: Size) -> MonotonicTime {
-  shared_state.read(Shared, state => state.offered_at(@caller, name, number))
-    else panic("no piece is acknowledged before it has been collected")
-}
-
-// A request that has ended early holds no slots, so its unsent pieces mustn't be kept.
-fn Session.take_back_pieces(edit self, notice: Notice) {
-  if notice is :canceled(name) | :stalled(name) { @outgoing.drop_pieces_of(name) }
-}
-
 // Writes as much of one buffer as the network has room for.
 fn Session.send(edit self) {
-  @collect_notices()
+  @sender.collect_notices()
   @turns_end = Clock.monotonic() + time_for_turns
   @take_turns()
-  while @outgoing.prepare() { @take_turns() }
-  if @outgoing.unwritten().is_empty() { return }
-
-  _ = @keep_time()
-  count = @pipe.write(@outgoing.unwritten())
-  @stopwatch.advance(Clock.monotonic(), @outgoing.first_unsent())
-  @outgoing.mark_written(count)
-}
-
-// ## Stalls
-
-// Brings the stopwatch up to the present, and returns that.
-fn Session.keep_time(edit self) -> MonotonicTime {
-  now = Clock.monotonic()
-  @collect_notices()
-  if @pipe.behind_until(now) is some(time) { @stopwatch.skip_to(time) }
-  @stopwatch.advance(now, @outgoing.first_unsent())
-  now
-}
-
-// Returns the present, if a check is due.
-fn Session.begin_check(edit self) -> MonotonicTime? {
-  due = try @next_check
-  if due <= Clock.monotonic() or @stopwatch.has_much_to_forget() { @keep_time() } else { none }
-}
-
-// No piece has used more of its timeout than the oldest, so that's the one to look at.
-fn Session.check_for_stall(edit self, time: MonotonicTime) {
-  oldest = shared_state.read(Shared, state => state.oldest_offer(@caller))
-  @stopwatch.forget_before(oldest else time)
-  @next_check = none
-  queued_at = oldest else return
-  delay = @stopwatch.delay_of(queued_at)
-  due = queued_at + delay + @ack_timeout
-  if time < due {
-    @next_check = due
-  } else {
-    library.change((state, tx, now) => state.drop_if_stalled(edit tx, @caller, time - delay, now))
-  }
+  while @sender.outgoing.prepare() { @take_turns() }
+  @sender.write()
 }
 
 pub fn send_goodbye(socket: net.Conn, reason: listener.EndReason) {
