@@ -45,9 +45,10 @@ pub fn Incoming.read_arrivals(edit self, edit connection: listener.Connection, r
   is_closed
 }
 
-pub fn Incoming.skip_line(edit self) {
-  size = @bytes[@start..].find('\n') else panic("there's a whole line")
-  @start += size + 1
+// `size` is that of the line that `first_line` returned.
+pub fn Incoming.skip_line(edit self, size: Size) {
+  @start += size
+  @start += if @bytes[@start] == '\r' { 2 } else { 1 }
 }
 
 pub fn Incoming.free_skipped_lines(edit self) {

@@ -6,7 +6,7 @@ test "lines come out whole and without their endings, wherever the bytes are spl
     incoming.bytes.extend(arrival)
     while incoming.first_line() is some(line) {
       lines.push(line.utf8_lossy())
-      incoming.skip_line()
+      incoming.skip_line(line.size)
     }
 
     incoming.free_skipped_lines()

@@ -28,6 +28,7 @@ pub fn Turns.is_empty(self) -> Bool { @start == @lines.size }
 pub fn Turns.room(self) -> Int { max_size - (@lines.size - @start) }
 
 pub fn Turns.has_command_about(self, name: Str) -> Bool {
+  if @commands_by_file.is_empty() { return false }
   @catalog.find(name) is some(file) and @commands_by_file.has(file)
 }
 
