@@ -34,27 +34,27 @@ pub fn Commands.new(caller: CallerId, take catalog: Frozen<Catalog>) -> Commands
 
 // ## Which commands go ahead
 
-type Route = wait_for_turn | refuse_now(Refusal) | carry_out_now
+type Route = wait_for_turn | refuse_now(Refusal) | go_ahead
 
 // Only a command about a file can go ahead, and never a LIST. One that's refused now costs no
 // change, so that a flood of them doesn't put off a check for a stall.
-fn Commands.route(self, name: Str, action: Action, state: Library, outgoing: Outgoing) -> Route {
+fn Commands.route(self, name: Str, action: Action, state: Library) -> Route {
   // Otherwise, a command that's waiting might change the answer.
   is_first_for_file = not @turns.has_command_about(name)
   match action {
     :acknowledge(number) => match state.ack_refusal(@caller, name, number) {
-      none if is_ready(name, action, outgoing) => :carry_out_now
+      none => :go_ahead
       some(reason) if is_first_for_file => :refuse_now(reason)
-      else => :wait_for_turn
+      some(_) => :wait_for_turn
     }
-    :cancel if is_first_for_file and state.has_request_for(@caller, name) => :carry_out_now
+    :cancel if is_first_for_file and state.has_request_for(@caller, name) => :go_ahead
     :get(_) if is_first_for_file and state.has_request_for(@caller, name) =>
       :refuse_now(:already_requested)
     :cancel | :get(_) => :wait_for_turn
   }
 }
 
-// An acknowledgment waits until its piece has begun to be sent, even once its turn has come.
+// An acknowledgment waits until its piece has begun to be sent, ahead of its turn or in it.
 // Otherwise a caller who read nothing could free slot after slot, and have the connection hold any
 // number of pieces.
 fn is_ready(name: Str, action: Action, outgoing: Outgoing) -> Bool {
@@ -68,7 +68,7 @@ fn is_ready(name: Str, action: Action, outgoing: Outgoing) -> Bool {
 pub fn Commands.receive(edit self, line: [u8], command: Command, edit sender: Sender) {
   is_ack = command is :about_file(_, :acknowledge(_))
   if not is_ack { @finish_batch(edit sender) }
-  @place(line, command, sender.outgoing)
+  @place(line, command)
   if @batch.is_empty() {
     @take_turns(edit sender)
   } else if not is_ack or @batch.size == max_batch_size {
@@ -77,15 +77,15 @@ pub fn Commands.receive(edit self, line: [u8], command: Command, edit sender: Se
 }
 
 // Adds the command to the batch, or else adds it or its refusal to the turns.
-fn Commands.place(edit self, line: [u8], command: Command, outgoing: Outgoing) {
+fn Commands.place(edit self, line: [u8], command: Command) {
   :about_file(name, action) = command else return @turns.add_command(line, command)
 
   // Its route can't be known until those in the batch have been carried out.
   if not @batch.is_empty() { return @batch.push(Received { line, name, action }) }
-  match shared_state.read(Shared, state => @route(name, action, state, outgoing)) {
+  match shared_state.read(Shared, state => @route(name, action, state)) {
     :wait_for_turn => @turns.add_command(line, command)
     :refuse_now(reason) => @turns.add_reply(Notice.refused(name, reason).line())
-    :carry_out_now => @batch.push(Received { line, name, action })
+    :go_ahead => @batch.push(Received { line, name, action })
   }
 }
 
@@ -98,11 +98,11 @@ pub fn Commands.finish_batch(edit self, edit sender: Sender) {
   outcomes = library.change((state, tx, now) => {
     var all = List<Outcome>()
     for each in batch {
-      all.push(match @route(each.name, each.action, state, sender.outgoing) {
+      all.push(match @route(each.name, each.action, state) {
         :wait_for_turn => :waiting
         :refuse_now(reason) => :answered([:refused(each.name, reason)])
-        :carry_out_now =>
-          :answered(carry_out(edit state, edit tx, @caller, each.name, each.action, now))
+        :go_ahead if not is_ready(each.name, each.action, sender.outgoing) => :waiting
+        :go_ahead => :answered(carry_out(edit state, edit tx, @caller, each.name, each.action, now))
       })
     }
 

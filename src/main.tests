@@ -841,6 +841,21 @@ test "a caller who acknowledges pieces that it hasn't read frees no slots" with 
   })
 }
 
+// Piece 1 is queued behind piece 0, and piece 2 is read as soon as piece 0 frees its slot.
+test "an acknowledgment that waits for its piece doesn't put off those that came with it"
+    with scenarios {
+  with_caller("--staging 2", large_pieces, connection => {
+    connection.send("GET a 0-2\n")
+    connection.flush()
+    wait(6s)
+    connection.send("ACK a 1\nACK a 0\nACK a 2\n")
+    connection.flush()
+    wait(1s)
+    heard = List.filled_by(5, _ => next_line(edit connection))
+    expect heard[3..].join(", ") == "PIECE a 2 200000, REFUSED a not-offered"
+  })
+}
+
 test "a canceled request's unsent pieces are taken back" with scenarios {
   with_caller("", large_pieces, connection => {
     connection.send("GET a\n")
