@@ -183,9 +183,13 @@ pub fn Staging.acknowledge(edit self, ticket: Ticket, piece: Piece) -> Bool {
   claim if @slots.size >= old @slots.size { @has_same_sources(old self) }
   claim result or @slots.size == old @slots.size
 
-  was_held = @slots.any(slot => slot.piece == piece and slot.is_held_for(ticket))
+  var was_held = false, has_emptied = false
   for edit slot in @slots {
-    if slot.piece == piece { slot.release(ticket) }
+    if slot.piece == piece and slot.is_held_for(ticket) {
+      slot.release(ticket)
+      was_held = true
+      if slot.holds.is_empty() { has_emptied = true }
+    }
   }
 
   // The holds are right already, and dropping empty slots changes none. This shortens the proof.
@@ -194,7 +198,7 @@ pub fn Staging.acknowledge(edit self, ticket: Ticket, piece: Piece) -> Bool {
       == (is_held(old @slots, other, held) and not (other == ticket and held == piece))
   }
 
-  @slots.retain(slot => slot.holds.size > 0)
+  if has_emptied { @slots.retain(slot => slot.holds.size > 0) }
   was_held
 }
 
