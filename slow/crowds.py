@@ -1,5 +1,8 @@
 #!/usr/bin/env python3
-"""The crowds of test/crowds.py at full size. Run `stet build`, and then this with PROGRAM=tmp/main."""
+"""Like test/crowds.py, but with 300 to 990 callers, which takes about five minutes.
+
+    stet build && PROGRAM=tmp/main python3 slow/crowds.py
+"""
 import multiprocessing
 import sys
 import time
@@ -7,9 +10,9 @@ import unittest
 from pathlib import Path
 
 sys.path.insert(0, str(Path(__file__).resolve().parent.parent / "test"))
-from crowds import compare_layouts, compare_staging, download_from, striped
+from crowds import compare_layouts, compare_staging, play_crowd, striped
 from stalls import time_to_stall
-from wire import file_at, serving
+from wire import catalog_of, file_at, serving
 
 
 class FullCrowds(unittest.TestCase):
@@ -22,9 +25,9 @@ class FullCrowds(unittest.TestCase):
     def test_other_lines_buy_no_time_from_a_busy_server(self):
         flags = "--drives 17 --mount-time 0s --read-time 0s --ack-timeout 1s"
         files = [file_at(f"f{tape}", tape, 0, 600) for tape in range(16)]
-        with serving(flags, files + [file_at("a", 16, 0, 10)]) as server:
+        with serving(flags, catalog_of(files + [file_at("a", 16, 0, 10)])) as server:
             crowd = multiprocessing.get_context("fork").Process(
-                target=download_from, args=(server, files, 400, 100)
+                target=play_crowd, args=(server, files, 400, 100)
             )
             crowd.start()
             time.sleep(2)

@@ -17,17 +17,15 @@ from pathlib import Path
 from subprocess import PIPE
 from unittest.mock import ANY
 
+from wire import catalog_of, file_at, file_contents, serving
+
 EXAMPLES = Path(__file__).resolve().parent.parent / "examples"
 EXAMPLE_CATALOG = json.loads((EXAMPLES / "catalog.json").read_text())
-SMALL_CATALOG = {
-    "piece_size": 4,
-    "files": [
-        {"name": "a", "size": 12, "first_copy": [{"tape": 1, "start": 0, "pieces": 3}]},
-        {"name": "nil", "size": 0, "first_copy": []},
-    ],
-    "bad_spots": [{"tape": 1, "position": 1}],
-}
+SMALL_CATALOG = catalog_of(
+    [file_at("a", 1, 0, 3), {"name": "nil", "size": 0, "first_copy": []}], bad=[(1, 1)]
+)
 TIMEOUT = 60
+QUICK = "--mount-time 10ms --read-time 0s"
 
 # Each message of a download, with what out.part then holds and what the client answers.
 DOWNLOAD = [
@@ -67,34 +65,15 @@ def running(command, **options):
             process.kill()
 
 
-@contextlib.contextmanager
-def real_server(catalog):
-    """Yields the server's address."""
-    address = f"127.0.0.1:{os.environ['PORT']}"
-    Path("catalog.json").write_text(json.dumps(catalog))
-    flags = f"--listen {address} --catalog catalog.json --mount-time 10ms --read-time 0s"
-    with running([os.environ["PROGRAM"], *flags.split()]) as server:
-        assert server.stdout.readline().startswith("listening")
-        yield address
-
-
 def two_tapes(size=38, piece_size=4, bad=()):
     """File `a` has five pieces on tape 1, where those positions are bad, and the rest on tape 2."""
     lengths = [5, -(-size // piece_size) - 5]
     first_copy = [{"tape": 1 + i, "start": 0, "pieces": n} for i, n in enumerate(lengths)]
-    return {
-        "piece_size": piece_size,
-        "files": [
-            {"name": "a", "size": size, "first_copy": first_copy},
-            {"name": "e", "size": 0, "first_copy": []},
-        ],
-        "bad_spots": [{"tape": 1, "position": position} for position in bad],
-    }
-
-
-def contents_of(name, size, piece_size=4):
-    lines = (f"{name} {number}\n".encode() for number in range(size // piece_size + 1))
-    return b"".join((line * piece_size)[:piece_size] for line in lines)[:size]
+    files = [
+        {"name": "a", "size": size, "first_copy": first_copy},
+        {"name": "e", "size": 0, "first_copy": []},
+    ]
+    return catalog_of(files, piece_size, [(1, position) for position in bad])
 
 
 def pieces_by_request(printed):
@@ -133,7 +112,8 @@ class ClientTest(unittest.TestCase):
 
     def client(self, address, name, flags="", killed_at=None, **options):
         killer = ["-c", KILLER, str(killed_at)] if killed_at else []
-        arguments = [*flags.split(), address, name, "out"]
+        host, port = address
+        arguments = [*flags.split(), f"{host}:{port}", name, "out"]
         command = [sys.executable, *killer, EXAMPLES / "fetch.py", *arguments]
         return running(command, cwd=self.folder, stderr=PIPE, **options)
 
@@ -142,8 +122,7 @@ class ClientTest(unittest.TestCase):
         """Yields a client that has made that request, its connection, and what it says next."""
         with socket.create_server(("127.0.0.1", 0)) as listener:
             listener.settimeout(TIMEOUT)
-            address = f"127.0.0.1:{listener.getsockname()[1]}"
-            with self.client(address, name, **options) as client:
+            with self.client(listener.getsockname(), name, **options) as client:
                 connection, _ = listener.accept()
                 connection.settimeout(TIMEOUT)
                 with connection, connection.makefile("rb") as commands:
@@ -166,31 +145,31 @@ class ClientTest(unittest.TestCase):
         return printed
 
     def test_a_refusal_touches_no_file(self):
-        with real_server(EXAMPLE_CATALOG) as address:
+        with serving(QUICK, EXAMPLE_CATALOG) as server:
             for before in [{"out": b"precious", "out.part": b"earlier"}, {}]:
                 self.start_with(before)
-                with self.client(address, "typo") as client:
+                with self.client(server.address, "typo") as client:
                     printed = self.expect_failure(client, names_part=False)
                 self.assertEqual(printed, "REFUSED typo no-such-file\n")
                 self.expect_files(before)
 
     def test_a_download_replaces_the_file_and_an_older_part(self):
         self.start_with({"out": b"precious", "out.part": b"x" * 20_000})
-        with real_server(EXAMPLE_CATALOG) as address:
-            with self.client(address, "ice-cores.csv") as client:
+        with serving(QUICK, EXAMPLE_CATALOG) as server:
+            with self.client(server.address, "ice-cores.csv") as client:
                 self.expect_success(client)
         pieces = [(b"ice-cores.csv %d\n" % number * 4096)[:4096] for number in range(3)]
         self.expect_files({"out": b"".join(pieces)[:10_000]})
 
     def test_an_empty_file_is_downloaded(self):
         self.start_with({"out": b"precious"})
-        with real_server(SMALL_CATALOG) as address, self.client(address, "nil") as client:
+        with serving(QUICK, SMALL_CATALOG) as server, self.client(server.address, "nil") as client:
             self.expect_success(client)
         self.expect_files({"out": b""})
 
     def test_a_lost_piece_leaves_the_others_in_the_part(self):
         self.start_with({"out": b"precious"})
-        with real_server(SMALL_CATALOG) as address, self.client(address, "a") as client:
+        with serving(QUICK, SMALL_CATALOG) as server, self.client(server.address, "a") as client:
             printed = self.expect_failure(client, names_part=True)
         self.assertEqual(printed.splitlines()[-1], "INCOMPLETE a 1")
         self.expect_files(unfinished(b"a 0\n\0\0\0\0a 2\n"))
@@ -265,7 +244,7 @@ class ClientTest(unittest.TestCase):
         self.start_with({"out": b"precious"})
         with socket.socket() as deaf:
             deaf.bind(("127.0.0.1", 0))
-            with self.client(f"127.0.0.1:{deaf.getsockname()[1]}", "a") as client:
+            with self.client(deaf.getsockname(), "a") as client:
                 self.expect_failure(client, names_part=False)
         self.expect_files({"out": b"precious"})
 
@@ -373,18 +352,17 @@ class ClientTest(unittest.TestCase):
     def test_a_link_is_replaced_and_its_target_is_kept(self):
         self.start_with({"kept": b"precious"})
         (self.folder / "out").symlink_to("kept")
-        v = {"name": "v", "size": 4, "first_copy": [{"tape": 1, "start": 10, "pieces": 1}]}
-        catalog = {"piece_size": 4, "files": [v]}
-        with real_server(catalog) as address, self.client(address, "v") as client:
+        catalog = catalog_of([file_at("v", 1, 10, 1)])
+        with serving(QUICK, catalog) as server, self.client(server.address, "v") as client:
             self.expect_success(client)
         self.assertFalse((self.folder / "out").is_symlink())
         self.expect_files({"kept": b"precious", "out": b"v 0\n"})
 
     # Resuming
 
-    def fetch(self, address, flags, name="a", contents=contents_of("a", 38)):
+    def fetch(self, server, flags, name="a", contents=file_contents("a", 38)):
         """Expects a whole download, and returns the pieces of each request."""
-        with self.client(address, name, flags) as client:
+        with self.client(server.address, name, flags) as client:
             printed = self.expect_success(client)
         self.expect_files({"out": contents})
         return pieces_by_request(printed)
@@ -392,27 +370,29 @@ class ClientTest(unittest.TestCase):
     def lose_piece_3(self):
         """Returns the files that are left."""
         self.start_with({"out": b"precious"})
-        with real_server(two_tapes(bad=[3])) as address, self.client(address, "a") as client:
-            self.expect_failure(client, names_part=True)
+        with serving(QUICK, two_tapes(bad=[3])) as server:
+            with self.client(server.address, "a") as client:
+                self.expect_failure(client, names_part=True)
         return self.files()
 
     def fail_with_every_piece(self, catalog, name="a"):
         self.start_with({})
         (self.folder / "out").mkdir()
-        with real_server(catalog) as address, self.client(address, name) as client:
+        with serving(QUICK, catalog) as server, self.client(server.address, name) as client:
             self.expect_failure(client, names_part=True)
         (self.folder / "out").rmdir()
 
     def expect_no_resume(self, catalog, name="a"):
         before = self.files()
-        with real_server(catalog) as address, self.client(address, name, "--resume") as client:
-            self.expect_failure(client, names_part=True, saying="run without --resume")
+        with serving(QUICK, catalog) as server:
+            with self.client(server.address, name, "--resume") as client:
+                self.expect_failure(client, names_part=True, saying="run without --resume")
         self.expect_files(before)
 
     def test_a_resume_asks_for_what_is_missing_changed_or_gone(self):
         left = self.lose_piece_3()
         part = left["out.part"]
-        with real_server(two_tapes()) as address:
+        with serving(QUICK, two_tapes()) as server:
             for changed, pieces in [
                 (part, [3]),
                 (part[:25] + b"!" + part[26:], [3, 6]),
@@ -421,15 +401,15 @@ class ClientTest(unittest.TestCase):
                 (part + b"more", [3]),
             ]:
                 self.start_with(left | {"out.part": changed})
-                self.assertEqual(self.fetch(address, "--resume"), [pieces])
+                self.assertEqual(self.fetch(server, "--resume"), [pieces])
 
     def test_a_resume_of_another_file_changes_nothing(self):
         left = self.lose_piece_3()
         self.expect_no_resume(two_tapes(), "e")
         self.expect_no_resume(two_tapes(piece_size=5))
         self.expect_no_resume(two_tapes(size=40))
-        with real_server(two_tapes(size=40)) as address:
-            self.assertEqual(self.fetch(address, "", "a", contents_of("a", 40)), [[*range(10)]])
+        with serving(QUICK, two_tapes(size=40)) as server:
+            self.assertEqual(self.fetch(server, "", "a", file_contents("a", 40)), [[*range(10)]])
 
         # The file no longer has the pieces that are missing.
         self.start_with(left | {"out.part": left["out.part"][:30]})
@@ -444,36 +424,35 @@ class ClientTest(unittest.TestCase):
             catalog = two_tapes(size or 38, piece_size)
             self.fail_with_every_piece(catalog, name)
             self.expect_no_resume(changed, name)
-            with real_server(catalog) as address:
-                contents = contents_of(name, size, piece_size)
-                self.assertEqual(self.fetch(address, "--resume", name, contents), requests)
+            with serving(QUICK, catalog) as server:
+                contents = file_contents(name, size, piece_size)
+                self.assertEqual(self.fetch(server, "--resume", name, contents), requests)
 
     def test_fifty_gaps_take_four_requests(self):
         odd = list(range(1, 100, 2))
-        file = {"name": "b", "size": 400, "first_copy": [{"tape": 4, "start": 0, "pieces": 100}]}
-        catalog = {"piece_size": 4, "files": [file]}
-        damaged = catalog | {"bad_spots": [{"tape": 4, "position": each} for each in odd]}
+        files = [file_at("b", 4, 0, 100)]
+        catalog, damaged = catalog_of(files), catalog_of(files, bad=[(4, each) for each in odd])
         self.start_with({"out": b"precious"})
-        with real_server(damaged) as address, self.client(address, "b") as client:
+        with serving(QUICK, damaged) as server, self.client(server.address, "b") as client:
             printed = self.expect_failure(client, names_part=True)
         self.assertEqual(printed.splitlines()[-1], "INCOMPLETE b 50")
-        with real_server(catalog) as address:
-            requests = self.fetch(address, "--resume", "b", contents_of("b", 400))
+        with serving(QUICK, catalog) as server:
+            requests = self.fetch(server, "--resume", "b", file_contents("b", 400))
         self.assertEqual(requests, [odd[:16], odd[16:32], odd[32:48], odd[48:]])
 
     def test_a_client_may_be_killed_at_any_moment(self):
-        left, whole = self.lose_piece_3(), contents_of("a", 38)
-        with real_server(two_tapes()) as address:
+        left, whole = self.lose_piece_3(), file_contents("a", 38)
+        with serving(QUICK, two_tapes()) as server:
             for flags in ["", "--resume"]:
                 for moment in itertools.count(1):
                     self.start_with(left | {"out.part": left["out.part"][:30]})
-                    with self.client(address, "a", flags, killed_at=moment) as client:
+                    with self.client(server.address, "a", flags, killed_at=moment) as client:
                         printed, _ = client.communicate(timeout=TIMEOUT)
                     if client.returncode != -signal.SIGKILL:
                         break
                     out = self.files()["out"]
                     self.assertIn(out, [b"precious", whole])
-                    fetched = sum(self.fetch(address, "--resume"), [])
+                    fetched = sum(self.fetch(server, "--resume"), [])
                     # Only the last piece may have come too late to be kept.
                     kept = set(map(int, re.findall(r"PIECE a (\d+)", printed)[:-1]))
                     self.assertTrue(out == whole or kept.isdisjoint(fetched), (flags, moment))
@@ -484,13 +463,13 @@ class ClientTest(unittest.TestCase):
         left = self.lose_piece_3()
         first, second = left["out.part.pieces"].splitlines(keepends=True)[:2]
         record = first + second
-        with real_server(two_tapes()) as address:
+        with serving(QUICK, two_tapes()) as server:
             # These are each line's words and both ends of its hash.
             for at in [*range(16), *range(len(first) - 2, len(first) + 10), len(record) - 1]:
                 byte = record[at]
                 for damaged in [record[:at], record[:at] + bytes([byte ^ 1]) + record[at + 1 :]]:
                     self.start_with(left | {"out.part.pieces": damaged})
-                    self.assertEqual(self.fetch(address, "--resume"), [[*range(10)]], damaged)
+                    self.assertEqual(self.fetch(server, "--resume"), [[*range(10)]], damaged)
 
     def test_half_a_line_does_not_spoil_the_next(self):
         left = self.lose_piece_3()
@@ -498,15 +477,15 @@ class ClientTest(unittest.TestCase):
         with self.stand_in(request=b"GET a 3\n", flags="--resume") as (client, connection, _):
             connection.sendall(b"ACCEPTED a 38 10 4\nPIECE a 3 4\na 3\nSTALLED a\n")
             self.expect_failure(client, names_part=True)
-        with real_server(two_tapes()) as address:
-            self.assertEqual(self.fetch(address, "--resume"), [])
+        with serving(QUICK, two_tapes()) as server:
+            self.assertEqual(self.fetch(server, "--resume"), [])
 
     def test_a_resume_starts_afresh_unless_it_has_both_files(self):
         left = self.lose_piece_3()
-        with real_server(two_tapes()) as address:
+        with serving(QUICK, two_tapes()) as server:
             for names in [[], ["out.part"], ["out.part.pieces"]]:
                 self.start_with({name: left[name] for name in names})
-                self.assertEqual(self.fetch(address, "--resume"), [[*range(10)]])
+                self.assertEqual(self.fetch(server, "--resume"), [[*range(10)]])
 
     def test_a_resume_does_not_write_through_a_link_to_the_file(self):
         left = self.lose_piece_3()
@@ -528,17 +507,18 @@ class ClientTest(unittest.TestCase):
                 self.expect_success(second)
             to_first.sendall(piece_3)
             self.expect_failure(first, names_part=True)
-        self.expect_files({"out": contents_of("a", 38)})
+        self.expect_files({"out": file_contents("a", 38)})
 
     def test_the_part_of_a_read_only_file_can_be_reopened(self):
         self.start_with({"out": b"precious"})
         (self.folder / "out").chmod(0o400)
-        with real_server(two_tapes(bad=[3])) as address, self.client(address, "a") as client:
-            self.expect_failure(client, names_part=True)
+        with serving(QUICK, two_tapes(bad=[3])) as server:
+            with self.client(server.address, "a") as client:
+                self.expect_failure(client, names_part=True)
         for name in ["out.part", "out.part.pieces"]:
             self.assertEqual((self.folder / name).stat().st_mode & 0o777, 0o600)
-        with real_server(two_tapes()) as address:
-            self.assertEqual(self.fetch(address, "--resume"), [[3]])
+        with serving(QUICK, two_tapes()) as server:
+            self.assertEqual(self.fetch(server, "--resume"), [[3]])
         self.assertEqual((self.folder / "out").stat().st_mode & 0o777, 0o400)
 
     def test_a_request_fits_in_a_line(self):
@@ -562,35 +542,35 @@ class ClientTest(unittest.TestCase):
 
     def test_batches_go_on_after_a_lost_piece_and_then_fail(self):
         self.start_with({"out": b"precious"})
-        with real_server(two_tapes(bad=[3])) as address:
-            with self.client(address, "a", "--batch 4") as client:
+        with serving(QUICK, two_tapes(bad=[3])) as server:
+            with self.client(server.address, "a", "--batch 4") as client:
                 printed = self.expect_failure(client, names_part=True)
         self.assertEqual(pieces_by_request(printed), [[0, 1, 2, 3], [4, 5, 6, 7], [8, 9]])
         self.assertEqual(printed.splitlines()[-1], "DONE a")
-        part = contents_of("a", 38).replace(b"a 3\n", bytes(4))
+        part = file_contents("a", 38).replace(b"a 3\n", bytes(4))
         self.expect_files(unfinished(part))
 
         left = self.files()
-        with real_server(two_tapes()) as address:
-            self.assertEqual(self.fetch(address, "--resume"), [[3]])
+        with serving(QUICK, two_tapes()) as server:
+            self.assertEqual(self.fetch(server, "--resume"), [[3]])
             self.start_with(left | {"out.part": part.replace(b"6", b"!")})
-            self.assertEqual(self.fetch(address, "--resume"), [[3, 6]])
+            self.assertEqual(self.fetch(server, "--resume"), [[3, 6]])
 
     def test_a_batch_may_be_of_any_size(self):
         pieces = list(range(10))
-        with real_server(two_tapes()) as address:
+        with serving(QUICK, two_tapes()) as server:
             for size in [1, 3, 9, 10, 11, 2**56 - 1, 10**600]:
                 self.start_with({"out": b"precious"})
                 batches = [pieces[at : at + size] for at in range(0, 10, size)]
-                self.assertEqual(self.fetch(address, f"--batch {size}"), batches)
-                self.assertEqual(self.fetch(address, f"--batch {size}", "e", b""), [[]])
+                self.assertEqual(self.fetch(server, f"--batch {size}"), batches)
+                self.assertEqual(self.fetch(server, f"--batch {size}", "e", b""), [[]])
 
     def test_a_resume_keeps_to_the_batch(self):
         left = self.lose_piece_3()
-        with real_server(two_tapes()) as address:
+        with serving(QUICK, two_tapes()) as server:
             for flags in ["--resume --batch 2", "--batch 2 --resume"]:
                 self.start_with(left | {"out.part": left["out.part"][:24]})
-                self.assertEqual(self.fetch(address, flags), [[3, 6], [7, 8], [9]])
+                self.assertEqual(self.fetch(server, flags), [[3, 6], [7, 8], [9]])
 
     def test_a_stall_ends_the_run_with_batches_left(self):
         self.start_with({"out": b"precious"})

@@ -7,7 +7,7 @@ import threading
 import time
 import unittest
 
-from wire import Caller, file_at, serving
+from wire import Caller, catalog_of, file_at, serving
 
 MIB = 1 << 20
 
@@ -19,7 +19,8 @@ class Stalls(unittest.TestCase):
         big["first_copy"].append({"tape": 2, "start": 0, "pieces": 40})
         small = [file_at(f"s{i}", 1, 40 + i, 1, 10) for i in range(8)]
         flags = "--ack-timeout 3s --mount-time 500ms --read-time 5ms"
-        with serving(flags, [big] + small, MIB) as server, Caller(server, 7.5e6) as caller:
+        catalog = catalog_of([big] + small, MIB)
+        with serving(flags, catalog) as server, Caller(server, 7.5e6) as caller:
             caller.send("GET big\n")
             pieces, endings = [], []
             while len(endings) < 9:
@@ -40,32 +41,33 @@ class Stalls(unittest.TestCase):
     def test_the_time_that_the_server_is_stopped_is_not_the_callers(self):
         # It's stopped with acknowledgments to read, and with more pieces than the network holds.
         flags = "--ack-timeout 2s --mount-time 0s --read-time 0s --staging 64"
-        with serving(flags, [file_at("a", 1, 0, 100, MIB)], MIB) as server, Caller(server) as caller:
+        catalog = catalog_of([file_at("a", 1, 0, 100, MIB)], MIB)
+        with serving(flags, catalog) as server, Caller(server) as caller:
             caller.send("GET a\n")
             time.sleep(0.3)
             server.send_signal(signal.SIGSTOP)
             threading.Timer(3, server.send_signal, [signal.SIGCONT]).start()
-            self.assertEqual(download(caller), ["DONE", "a"])
+            self.assertEqual(acknowledge_until_end(caller), ["DONE", "a"])
 
     def test_a_caller_below_the_least_speed_is_still_dropped(self):
         # The least is 5.6 MB/s.
         flags = "--ack-timeout 3s --mount-time 0s --read-time 5ms --staging 16"
-        files = [file_at("a", 1, 0, 24, MIB)]
-        with serving(flags, files, MIB) as server, Caller(server, 4.5e6) as caller:
+        catalog = catalog_of([file_at("a", 1, 0, 24, MIB)], MIB)
+        with serving(flags, catalog) as server, Caller(server, 4.5e6) as caller:
             caller.send("GET a\n")
-            self.assertEqual(download(caller), ["STALLED", "a"])
+            self.assertEqual(acknowledge_until_end(caller), ["STALLED", "a"])
 
     def test_other_lines_buy_no_time(self):
         flags = "--ack-timeout 1s --mount-time 0s"
-        files = [file_at("a", 1, 0, 10), file_at("v", 1, 10, 1)]
+        catalog = catalog_of([file_at("a", 1, 0, 10), file_at("v", 1, 10, 1)])
 
         # The second caller sends them as fast as the server will take them.
         for count, pause, latest in [(1, 0.001, 1.5), (1000, 0, 3)]:
-            with self.subTest(count=count), serving(flags, files) as server:
+            with self.subTest(count=count), serving(flags, catalog) as server:
                 self.assertTrue(0.9 < time_to_stall(server, count, pause) < latest)
 
 
-def download(caller):
+def acknowledge_until_end(caller):
     """Acknowledges each piece on arrival, and returns the words that end the request."""
     while (words := caller.hear())[0] in ("ACCEPTED", "PIECE"):
         if words[0] == "PIECE":

@@ -1,4 +1,4 @@
-"""What the scripts that time the built server have in common."""
+"""What the scripts that run the built server have in common."""
 import contextlib
 import json
 import os
@@ -13,24 +13,39 @@ def file_at(name, tape, start, pieces, piece_size=4):
     return {"name": name, "size": pieces * piece_size, "first_copy": [extent]}
 
 
+def catalog_of(files, piece_size=4, bad=()):
+    """`bad` has the tape and position of each bad spot."""
+    catalog = {"piece_size": piece_size, "files": files}
+    if bad:
+        catalog["bad_spots"] = [{"tape": tape, "position": position} for tape, position in bad]
+    return catalog
+
+
 @contextlib.contextmanager
-def serving(flags, files, piece_size=4):
+def serving(flags, catalog):
     """Yields the server's process, with its address in `address`."""
-    with tempfile.NamedTemporaryFile("w", suffix=".json") as catalog:
-        json.dump({"piece_size": piece_size, "files": files}, catalog)
-        catalog.flush()
-        command = [os.environ["PROGRAM"], "--listen", "127.0.0.1:0", "--catalog", catalog.name]
+    with tempfile.NamedTemporaryFile("w", suffix=".json") as file:
+        json.dump(catalog, file)
+        file.flush()
+        command = [os.environ["PROGRAM"], "--listen", "127.0.0.1:0", "--catalog", file.name]
         with subprocess.Popen(command + flags.split(), stdout=subprocess.PIPE) as server:
             try:
-                server.address = ("127.0.0.1", int(server.stdout.readline().split(b":")[-1]))
+                line = server.stdout.readline()
+                assert line.startswith(b"listening"), line
+                server.address = ("127.0.0.1", int(line.split(b":")[-1]))
                 yield server
             finally:
                 server.kill()
 
 
-def contents_of(name, number, size):
+def piece_contents(name, number, size):
     line = f"{name} {number}\n".encode()
     return (line * (size // len(line) + 1))[:size]
+
+
+def file_contents(name, size, piece_size=4):
+    numbers = range(size // piece_size + 1)
+    return b"".join(piece_contents(name, number, piece_size) for number in numbers)[:size]
 
 
 class Caller:
@@ -59,7 +74,7 @@ class Caller:
             pass
         if words[0] == "PIECE":
             size = int(words[3])
-            assert self.read(size) == contents_of(words[1], words[2], size), words
+            assert self.read(size) == piece_contents(words[1], words[2], size), words
         return words
 
     def read(self, size):
