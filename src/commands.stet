@@ -98,18 +98,11 @@ pub fn Commands.finish_batch(edit self, edit sender: Sender) {
   outcomes = library.change((state, tx, now) => {
     var all = List<Outcome>()
     for each in batch {
-      all.push(match @route(each.name, each.action, state) {
-        :wait_for_turn => :waiting
-        :refuse_now(reason) => :answered([:refused(each.name, reason)])
-        :go_ahead if not is_ready(each.name, each.action, sender.outgoing) => :waiting
-        :go_ahead => :answered(carry_out(edit state, edit tx, @caller, each.name, each.action, now))
-      })
+      all.push(@try_ahead(each, edit state, edit tx, sender.outgoing, now))
     }
 
     all
-  }) catch _ {
-    panic("a command that would be refused isn't carried out ahead of its turn")
-  }
+  })
 
   for i, outcome in outcomes {
     match outcome {
@@ -122,6 +115,26 @@ pub fn Commands.finish_batch(edit self, edit sender: Sender) {
   }
 
   @take_turns(edit sender)
+}
+
+// An acknowledgment succeeds just if `route` would let it go ahead, so only one that's refused has
+// to be looked up again. That saves a few percent of a busy server's time.
+fn Commands.try_ahead(
+  self,
+  received: Received,
+  edit state: Library,
+  edit tx: Tx,
+  outgoing: Outgoing,
+  now: MonotonicTime,
+) -> Outcome {
+  Received { name, action, .. } = received
+  if not is_ready(name, action, outgoing) { return :waiting }
+  notices: List<Notice> = carry_out(edit state, edit tx, @caller, name, action, now) catch reason {
+    if @route(name, action, state) is :wait_for_turn { return :waiting }
+    [:refused(name, reason)]
+  }
+
+  :answered(notices)
 }
 
 // Every command reaches the library through here. Returns what the caller is to be told.
