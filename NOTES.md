@@ -30,10 +30,7 @@ src/rules.tests refers to them by number.
 SPEC.md and README.md give the rest.
 
 ### Drives
-- A request's age counts from its `GET`.
-- If the only drive to spare has full slots, it mounts the next tape anyway. The tape then waits
-  for a slot, for up to twice `--ack-timeout`, even if another drive comes free first.
-- An estimate assumes no more requests, no bad spots and prompt acknowledgments, so it can go up.
+- Each request has its own age. It doesn't inherit that of an older one whose pieces it shared.
 - A read that's under way finishes, even if a request for another piece becomes overdue. After the
   overdue requests' pieces, the sweep goes on from where the head is.
 - The oldest request takes a paused or lingering drive the moment that it's overdue, even if nobody
